@@ -1,0 +1,112 @@
+// Fits a gain, a lag and a delay to a recording, by least squares.
+//
+// Once a lag and a delay are chosen, the best gain and baseline have a closed form. So this
+// searches only those two, each on a grid that closes in on its best point, with one lag in each
+// SIMD lane.
+import parallel
+import ./numbers { geometric, significant }
+import ./process { Process, approach_rate }
+import ./recording { Recording }
+
+const lanes = 16
+const shortest_lag = 0.05  // In samples. Any shorter lag gives the same readings.
+const lag_rounds = 7       // Each narrows the range 7.5 times, which leaves six digits or so.
+const delays_per_round = 8
+
+pub data Fit { process: Process, baseline: F64 }
+
+// `explained` is how much of the temperature's sum of squares the candidate accounts for.
+type Candidate { lag: F64, delay: Size, gain: F64, explained: F64 }
+
+// The process is rounded as the report shows it, so that a reader can repeat the simulations.
+pub fn fit(recording: Recording, max_delay: Size) -> Fit {
+  require max_delay < recording.valve.size
+
+  mean = average(recording.temperature)
+  centered = recording.temperature.map(degrees => degrees - mean)
+  best = search_delays(recording.valve, centered, max_delay)
+  process = Process {
+    gain: significant(best.gain, 4),
+    lag: significant(best.lag * recording.interval, 4),
+    delay: best.delay,
+    interval: significant(recording.interval, 6),
+  }
+
+  Fit { process, baseline: mean - average(process.respond(recording.valve)) }
+}
+
+fn average(xs: [F64]) -> F64 { xs.sum() / F64(xs.size) }
+
+fn search_delays(valve: [F64], centered: [F64], max_delay: Size) -> Candidate {
+  var delays = first_delays(max_delay)
+  loop {
+    candidates = parallel.map(delays, delay => search_lags(valve, centered, delay))
+    at = position_of_best(candidates)
+    low = delays[max(at - 1, 0)]
+    high = delays[min(at + 1, delays.size - 1)]
+    best = delays[at]
+    if best - low <= 1 and high - best <= 1 { return candidates[at] }
+
+    delays = List.filled_by(delays_per_round + 1, i => low + (high - low) * i / delays_per_round)
+    delays.dedup()
+  }
+}
+
+// Every short delay, and then longer ones that are a quarter apart.
+fn first_delays(max_delay: Size) -> List<Size> {
+  var delays = List<Size>(), delay = 0
+  while delay < max_delay {
+    delays.push(delay)
+    delay += max(delay / 4, 1)
+  }
+
+  delays + [max_delay]
+}
+
+fn search_lags(valve: [F64], centered: [F64], delay: Size) -> Candidate {
+  // A lag far longer than the recording looks like a ramp, whatever its length.
+  var lags = geometric(shortest_lag, 10.0 * F64(valve.size), lanes)
+  for _ in 1..lag_rounds {
+    at = position_of_best(try_lags(valve, centered, delay, lags))
+    lags = geometric(lags[max(at - 1, 0)], lags[min(at + 1, lanes - 1)], lanes)
+  }
+
+  candidates = try_lags(valve, centered, delay, lags)
+  candidates[position_of_best(candidates)]
+}
+
+fn position_of_best(candidates: [Candidate]) -> Size {
+  candidates.find_max_by(candidate => candidate.explained) else panic("a grid is never empty")
+}
+
+// Regresses the temperature on the response of a process with a gain of 1, for each lag.
+simd fn try_lags(valve: [F64], centered: [F64], delay: Size, lags: [F64]) -> List<Candidate> {
+  require valve.size == centered.size, delay < valve.size, lags.size == lanes
+
+  var rate = [0.0; lanes]
+  for k in 0..lanes { rate[k] = approach_rate(lags[k]) }
+
+  // The filter runs above zero. One that decayed to zero would reach subnormal numbers, which are
+  // many times slower.
+  rest = valve[0] + 1.0
+  var level = [rest; lanes], sum = [0.0; lanes], squares = [0.0; lanes], products = [0.0; lanes]
+  for i, degrees in centered[delay + 1..] {
+    target = valve[i] + 1.0
+    for k in 0..lanes {
+      level[k] += rate[k] * (target - level[k])
+      change = level[k] - rest
+      sum[k] += change
+      squares[k] += change * change
+      products[k] += change * degrees
+    }
+  }
+
+  var candidates = List<Candidate>()
+  for k in 0..lanes {
+    spread = squares[k] - sum[k] * sum[k] / F64(valve.size)
+    gain = if spread > 0.0 { products[k] / spread } else { 0.0 }  // The move may not have arrived.
+    candidates.push(Candidate { lag: lags[k], delay, gain, explained: gain * products[k] })
+  }
+
+  candidates
+}

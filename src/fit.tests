@@ -1,0 +1,46 @@
+import random
+import ./samples { StepTest, uniform }
+
+test "a clean recording gives back its process" (seed: Int) {
+  var rng = random.new(seed)
+  gain = uniform(edit rng, 0.1, 9.0).round_to(2) * (if rng.chance(0.5) { 1.0 } else { -1.0 })
+  lag = uniform(edit rng, 1.0, 40.0).round_to(1)
+  delay = rng.below(50)
+  found = fit(StepTest { gain, lag, delay: F64(delay), interval: 2.0 }.record(), 100)
+  expect found.process == Process { gain, lag: 2.0 * lag, delay, interval: 2.0 }
+  expect found.baseline.is_near(60.0, 1e-9)
+}
+
+test "every move of the valve counts" {
+  moves: List<(Int, F64)> = [(10, 5.0), (60, -10.0), (90, 5.0)]
+  expect fit(StepTest { moves }.record(), 100).process
+    == Process { gain: 1.5, lag: 20.0, delay: 5, interval: 1.0 }
+}
+
+test "a long delay is found to the sample" {
+  found = fit(StepTest { lag: 30.0, delay: 777.0, size: 1000 }.record(), 970)
+  expect found.process.delay == 777
+}
+
+test "a delay between samples goes to the nearest" {
+  expect fit(StepTest { delay: 5.3 }.record(), 100).process.delay == 5
+  expect fit(StepTest { delay: 5.7 }.record(), 100).process.delay == 6
+}
+
+fn squared_error(recording: Recording, model: StepTest) -> F64 {
+  predicted = model.record().temperature
+  List.filled_by(predicted.size, k => (recording.temperature[k] - predicted[k]).powi(2)).sum()
+}
+
+test "a noisy recording is fitted as well as the true process fits it" (seed: Int) {
+  recording = StepTest { noise: 0.5, seed }.record()
+  found = fit(recording, 100)
+  shifted = Recording {
+    ..recording,
+    temperature: recording.temperature.map(degrees => degrees - found.baseline + 60.0),
+  }
+
+  Process { gain, lag, delay, .. } = found.process
+  expect squared_error(shifted, StepTest { gain, lag, delay: F64(delay) })
+    <= squared_error(recording, StepTest {})
+}

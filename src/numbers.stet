@@ -1,0 +1,33 @@
+// Helpers for floats that the fit, the grid and the report share.
+
+// Rounds to this many significant digits. The result prints with no more digits than that.
+pub fn significant(x: F64, digits: Int) -> F64 {
+  require x.is_finite(), 1 <= digits <= 15
+
+  if x == 0.0 { return 0.0 }
+  magnitude = x.abs().log10().floor().to_int() else panic("a finite number has a finite logarithm")
+  places = digits - 1 - magnitude
+
+  // Dividing by a power of ten would round twice, once it's too large for a float to hold exactly.
+  half_scale = F64(10).powi(places / 2)
+  mantissa = (x * half_scale * F64(10).powi(places - places / 2)).round()
+  "{mantissa}e{-places}".to_float() else panic("that's how a float is written")
+}
+
+// Returns `count` numbers from `low` to `high`, each the same multiple of the one before.
+pub fn geometric(low: F64, high: F64, count: Size) -> List<F64> {
+  require count >= 2
+
+  List.filled_by(count, i => low * (high / low).pow(F64(i) / F64(count - 1)))
+}
+
+test "rounding to significant digits" {
+  expect significant(0.0, 3) == 0.0
+  expect significant(1234.5, 3) == 1230.0
+  expect significant(-0.0012345, 2) == -0.0012
+  expect significant(999.7, 3) == 1000.0
+  expect significant(1.2345e-30, 3) == 1.23e-30
+  expect significant(5e-324, 4) == 5e-324
+}
+
+expect geometric(1.0, 16.0, 3) == [1.0, 4.0, 16.0]

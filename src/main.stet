@@ -1,11 +1,12 @@
 // looptune FILE
 //
-// Reads a recorded step test, and describes it.
+// Reads a recorded step test, and fits a process model to it.
 import cli
 import csv
 import io
 import system
 import ./recording
+import ./response
 
 // Recommends PID settings from a recorded step test.
 data Options {
@@ -14,13 +15,14 @@ data Options {
 
 Options is cli.Cli { file as "FILE" }
 
+const no_answer: u8 = 1
 const bad_input: u8 = 2
 
 fn run(options: Options) {
   bytes = io.reader_or_stdin(options.file.path()).read_all()
   text = bytes.utf8_lossy()  // Only the ignored columns can hold more than ASCII.
-  samples = recording.parse(text)
-  Console.print("{samples.valve.size} samples, {samples.interval} s apart")
+  process = response.identify(recording.parse(text)).process
+  Console.print("gain {process.gain}, lag {process.lag} s, delay {process.delay} samples")
 }
 
 fn report_error(exit_code: u8, message: Str) -> u8 {
@@ -34,6 +36,7 @@ fn main() -> u8 {
       io.Error(error) => report_error(bad_input, "{error}")
       csv.ParseError(error) => report_error(bad_input, "{error}")
       recording.FormatError(error) => report_error(bad_input, error.message())
+      response.Unclear(reason) => report_error(no_answer, "no clear response: {reason.message}")
     }
   }
 

@@ -1,5 +1,6 @@
 // These tests run the real main on a simulated machine.
 import server/scenarios { CommandResult, run_command }
+import ./samples { StepTest, to_csv }
 
 fn with_tool(scene: fn()) { scenarios.run(main, autostart: false, scene) }
 
@@ -7,10 +8,17 @@ fn refusal(exit_code: u8, message: Str) -> CommandResult {
   CommandResult { exit_code, stderr: "looptune: {message}\n" }
 }
 
-test "a recording is described" with scenarios {
+test "a recording is fitted" with scenarios {
   with_tool(() => {
-    expect run_command("-", input: "time,valve,temperature\n0,40,20\n2,50,21\n")
-      == CommandResult { stdout: "2 samples, 2 s apart\n" }
+    expect run_command("-", input: to_csv(StepTest {}.record()))
+      == CommandResult { stdout: "gain 1.5, lag 20 s, delay 5 samples\n" }
+  })
+}
+
+test "a recording with no clear response exits with 1, and prints no settings" with scenarios {
+  with_tool(() => {
+    expect run_command("-", input: to_csv(StepTest { moves: [] }.record()))
+      == refusal(1, "no clear response: the valve never moves")
   })
 }
 

@@ -19,8 +19,8 @@ expect_text() {
 }
 
 printf 'time,valve,temperature\n0,40,20\n2,50,21\n' > in
-expect_exit 0 "$PROGRAM" in
-expect_text out '2 samples'
+expect_exit 1 "$PROGRAM" in
+expect_text err 'no clear response'
 
 expect_exit 2 "$PROGRAM" missing
 expect_text err 'no such file or folder'

@@ -1,0 +1,110 @@
+// Decides whether a recording shows a clear response. A fit always returns something, even for
+// noise.
+import ./fit
+import ./numbers { significant }
+import ./process { Process }
+import ./recording { Recording }
+
+const least_nudge = 0.01        // percent
+const samples_before = 5        // before the valve moves
+const samples_after = 10        // after the temperature starts to respond
+const finest_resolution = 1e-6  // degrees
+const wander_blocks = 20
+
+pub table Unclear | message: Str {
+  valve_still     | "the valve never moves"
+  no_baseline     | "record at least 5 samples before moving the valve"
+  ends_too_soon   | "record at least 10 samples after moving the valve"
+  lost_in_noise   | "the temperature doesn't follow the valve by enough to stand out from the noise"
+  too_coarse      | "the temperature changes by fewer than 5 of the sensor's steps"
+  wanders         | "the temperature wanders in a way that the valve doesn't explain"
+  not_level       | "the temperature hadn't leveled off, so hold the valve and record for longer"
+}
+
+// What the recording says for and against its fit. All but `completion` are in degrees.
+pub data Evidence {
+  size: F64,        // the fitted response at its largest
+  scatter: F64,     // the RMS error before the response or during it, whichever is larger
+  resolution: F64,  // the smallest change between two readings
+  wander: F64,      // the RMS error that's left after averaging out the noise
+  completion: F64,  // `size`, as a share of where the response was heading
+}
+
+pub data Response {
+  process: Process,
+  start: F64,  // where the valve began
+  nudge: F64,  // its furthest move from there
+  noise: F64,  // the standard deviation of the sensor's noise
+  evidence: Evidence,
+}
+
+pub fn identify(recording: Recording) -> Response {
+  claim if succeeds { is_clear(result.evidence) }
+
+  start = recording.valve[0]
+  furthest = recording.valve.max_by(position => (position - start).abs())
+    else panic("a recording has samples")
+  nudge = furthest - start
+  if nudge.abs() < least_nudge { fail Unclear.valve_still }
+
+  // Half of the nudge, so that a flickering position reading doesn't count as the move.
+  moved_at = recording.valve.find_where(position => (position - start).abs() >= nudge.abs() / 2.0)
+    else panic("the furthest position is one of them")
+  if moved_at < samples_before { fail Unclear.no_baseline }
+  max_delay =
+    Size.of(recording.valve.size - 1 - moved_at - samples_after) else fail Unclear.ends_too_soon
+
+  found = fit.fit(recording, max_delay)
+  changes = found.process.respond(recording.valve)
+  errors = List.filled_by(changes.size, k => recording.temperature[k] - found.baseline - changes[k])
+  onset = moved_at + found.process.delay + 1
+  size = changes.map(change => change.abs()).max() else panic("a recording has samples")
+  evidence = Evidence {
+    size,
+    scatter: max(rms(errors[..onset]), rms(errors[onset..])),
+    resolution: resolution(recording.temperature),
+    wander: wander(errors),
+    completion: size / (found.process.gain * nudge).abs(),
+  }
+
+  if objection(evidence) is some(reason) { fail reason }
+
+  // Differences leave out the slow part of the error, which is the model's and not the sensor's.
+  noise = significant(rms(differences(errors)) / F64(2).sqrt(), 2)
+  Response { process: found.process, start, nudge, noise, evidence }
+}
+
+spec fn is_clear(evidence: Evidence) -> Bool {
+  evidence.size > 5.0 * evidence.scatter
+    and evidence.size >= 5.0 * evidence.resolution
+    and evidence.size >= 20.0 * evidence.wander
+    and evidence.completion >= 0.85
+}
+
+// Each test is written so that a NaN fails it.
+fn objection(evidence: Evidence) -> Unclear? {
+  claim (result is none) == is_clear(evidence)
+
+  if not (evidence.size > 5.0 * evidence.scatter) { return :lost_in_noise }
+  if not (evidence.size >= 5.0 * evidence.resolution) { return :too_coarse }
+  if not (evidence.size >= 20.0 * evidence.wander) { return :wanders }
+  if not (evidence.completion >= 0.85) { return :not_level }  // about two lags
+  none
+}
+
+fn rms(xs: [F64]) -> F64 { (xs.sum(x => x * x) / F64(xs.size)).sqrt() }
+
+fn differences(xs: [F64]) -> List<F64> { List.filled_by(xs.size - 1, k => xs[k + 1] - xs[k]) }
+
+fn resolution(readings: [F64]) -> F64 {
+  changes = differences(readings).map(change => change.abs())
+  changes.filter(change => change >= finest_resolution).min() else finest_resolution
+}
+
+fn wander(errors: [F64]) -> F64 {
+  blocks = min(wander_blocks, errors.size)
+  rms(List.filled_by(blocks, i => {
+    block = errors[errors.size * i / blocks..errors.size * (i + 1) / blocks]
+    block.sum() / F64(block.size)
+  }))
+}

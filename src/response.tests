@@ -1,0 +1,87 @@
+import random
+import ./samples { StepTest }
+
+// A usual step of the valve, with any temperature at all.
+fn with_temperature(size: Size, degrees: fn(Int) -> F64) -> Recording {
+  Recording { ..StepTest { size }.record(), temperature: List.filled_by(size, degrees) }
+}
+
+test "a clear response is accepted, and its noise is measured" (seed: Int, cools: Bool) {
+  gain = if cools { -1.5 } else { 1.5 }
+  found = identify(StepTest { gain, noise: 0.3, size: 300, seed }.record())
+  expect found.start == 40.0 and found.nudge == 10.0
+  expect found.process.gain.is_near(gain, 0.06)
+  expect found.noise.is_near(0.3, 0.1)
+}
+
+test "two lags in series are close enough to one" {
+  found = identify(with_temperature(200, k => {
+    t = F64(max(k - 20, 0)) / 15.0
+    60.0 + 10.0 * (1.0 - (1.0 + t) * (-t).exp())
+  }))
+
+  expect found.process.gain.is_near(1.0, 0.03)
+}
+
+test "the valve has to move, with samples on both sides" {
+  expect identify(StepTest { moves: [] }.record()) fails :valve_still
+  expect identify(StepTest { moves: [(4, 10.0)] }.record()) fails :no_baseline
+  expect identify(StepTest { moves: [(5, 10.0)] }.record()) succeeds
+  expect identify(StepTest { lag: 2.0, delay: 0.0, size: 30 }.record()) fails :ends_too_soon
+  expect identify(StepTest { lag: 2.0, delay: 0.0, size: 31 }.record()) succeeds
+}
+
+test "noise alone is refused" (seed: Int) {
+  expect identify(StepTest { gain: 0.0, noise: 0.3, seed }.record()) fails :lost_in_noise
+}
+
+test "a flat line is refused" {
+  level = each(0.0, 20.1, -1e6, 1e-300)
+  expect identify(with_temperature(100, _ => level)) fails Unclear
+}
+
+test "a glitch is refused, wherever it falls" {
+  at = each(0, 21, 1500, 2995, 2999)
+  expect identify(with_temperature(3000, k => if k == at { 900.0 } else { 20.0 })) fails Unclear
+}
+
+test "a sensor that ticks over by one step is refused" {
+  expect identify(with_temperature(100, k => if k < 50 { 20.0 } else { 20.1 })) fails :too_coarse
+}
+
+test "a response too small for any sensor is refused" {
+  tiny = StepTest {}.record().temperature.map(degrees => degrees * 1e-100)
+  expect identify(with_temperature(150, k => tiny[k])) fails :too_coarse
+}
+
+test "a steady drift, or a recording that was stopped early, is refused" {
+  expect identify(with_temperature(150, k => 20.0 + 0.1 * F64(k))) fails :not_level
+  expect identify(StepTest { lag: 100.0 }.record()) fails :not_level
+}
+
+test "a response under a slow swing is refused" {
+  clean = StepTest {}.record().temperature
+  expect identify(with_temperature(150, k => clean[k] + 2.0 * (F64(k) / 7.0).sin())) fails :wanders
+}
+
+test "a temperature that moves before the valve does is refused" {
+  early = StepTest { moves: [(0, 10.0)], delay: 0.0, lag: 8.0 }.record().temperature
+  expect identify(with_temperature(150, k => early[k])) fails Unclear
+}
+
+// A random walk now and then draws a true step response, which no test could tell from one.
+test "of 100 random walks, at most two pass" {
+  var passed = 0
+  for seed in 0..100 {
+    var rng = random.new(seed), degrees = 20.0
+    walk = with_temperature(150, _ => {
+      degrees += rng.normal()
+      degrees
+    })
+
+    _ = identify(walk) catch _ { continue }
+    passed += 1
+  }
+
+  expect passed <= 2
+}

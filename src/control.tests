@@ -1,0 +1,59 @@
+import random
+import ./textbook
+
+// The temperature follows the valve within one sample.
+const instant = Process { gain: 1.0, lag: 0.001, delay: 0, interval: 1.0 }
+const free_valve = Valve { start: 50.0, low: 0.0, high: 100.0, stiction: 0.0 }
+
+// On `instant`, each sample makes up half of the error.
+const halving = Setting { gain: 0.5e-9, integral_time: 1e-9, derivative_time: 0.0 }
+
+fn quiet_trial(valve: Valve) -> Trial {
+  Trial { valve, step: 8.0, noise: List.filled(40, 0.0), band: 5.0, overshoot_limit: 10.0 }
+}
+
+test "settling is the first sample from which the temperature stays in the band" {
+  // The errors are 100, 50, 25, 12.5, 6.25 and 3.125%.
+  outcome = simulate(instant, quiet_trial(free_valve), halving)
+  expect outcome.settling == 5 and outcome.overshoot == 0.0
+  expect outcome.travel.is_near(8.0, 1e-6)
+}
+
+test "overshoot is a share of the step, up or down" {
+  // The temperature goes to 150, 75, 112.5, 93.75 and 103.125%.
+  trial = Trial { ..quiet_trial(free_valve), step: each(8.0, -8.0) }
+  outcome = simulate(instant, trial, Setting { ..halving, gain: 1.5e-9 })
+  expect outcome.settling == 5 and outcome.overshoot.is_near(50.0, 1e-5)
+  expect not trial.accepts(outcome)
+}
+
+test "the valve stops at its limit, even if the setpoint is never reached" {
+  trial = quiet_trial(Valve { ..free_valve, high: 55.0 })
+  outcome = simulate(instant, trial, halving)
+  expect outcome == Outcome { overshoot: 0.0, settling: 40, travel: 5.0 }
+  expect not trial.accepts(outcome)
+}
+
+test "a sticky valve waits, and then jumps too far" {
+  // The output goes to 54, 58 and 62, and only the last is enough to move the valve.
+  trial = Trial { ..quiet_trial(Valve { ..free_valve, stiction: 9.0 }), noise: List.filled(4, 0.0) }
+  outcome = simulate(instant, trial, halving)
+  expect outcome.travel.is_near(12.0, 1e-6) and outcome.overshoot.is_near(50.0, 1e-5)
+}
+
+test "noise moves the valve, but isn't counted as overshoot" {
+  trial = Trial { ..quiet_trial(free_valve), noise: List.filled(40, 4.0) }
+  outcome = simulate(instant, trial, halving)
+  expect outcome.overshoot == 0.0 and outcome.travel.is_near(4.0, 1e-6)
+}
+
+test "a run matches the textbook's" (seed: Int) {
+  var rng = random.new(seed)
+  (process, trial) = textbook.any_loop(edit rng)
+  setting = textbook.any_setting(edit rng, process, 2.0)
+  outcome = simulate(process, trial, setting)
+  expected = textbook.simulate(process, trial, setting)
+  expect outcome.settling == expected.settling
+  expect outcome.overshoot.is_near(expected.overshoot, 1e-6)
+  expect outcome.travel.is_near(expected.travel, 1e-6)
+}

@@ -1,0 +1,88 @@
+// The loop as a textbook writes it, in degrees and seconds, with the whole history kept. It calls
+// none of the program's code, and its arithmetic is arranged differently.
+import random
+import ./control { Outcome, Setting, Trial, Valve }
+import ./process { Process }
+import ./samples { uniform }
+
+pub fn simulate(process: Process, trial: Trial, setting: Setting) -> Outcome {
+  dt = process.interval
+  valve = trial.valve
+  gain = if process.gain > 0.0 { setting.gain } else { -setting.gain }
+  decay = (-dt / process.lag).exp()
+  filter = setting.derivative_time / 10.0
+
+  var temperatures: List<F64> = [0.0], positions = List.filled(process.delay + 1, valve.start)
+  var error_sum = 0.0, slope = 0.0, last_reading = 0.0
+  for k, noise in trial.noise {
+    reading = temperatures[k] + noise
+    error = trial.step - reading
+    slope = (filter * slope + reading - last_reading) / (filter + dt)
+    last_reading = reading
+    reset = (error_sum + error * dt) / setting.integral_time
+    wanted = valve.start + gain * (error + reset - setting.derivative_time * slope)
+    if valve.low <= wanted <= valve.high { error_sum += error * dt }
+
+    output = wanted.clamp(valve.low, valve.high)
+    before = positions[positions.size - 1]
+    positions.push(if (output - before).abs() > valve.stiction { output } else { before })
+    heading = process.gain * (positions[k + 1] - valve.start)
+    temperatures.push(decay * temperatures[k] + (1.0 - decay) * heading)
+  }
+
+  misses = temperatures[..trial.noise.size].map(degrees => 100.0 * (degrees / trial.step - 1.0))
+  Outcome {
+    overshoot: max(misses.max() else 0.0, 0.0),
+    settling: (misses.find_last_where(miss => miss.abs() > trial.band) else -1) + 1,
+    travel: List.filled_by(positions.size - 1, k => (positions[k + 1] - positions[k]).abs()).sum(),
+  }
+}
+
+// A loop that heats or cools, steps up or down, and may hit its limits.
+pub fn any_loop(edit rng: random.Rng) -> (Process, Trial) {
+  interval = uniform(edit rng, 0.1, 5.0)
+  process = Process {
+    gain: any_sign(edit rng) * uniform(edit rng, 0.2, 5.0),
+    lag: interval * uniform(edit rng, 0.3, 20.0),
+    delay: rng.below(8),
+    interval,
+  }
+
+  step = any_sign(edit rng) * process.gain * uniform(edit rng, 3.0, 20.0)
+  noise = if rng.chance(0.2) { 0.0 } else { step * uniform(edit rng, 0.0, 0.02) }
+  valve = Valve {
+    start: 50.0,
+    low: uniform(edit rng, 0.0, 35.0),
+    high: uniform(edit rng, 65.0, 100.0),
+    stiction: if rng.chance(0.2) { 0.0 } else { uniform(edit rng, 0.0, 0.6) },
+  }
+
+  trial = Trial {
+    valve,
+    step,
+    noise: List.filled_by(150 + rng.below(150), _ => noise * rng.normal()),
+    band: uniform(edit rng, 2.0, 10.0),
+    overshoot_limit: uniform(edit rng, 0.0, 30.0),
+  }
+
+  (process, trial)
+}
+
+// A setting that's from a tenth of a usual one's gain to `boldness` times it.
+pub fn any_setting(edit rng: random.Rng, process: Process, boldness: F64) -> Setting {
+  delay = F64(process.delay + 1) * process.interval
+  usual = 0.5 * (process.lag + delay / 2.0) / delay / process.gain.abs()
+  Setting {
+    gain: usual * uniform(edit rng, 0.1, boldness),
+    integral_time: (process.lag + delay / 2.0) * uniform(edit rng, 0.7, 1.5),
+    derivative_time: if rng.chance(0.3) {
+      0.0
+    } else {
+      min(delay, process.lag) * uniform(edit rng, 0.0, 0.3)
+    },
+  }
+}
+
+fn any_sign(edit rng: random.Rng) -> F64 {
+  if rng.chance(0.5) { 1.0 } else { -1.0 }
+}

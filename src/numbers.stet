@@ -1,4 +1,4 @@
-// Helpers for floats that the fit, the grid and the report share.
+// Helpers for floats that several modules share.
 
 // Rounds to this many significant digits. The result prints with no more digits than that.
 pub fn significant(x: F64, digits: Int) -> F64 {
@@ -20,6 +20,8 @@ pub fn geometric(low: F64, high: F64, count: Size) -> List<F64> {
 
   List.filled_by(count, i => low * (high / low).pow(F64(i) / F64(count - 1)))
 }
+
+pub fn rms(xs: [F64]) -> F64 { (xs.sum(x => x * x) / F64(xs.size)).sqrt() }
 
 test "rounding to significant digits" {
   expect significant(0.0, 3) == 0.0

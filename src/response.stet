@@ -1,7 +1,7 @@
 // Decides whether a recording shows a clear response. A fit always returns something, even for
 // noise.
 import ./fit
-import ./numbers { significant }
+import ./numbers { rms, significant }
 import ./process { Process }
 import ./recording { Recording }
 
@@ -91,8 +91,6 @@ fn objection(evidence: Evidence) -> Unclear? {
   if not (evidence.completion >= 0.85) { return :not_level }  // about two lags
   none
 }
-
-fn rms(xs: [F64]) -> F64 { (xs.sum(x => x * x) / F64(xs.size)).sqrt() }
 
 fn differences(xs: [F64]) -> List<F64> { List.filled_by(xs.size - 1, k => xs[k + 1] - xs[k]) }
 

@@ -1,0 +1,125 @@
+// Decides what to test: which variants of the process, which settings, and for how long.
+import random
+import ./control { Setting, Trial, Valve }
+import ./numbers { geometric, rms, significant }
+import ./process { Process }
+import ./recording { Percent }
+import ./response { Response }
+
+const gain_count = 48
+const integral_count = 24
+const derivative_shares = [0.0, 0.05, 0.1, 0.15, 0.2, 0.3, 0.4, 0.5]  // of the delay
+const noise_seed = 1
+
+// What the user knows or wants, and the recording can't say.
+pub data Conditions {
+  overshoot_limit: Percent,
+  band: Percent,
+  low: Percent,
+  high: Percent,
+  stiction: Percent,
+  step: F64?,   // By default, the change that the recorded nudge causes.
+  noise: F64?,  // By default, the recording's.
+}
+
+pub type Conflict = start_outside_limits(F64) | out_of_reach(needed: F64)
+
+pub fn Conflict.message(self) -> Text {
+  match self {
+    :start_outside_limits(start) => "the valve starts at {start}%, outside the output limits"
+    :out_of_reach(needed) =>
+      "the setpoint needs the valve at {needed.to_fixed(1)}%, outside the output limits"
+  }
+}
+
+// Returns the fitted process, and then every combination of a larger gain, lag and delay.
+pub fn variants(fitted: Process, margin: Percent) -> List<Process> {
+  factor = 1.0 + margin / 100.0
+  extra_delay = (F64(fitted.delay) * margin / 100.0).ceil().to_int(0, fitted.delay)
+    else panic("the margin is at most 100%")
+
+  // A delay that was fitted as 0 may really be up to half a sample.
+  longer_delay = fitted.delay + if margin > 0.0 { max(extra_delay, 1) } else { 0 }
+  var processes = List<Process>()
+  for gain in [fitted.gain, fitted.gain * factor] {
+    for lag in [fitted.lag, fitted.lag * factor] {
+      for delay in [fitted.delay, longer_delay] {
+        processes.push_unique(Process { ..fitted, gain, lag, delay })
+      }
+    }
+  }
+
+  processes
+}
+
+// Returns the settings to try, already rounded to the digits that the report shows. They reach from
+// far below the usual tuning rules to about where the loop becomes unstable.
+pub fn grid(fitted: Process) -> List<Setting> {
+  delay = F64(fitted.delay + 1) * fitted.interval  // Sampling is a delay too.
+  lag = fitted.lag
+  loop_gains = geometric(0.1, 0.6 + 1.2 * lag / delay, gain_count)
+  integral_times = geometric(max(delay / 4.0, lag / 50.0), 2.0 * (lag + delay), integral_count)
+
+  // Neighbors tend to fail together, which lets a whole block of lanes stop early.
+  var settings = List<Setting>()
+  for loop_gain in loop_gains {
+    gain = significant(loop_gain / fitted.gain.abs(), 3)
+    for integral_time in integral_times.map(time => significant(time, 3)) {
+      for share in derivative_shares {
+        settings.push(Setting {
+          gain,
+          integral_time,
+          derivative_time: significant(share * delay, 3),
+        })
+      }
+    }
+  }
+
+  settings
+}
+
+pub fn noise_level(response: Response, conditions: Conditions) -> F64 {
+  conditions.noise else response.noise
+}
+
+// Every setting and variant meets the same noise, so that they're compared fairly.
+pub fn trial(response: Response, conditions: Conditions, processes: [Process]) -> Trial {
+  claim if succeeds {
+    identical(result.overshoot_limit, conditions.overshoot_limit)
+  }
+
+  claim if succeeds {
+    identical(result.valve.low, conditions.low) and identical(result.valve.high, conditions.high)
+  }
+
+  Conditions { overshoot_limit, band, low, high, stiction, .. } = conditions
+  start = response.start
+  if not (low <= start <= high) { fail Conflict.start_outside_limits(start) }
+
+  step = conditions.step else significant(response.process.gain * response.nudge, 3)
+
+  // A setpoint at a limit is fine, as long as the temperature can get into the band around it.
+  move = step / response.process.gain
+  if not (low <= start + move * (1.0 - band / 100.0) <= high) {
+    fail Conflict.out_of_reach(start + move)
+  }
+
+  samples = processes.map(run_length).max() else panic("the fitted process is always tested")
+  noise = white_noise(samples, noise_level(response, conditions))
+  Trial { valve: Valve { start, low, high, stiction }, step, noise, band, overshoot_limit }
+}
+
+// A short run's draws can be a tenth quieter than they should be, so they're scaled to the level.
+fn white_noise(samples: Size, level: F64) -> List<F64> {
+  var rng = random.new(noise_seed)
+  draws = List.filled_by(samples, _ => rng.normal())
+  scale = level / rms(draws)
+  draws.map(draw => scale * draw)
+}
+
+// Long enough for a gentle setting to settle in the first half.
+fn run_length(process: Process) -> Size {
+  lags = (12.0 * process.lag_in_samples()).ceil().to_int(0, 1 << 48)
+    else panic("a fitted lag is at most ten recordings long")
+  max(lags + 24 * (process.delay + 1), 200)
+}

@@ -1,0 +1,69 @@
+import ./samples { StepTest }
+
+const oven = Process { gain: 2.0, lag: 100.0, delay: 11, interval: 2.0 }
+
+const usual = Conditions {
+  overshoot_limit: 10.0,
+  band: 5.0,
+  low: 0.0,
+  high: 100.0,
+  stiction: 0.5,
+  step: none,
+  noise: none,
+}
+
+test "the variants are every mix of stronger, slower and later, after the fitted model" {
+  expect variants(oven, 20.0).map(process => (process.gain, process.lag, process.delay)) == [
+    (2.0, 100.0, 11),
+    (2.0, 100.0, 14),
+    (2.0, 120.0, 11),
+    (2.0, 120.0, 14),
+    (2.4, 100.0, 11),
+    (2.4, 100.0, 14),
+    (2.4, 120.0, 11),
+    (2.4, 120.0, 14),
+  ]
+  expect variants(oven, 0.0) == [oven]
+}
+
+test "a stronger cooler cools more, and no delay becomes one sample" {
+  expect variants(Process { ..oven, gain: -2.0, delay: 0 }, 50.0).last()
+    == Process { gain: -3.0, lag: 150.0, delay: 1, interval: 2.0 }
+}
+
+test "the grid has thousands of settings, of three digits, on both sides of the SIMC rule's" {
+  settings = grid(oven)
+  expect settings.size == 9216
+  for setting in settings {
+    for number in [setting.gain, setting.integral_time, setting.derivative_time] {
+      expect "{number}".replace(".", "").trim_chars("0").size <= 3
+    }
+  }
+
+  expect settings.any(setting => setting.gain < 0.3 and setting.integral_time > 200.0)
+  expect settings.any(setting => setting.gain > 2.5 and setting.integral_time < 20.0)
+}
+
+fn trial_under(conditions: Conditions) -> Trial {
+  found = response.identify(StepTest { noise: 0.05 }.record())
+  trial(found, conditions, variants(found.process, 20.0))
+}
+
+fn spread(noise: [F64]) -> F64 { (noise.sum(x => x * x) / F64(noise.size)).sqrt() }
+
+test "the step and the noise come from the recording, unless they're given" {
+  recorded = trial_under(usual)
+  measured = response.identify(StepTest { noise: 0.05 }.record()).noise
+  expect recorded.step == 15.0 and spread(recorded.noise).is_near(measured, 1e-9)
+  expect recorded.valve == Valve { start: 40.0, low: 0.0, high: 100.0, stiction: 0.5 }
+
+  given = trial_under(Conditions { ..usual, step: -4.0, noise: 1.0 })
+  expect given.step == -4.0 and spread(given.noise).is_near(1.0, 1e-9)
+}
+
+test "the start and the setpoint have to be within the output limits" {
+  expect trial_under(Conditions { ..usual, low: 40.0, high: 50.0 }) succeeds
+  expect trial_under(Conditions { ..usual, low: 41.0 }) fails Conflict.start_outside_limits(_)
+  expect trial_under(Conditions { ..usual, high: 49.0 }) fails Conflict.out_of_reach(_)
+  expect trial_under(Conditions { ..usual, step: -70.0 }) fails Conflict.out_of_reach(_)
+}

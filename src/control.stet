@@ -23,6 +23,7 @@ pub data Trial {
   step: F64,             // the change of setpoint, in degrees
   noise: List<F64>,      // the sensor's error at each sample of the run, in degrees
   band: F64,             // how close counts as settled, in percent of the step
+  deadline: Size,        // the sample by which the loop has to have settled
   overshoot_limit: F64,  // in percent of the step
 }
 
@@ -32,11 +33,8 @@ pub data Outcome {
   travel: F64,     // all of the valve's movement, in percent
 }
 
-// A loop that only settles late in the run may just be passing through the band.
-pub fn Trial.deadline(self) -> Size { @noise.size / 2 }
-
 pub fn Trial.accepts(self, outcome: Outcome) -> Bool {
-  outcome.overshoot <= @overshoot_limit and outcome.settling <= @deadline()
+  outcome.overshoot <= @overshoot_limit and outcome.settling <= @deadline
 }
 
 // A setting as the multipliers for one sample, from progress to percent of valve.

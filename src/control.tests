@@ -9,7 +9,14 @@ const free_valve = Valve { start: 50.0, low: 0.0, high: 100.0, stiction: 0.0 }
 const halving = Setting { gain: 0.5e-9, integral_time: 1e-9, derivative_time: 0.0 }
 
 fn quiet_trial(valve: Valve) -> Trial {
-  Trial { valve, step: 8.0, noise: List.filled(40, 0.0), band: 5.0, overshoot_limit: 10.0 }
+  Trial {
+    valve,
+    step: 8.0,
+    noise: List.filled(40, 0.0),
+    band: 5.0,
+    deadline: 20,
+    overshoot_limit: 10.0,
+  }
 }
 
 test "settling is the first sample from which the temperature stays in the band" {

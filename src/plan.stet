@@ -104,9 +104,24 @@ pub fn trial(response: Response, conditions: Conditions, processes: [Process]) -
     fail Conflict.out_of_reach(start + move)
   }
 
-  samples = processes.map(run_length).max() else panic("the fitted process is always tested")
+  deadline = processes.map(settling_deadline).max() else panic("the fitted process is tested")
+
+  // A loop that settles at the very end of a run may just be passing through the band. And if one
+  // slip of the valve could break the limit, a setting mustn't pass by being stuck until the end.
+  may_slip_too_far = processes.any(process => {
+    100.0 * (process.gain * stiction / step).abs() > overshoot_limit
+  })
+
+  samples = deadline * if may_slip_too_far { 16 } else { 2 }
   noise = white_noise(samples, noise_level(response, conditions))
-  Trial { valve: Valve { start, low, high, stiction }, step, noise, band, overshoot_limit }
+  Trial {
+    valve: Valve { start, low, high, stiction },
+    step,
+    noise,
+    band,
+    deadline,
+    overshoot_limit,
+  }
 }
 
 // A short run's draws can be a tenth quieter than they should be, so they're scaled to the level.
@@ -117,9 +132,9 @@ fn white_noise(samples: Size, level: F64) -> List<F64> {
   draws.map(draw => scale * draw)
 }
 
-// Long enough for a gentle setting to settle in the first half.
-fn run_length(process: Process) -> Size {
-  lags = (12.0 * process.lag_in_samples()).ceil().to_int(0, 1 << 48)
+// Long enough for a gentle setting to settle.
+fn settling_deadline(process: Process) -> Size {
+  lags = (6.0 * process.lag_in_samples()).ceil().to_int(0, 1 << 48)
     else panic("a fitted lag is at most ten recordings long")
-  max(lags + 24 * (process.delay + 1), 200)
+  max(lags + 12 * (process.delay + 1), 100)
 }

@@ -67,3 +67,11 @@ test "the start and the setpoint have to be within the output limits" {
   expect trial_under(Conditions { ..usual, high: 49.0 }) fails Conflict.out_of_reach(_)
   expect trial_under(Conditions { ..usual, step: -70.0 }) fails Conflict.out_of_reach(_)
 }
+
+test "the run is longer if one slip of the valve could break the overshoot limit" {
+  // On the stronger variants, a slip of 1% is 12% of the step.
+  short = trial_under(Conditions { ..usual, stiction: 1.0, overshoot_limit: 13.0 })
+  long = trial_under(Conditions { ..usual, stiction: 1.0, overshoot_limit: 11.0 })
+  expect short.noise.size == 2 * short.deadline
+  expect long.noise.size == 16 * long.deadline and long.deadline == short.deadline
+}

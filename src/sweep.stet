@@ -44,7 +44,7 @@ simd fn run_block(
   rate = approach_rate(process.lag_in_samples())
   reach = process.gain / trial.step
   band = trial.band / 100.0
-  deadline = F64(trial.deadline())
+  deadline = F64(trial.deadline)
 
   var progress = [0.0; lanes], filtered = [0.0; lanes]
   var integral = [start; lanes], position = [start; lanes]

@@ -62,6 +62,7 @@ pub fn any_loop(edit rng: random.Rng) -> (Process, Trial) {
     step,
     noise: List.filled_by(150 + rng.below(150), _ => noise * rng.normal()),
     band: uniform(edit rng, 2.0, 10.0),
+    deadline: 50 + rng.below(100),
     overshoot_limit: uniform(edit rng, 0.0, 30.0),
   }
 

@@ -1,0 +1,107 @@
+// Sweeps the settings over every variant, and picks a gentle, a balanced and a fast one.
+import ./control { Outcome, Setting, Trial, simulate }
+import ./process { Process }
+import ./sweep
+
+pub type Style = gentle | balanced | fast
+
+// `outcomes` has one for each process, in the order that they were given.
+pub data Recommendation { style: Style, setting: Setting, outcomes: List<Outcome> }
+
+// `passed` counts the settings that the trial accepted on every process.
+pub data Advice { passed: Size, recommendations: List<Recommendation> }
+
+// A setting that has passed so far, with its longest settling time and its most travel.
+type Contender { setting: Setting, settling: Size, travel: F64 }
+
+// Returns none if no setting passes on every process. The first process is the fitted one.
+pub fn advise(processes: [Process], trial: Trial, settings: [Setting]) -> Advice? {
+  require processes.size > 0
+  claim if result is some(advice) {
+    every recommendation in advice.recommendations {
+      is_confirmed(recommendation, processes, trial)
+    }
+  }
+
+  contenders = survivors(processes, trial, settings)
+  quickest = try contenders.map(contender => contender.settling).min()
+  var recommendations = List<Recommendation>()
+  for style in Style.all {
+    invariant every done in recommendations { is_confirmed(done, processes, trial) }
+
+    allowed = allowance(style, quickest, open_loop_settling(processes[0], trial.band))
+    chosen = least_travel(contenders, allowed) else panic("the quickest is always allowed")
+    recommendations.push(confirm(style, chosen.setting, processes, trial))
+  }
+
+  Advice { passed: contenders.size, recommendations }
+}
+
+// Each sweep only runs the settings that passed the ones before it. The last process is the
+// harshest, so it goes first.
+fn survivors(processes: [Process], trial: Trial, settings: [Setting]) -> List<Contender> {
+  var contenders = settings.map(setting => Contender { setting, settling: 0, travel: 0.0 })
+  for process in reverse processes {
+    outcomes = sweep.screen(process, trial, contenders.map(contender => contender.setting))
+    var passed = List<Contender>()
+    for i, contender in contenders {
+      outcome = outcomes[i] else continue
+      passed.push(Contender {
+        setting: contender.setting,
+        settling: max(contender.settling, outcome.settling),
+        travel: max(contender.travel, outcome.travel),
+      })
+    }
+
+    contenders = passed
+  }
+
+  contenders
+}
+
+// About how many samples the process takes if the valve is put in the right place and left there.
+fn open_loop_settling(process: Process, band: F64) -> F64 {
+  F64(process.delay) + process.lag_in_samples() * (100.0 / band).ln()
+}
+
+// How many samples a style may take to settle.
+fn allowance(style: Style, quickest: Size, open_loop: F64) -> F64 {
+  fast = 1.1 * F64(quickest)
+  gentle = max(2.5 * F64(quickest), 1.5 * open_loop)
+  match style {
+    :gentle => gentle
+    :balanced => (fast * gentle).sqrt()
+    :fast => fast
+  }
+}
+
+// Of those that tie, this takes the one that settles first.
+fn least_travel(contenders: [Contender], allowed: F64) -> Contender? {
+  contenders
+    .filter(contender => F64(contender.settling) <= allowed)
+    .min_by(contender => (contender.travel, contender.settling))
+}
+
+// The outcomes are the plain simulation's, and every one is within the overshoot limit.
+pub spec fn is_confirmed(
+  recommendation: Recommendation,
+  processes: [Process],
+  trial: Trial,
+) -> Bool {
+  recommendation.outcomes.size == processes.size and every i, outcome in recommendation.outcomes {
+    identical(outcome, simulate(processes[i], trial, recommendation.setting))
+      and outcome.overshoot <= trial.overshoot_limit
+  }
+}
+
+// The sweep only proposes. What the user sees comes from running the plain simulation again.
+fn confirm(style: Style, setting: Setting, processes: [Process], trial: Trial) -> Recommendation {
+  claim is_confirmed(result, processes, trial)
+
+  outcomes = processes.map(process => simulate(process, trial, setting))
+  if not outcomes.all(outcome => trial.accepts(outcome)) {
+    panic("the sweep and the plain simulation disagree")
+  }
+
+  Recommendation { style, setting, outcomes }
+}

@@ -1,0 +1,109 @@
+import random
+import ./plan
+import ./response
+import ./samples { StepTest }
+import ./textbook
+
+// A setting's worst settling time and travel by the textbook, or none if it fails on any process.
+fn textbook_worst(processes: [Process], trial: Trial, setting: Setting) -> (Int, F64)? {
+  var settling = 0, travel = 0.0
+  for process in processes {
+    outcome = textbook.simulate(process, trial, setting)
+    if outcome.overshoot > trial.overshoot_limit or outcome.settling > trial.deadline {
+      return none
+    }
+
+    settling = max(settling, outcome.settling)
+    travel = max(travel, outcome.travel)
+  }
+
+  (settling, travel)
+}
+
+test "the advice is what trying every setting by the textbook gives" (seed: Int) {
+  var rng = random.new(seed)
+  (fitted, trial) = textbook.any_loop(edit rng)
+  processes = plan.variants(fitted, 20.0)
+  settings = List.filled_by(40, _ => textbook.any_setting(edit rng, fitted, 1.5))
+  passing = settings.filter_map(setting => textbook_worst(processes, trial, setting))
+  advice = advise(processes, trial, settings) else {
+    expect passing.is_empty()
+    return
+  }
+
+  expect advice.passed == passing.size
+  expect advice.recommendations.map(each_one => each_one.style) == [:gentle, :balanced, :fast]
+
+  quickest = F64(passing.map(worst => worst.0).min() else panic("some passed"))
+  by_hand = F64(fitted.delay) - fitted.lag / fitted.interval * (trial.band / 100.0).ln()
+  slowest = max(2.5 * quickest, 1.5 * by_hand)
+  allowances = [slowest, (slowest * 1.1 * quickest).sqrt(), 1.1 * quickest]
+  var last_travel = 0.0
+  for i, recommendation in advice.recommendations {
+    (settling, travel) = textbook_worst(processes, trial, recommendation.setting)
+      else panic("a recommended setting fails by the textbook")
+    expect F64(settling) <= allowances[i]
+    expect passing.all(other => F64(other.0) > allowances[i] or other.1 >= travel - 1e-6)
+    expect travel >= last_travel - 1e-6
+    last_travel = travel
+    for k, process in processes {
+      expect recommendation.outcomes[k].settling
+        == textbook.simulate(process, trial, recommendation.setting).settling
+    }
+  }
+}
+
+fn set_up(step_test: StepTest, stiction: F64) -> (List<Process>, Trial) {
+  found = response.identify(step_test.record())
+  processes = plan.variants(found.process, 20.0)
+  conditions = plan.Conditions {
+    overshoot_limit: 10.0,
+    band: 5.0,
+    low: 0.0,
+    high: 100.0,
+    stiction,
+    step: none,
+    noise: none,
+  }
+
+  (processes, plan.trial(found, conditions, processes))
+}
+
+// The harm would be a setting that only passed by luck, or because the run ended.
+fn expect_safe_for_longer(processes: [Process], trial: Trial, advice: Advice) {
+  var rng = random.new(99)
+  longer = Trial { ..trial, noise: List.filled_by(40 * trial.deadline, _ => 0.05 * rng.normal()) }
+  for recommendation in advice.recommendations {
+    for process in processes {
+      expect textbook.simulate(process, longer, recommendation.setting).overshoot <= 10.0
+    }
+  }
+}
+
+test "the full grid gives three different settings, which hold up for longer and in other noise" {
+  set_time_limit(120s)
+  (lag, delay) = each((1.0, 0.0), (20.0, 5.0), (60.0, 1.0), (3.0, 15.0))
+  (processes, trial) = set_up(StepTest { lag, delay, noise: 0.05, size: 300 }, 0.5)
+  advice = advise(processes, trial, plan.grid(processes[0])) else panic("nothing passed")
+  [gentle, balanced, fast] = advice.recommendations else panic("there are three styles")
+  expect gentle.outcomes[0].settling > balanced.outcomes[0].settling > fast.outcomes[0].settling
+  expect_safe_for_longer(processes, trial, advice)
+}
+
+test "a setting doesn't pass by leaving the valve stuck until the run ends" {
+  (processes, trial) = set_up(StepTest { lag: 30.0, delay: 30.0, size: 300 }, 1.0)
+  var rng = random.new(1)
+  noisy = Trial { ..trial, noise: trial.noise.map(_ => 0.05 * rng.normal()) }
+  lucky = Setting { gain: 0.0709, integral_time: 22.8, derivative_time: 0.0 }
+  cut_short = Trial { ..noisy, noise: noisy.noise[..2 * noisy.deadline] }
+  expect advise(processes, cut_short, [lucky]) is not none
+  expect advise(processes, noisy, [lucky]) is none
+}
+
+test "a setting that only overshoots on a variant isn't recommended" {
+  (processes, trial) = set_up(StepTest {}, 0.0)
+  brisk = Setting { gain: 1.3, integral_time: 20.0, derivative_time: 0.0 }
+  expect advise(processes[..1], trial, [brisk]) is not none
+  expect advise(processes, trial, [brisk]) is none
+  expect advise(processes, trial, []) is none
+}

@@ -1,6 +1,9 @@
 // These tests run the real main on a simulated machine.
 import server/scenarios { CommandResult, run_command }
+import ./control { Outcome, Setting, Trial, Valve }
+import ./process { Process }
 import ./samples { StepTest, to_csv }
+import ./textbook
 
 fn with_tool(scene: fn()) { scenarios.run(main, autostart: false, scene) }
 
@@ -8,10 +11,81 @@ fn refusal(exit_code: u8, message: Str) -> CommandResult {
   CommandResult { exit_code, stderr: "looptune: {message}\n" }
 }
 
-test "a recording is fitted" with scenarios {
+// Returns the words of the first line that has `label` in it, or of a line further down.
+fn words_at(report: Str, label: Str, lines_down: Size = 0) -> List<Text> {
+  lines = report.lines()
+  at = lines.find_where(line => line.contains(label)) else panic("no {label} in {report}")
+  lines[at + lines_down].words().map(word => "{word}")
+}
+
+fn number(word: Str) -> F64 {
+  word.trim_chars(ascii_set("(%")).to_float() else panic("{word}?")
+}
+
+// Does what a doubter would: reads each setting off the report, and simulates it by the textbook.
+fn expect_report_holds(report: Str, processes: [Process], trial: Trial) {
+  for i in 0..3 {
+    [_, gain, integral_time, derivative_time] =
+      words_at(report, "integral time", 1 + i) else panic("a setting has three numbers")
+    setting = Setting {
+      gain: number(gain),
+      integral_time: number(integral_time),
+      derivative_time: number(derivative_time),
+    }
+
+    outcomes = processes.map(process => textbook.simulate(process, trial, setting))
+    expect outcomes.all(outcome => outcome.overshoot <= trial.overshoot_limit)
+
+    interval = processes[0].interval
+    expect_row(words_at(report, "valve travel", 1 + 2 * i), outcomes[..1], interval)
+    expect_row(words_at(report, "valve travel", 2 + 2 * i), outcomes, interval)
+  }
+}
+
+fn expect_row(words: [Text], outcomes: [Outcome], interval: F64) {
+  [overshoot, seconds, _, samples, _, travel] = words.last_items(6) else panic("a row is short")
+  expect number(overshoot).is_near(outcomes.map(one => one.overshoot).max() else 0.0, 0.051)
+  expect number(samples) == F64(outcomes.map(one => one.settling).max() else 0)
+  expect number(seconds) == number(samples) * interval
+  expect number(travel).is_near(outcomes.map(one => one.travel).max() else 0.0, 0.051)
+}
+
+fn eight_variants(gains: [F64], lags: [F64], delays: [Size], interval: F64) -> List<Process> {
+  List.filled_by(8, i => {
+    Process { gain: gains[i / 4], lag: lags[i / 2 % 2], delay: delays[i % 2], interval }
+  })
+}
+
+test "the report's numbers are those of the textbook's simulation" with scenarios {
+  set_time_limit(120s)
   with_tool(() => {
-    expect run_command("-", input: to_csv(StepTest {}.record()))
-      == CommandResult { stdout: "gain 1.5, lag 20 s, delay 5 samples\n" }
+    result = run_command("-", input: to_csv(StepTest { interval: 2.0 }.record()))
+    expect result.exit_code == 0 and result.stderr == ""
+    expect result.stdout.starts_with("""
+      Model     gain 1.5 degrees/%, lag 40 s, delay 10 s (5 samples)
+      Variants  7, up to gain 1.8 degrees/%, lag 48 s, delay 12 s (6 samples)
+      Trial     a setpoint change of 15 degrees, for 456 samples of 2 s
+      """)
+    expect result.stdout.contains("Use reverse action")
+
+    trial = Trial {
+      valve: Valve { start: 40.0, low: 0.0, high: 100.0, stiction: 0.5 },
+      step: 15.0,
+      noise: List.filled(456, 0.0),
+      band: 5.0,
+      deadline: 228,
+      overshoot_limit: 10.0,
+    }
+
+    expect_report_holds(result.stdout, eight_variants([1.5, 1.8], [40.0, 48.0], [5, 6], 2.0), trial)
+  })
+}
+
+test "a valve that cools needs direct action" with scenarios {
+  set_time_limit(120s)
+  with_tool(() => {
+    result = run_command("-", input: to_csv(StepTest { gain: -2.0, lag: 4.0, delay: 1.0 }.record()))
+    expect result.stdout.contains("Use direct action")
   })
 }
 

@@ -9,7 +9,7 @@ pub type Style = gentle | balanced | fast
 pub data Recommendation { style: Style, setting: Setting, outcomes: List<Outcome> }
 
 // `passed` counts the settings that the trial accepted on every process.
-pub data Advice { passed: Size, recommendations: List<Recommendation> }
+pub data Advice { tried: Size, passed: Size, recommendations: List<Recommendation> }
 
 // A setting that has passed so far, with its longest settling time and its most travel.
 type Contender { setting: Setting, settling: Size, travel: F64 }
@@ -34,7 +34,7 @@ pub fn advise(processes: [Process], trial: Trial, settings: [Setting]) -> Advice
     recommendations.push(confirm(style, chosen.setting, processes, trial))
   }
 
-  Advice { passed: contenders.size, recommendations }
+  Advice { tried: settings.size, passed: contenders.size, recommendations }
 }
 
 // Each sweep only runs the settings that passed the ones before it. The last process is the

@@ -1,4 +1,4 @@
-// looptune FILE
+// looptune [OPTIONS] FILE
 //
 // Fits a process model to a recorded step test, and recommends PID settings for it.
 import cli
@@ -6,40 +6,66 @@ import csv
 import io
 import system
 import ./plan
-import ./recording
+import ./recording { Percent, max_degrees }
 import ./report
 import ./response
 import ./tuning
 
+type Band = F64 where 0.0 < it < 100.0, "has to be between 0 and 100"
+type Noise = F64 where 0.0 <= it <= max_degrees, "has to be from 0 to 1000000"
+
+type Step = F64
+  where 1e-6 <= it <= max_degrees or -max_degrees <= it <= -1e-6,
+    "has to be from 0.000001 to 1000000, up or down"
+
 // Recommends PID settings from a recorded step test.
 data Options {
-  file: cli.FileOrDash,  // CSV with the columns time (s), valve (%) and temperature
-}
+  file: cli.FileOrDash,       // CSV with the columns time (s), valve (%) and temperature
+  overshoot: Percent = 10.0,  // the overshoot limit, as a share of the setpoint change
+  band: Band = 5.0,           // how close counts as settled, as a share of the setpoint change
+  margin: Percent = 20.0,     // how much slower and stronger the variants are
+  stiction: Percent = 0.5,    // how far the output has to move before the valve does
+  low: Percent = 0.0,         // the controller's lowest output
+  high: Percent = 100.0,      // the controller's highest output
+  step: Step?,                // the setpoint change, if not the change that was recorded
+  noise: Noise?,              // the sensor's standard deviation, if not the recording's
+} where low < high, "--min-output has to be below --max-output"
 
-Options is cli.Cli { file as "FILE" }
+Options is cli.Cli {
+  file as "FILE",
+  overshoot as "--overshoot PERCENT",
+  band as "--band PERCENT",
+  margin as "--margin PERCENT",
+  stiction as "--stiction PERCENT",
+  low as "--min-output PERCENT",
+  high as "--max-output PERCENT",
+  step as "--step DEGREES",
+  noise as "--noise DEGREES"
+}
 
 const no_answer: u8 = 1
 const bad_input: u8 = 2
 
 type NothingPassed {}
 
-const nothing_passed = "no setting passed on the model and all of its variants"
+const nothing_passed =
+  "no setting passed. A larger --step, --band or --overshoot may let some through"
 
 fn run(options: Options) {
   bytes = io.reader_or_stdin(options.file.path()).read_all()
   text = bytes.utf8_lossy()  // Only the ignored columns can hold more than ASCII.
   found = response.identify(recording.parse(text))
   conditions = plan.Conditions {
-    overshoot_limit: 10.0,
-    band: 5.0,
-    low: 0.0,
-    high: 100.0,
-    stiction: 0.5,
-    step: none,
-    noise: none,
+    overshoot_limit: options.overshoot,
+    band: options.band,
+    low: options.low,
+    high: options.high,
+    stiction: options.stiction,
+    step: options.step,
+    noise: options.noise,
   }
 
-  processes = plan.variants(found.process, 20.0)
+  processes = plan.variants(found.process, options.margin)
   trial = plan.trial(found, conditions, processes)
   advice = tuning.advise(processes, trial, plan.grid(found.process)) else {
     io.write_stdout(report.summary(processes, trial))

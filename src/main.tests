@@ -81,6 +81,94 @@ test "the report's numbers are those of the textbook's simulation" with scenario
   })
 }
 
+test "every option reaches the simulation" with scenarios {
+  set_time_limit(120s)
+  with_tool(() => {
+    options = "--overshoot 3 --band 2 --margin 50 --stiction 0.1 --step -9 --noise 0"
+      + " --min-output 32 --max-output 70"
+    recording = StepTest { lag: 8.0, delay: 2.0, moves: [(20, -10.0)] }.record()
+    result = run_command("{options} -", input: to_csv(recording))
+    expect result.stdout.contains("overshoot by at most 3%, and stay within 2% from sample 120")
+
+    trial = Trial {
+      valve: Valve { start: 40.0, low: 32.0, high: 70.0, stiction: 0.1 },
+      step: -9.0,
+      noise: List.filled(240, 0.0),
+      band: 2.0,
+      deadline: 120,
+      overshoot_limit: 3.0,
+    }
+
+    expect_report_holds(result.stdout, eight_variants([1.5, 2.25], [8.0, 12.0], [2, 3], 1.0), trial)
+  })
+}
+
+test "the noise is the recording's, unless it's given" with scenarios {
+  set_time_limit(120s)
+  with_tool(() => {
+    input = to_csv(StepTest { lag: 4.0, delay: 1.0, noise: 0.1 }.record())
+    expect number(words_at(run_command("-", input: input).stdout, "Sensor")[3]).is_near(0.1, 0.02)
+    expect run_command("--noise 0.03 -", input: input).stdout.contains("noise of 0.03 degrees")
+  })
+}
+
+test "with no margin, only the model is tested" with scenarios {
+  with_tool(() => {
+    report = run_command("--margin 0 -", input: to_csv(StepTest { lag: 4.0 }.record())).stdout
+    expect report.contains("Variants  none\n") and report.count("on the model") == 3
+    expect not report.contains("at worst")
+  })
+}
+
+test "styles that come out the same are pointed out" with scenarios {
+  with_tool(() => {
+    input = to_csv(StepTest { lag: 4.0 }.record())
+    expect run_command("--margin 0 --band 99.99 -", input: input).stdout
+      .contains("The gentle and balanced settings are the same")
+    expect not run_command("--margin 0 -", input: input).stdout.contains("are the same")
+  })
+}
+
+test "if no setting passes, the model is shown and the exit code is 1" with scenarios {
+  with_tool(() => {
+    result = run_command("--stiction 100 -", input: to_csv(StepTest { lag: 4.0 }.record()))
+    expect result.exit_code == 1 and result.stderr.starts_with("looptune: no setting passed")
+    expect result.stdout.starts_with("Model") and not result.stdout.contains("gentle")
+  })
+}
+
+test "an option that's out of range exits with 2" with scenarios {
+  with_tool(() => {
+    option = each(
+      "--overshoot -1",
+      "--band 0",
+      "--band 100",
+      "--margin 101",
+      "--stiction -0.1",
+      "--step 0",
+      "--step nan",
+      "--noise -1",
+      "--noise inf",
+      "--max-output 101",
+      "--min-output 100",
+    )
+
+    result = run_command("{option} -", input: to_csv(StepTest {}.record()))
+    expect result.exit_code == 2 and result.stdout == ""
+    expect result.stderr.starts_with("looptune: {option.cut(' ').0}")
+  })
+}
+
+test "output limits that don't suit the recording exit with 2" with scenarios {
+  with_tool(() => {
+    input = to_csv(StepTest {}.record())
+    expect run_command("--min-output 45 -", input: input)
+      == refusal(2, "the valve starts at 40%, outside the output limits")
+    expect run_command("--max-output 45 -", input: input)
+      == refusal(2, "the setpoint needs the valve at 50.0%, outside the output limits")
+  })
+}
+
 test "a valve that cools needs direct action" with scenarios {
   set_time_limit(120s)
   with_tool(() => {

@@ -2,7 +2,7 @@
 import csv
 
 // Far beyond any sensor, and small enough that sums of squares stay finite.
-const max_degrees = 1e6
+pub const max_degrees = 1e6
 
 pub type Percent = F64 where 0.0 <= it <= 100.0, "has to be from 0 to 100"
 pub type Interval = F64 where 1e-6 <= it <= 1e6

@@ -129,6 +129,15 @@ test "styles that come out the same are pointed out" with scenarios {
   })
 }
 
+test "a valve that's too sticky for the step gets a warning" with scenarios {
+  with_tool(() => {
+    input = to_csv(StepTest { lag: 4.0 }.record())
+    expect run_command("--margin 0 --step 5 -", input: input).stdout
+      .contains("One slip of the valve can move the temperature by 15.0% of the change")
+    expect not run_command("--margin 0 --step 8 -", input: input).stdout.contains("Warning")
+  })
+}
+
 test "if no setting passes, the model is shown and the exit code is 1" with scenarios {
   with_tool(() => {
     result = run_command("--stiction 100 -", input: to_csv(StepTest { lag: 4.0 }.record()))

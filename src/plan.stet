@@ -78,7 +78,7 @@ pub fn grid(fitted: Process) -> List<Setting> {
   settings
 }
 
-pub fn noise_level(response: Response, conditions: Conditions) -> F64 {
+fn noise_level(response: Response, conditions: Conditions) -> F64 {
   conditions.noise else response.noise
 }
 
@@ -108,10 +108,7 @@ pub fn trial(response: Response, conditions: Conditions, processes: [Process]) -
 
   // A loop that settles at the very end of a run may just be passing through the band. And if one
   // slip of the valve could break the limit, a setting mustn't pass by being stuck until the end.
-  may_slip_too_far = processes.any(process => {
-    100.0 * (process.gain * stiction / step).abs() > overshoot_limit
-  })
-
+  may_slip_too_far = largest_slip(processes, stiction, step) > overshoot_limit
   samples = deadline * if may_slip_too_far { 16 } else { 2 }
   noise = white_noise(samples, noise_level(response, conditions))
   Trial {
@@ -122,6 +119,12 @@ pub fn trial(response: Response, conditions: Conditions, processes: [Process]) -
     deadline,
     overshoot_limit,
   }
+}
+
+// How far the valve's smallest move takes the temperature, in percent of the step.
+pub fn largest_slip(processes: [Process], stiction: F64, step: F64) -> F64 {
+  processes.map(process => 100.0 * (process.gain * stiction / step).abs()).max()
+    else panic("the fitted process is tested")
 }
 
 // A short run's draws can be a tenth quieter than they should be, so they're scaled to the level.

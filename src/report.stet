@@ -2,6 +2,7 @@
 import unicode
 import ./control { Outcome, Trial }
 import ./numbers { rms, significant }
+import ./plan
 import ./process { Process }
 import ./tuning { Advice, Recommendation }
 
@@ -40,6 +41,18 @@ pub fn summary(processes: [Process], trial: Trial) -> Text {
     Sensor    noise of {tidy(rms(trial.noise))} degrees
     Valve     starts at {valve.start}%, limits {valve.low}% to {valve.high}%, stiction {valve.stiction}%
     To pass   overshoot by at most {trial.overshoot_limit}%, and stay within {trial.band}% from sample {trial.deadline}
+    {slip_warning(processes, trial)}
+    """
+}
+
+// Then the settings that pass are mostly ones that amplify the noise, and so shake the valve loose.
+fn slip_warning(processes: [Process], trial: Trial) -> Text {
+  slip = plan.largest_slip(processes, trial.valve.stiction, trial.step)
+  if slip <= trial.overshoot_limit { return "" }
+
+  """
+    Warning   One slip of the valve can move the temperature by {slip.to_fixed(1)}% of the change, which is
+              over the limit. A setting may pass only by keeping the valve moving, so check its travel.
 
     """
 }

@@ -18,6 +18,18 @@ expect_text() {
   grep -qF -- "$2" "$1" || { echo "expected '$2' in $1, but got: $(cat "$1")"; exit 1; }
 }
 
+oven="$(dirname "$0")/../examples/oven.csv"
+expect_exit 0 "$PROGRAM" "$oven"
+expect_text out 'gain 1.807 degrees/%, lag 113.5 s, delay 30 s'
+
+# The same recording always gets the same advice, however the cores share the work.
+mv out first
+expect_exit 0 "$PROGRAM" - < "$oven"
+cmp first out
+
+expect_exit 1 "$PROGRAM" --stiction 3 --step 5 "$oven"
+expect_text err 'no setting passed'
+
 printf 'time,valve,temperature\n0,40,20\n2,50,21\n' > in
 expect_exit 1 "$PROGRAM" in
 expect_text err 'no clear response'

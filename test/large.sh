@@ -1,0 +1,68 @@
+#!/bin/sh
+# Runs the built program, $PROGRAM, on 28 hours of samples, and checks each row of its report against
+# a plain simulation in awk.
+set -eu
+
+awk 'BEGIN {
+  print "time,valve,temperature"
+  for (k = 0; k < 100000; k++) {
+    rise = k > 11000 ? 15 * (1 - exp(-(k - 11000) / 8000)) : 0
+    printf "%d,%d,%.6f\n", k, (k < 10000 ? 40 : 50), 60 + rise
+  }
+}' > recording.csv
+
+"$PROGRAM" --noise 0 recording.csv > report
+cat report
+grep -qF 'Model     gain 1.5 degrees/%, lag 8000 s, delay 1000 s' report
+
+awk '
+  # Sets `overshoot` and `settling`, for a step of 15 degrees and the current style.
+  function simulate(gain, lag, delay,    k, y, last, slope, sum, error, wanted, output, position) {
+    overshoot = settling = 0
+    position = 40
+    for (k = 0; k < samples; k++) {
+      error = 15 - y
+      if (-error / 0.15 > overshoot) overshoot = -error / 0.15
+      if (error > 0.75 || error < -0.75) settling = k + 1
+      slope = (td[style] / 10 * slope + y - last) / (td[style] / 10 + 1)
+      last = y
+      wanted = 40 + kc[style] * (error + (sum + error) / ti[style] - td[style] * slope)
+      output = wanted < 0 ? 0 : wanted > 100 ? 100 : wanted
+      if (output == wanted) sum += error
+      if (output - position > 0.5 || position - output > 0.5) position = output
+      history[k] = position - 40
+      y += (1 - exp(-1 / lag)) * (gain * (k < delay ? 0 : history[k - delay]) - y)
+    }
+
+    if (overshoot > 10) complain("overshoots by " overshoot)
+  }
+
+  function complain(what) { print style " " what; failed = 1 }
+
+  function expect_settling(expected,    shown) {
+    shown = $(NF - 2)
+    gsub(/[(,]/, "", shown)
+    if (shown + 0 != expected) complain("settles in " expected " samples, not " shown)
+    rows++
+  }
+
+  /^Trial/ { samples = $9 }
+  /^(gentle|balanced|fast) +[0-9]/ { kc[$1] = $2; ti[$1] = $3; td[$1] = $4 }
+  /^(gentle|balanced|fast) +on the model/ {
+    style = $1
+    simulate(1.5, 8000, 1000)
+    expect_settling(settling)
+  }
+
+  /at worst/ {
+    longest = 0
+    for (i = 0; i < 8; i++) {
+      simulate(i % 2 ? 1.8 : 1.5, i % 4 >= 2 ? 9600 : 8000, i >= 4 ? 1200 : 1000)
+      if (settling > longest) longest = settling
+    }
+
+    expect_settling(longest)
+  }
+
+  END { exit failed || rows != 6 }
+' report

@@ -72,6 +72,7 @@ pub fn simulate(process: Process, trial: Trial, setting: Setting) -> Outcome {
   var progress = 0.0, filtered = 0.0, integral = valve.start, position = valve.start
   var peak = 1.0, settling: Size = 0, travel = 0.0, positions = List<F64>()
   for sample, noise in trial.noise {
+    // This is the rule that the valve never leaves the output limits. No other proof needs it.
     invariant valve.low <= position <= valve.high
 
     if progress > peak { peak = progress }

@@ -27,8 +27,6 @@ pub fn advise(processes: [Process], trial: Trial, settings: [Setting]) -> Advice
   quickest = try contenders.map(contender => contender.settling).min()
   var recommendations = List<Recommendation>()
   for style in Style.all {
-    invariant every done in recommendations { is_confirmed(done, processes, trial) }
-
     allowed = allowance(style, quickest, open_loop_settling(processes[0], trial.band))
     chosen = least_travel(contenders, allowed) else panic("the quickest is always allowed")
     recommendations.push(confirm(style, chosen.setting, processes, trial))

@@ -62,7 +62,7 @@ fn Valve.limit(self, wanted: F64) -> F64 {
   if raised < @high { raised } else { @high }
 }
 
-// src/sweep.stet does the same arithmetic in the same order, and has to change with this.
+// src/stepping.stet does the same arithmetic in the same order, and has to change with this.
 pub fn simulate(process: Process, trial: Trial, setting: Setting) -> Outcome {
   valve = trial.valve
   terms = setting.terms(process, trial.step)

@@ -7,8 +7,8 @@ import parallel
 import ./numbers { geometric, significant }
 import ./process { Process, approach_rate }
 import ./recording { Recording }
+import ./rows { lanes }
 
-const lanes = 16
 const shortest_lag = 0.05  // In samples. Any shorter lag gives the same readings.
 const lag_rounds = 7       // Each narrows the range 7.5 times, which leaves six digits or so.
 const delays_per_round = 8

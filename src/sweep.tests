@@ -1,10 +1,15 @@
 import random
+import ./samples { uniform }
 import ./textbook
 
-fn plain_screen(process: Process, trial: Trial, settings: [Setting]) -> List<Outcome?> {
+fn score_of(outcome: control.Outcome) -> Score {
+  Score { settling: outcome.settling, travel: outcome.travel }
+}
+
+fn plain_screen(process: Process, trial: Trial, settings: [Setting]) -> List<Score?> {
   settings.map(setting => {
     outcome = control.simulate(process, trial, setting)
-    if trial.accepts(outcome) { outcome } else { none }
+    if trial.accepts(outcome) { score_of(outcome) } else { none }
   })
 }
 
@@ -17,6 +22,59 @@ test "every lane matches the plain simulation to the bit" (seed: Int, is_bold: B
   })
 
   expect screen(process, trial, settings) == plain_screen(process, trial, settings)
+}
+
+// A slower loop, whose run has many stretches and laps of the ring.
+fn any_long_loop(edit rng: random.Rng) -> (Process, Trial) {
+  (short, trial) = textbook.any_loop(edit rng)
+  delay = rng.choice([0, 3, 4, 30, 126, 127, 128, 260]) else panic("it isn't empty")
+  lag = uniform(edit rng, 2.0, 150.0)
+  deadline = 6 * (lag.to_int() else panic("it's small")) + 8 * delay + 100
+  level = trial.noise[0] * uniform(edit rng, 0.0, 1.0)
+  noise = List.filled_by(deadline + 300 + rng.below(500), _ => level * rng.normal())
+  (Process { ..short, lag: lag * short.interval, delay }, Trial { ..trial, noise, deadline })
+}
+
+fn any_settings(edit rng: random.Rng, process: Process) -> List<Setting> {
+  List.filled_by(1 + rng.below(lanes + 4), _ => textbook.any_setting(edit rng, process, 1.2))
+}
+
+test "long runs match the plain simulation to the bit" (seed: Int) {
+  var rng = random.new(seed)
+  (process, trial) = any_long_loop(edit rng)
+  settings = any_settings(edit rng, process)
+  expect screen(process, trial, settings) == plain_screen(process, trial, settings)
+}
+
+test "so do runs that only reach a limit after they've settled" (seed: Int) {
+  var rng = random.new(seed)
+  var (process, trial) = any_long_loop(edit rng)
+  settled = trial.valve.start + trial.step / process.gain
+  room = uniform(edit rng, 0.5, 8.0)
+  trial.valve = control.Valve {
+    ..trial.valve,
+    low: min(trial.valve.start, settled - room),
+    high: max(trial.valve.start, settled + room),
+  }
+
+  // The sensor reads wrong for a while.
+  fault = trial.step * uniform(edit rng, -0.1, 0.1)
+  for edit error in trial.noise[trial.deadline..][..rng.below(300)] { error += fault }
+  settings = any_settings(edit rng, process)
+  expect screen(process, trial, settings) == plain_screen(process, trial, settings)
+}
+
+// A limit or a band that's only just broken is broken between the samples that a rough range sees.
+test "a single sample over the limit or outside the band is noticed" (seed: Int) {
+  var rng = random.new(seed)
+  (process, loose) = any_long_loop(edit rng)
+  setting = textbook.any_setting(edit rng, process, 1.5)
+  overshoot = control.simulate(process, loose, setting).overshoot
+  for edge in [overshoot, overshoot * (1.0 - 1e-9)] {
+    for trial in [Trial { ..loose, overshoot_limit: edge }, Trial { ..loose, band: edge }] {
+      expect screen(process, trial, [setting]) == plain_screen(process, trial, [setting])
+    }
+  }
 }
 
 const oven = Process { gain: 2.0, lag: 10.0, delay: 2, interval: 1.0 }
@@ -38,9 +96,9 @@ fn oven_trial() -> Trial {
 test "one good setting among unstable ones runs to the end, in any lane" {
   at = each(0..lanes + 3)
   settings = List.filled_by(lanes + 3, k => if k == at { steady } else { unstable })
-  outcomes = screen(oven, oven_trial(), settings)
-  expect outcomes[at] == control.simulate(oven, oven_trial(), steady)
-  expect outcomes.count(outcome => outcome is not none) == 1
+  scores = screen(oven, oven_trial(), settings)
+  expect scores[at] == score_of(control.simulate(oven, oven_trial(), steady))
+  expect scores.count(score => score is not none) == 1
 }
 
 test "the deadline and the overshoot limit are exact" {
@@ -50,7 +108,7 @@ test "the deadline and the overshoot limit are exact" {
   expect screen(oven, Trial { ..oven_trial(), deadline: outcome.settling - 1 }, [brisk])[0] is none
 
   at_limit = Trial { ..oven_trial(), overshoot_limit: outcome.overshoot }
-  expect screen(oven, at_limit, [brisk])[0] == outcome
+  expect screen(oven, at_limit, [brisk])[0] == score_of(outcome)
   just_under = Trial { ..at_limit, overshoot_limit: outcome.overshoot.nextafter(-1.0) }
   expect screen(oven, just_under, [brisk])[0] is none
 }

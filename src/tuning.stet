@@ -40,14 +40,14 @@ pub fn advise(processes: [Process], trial: Trial, settings: [Setting]) -> Advice
 fn survivors(processes: [Process], trial: Trial, settings: [Setting]) -> List<Contender> {
   var contenders = settings.map(setting => Contender { setting, settling: 0, travel: 0.0 })
   for process in reverse processes {
-    outcomes = sweep.screen(process, trial, contenders.map(contender => contender.setting))
+    scores = sweep.screen(process, trial, contenders.map(contender => contender.setting))
     var passed = List<Contender>()
     for i, contender in contenders {
-      outcome = outcomes[i] else continue
+      score = scores[i] else continue
       passed.push(Contender {
         setting: contender.setting,
-        settling: max(contender.settling, outcome.settling),
-        travel: max(contender.travel, outcome.travel),
+        settling: max(contender.settling, score.settling),
+        travel: max(contender.travel, score.travel),
       })
     }
 

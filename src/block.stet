@@ -1,0 +1,255 @@
+// A block of controllers, one in each SIMD lane, that go through a trial side by side.
+//
+// This file judges the lanes, a stretch of samples at a time, and src/stepping.stet moves them.
+part stepping
+
+import hint
+import masks { Lane16 }
+import ./control { Setting, Trial, Valve, overshoot_at }
+import ./process { Process, approach_rate }
+import ./rows { Row, lanes, larger, smaller }
+
+const stretch = 128
+const glance = 8  // A rough range looks at one sample in this many.
+
+// What's needed to choose among the settings that pass. It's exactly the plain simulation's.
+pub data Score { settling: Size, travel: F64 }
+
+// What all lanes share.
+pub type Course {
+  process: Process,
+  trial: read Trial,
+  noise: [F64],  // the trial's, as a share of the step
+  loudest: F64,  // the furthest that any of it is from 0
+  rate: F64,
+  reach: F64,
+}
+
+pub fn Course.new(process: Process, trial: Trial, noise: [F64]) -> Course {
+  var loudest = 0.0
+  for error in noise { loudest = larger(error.abs(), loudest) }
+  Course {
+    process,
+    trial,
+    noise,
+    loudest,
+    rate: approach_rate(process.lag_in_samples()),
+    reach: process.gain / trial.step,
+  }
+}
+
+// Each lane's `control.Terms`.
+type Gains { proportional: Row, integral: Row, derivative: Row, smoothing: Row }
+
+// The delay comes after the lag here, and before it in the plain simulation, which makes no
+// difference. So `heading` is the progress that will be seen once the delay is over.
+type State { filtered: Row, integral: Row, position: Row, travel: Row, heading: Row }
+
+type Span { low: Row, high: Row }
+
+pub type Block {
+  gains: Gains,
+  state: State,
+  elapsed: Size = 0,
+
+  // A ring of the progress at each sample, with sample `elapsed` at `slot`. It has room for a
+  // stretch as well as the delay, so a stretch never overwrites what it started from, and can be
+  // run again.
+  progress: List<Row>,
+  slot: Size = 0,
+
+  // The most that `heading` has moved in a sample, in this lap of the ring and in the one before.
+  pace: Row = [0.0; lanes],
+  pace_before: Row = [0.0; lanes],
+
+  settling: Row = [0.0; lanes],  // Floats keep every row the same width, and are exact up to 2^53.
+  passing: u16,                  // A bit for each lane that the trial accepts so far.
+  needs_limits: Bool = true,     // Whether the last stretch may have reached an output limit.
+}
+
+pub fn Block.new(course: Course, settings: [Setting]) -> Block {
+  require 1 <= settings.size <= lanes
+
+  zeros = [0.0; lanes]
+  var gains = Gains { proportional: zeros, integral: zeros, derivative: zeros, smoothing: zeros }
+  for k, setting in settings {
+    terms = setting.terms(course.process, course.trial.step)
+    gains.proportional[k] = terms.proportional
+    gains.integral[k] = terms.integral
+    gains.derivative[k] = terms.derivative
+    gains.smoothing[k] = terms.smoothing
+  }
+
+  start = [course.trial.valve.start; lanes]
+  Block {
+    gains,
+    state: State {
+      filtered: zeros,
+      integral: start,
+      position: start,
+      travel: zeros,
+      heading: zeros,
+    },
+    progress: List.filled((course.process.delay + 1).round_up(stretch) + stretch, zeros),
+    passing: masks.bitmask_x16(k => k < settings.size),
+  }
+}
+
+// Returns none if the trial doesn't accept what the lane has done so far.
+pub fn Block.score(self, lane: Size) -> Score? {
+  require lane < lanes
+
+  if (@passing >> lane) & 1 == 0 { return none }
+  Score {
+    settling: @settling[lane].to_int(0, @elapsed) else panic("it's a count of samples"),
+    travel: @state.travel[lane],
+  }
+}
+
+// Runs to the end of the noise, or until every lane has failed. Overshoot and settling only grow,
+// so a lane that has failed stays failed.
+pub simd fn Block.run(edit self, course: Course) {
+  while @elapsed < course.noise.size and @passing != 0 {
+    noise = course.noise[@elapsed..min(@elapsed + stretch, course.noise.size)]
+    range = @advance(course, noise)
+    @judge(course.trial, range, noise.size)
+    @elapsed += noise.size
+    @slot += stretch
+    if @slot == @progress.size { (@slot, @pace_before, @pace) = (0, @pace, [0.0; lanes]) }
+  }
+}
+
+// Runs a stretch, and returns a range of each lane's progress in it that's close enough to judge
+// by.
+//
+// Most stretches stay well clear of the output limits. So this tries one without them, and runs it
+// again if they could have mattered. With a very short delay, an output beyond a limit could spoil
+// the very sample that the rough range looks at.
+inline fn Block.advance(edit self, course: Course, noise: [F64]) -> Span {
+  before = @state
+  if not @needs_limits and noise.size == stretch and course.process.delay >= glance / 2 {
+    @step_freely(course, noise)
+    @note_pace(course, before)
+    rough = @rough_range()
+    if @is_decisive(course.trial, rough) and @is_clear_of_limits(course, before, rough) {
+      return rough
+    }
+
+    exact = range_of(@latest(stretch), 1)
+    if @is_clear_of_limits(course, before, exact) { return exact }
+    @state = copy before
+  }
+
+  @step_within_limits(course, noise)
+  @note_pace(course, before)
+  exact = range_of(@latest(noise.size), 1)
+  @needs_limits = not @is_clear_of_limits(course, before, exact)
+  exact
+}
+
+// The progress at each sample of the stretch that starts at `elapsed`.
+inline fn Block.latest(self, samples: Size) -> [Row] { @progress[@slot..@slot + samples] }
+
+inline fn Block.holds_where_passing(self, holds: fn(Lane16) -> Bool) -> Bool {
+  @passing & ~masks.bitmask_x16(holds) == 0
+}
+
+inline fn range_of(samples: [Row], spacing: Size) -> Span {
+  var low = [F64.infinity(); lanes], high = [-F64.infinity(); lanes]
+  for i in 0..samples.size by spacing {
+    for k in 0..lanes {
+      low[k] = smaller(low[k], samples[i][k])
+      high[k] = larger(high[k], samples[i][k])
+    }
+  }
+
+  Span { low, high }
+}
+
+// Each bound from here on has a small factor or term that's far more than rounding could amount to.
+
+// In a sample, the process covers a share of the way to where the valve is taking it. That way
+// can't grow by more than the valve's travel, nor be longer than the valve's whole range.
+inline fn Block.note_pace(edit self, course: Course, before: State) {
+  Valve { start, low, high, .. } = course.trial.valve
+  reach = course.reach.abs()
+  for k in 0..lanes {
+    way = (course.reach * (before.position[k] - start) - before.heading[k]).abs()
+    moved = 1.000000001 * @state.travel[k] - before.travel[k]
+    @pace[k] = larger(@pace[k], course.rate * smaller(way + reach * moved, reach * (high - low)))
+  }
+}
+
+// Looks at a few samples of a stretch, and allows for how far the others can be from those.
+inline fn Block.rough_range(self) -> Span {
+  var range = range_of(@latest(stretch)[glance / 2..], glance)
+  for k in 0..lanes {
+    doubt = 1.000001 * F64(glance / 2) * larger(@pace[k], @pace_before[k]) + 1e-9
+    range.low[k] -= doubt
+    range.high[k] += doubt
+  }
+
+  range
+}
+
+// Whether a stretch is sure to go the same with the limits or without, in each lane that passes.
+inline fn Block.is_clear_of_limits(self, course: Course, before: State, range: Span) -> Bool {
+  Valve { low, high, .. } = course.trial.valve
+  @holds_where_passing(k => {
+    lowest = range.low[k] - course.loudest
+    highest = range.high[k] + course.loudest
+    error = larger(1.0 - lowest, highest - 1.0)
+    rise = larger(highest, before.filtered[k]) - smaller(lowest, before.filtered[k]) + 1e-9
+    gain = F64(stretch) * @gains.integral[k].abs() + @gains.proportional[k].abs()
+    swing = gain * error + @gains.derivative[k].abs() * rise + 1e-6
+    is_error_exact = (lowest >= 0.5) & (highest <= 2.0)
+    is_error_exact & (before.integral[k] - swing > low) & (before.integral[k] + swing < high)
+  })
+}
+
+// Whether there's nothing to gain by knowing a stretch's range more closely.
+inline fn Block.is_decisive(self, trial: Trial, range: Span) -> Bool {
+  last = @latest(stretch)[stretch - 1]
+  @holds_where_passing(k => {
+    is_within_limit(trial, range.high[k]) & (not may_have_come_in(trial, range, last, k))
+  })
+}
+
+// Brings the settling times, and the lanes that pass, up to the end of the latest stretch.
+inline fn Block.judge(edit self, trial: Trial, range: Span, samples: Size) {
+  last = copy @latest(samples)[samples - 1]
+  var settling = copy @settling, count = F64(@elapsed)
+  if @holds_where_passing(k => not may_have_come_in(trial, range, last, k)) {
+    count += F64(samples)
+    for k in 0..lanes {
+      settling[k] = if is_outside(trial, last[k]) { count } else { settling[k] }
+    }
+  } else {
+    for row in @latest(samples) {
+      count += 1.0
+      for k in 0..lanes {
+        settling[k] = if is_outside(trial, row[k]) { count } else { settling[k] }
+      }
+    }
+  }
+
+  @settling = settling
+  deadline = F64(trial.deadline)
+  @passing &= masks.bitmask_x16(
+    k => is_within_limit(trial, range.high[k]) & (settling[k] <= deadline)
+  )
+}
+
+// Whether a lane ends a stretch inside the band, but may not have been there throughout.
+inline fn may_have_come_in(trial: Trial, range: Span, last: Row, k: Lane16) -> Bool {
+  may_have_been_out = is_outside(trial, range.low[k]) | is_outside(trial, range.high[k])
+  may_have_been_out & (not is_outside(trial, last[k]))
+}
+
+inline fn is_outside(trial: Trial, progress: F64) -> Bool {
+  (1.0 - progress).abs() > trial.band / 100.0
+}
+
+inline fn is_within_limit(trial: Trial, progress: F64) -> Bool {
+  overshoot_at(larger(progress, 1.0)) <= trial.overshoot_limit
+}

@@ -1,0 +1,128 @@
+// Moves a block's lanes through a stretch of samples. Most of the program's time is spent here.
+//
+// Each lane rounds just as `control.simulate` does, so the two agree to the bit. Nothing less would
+// do, because a sticky valve turns the smallest difference into another run altogether.
+//
+// The loops aren't inlined, since each needs all of the registers. They work on copies of the rows,
+// since a record's fields would be stored at every change.
+part of block
+
+simd fn Block.step_within_limits(edit self, course: Course, noise: [F64]) {
+  hint.no_inline()
+
+  var filtered = copy @state.filtered, integral = copy @state.integral
+  var position = copy @state.position, travel = copy @state.travel, heading = copy @state.heading
+  now = @slot
+  edit ring = @progress[..]
+  var later: Size = (now + course.process.delay + 1) % ring.size
+  for i, error in noise {
+    output = @gains.limited_output(course, ring[now + i], error, edit filtered, edit integral)
+    course.move_valve(output, edit position, edit travel)
+    course.respond(position, edit heading, edit ring, edit later)
+  }
+
+  @state = State { filtered, integral, position, travel, heading }
+}
+
+// This is only right in the lanes that turn out to be clear of the limits.
+//
+// A sample is one long chain of arithmetic, more than the processor can look past. So each pass
+// does a third of each of three samples, which a delay of at least one sample allows.
+simd fn Block.step_freely(edit self, course: Course, noise: [F64]) {
+  require noise.size == stretch, course.process.delay > 0, @slot <= @progress.size - stretch
+
+  hint.no_inline()
+
+  var filtered = copy @state.filtered, integral = copy @state.integral
+  var position = copy @state.position, travel = copy @state.travel, heading = copy @state.heading
+  now = @slot
+  edit ring = @progress[..]
+  var later: Size = (now + course.process.delay + 1) % ring.size
+  var output = @gains.free_output(ring[now], noise[0], edit filtered, edit integral)
+  course.move_valve(output, edit position, edit travel)
+  output = @gains.free_output(ring[now + 1], noise[1], edit filtered, edit integral)
+  for i in 2..stretch {
+    course.respond(position, edit heading, edit ring, edit later)
+    course.move_valve(output, edit position, edit travel)
+    output = @gains.free_output(ring[now + i], noise[i], edit filtered, edit integral)
+  }
+
+  course.respond(position, edit heading, edit ring, edit later)
+  course.move_valve(output, edit position, edit travel)
+  course.respond(position, edit heading, edit ring, edit later)
+  @state = State { filtered, integral, position, travel, heading }
+}
+
+inline fn Gains.limited_output(
+  self,
+  course: Course,
+  progress: Row,
+  noise: F64,
+  edit filtered: Row,
+  edit integral: Row,
+) -> Row {
+  Valve { low, high, .. } = course.trial.valve
+  var output = [0.0; lanes]
+  for k in 0..lanes {
+    reading = progress[k] + noise
+    error = 1.0 - reading
+    rise = reading - filtered[k]
+    filtered[k] += @smoothing[k] * rise
+    integrated = integral[k] + @integral[k] * error
+    wanted = integrated + (@proportional[k] * error - @derivative[k] * rise)
+    output[k] = smaller(larger(wanted, low), high)
+    integral[k] = if output[k] == wanted { integrated } else { integral[k] }
+  }
+
+  output
+}
+
+inline fn Gains.free_output(
+  self,
+  progress: Row,
+  noise: F64,
+  edit filtered: Row,
+  edit integral: Row,
+) -> Row {
+  var output = [0.0; lanes]
+  for k in 0..lanes {
+    reading = progress[k] + noise
+    rise = reading - filtered[k]
+    filtered[k] += @smoothing[k] * rise
+    integral[k] += times_error(@integral[k], reading)
+    output[k] = integral[k] + (times_error(@proportional[k], reading) - @derivative[k] * rise)
+  }
+
+  output
+}
+
+// This is `gain * (1 - reading)` in one instruction. It's the same to the bit for a reading from a
+// half to two, since the subtraction is then exact.
+inline fn times_error(gain: F64, reading: F64) -> F64 { (-reading).mul_add(gain, gain) }
+
+inline fn Course.move_valve(self, output: Row, edit position: Row, edit travel: Row) {
+  stiction = @trial.valve.stiction
+  for k in 0..lanes {
+    push = (output[k] - position[k]).abs()
+    position[k] = if push > stiction { output[k] } else { position[k] }
+    travel[k] = if push > stiction { travel[k] + push } else { travel[k] }
+  }
+}
+
+// Moves the process on by a sample, and puts its progress in the ring.
+inline fn Course.respond(
+  self,
+  position: Row,
+  edit heading: Row,
+  edit ring: [Row],
+  edit slot: Size,
+) {
+  start = @trial.valve.start
+  edit progress = ring[slot]
+  for k in 0..lanes {
+    heading[k] += @rate * (@reach * (position[k] - start) - heading[k])
+    progress[k] = heading[k]
+  }
+
+  slot = if slot + 1 == ring.size { 0 } else { slot + 1 }
+}

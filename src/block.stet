@@ -7,7 +7,7 @@ import hint
 import masks { Lane16 }
 import ./control { Setting, Trial, Valve, overshoot_at }
 import ./process { Process, approach_rate }
-import ./rows { Row, lanes, larger, smaller }
+import ./rows { Row, lanes, larger, largest_size, smaller }
 
 const stretch = 128
 const glance = 8  // A rough range looks at one sample in this many.
@@ -19,20 +19,16 @@ pub data Score { settling: Size, travel: F64 }
 pub type Course {
   process: Process,
   trial: read Trial,
-  noise: [F64],  // the trial's, as a share of the step
-  loudest: F64,  // the furthest that any of it is from 0
+  loudest: F64,  // the furthest that any of the noise is from 0
   rate: F64,
   reach: F64,
 }
 
-pub fn Course.new(process: Process, trial: Trial, noise: [F64]) -> Course {
-  var loudest = 0.0
-  for error in noise { loudest = larger(error.abs(), loudest) }
+pub fn Course.new(process: Process, trial: Trial) -> Course {
   Course {
     process,
     trial,
-    noise,
-    loudest,
+    loudest: largest_size(trial.noise),
     rate: approach_rate(process.lag_in_samples()),
     reach: process.gain / trial.step,
   }
@@ -109,8 +105,8 @@ pub fn Block.score(self, lane: Size) -> Score? {
 // Runs to the end of the noise, or until every lane has failed. Overshoot and settling only grow,
 // so a lane that has failed stays failed.
 pub simd fn Block.run(edit self, course: Course) {
-  while @elapsed < course.noise.size and @passing != 0 {
-    noise = course.noise[@elapsed..min(@elapsed + stretch, course.noise.size)]
+  while @elapsed < course.trial.noise.size and @passing != 0 {
+    noise = course.trial.noise[@elapsed..min(@elapsed + stretch, course.trial.noise.size)]
     range = @advance(course, noise)
     @judge(course.trial, range, noise.size)
     @elapsed += noise.size

@@ -21,7 +21,8 @@ pub data Valve { start: F64, low: F64, high: F64, stiction: F64 } where low <= s
 pub data Trial {
   valve: Valve,
   step: F64,             // the change of setpoint, in degrees
-  noise: List<F64>,      // the sensor's error at each sample of the run, in degrees
+  noise: List<F64>,      // the sensor's error at each sample of the run, as a share of the step
+  noise_level: F64,      // its RMS, in degrees
   band: F64,             // how close counts as settled, in percent of the step
   deadline: Size,        // the sample by which the loop has to have settled
   overshoot_limit: F64,  // in percent of the step
@@ -70,7 +71,10 @@ pub fn simulate(process: Process, trial: Trial, setting: Setting) -> Outcome {
   reach = process.gain / trial.step
 
   var progress = 0.0, filtered = 0.0, integral = valve.start, position = valve.start
-  var peak = 1.0, settling: Size = 0, travel = 0.0, positions = List<F64>()
+  var peak = 1.0, settling: Size = 0, travel = 0.0
+
+  // A ring of the positions that are still on their way to the process.
+  var in_transit = List.filled(process.delay + 1, valve.start), slot: Size = 0
   for sample, noise in trial.noise {
     // This is the rule that the valve never leaves the output limits. No other proof needs it.
     invariant valve.low <= position <= valve.high
@@ -79,7 +83,7 @@ pub fn simulate(process: Process, trial: Trial, setting: Setting) -> Outcome {
     if (1.0 - progress).abs() > trial.band / 100.0 { settling = sample + 1 }
 
     // The derivative acts on the reading and not the error, so a new setpoint doesn't kick it.
-    reading = progress + noise / trial.step
+    reading = progress + noise
     error = 1.0 - reading
     rise = reading - filtered
     filtered += terms.smoothing * rise
@@ -95,9 +99,9 @@ pub fn simulate(process: Process, trial: Trial, setting: Setting) -> Outcome {
       travel += push
     }
 
-    positions.push(position)
-    arriving = if sample >= process.delay { positions[sample - process.delay] } else { valve.start }
-    progress += rate * (reach * (arriving - valve.start) - progress)
+    in_transit[slot] = position
+    slot = if slot + 1 == in_transit.size { 0 } else { slot + 1 }
+    progress += rate * (reach * (in_transit[slot] - valve.start) - progress)
   }
 
   Outcome { overshoot: overshoot_at(peak), settling, travel }

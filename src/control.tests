@@ -13,6 +13,7 @@ fn quiet_trial(valve: Valve) -> Trial {
     valve,
     step: 8.0,
     noise: List.filled(40, 0.0),
+    noise_level: 0.0,
     band: 5.0,
     deadline: 20,
     overshoot_limit: 10.0,
@@ -49,7 +50,7 @@ test "a sticky valve waits, and then jumps too far" {
 }
 
 test "noise moves the valve, but isn't counted as overshoot" {
-  trial = Trial { ..quiet_trial(free_valve), noise: List.filled(40, 4.0) }
+  trial = Trial { ..quiet_trial(free_valve), noise: List.filled(40, 0.5), noise_level: 4.0 }
   outcome = simulate(instant, trial, halving)
   expect outcome.overshoot == 0.0 and outcome.travel.is_near(4.0, 1e-6)
 }

@@ -72,6 +72,7 @@ test "the report's numbers are those of the textbook's simulation" with scenario
       valve: Valve { start: 40.0, low: 0.0, high: 100.0, stiction: 0.5 },
       step: 15.0,
       noise: List.filled(456, 0.0),
+      noise_level: 0.0,
       band: 5.0,
       deadline: 228,
       overshoot_limit: 10.0,
@@ -94,6 +95,7 @@ test "every option reaches the simulation" with scenarios {
       valve: Valve { start: 40.0, low: 32.0, high: 70.0, stiction: 0.1 },
       step: -9.0,
       noise: List.filled(240, 0.0),
+      noise_level: 0.0,
       band: 2.0,
       deadline: 120,
       overshoot_limit: 3.0,

@@ -78,10 +78,6 @@ pub fn grid(fitted: Process) -> List<Setting> {
   settings
 }
 
-fn noise_level(response: Response, conditions: Conditions) -> F64 {
-  conditions.noise else response.noise
-}
-
 // Every setting and variant meets the same noise, so that they're compared fairly.
 pub fn trial(response: Response, conditions: Conditions, processes: [Process]) -> Trial {
   claim if succeeds {
@@ -110,11 +106,14 @@ pub fn trial(response: Response, conditions: Conditions, processes: [Process]) -
   // slip of the valve could break the limit, a setting mustn't pass by being stuck until the end.
   may_slip_too_far = largest_slip(processes, stiction, step) > overshoot_limit
   samples = deadline * if may_slip_too_far { 16 } else { 2 }
-  noise = white_noise(samples, noise_level(response, conditions))
+  var noise = white_noise(samples, conditions.noise else response.noise)
+  noise_level = rms(noise)
+  for edit error in noise { error /= step }
   Trial {
     valve: Valve { start, low, high, stiction },
     step,
     noise,
+    noise_level,
     band,
     deadline,
     overshoot_limit,
@@ -130,9 +129,10 @@ pub fn largest_slip(processes: [Process], stiction: F64, step: F64) -> F64 {
 // A short run's draws can be a tenth quieter than they should be, so they're scaled to the level.
 fn white_noise(samples: Size, level: F64) -> List<F64> {
   var rng = random.new(noise_seed)
-  draws = List.filled_by(samples, _ => rng.normal())
+  var draws = List.filled_by(samples, _ => rng.normal())
   scale = level / rms(draws)
-  draws.map(draw => scale * draw)
+  for edit draw in draws { draw *= scale }
+  draws
 }
 
 // Long enough for a gentle setting to settle.

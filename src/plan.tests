@@ -49,16 +49,20 @@ fn trial_under(conditions: Conditions) -> Trial {
   trial(found, conditions, variants(found.process, 20.0))
 }
 
-fn spread(noise: [F64]) -> F64 { (noise.sum(x => x * x) / F64(noise.size)).sqrt() }
+// In degrees.
+fn spread(trial: Trial) -> F64 {
+  (trial.noise.sum(x => x * x) / F64(trial.noise.size)).sqrt() * trial.step.abs()
+}
 
 test "the step and the noise come from the recording, unless they're given" {
   recorded = trial_under(usual)
   measured = response.identify(StepTest { noise: 0.05 }.record()).noise
-  expect recorded.step == 15.0 and spread(recorded.noise).is_near(measured, 1e-9)
+  expect recorded.step == 15.0 and spread(recorded).is_near(measured, 1e-9)
   expect recorded.valve == Valve { start: 40.0, low: 0.0, high: 100.0, stiction: 0.5 }
 
   given = trial_under(Conditions { ..usual, step: -4.0, noise: 1.0 })
-  expect given.step == -4.0 and spread(given.noise).is_near(1.0, 1e-9)
+  expect given.step == -4.0 and spread(given).is_near(1.0, 1e-9)
+  expect given.noise_level.is_near(1.0, 1e-9)
 }
 
 test "the start and the setpoint have to be within the output limits" {

@@ -1,7 +1,7 @@
 // Words the results, with everything that a reader needs to enter a setting in a controller.
 import unicode
 import ./control { Outcome, Trial }
-import ./numbers { rms, significant }
+import ./numbers { significant }
 import ./plan
 import ./process { Process }
 import ./tuning { Advice, Recommendation }
@@ -38,7 +38,7 @@ pub fn summary(processes: [Process], trial: Trial) -> Text {
     Model     {describe(fitted)}
     Variants  {variants}
     Trial     a setpoint change of {trial.step} degrees, for {trial.noise.size} samples of {fitted.interval} s
-    Sensor    noise of {tidy(rms(trial.noise))} degrees
+    Sensor    noise of {tidy(trial.noise_level)} degrees
     Valve     starts at {valve.start}%, limits {valve.low}% to {valve.high}%, stiction {valve.stiction}%
     To pass   overshoot by at most {trial.overshoot_limit}%, and stay within {trial.band}% from sample {trial.deadline}
     {slip_warning(processes, trial)}

@@ -12,3 +12,22 @@ pub inline fn larger(a: F64, b: F64) -> F64 {
 pub inline fn smaller(a: F64, b: F64) -> F64 {
   if a < b { a } else { b }
 }
+
+// How far the furthest of the numbers is from 0.
+pub simd fn largest_size(xs: [F64]) -> F64 {
+  var largest = [0.0; lanes], at: Size = 0
+  while at + lanes <= xs.size {
+    for k in 0..lanes { largest[k] = larger(xs[at + k].abs(), largest[k]) }
+    at += lanes
+  }
+
+  var result = 0.0
+  for x in largest { result = larger(x, result) }
+  for x in xs[at..] { result = larger(x.abs(), result) }
+  result
+}
+
+test "the largest is found wherever it is" {
+  at = each(0..2 * lanes + 3)
+  expect largest_size(List.filled_by(2 * lanes + 3, i => if i == at { -2.0 } else { 1.0 })) == 2.0
+}

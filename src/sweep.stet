@@ -6,8 +6,7 @@ import ./rows { lanes }
 
 // Returns each setting's score, or none if the trial doesn't accept it.
 pub fn screen(process: Process, trial: Trial, settings: [Setting]) -> List<Score?> {
-  noise = trial.noise.map(degrees => degrees / trial.step)
-  course = Course(process, trial, noise)
+  course = Course(process, trial)
   var scores: List<Score?> = List.filled(settings.size, none)
   scores.parallel_chunks(lanes, (first, edit part) => {
     var block = Block(course, settings[first..first + part.size])

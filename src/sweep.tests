@@ -58,7 +58,7 @@ test "so do runs that only reach a limit after they've settled" (seed: Int) {
   }
 
   // The sensor reads wrong for a while.
-  fault = trial.step * uniform(edit rng, -0.1, 0.1)
+  fault = uniform(edit rng, -0.1, 0.1)
   for edit error in trial.noise[trial.deadline..][..rng.below(300)] { error += fault }
   settings = any_settings(edit rng, process)
   expect screen(process, trial, settings) == plain_screen(process, trial, settings)
@@ -87,6 +87,7 @@ fn oven_trial() -> Trial {
     valve,
     step: 20.0,
     noise: List.filled(200, 0.0),
+    noise_level: 0.0,
     band: 5.0,
     deadline: 100,
     overshoot_limit: 10.0,

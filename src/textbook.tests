@@ -15,7 +15,7 @@ pub fn simulate(process: Process, trial: Trial, setting: Setting) -> Outcome {
   var temperatures: List<F64> = [0.0], positions = List.filled(process.delay + 1, valve.start)
   var error_sum = 0.0, slope = 0.0, last_reading = 0.0
   for k, noise in trial.noise {
-    reading = temperatures[k] + noise
+    reading = temperatures[k] + noise * trial.step
     error = trial.step - reading
     slope = (filter * slope + reading - last_reading) / (filter + dt)
     last_reading = reading
@@ -49,7 +49,7 @@ pub fn any_loop(edit rng: random.Rng) -> (Process, Trial) {
   }
 
   step = any_sign(edit rng) * process.gain * uniform(edit rng, 3.0, 20.0)
-  noise = if rng.chance(0.2) { 0.0 } else { step * uniform(edit rng, 0.0, 0.02) }
+  noise = if rng.chance(0.2) { 0.0 } else { uniform(edit rng, 0.0, 0.02) }
   valve = Valve {
     start: 50.0,
     low: uniform(edit rng, 0.0, 35.0),
@@ -61,6 +61,7 @@ pub fn any_loop(edit rng: random.Rng) -> (Process, Trial) {
     valve,
     step,
     noise: List.filled_by(150 + rng.below(150), _ => noise * rng.normal()),
+    noise_level: noise * step.abs(),
     band: uniform(edit rng, 2.0, 10.0),
     deadline: 50 + rng.below(100),
     overshoot_limit: uniform(edit rng, 0.0, 30.0),

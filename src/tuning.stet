@@ -1,4 +1,5 @@
 // Sweeps the settings over every variant, and picks a gentle, a balanced and a fast one.
+import parallel
 import ./control { Outcome, Setting, Trial, simulate }
 import ./process { Process }
 import ./sweep
@@ -96,7 +97,7 @@ pub spec fn is_confirmed(
 fn confirm(style: Style, setting: Setting, processes: [Process], trial: Trial) -> Recommendation {
   claim is_confirmed(result, processes, trial)
 
-  outcomes = processes.map(process => simulate(process, trial, setting))
+  outcomes = parallel.map(processes, process => simulate(process, trial, setting))
   if not outcomes.all(outcome => trial.accepts(outcome)) {
     panic("the sweep and the plain simulation disagree")
   }

@@ -72,7 +72,11 @@ fn set_up(step_test: StepTest, stiction: F64) -> (List<Process>, Trial) {
 // The harm would be a setting that only passed by luck, or because the run ended.
 fn expect_safe_for_longer(processes: [Process], trial: Trial, advice: Advice) {
   var rng = random.new(99)
-  longer = Trial { ..trial, noise: List.filled_by(40 * trial.deadline, _ => 0.05 * rng.normal()) }
+  longer = Trial {
+    ..trial,
+    noise: List.filled_by(40 * trial.deadline, _ => 0.05 * rng.normal() / trial.step),
+  }
+
   for recommendation in advice.recommendations {
     for process in processes {
       expect textbook.simulate(process, longer, recommendation.setting).overshoot <= 10.0
@@ -93,7 +97,7 @@ test "the full grid gives three different settings, which hold up for longer and
 test "a setting doesn't pass by leaving the valve stuck until the run ends" {
   (processes, trial) = set_up(StepTest { lag: 30.0, delay: 30.0, size: 300 }, 1.0)
   var rng = random.new(1)
-  noisy = Trial { ..trial, noise: trial.noise.map(_ => 0.05 * rng.normal()) }
+  noisy = Trial { ..trial, noise: trial.noise.map(_ => 0.05 * rng.normal() / trial.step) }
   lucky = Setting { gain: 0.0709, integral_time: 22.8, derivative_time: 0.0 }
   cut_short = Trial { ..noisy, noise: noisy.noise[..2 * noisy.deadline] }
   expect advise(processes, cut_short, [lucky]) is not none

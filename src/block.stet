@@ -102,10 +102,10 @@ pub fn Block.score(self, lane: Size) -> Score? {
   }
 }
 
-// Runs to the end of the noise, or until every lane has failed. Overshoot and settling only grow,
-// so a lane that has failed stays failed.
-pub simd fn Block.run(edit self, course: Course) {
-  while @elapsed < course.trial.noise.size and @passing != 0 {
+// Runs for at least this many samples in all, unless the noise ends or every lane fails first.
+// Overshoot and settling only grow, so a lane that has failed stays failed.
+pub simd fn Block.run(edit self, course: Course, samples: Size) {
+  while @elapsed < min(samples, course.trial.noise.size) and @passing != 0 {
     noise = course.trial.noise[@elapsed..min(@elapsed + stretch, course.trial.noise.size)]
     range = @advance(course, noise)
     @judge(course.trial, range, noise.size)

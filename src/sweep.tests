@@ -1,16 +1,23 @@
 import random
+import ./plan
 import ./samples { uniform }
 import ./textbook
 
-fn score_of(outcome: control.Outcome) -> Score {
-  Score { settling: outcome.settling, travel: outcome.travel }
+// Runs every setting to the end on every process, one at a time.
+fn plain_survivors(processes: [Process], trial: Trial, settings: [Setting]) -> List<Contender> {
+  settings.filter_map(setting => {
+    outcomes = processes.map(process => control.simulate(process, trial, setting))
+    if not outcomes.all(outcome => trial.accepts(outcome)) { return none }
+    Contender {
+      setting,
+      settling: try outcomes.map(outcome => outcome.settling).max(),
+      travel: try outcomes.map(outcome => outcome.travel).max(),
+    }
+  })
 }
 
-fn plain_screen(process: Process, trial: Trial, settings: [Setting]) -> List<Score?> {
-  settings.map(setting => {
-    outcome = control.simulate(process, trial, setting)
-    if trial.accepts(outcome) { score_of(outcome) } else { none }
-  })
+fn expect_plain(processes: [Process], trial: Trial, settings: [Setting]) {
+  expect survivors(processes, trial, settings) == plain_survivors(processes, trial, settings)
 }
 
 // Bold settings are unstable, so whole blocks of them stop early.
@@ -21,7 +28,7 @@ test "every lane matches the plain simulation to the bit" (seed: Int, is_bold: B
     textbook.any_setting(edit rng, process, if is_bold { 30.0 } else { 2.0 })
   })
 
-  expect screen(process, trial, settings) == plain_screen(process, trial, settings)
+  expect_plain([process], trial, settings)
 }
 
 // A slower loop, whose run has many stretches and laps of the ring.
@@ -43,7 +50,7 @@ test "long runs match the plain simulation to the bit" (seed: Int) {
   var rng = random.new(seed)
   (process, trial) = any_long_loop(edit rng)
   settings = any_settings(edit rng, process)
-  expect screen(process, trial, settings) == plain_screen(process, trial, settings)
+  expect_plain([process], trial, settings)
 }
 
 test "so do runs that only reach a limit after they've settled" (seed: Int) {
@@ -61,7 +68,7 @@ test "so do runs that only reach a limit after they've settled" (seed: Int) {
   fault = uniform(edit rng, -0.1, 0.1)
   for edit error in trial.noise[trial.deadline..][..rng.below(300)] { error += fault }
   settings = any_settings(edit rng, process)
-  expect screen(process, trial, settings) == plain_screen(process, trial, settings)
+  expect_plain([process], trial, settings)
 }
 
 // A limit or a band that's only just broken is broken between the samples that a rough range sees.
@@ -72,7 +79,7 @@ test "a single sample over the limit or outside the band is noticed" (seed: Int)
   overshoot = control.simulate(process, loose, setting).overshoot
   for edge in [overshoot, overshoot * (1.0 - 1e-9)] {
     for trial in [Trial { ..loose, overshoot_limit: edge }, Trial { ..loose, band: edge }] {
-      expect screen(process, trial, [setting]) == plain_screen(process, trial, [setting])
+      expect_plain([process], trial, [setting])
     }
   }
 }
@@ -97,19 +104,29 @@ fn oven_trial() -> Trial {
 test "one good setting among unstable ones runs to the end, in any lane" {
   at = each(0..lanes + 3)
   settings = List.filled_by(lanes + 3, k => if k == at { steady } else { unstable })
-  scores = screen(oven, oven_trial(), settings)
-  expect scores[at] == score_of(control.simulate(oven, oven_trial(), steady))
-  expect scores.count(score => score is not none) == 1
+  outcome = control.simulate(oven, oven_trial(), steady)
+  expect survivors([oven], oven_trial(), settings)
+    == [Contender { setting: steady, settling: outcome.settling, travel: outcome.travel }]
 }
 
 test "the deadline and the overshoot limit are exact" {
   brisk = Setting { ..steady, gain: 1.3 }
   outcome = control.simulate(oven, oven_trial(), brisk)
-  expect screen(oven, Trial { ..oven_trial(), deadline: outcome.settling }, [brisk])[0] is not none
-  expect screen(oven, Trial { ..oven_trial(), deadline: outcome.settling - 1 }, [brisk])[0] is none
+  passed = [Contender { setting: brisk, settling: outcome.settling, travel: outcome.travel }]
+  expect survivors([oven], Trial { ..oven_trial(), deadline: outcome.settling }, [brisk]) == passed
+  expect survivors([oven], Trial { ..oven_trial(), deadline: outcome.settling - 1 }, [brisk]) == []
 
   at_limit = Trial { ..oven_trial(), overshoot_limit: outcome.overshoot }
-  expect screen(oven, at_limit, [brisk])[0] == score_of(outcome)
+  expect survivors([oven], at_limit, [brisk]) == passed
   just_under = Trial { ..at_limit, overshoot_limit: outcome.overshoot.nextafter(-1.0) }
-  expect screen(oven, just_under, [brisk])[0] is none
+  expect survivors([oven], just_under, [brisk]) == []
+}
+
+test "weeding out before a long run changes nothing, with any number of variants" (seed: Int) {
+  var rng = random.new(seed)
+  (process, short) = textbook.any_loop(edit rng)
+  noise = List.filled_by(long_run * short.deadline, i => short.noise[i % short.noise.size])
+  processes = plan.variants(process, 20.0)
+  settings = any_settings(edit rng, process)
+  expect_plain(processes[..1 + rng.below(8)], Trial { ..short, noise }, settings)
 }

@@ -2,7 +2,7 @@
 import parallel
 import ./control { Outcome, Setting, Trial, simulate }
 import ./process { Process }
-import ./sweep
+import ./sweep { Contender, survivors }
 
 pub type Style = gentle | balanced | fast
 
@@ -11,9 +11,6 @@ pub data Recommendation { style: Style, setting: Setting, outcomes: List<Outcome
 
 // `passed` counts the settings that the trial accepted on every process.
 pub data Advice { tried: Size, passed: Size, recommendations: List<Recommendation> }
-
-// A setting that has passed so far, with its longest settling time and its most travel.
-type Contender { setting: Setting, settling: Size, travel: F64 }
 
 // Returns none if no setting passes on every process. The first process is the fitted one.
 pub fn advise(processes: [Process], trial: Trial, settings: [Setting]) -> Advice? {
@@ -34,28 +31,6 @@ pub fn advise(processes: [Process], trial: Trial, settings: [Setting]) -> Advice
   }
 
   Advice { tried: settings.size, passed: contenders.size, recommendations }
-}
-
-// Each sweep only runs the settings that passed the ones before it. The last process is the
-// harshest, so it goes first.
-fn survivors(processes: [Process], trial: Trial, settings: [Setting]) -> List<Contender> {
-  var contenders = settings.map(setting => Contender { setting, settling: 0, travel: 0.0 })
-  for process in reverse processes {
-    scores = sweep.screen(process, trial, contenders.map(contender => contender.setting))
-    var passed = List<Contender>()
-    for i, contender in contenders {
-      score = scores[i] else continue
-      passed.push(Contender {
-        setting: contender.setting,
-        settling: max(contender.settling, score.settling),
-        travel: max(contender.travel, score.travel),
-      })
-    }
-
-    contenders = passed
-  }
-
-  contenders
 }
 
 // About how many samples the process takes if the valve is put in the right place and left there.

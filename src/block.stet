@@ -7,7 +7,7 @@ import hint
 import masks { Lane16 }
 import ./control { Setting, Trial, Valve, overshoot_at }
 import ./process { Process, approach_rate }
-import ./rows { Row, lanes, larger, largest_size, smaller }
+import ./rows { Gains, Row, lanes, larger, largest_size, smaller }
 
 const stretch = 128
 const glance = 8  // A rough range looks at one sample in this many.
@@ -33,9 +33,6 @@ pub fn Course.new(process: Process, trial: Trial) -> Course {
     reach: process.gain / trial.step,
   }
 }
-
-// Each lane's `control.Terms`.
-type Gains { proportional: Row, integral: Row, derivative: Row, smoothing: Row }
 
 // The delay comes after the lag here, and before it in the plain simulation, which makes no
 // difference. So `heading` is the progress that will be seen once the delay is over.
@@ -67,18 +64,9 @@ pub fn Block.new(course: Course, settings: [Setting]) -> Block {
   require 1 <= settings.size <= lanes
 
   zeros = [0.0; lanes]
-  var gains = Gains { proportional: zeros, integral: zeros, derivative: zeros, smoothing: zeros }
-  for k, setting in settings {
-    terms = setting.terms(course.process, course.trial.step)
-    gains.proportional[k] = terms.proportional
-    gains.integral[k] = terms.integral
-    gains.derivative[k] = terms.derivative
-    gains.smoothing[k] = terms.smoothing
-  }
-
   start = [course.trial.valve.start; lanes]
   Block {
-    gains,
+    gains: Gains.of(settings.map(setting => setting.terms(course.process, course.trial.step))),
     state: State {
       filtered: zeros,
       integral: start,

@@ -1,8 +1,28 @@
 // A row has a number for each SIMD lane.
+import ./control { Terms }
 
 pub const lanes = 16
 
 pub type Row = [F64; lanes]
+
+// Each lane's `Terms`.
+pub data Gains { proportional: Row, integral: Row, derivative: Row, smoothing: Row }
+
+// Spare lanes get zeros.
+pub fn Gains.of(terms: [Terms]) -> Gains {
+  require terms.size <= lanes
+
+  zeros = [0.0; lanes]
+  var gains = Gains { proportional: zeros, integral: zeros, derivative: zeros, smoothing: zeros }
+  for k, lane in terms {
+    gains.proportional[k] = lane.proportional
+    gains.integral[k] = lane.integral
+    gains.derivative[k] = lane.derivative
+    gains.smoothing[k] = lane.smoothing
+  }
+
+  gains
+}
 
 // Unlike `max` and `min`, these are one instruction each. They return `b` if either is a NaN.
 pub inline fn larger(a: F64, b: F64) -> F64 {

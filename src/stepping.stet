@@ -16,7 +16,7 @@ simd fn Block.step_within_limits(edit self, course: Course, noise: [F64]) {
   edit ring = @progress[..]
   var later: Size = (now + course.process.delay + 1) % ring.size
   for i, error in noise {
-    output = @gains.limited_output(course, ring[now + i], error, edit filtered, edit integral)
+    output = limited_output(@gains, course, ring[now + i], error, edit filtered, edit integral)
     course.move_valve(output, edit position, edit travel)
     course.respond(position, edit heading, edit ring, edit later)
   }
@@ -38,13 +38,13 @@ simd fn Block.step_freely(edit self, course: Course, noise: [F64]) {
   now = @slot
   edit ring = @progress[..]
   var later: Size = (now + course.process.delay + 1) % ring.size
-  var output = @gains.free_output(ring[now], noise[0], edit filtered, edit integral)
+  var output = free_output(@gains, ring[now], noise[0], edit filtered, edit integral)
   course.move_valve(output, edit position, edit travel)
-  output = @gains.free_output(ring[now + 1], noise[1], edit filtered, edit integral)
+  output = free_output(@gains, ring[now + 1], noise[1], edit filtered, edit integral)
   for i in 2..stretch {
     course.respond(position, edit heading, edit ring, edit later)
     course.move_valve(output, edit position, edit travel)
-    output = @gains.free_output(ring[now + i], noise[i], edit filtered, edit integral)
+    output = free_output(@gains, ring[now + i], noise[i], edit filtered, edit integral)
   }
 
   course.respond(position, edit heading, edit ring, edit later)
@@ -53,8 +53,8 @@ simd fn Block.step_freely(edit self, course: Course, noise: [F64]) {
   @state = State { filtered, integral, position, travel, heading }
 }
 
-inline fn Gains.limited_output(
-  self,
+inline fn limited_output(
+  gains: Gains,
   course: Course,
   progress: Row,
   noise: F64,
@@ -67,9 +67,9 @@ inline fn Gains.limited_output(
     reading = progress[k] + noise
     error = 1.0 - reading
     rise = reading - filtered[k]
-    filtered[k] += @smoothing[k] * rise
-    integrated = integral[k] + @integral[k] * error
-    wanted = integrated + (@proportional[k] * error - @derivative[k] * rise)
+    filtered[k] += gains.smoothing[k] * rise
+    integrated = integral[k] + gains.integral[k] * error
+    wanted = integrated + (gains.proportional[k] * error - gains.derivative[k] * rise)
     output[k] = smaller(larger(wanted, low), high)
     integral[k] = if output[k] == wanted { integrated } else { integral[k] }
   }
@@ -77,8 +77,8 @@ inline fn Gains.limited_output(
   output
 }
 
-inline fn Gains.free_output(
-  self,
+inline fn free_output(
+  gains: Gains,
   progress: Row,
   noise: F64,
   edit filtered: Row,
@@ -88,9 +88,10 @@ inline fn Gains.free_output(
   for k in 0..lanes {
     reading = progress[k] + noise
     rise = reading - filtered[k]
-    filtered[k] += @smoothing[k] * rise
-    integral[k] += times_error(@integral[k], reading)
-    output[k] = integral[k] + (times_error(@proportional[k], reading) - @derivative[k] * rise)
+    filtered[k] += gains.smoothing[k] * rise
+    integral[k] += times_error(gains.integral[k], reading)
+    output[k] =
+      integral[k] + (times_error(gains.proportional[k], reading) - gains.derivative[k] * rise)
   }
 
   output

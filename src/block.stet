@@ -5,18 +5,18 @@ part stepping
 
 import hint
 import masks { Lane16 }
-import ./control { Setting, Trial, Valve, overshoot_at }
+import ./control { Setting, Terms, Trial, Valve, overshoot_at }
 import ./process { Process, approach_rate }
 import ./rows { Gains, Row, lanes, larger, largest_size, smaller }
 
-const stretch = 128
+pub const stretch = 128
 const glance = 8  // A rough range looks at one sample in this many.
 
 // What's needed to choose among the settings that pass. It's exactly the plain simulation's.
 pub data Score { settling: Size, travel: F64 }
 
 // What all lanes share.
-pub type Course {
+pub data Course {
   process: Process,
   trial: read Trial,
   loudest: F64,  // the furthest that any of the noise is from 0
@@ -33,6 +33,8 @@ pub fn Course.new(process: Process, trial: Trial) -> Course {
     reach: process.gain / trial.step,
   }
 }
+
+pub fn Course.terms(self, setting: Setting) -> Terms { setting.terms(@process, @trial.step) }
 
 // The delay comes after the lag here, and before it in the plain simulation, which makes no
 // difference. So `heading` is the progress that will be seen once the delay is over.
@@ -66,7 +68,7 @@ pub fn Block.new(course: Course, settings: [Setting]) -> Block {
   zeros = [0.0; lanes]
   start = [course.trial.valve.start; lanes]
   Block {
-    gains: Gains.of(settings.map(setting => setting.terms(course.process, course.trial.step))),
+    gains: Gains.of(settings.map(setting => course.terms(setting))),
     state: State {
       filtered: zeros,
       integral: start,
@@ -88,6 +90,39 @@ pub fn Block.score(self, lane: Size) -> Score? {
     settling: @settling[lane].to_int(0, @elapsed) else panic("it's a count of samples"),
     travel: @state.travel[lane],
   }
+}
+
+// Where a lane is, between two stretches. All of it is in progress, measured from the setpoint.
+pub data Snapshot {
+  now: F64,       // the progress
+  heading: F64,   // the progress once the delay is over
+  furthest: F64,  // the largest size of the progress until then
+  steepest: F64,  // the most that it moves in a sample until then
+  filtered: F64,  // the filtered reading
+  integral: F64,  // the progress that the integral alone would lead to
+}
+
+pub simd fn Block.snapshots(self, course: Course) -> List<Snapshot> {
+  now = @progress[@slot]
+  var furthest = [0.0; lanes], steepest = [0.0; lanes], last = copy now
+  for i in 0..=course.process.delay {
+    at = @slot + i
+    row = @progress[if at < @progress.size { at } else { at - @progress.size }]
+    for k in 0..lanes {
+      furthest[k] = larger((row[k] - 1.0).abs(), furthest[k])
+      steepest[k] = larger((row[k] - last[k]).abs(), steepest[k])
+      last[k] = row[k]
+    }
+  }
+
+  List.filled_by(lanes, k => Snapshot {
+    now: now[k] - 1.0,
+    heading: @state.heading[k] - 1.0,
+    furthest: furthest[k],
+    steepest: steepest[k],
+    filtered: @state.filtered[k] - 1.0,
+    integral: course.reach * (@state.integral[k] - course.trial.valve.start) - 1.0,
+  })
 }
 
 // Runs for at least this many samples in all, unless the noise ends or every lane fails first.

@@ -13,7 +13,18 @@ pub const stretch = 128
 const glance = 8  // A rough range looks at one sample in this many.
 
 // What's needed to choose among the settings that pass. It's exactly the plain simulation's.
-pub data Score { settling: Size, travel: F64 }
+// A run that ended early isn't whole, and its travel is only what it had come to by then.
+pub data Score { settling: Size, travel: F64, is_whole: Bool }
+
+pub const no_score = Score { settling: 0, travel: 0.0, is_whole: true }
+
+pub fn Score.or_worse(self, other: Score) -> Score {
+  Score {
+    settling: max(@settling, other.settling),
+    travel: max(@travel, other.travel),
+    is_whole: @is_whole and other.is_whole,
+  }
+}
 
 // What all lanes share.
 pub data Course {
@@ -82,13 +93,14 @@ pub fn Block.new(course: Course, settings: [Setting]) -> Block {
 }
 
 // Returns none if the trial doesn't accept what the lane has done so far.
-pub fn Block.score(self, lane: Size) -> Score? {
+pub fn Block.score(self, course: Course, lane: Size) -> Score? {
   require lane < lanes
 
   if (@passing >> lane) & 1 == 0 { return none }
   Score {
     settling: @settling[lane].to_int(0, @elapsed) else panic("it's a count of samples"),
     travel: @state.travel[lane],
+    is_whole: @elapsed == course.trial.noise.size,
   }
 }
 

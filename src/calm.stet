@@ -18,8 +18,8 @@ import ./sensitivity { Plant, Sensitivity }
 // These only affect how many runs end early, and how soon.
 const looks_per_deadline = 4
 const averages_per_lag = 8.0
-const least_spare = 0.1  // of the tolerance. With less, a loop is seldom quiet enough to use it.
-const least_kick = 8.0   // in drifts. Weaker shaking leaves too much bias to be worth measuring.
+const least_spare = 0.1   // of the tolerance. With less, a loop is seldom quiet enough to use it.
+const least_lag = 1000.0  // in samples
 
 // The bias is taken to be at most this many stictions, until it's been measured.
 const most_bias = 1.25
@@ -41,6 +41,9 @@ type Shaking { drift: F64, bias: F64 }
 fn kick_of(terms: Terms) -> Kick {
   (terms.proportional.bits(), terms.derivative.bits(), terms.smoothing.bits())
 }
+
+// A quicker process drifts too much between kicks for the bounds to repay their cost.
+pub fn is_promising(course: Course) -> Bool { course.process.lag_in_samples() >= least_lag }
 
 // The courses are those of one trial.
 pub fn Outlook.new(courses: [Course], settings: [Setting]) -> Outlook {
@@ -77,7 +80,6 @@ fn Outlook.measure_shaking(self, courses: [Course], settings: [Setting]) -> Map<
     for setting in settings {
       terms = course.terms(setting)
       motion = @motion(course, terms) else continue
-      if motion.kick < least_kick * motion.drift { continue }
       Terms { proportional, derivative, smoothing, .. } = terms
       edit shared = dithers.get_or_insert(kick_of(terms), Dither {
         proportional,
@@ -108,7 +110,6 @@ fn Outlook.measure_shaking(self, courses: [Course], settings: [Setting]) -> Map<
 
 // Bounds that hold for as long as the progress is within the tolerance.
 type Motion {
-  kick: F64,      // the noise's part of the output
   drift: F64,     // the slow part's change in a sample
   pace: F64,      // the progress's change in a sample
   rounding: F64,  // more than rounding can add to the valve's offset, the noise or the drift
@@ -149,7 +150,6 @@ fn Outlook.motion(self, course: Course, terms: Terms) -> Motion? {
 
   pace = course.rate * way
   Motion {
-    kick,
     drift: integral_step + (proportional + 2.0 * derivative) * pace + rounding,
     pace,
     rounding,
@@ -216,10 +216,10 @@ fn Outlook.candidate(self, course: Course, index: Size, terms: Terms) -> Candida
   if not (motion.drift / reach <= shaking.drift) { return none }
   if not (shaking.bias <= most_bias * course.trial.valve.stiction) { return none }
 
-  // No loop's sensitivity is much below this, so there would be nothing to spare.
+  // Few loops are less sensitive than this, so there would be nothing to spare.
   scaled = in_progress(course, terms)
   bias = reach * shaking.bias + motion.rounding
-  if bias * 1.3 / (1.0 + scaled.proportional) > @tolerance { return none }
+  if bias * 1.7 / (1.0 + scaled.proportional) > @tolerance { return none }
   Candidate { index, terms: scaled, motion, bias }
 }
 

@@ -3,39 +3,7 @@ import ./block { Block }
 import ./control { Trial, Valve }
 import ./process { Process }
 import ./samples { uniform }
-
-// A finely sampled loop, in which one slip of the valve is about as large as the tolerance.
-pub fn any_shaken_loop(edit rng: random.Rng) -> (Process, Trial) {
-  sign = if rng.chance(0.5) { 1.0 } else { -1.0 }
-  process = Process {
-    gain: sign * uniform(edit rng, 0.5, 3.0),
-    lag: uniform(edit rng, 100.0, 300.0),
-    delay: rng.below(10),
-    interval: 1.0,
-  }
-
-  step = process.gain * if rng.chance(0.5) { 5.0 } else { -5.0 }
-  level = uniform(edit rng, 0.005, 0.03)
-  trial = Trial {
-    valve: Valve { start: 40.0, low: 0.0, high: 100.0, stiction: uniform(edit rng, 0.1, 0.6) },
-    step,
-    noise: List.filled_by(8000, _ => level * rng.normal()),
-    noise_level: level * step.abs(),
-    band: uniform(edit rng, 3.0, 10.0),
-    deadline: 1000,
-    overshoot_limit: uniform(edit rng, 3.0, 15.0),
-  }
-
-  (process, trial)
-}
-
-pub fn any_shaken_setting(edit rng: random.Rng, process: Process) -> Setting {
-  Setting {
-    gain: uniform(edit rng, 1.0, 6.0) / process.gain.abs(),
-    integral_time: process.lag * uniform(edit rng, 0.6, 1.2),
-    derivative_time: if rng.chance(0.5) { 0.0 } else { 0.5 },
-  }
-}
+import ./textbook
 
 // Returns the first sample at which the setting is said to be safe.
 fn safe_from(process: Process, trial: Trial, setting: Setting) -> Size? {
@@ -45,7 +13,7 @@ fn safe_from(process: Process, trial: Trial, setting: Setting) -> Size? {
   var block = Block(course, [setting])
   for periods in 1..trial.noise.size.ceil_div(outlook.period) {
     block.run(course, periods * outlook.period)
-    if block.score(0) is none { break }
+    if block.score(course, 0) is none { break }
     if outlook.is_safe(course, prospect, periods, block.snapshots(course)[0]) {
       return periods * outlook.period
     }
@@ -56,8 +24,8 @@ fn safe_from(process: Process, trial: Trial, setting: Setting) -> Size? {
 
 test "a loop that's said to be safe never leaves the tolerance again" (seed: Int) {
   var rng = random.new(seed)
-  (process, trial) = any_shaken_loop(edit rng)
-  setting = any_shaken_setting(edit rng, process)
+  (process, trial) = textbook.any_shaken_loop(edit rng, uniform(edit rng, 100.0, 300.0))
+  setting = textbook.any_shaken_setting(edit rng, process)
 
   // A slip in the bounds would show at the narrowest tolerance that they accept.
   var narrowed = Trial { ..trial, band: 30.0, overshoot_limit: 30.0 }

@@ -1,5 +1,7 @@
 // The fast simulation: one controller in each SIMD lane, and blocks of lanes on every core.
+import parallel
 import ./block { Block, Course, Score }
+import ./calm { Outlook, Prospect }
 import ./control { Setting, Trial }
 import ./process { Process }
 import ./rows { lanes }
@@ -7,25 +9,50 @@ import ./rows { lanes }
 const probe_count = 3  // The processes that show up most of the settings that fail.
 const long_run = 8     // In deadlines.
 
-// A setting that has passed so far, with its longest settling time and its most travel.
-pub data Contender { setting: Setting, settling: Size, travel: F64 }
+// A setting that has passed so far, with its worst score.
+pub data Contender { setting: Setting, worst: Score }
 
 // Returns the settings that the trial accepts on every process, in the order that they were given.
 // Each sweep only runs those that passed the ones before it.
 pub fn survivors(processes: [Process], trial: Trial, settings: [Setting]) -> List<Contender> {
-  var contenders = settings.map(setting => Contender { setting, settling: 0, travel: 0.0 })
-  ordered = hardest_first(processes)
+  require processes.size > 0
+
+  var contenders = settings.map(setting => Contender { setting, worst: block.no_score })
+  courses = hardest_first(processes).map(process => Course(process, trial))
+  is_long = trial.noise.size >= long_run * trial.deadline
 
   // A lane that has failed idles until its block ends. So before a long run, it pays to weed out
   // the settings that have already failed at the deadline.
-  if trial.noise.size >= long_run * trial.deadline {
-    for process in ordered.first_items(probe_count) {
-      screen(edit contenders, Course(process, trial), trial.deadline + 1)
+  if is_long {
+    for course in courses.first_items(probe_count) {
+      scores = run_for(course, settings_of(contenders), trial.deadline + 1)
+      record(edit contenders, scores.map(score => score.map(_ => block.no_score)))
     }
   }
 
-  for process in ordered {
-    screen(edit contenders, Course(process, trial), trial.noise.size)
+  if is_long and calm.is_promising(courses[0]) {
+    outlook = Outlook(courses, settings_of(contenders))
+    for course in courses {
+      record(edit contenders, run_until_safe(course, outlook, settings_of(contenders)))
+    }
+  } else {
+    for course in courses {
+      record(edit contenders, run_for(course, settings_of(contenders), trial.noise.size))
+    }
+  }
+
+  contenders
+}
+
+// Runs some survivors to the end on every process, so that all of their travel is counted.
+pub fn run_whole(processes: [Process], trial: Trial, settings: [Setting]) -> List<Contender> {
+  var contenders = settings.map(setting => Contender { setting, worst: block.no_score })
+  for scores in parallel.map(
+    processes,
+    process => run_for(Course(process, trial), settings, trial.noise.size),
+  ) {
+    if scores.has(none) { panic("a setting that was shown to be safe has failed") }
+    record(edit contenders, scores)
   }
 
   contenders
@@ -34,7 +61,9 @@ pub fn survivors(processes: [Process], trial: Trial, settings: [Setting]) -> Lis
 // The order only affects the speed. The last process is the harshest, so it goes first. Then come
 // the one that's quickest to oscillate and the one that's slowest to settle.
 fn hardest_first(processes: [Process]) -> List<Process> {
-  harshest = processes.last() else return []
+  require processes.size > 0
+
+  harshest = processes[processes.size - 1]
   others = processes[..processes.size - 1]
   var ordered =
     others.sorted_by(process => -process.gain.abs() * F64(process.delay + 1) / process.lag)
@@ -43,25 +72,71 @@ fn hardest_first(processes: [Process]) -> List<Process> {
   ordered
 }
 
-// Drops the contenders that fail on the course within this many samples, and scores the others.
-fn screen(edit contenders: List<Contender>, course: Course, samples: Size) {
-  var scores: List<Score?> = List.filled(contenders.size, none)
-  scores.parallel_chunks(lanes, (first, edit part) => {
-    var block =
-      Block(course, contenders[first..first + part.size].map(contender => contender.setting))
-    block.run(course, samples)
-    for lane, edit score in part { score = block.score(lane) }
-  })
+fn settings_of(contenders: [Contender]) -> List<Setting> {
+  contenders.map(contender => contender.setting)
+}
 
-  var passed = List<Contender>()
-  for i, contender in contenders {
-    score = scores[i] else continue
-    passed.push(Contender {
-      setting: contender.setting,
-      settling: max(contender.settling, score.settling),
-      travel: max(contender.travel, score.travel),
-    })
+// Drops the contenders that have no score.
+fn record(edit contenders: List<Contender>, scores: [Score?]) {
+  require scores.size == contenders.size
+
+  var kept: Size = 0
+  for i, found in scores {
+    score = found else continue
+    contenders[kept] = Contender {
+      setting: contenders[i].setting,
+      worst: contenders[i].worst.or_worse(score),
+    }
+
+    kept += 1
   }
 
-  contenders = passed
+  contenders.truncate(kept)
+}
+
+fn run_for(course: Course, settings: [Setting], samples: Size) -> List<Score?> {
+  var scores: List<Score?> = List.filled(settings.size, none)
+  scores.parallel_chunks(lanes, (first, edit part) => {
+    var block = Block(course, settings[first..first + part.size])
+    block.run(course, samples)
+    for lane, edit score in part { score = block.score(course, lane) }
+  })
+
+  scores
+}
+
+// A block can only end early if all of its lanes do, so those that may are put together. They go
+// last, where their short runs fill the gaps between the cores.
+fn run_until_safe(course: Course, outlook: Outlook, settings: [Setting]) -> List<Score?> {
+  prospects = outlook.prospects(course, settings)
+  order = List.filled_by(settings.size, i => i).sorted_by(i => prospects[i] is not none)
+  found = parallel
+    .map(order.chunks(lanes).list(), some_of => {
+      var block = Block(course, some_of.map(i => settings[i]))
+      run_block(edit block, course, outlook, some_of.map(i => prospects[i]))
+      List.filled_by(some_of.size, lane => block.score(course, lane))
+    })
+    .flatten()
+
+  var scores: List<Score?> = List.filled(settings.size, none)
+  for at, i in order { scores[i] = found[at] }
+  scores
+}
+
+fn run_block(edit block: Block, course: Course, outlook: Outlook, prospects: [Prospect?]) {
+  var unsure = List.filled_by(prospects.size, lane => lane)
+  for periods in 1..course.trial.noise.size.ceil_div(outlook.period) {
+    block.run(course, periods * outlook.period)
+    unsure.retain(lane => block.score(course, lane) is not none)
+    if unsure.any(lane => prospects[lane] is none) { continue }
+
+    snapshots = block.snapshots(course)
+    unsure.retain(
+      lane => not (prospects[lane] is some(prospect)
+        and outlook.is_safe(course, prospect, periods, snapshots[lane]))
+    )
+    if unsure.is_empty() { return }
+  }
+
+  block.run(course, course.trial.noise.size)
 }

@@ -10,8 +10,11 @@ fn plain_survivors(processes: [Process], trial: Trial, settings: [Setting]) -> L
     if not outcomes.all(outcome => trial.accepts(outcome)) { return none }
     Contender {
       setting,
-      settling: try outcomes.map(outcome => outcome.settling).max(),
-      travel: try outcomes.map(outcome => outcome.travel).max(),
+      worst: Score {
+        settling: try outcomes.map(outcome => outcome.settling).max(),
+        travel: try outcomes.map(outcome => outcome.travel).max(),
+        is_whole: true,
+      },
     }
   })
 }
@@ -88,6 +91,10 @@ const oven = Process { gain: 2.0, lag: 10.0, delay: 2, interval: 1.0 }
 const steady = Setting { gain: 0.5, integral_time: 10.0, derivative_time: 0.5 }
 const unstable = Setting { ..steady, gain: 50.0 }
 
+fn whole_score(outcome: control.Outcome) -> Score {
+  Score { settling: outcome.settling, travel: outcome.travel, is_whole: true }
+}
+
 fn oven_trial() -> Trial {
   valve = control.Valve { start: 40.0, low: 0.0, high: 100.0, stiction: 0.1 }
   Trial {
@@ -106,13 +113,13 @@ test "one good setting among unstable ones runs to the end, in any lane" {
   settings = List.filled_by(lanes + 3, k => if k == at { steady } else { unstable })
   outcome = control.simulate(oven, oven_trial(), steady)
   expect survivors([oven], oven_trial(), settings)
-    == [Contender { setting: steady, settling: outcome.settling, travel: outcome.travel }]
+    == [Contender { setting: steady, worst: whole_score(outcome) }]
 }
 
 test "the deadline and the overshoot limit are exact" {
   brisk = Setting { ..steady, gain: 1.3 }
   outcome = control.simulate(oven, oven_trial(), brisk)
-  passed = [Contender { setting: brisk, settling: outcome.settling, travel: outcome.travel }]
+  passed = [Contender { setting: brisk, worst: whole_score(outcome) }]
   expect survivors([oven], Trial { ..oven_trial(), deadline: outcome.settling }, [brisk]) == passed
   expect survivors([oven], Trial { ..oven_trial(), deadline: outcome.settling - 1 }, [brisk]) == []
 
@@ -129,4 +136,31 @@ test "weeding out before a long run changes nothing, with any number of variants
   processes = plan.variants(process, 20.0)
   settings = any_settings(edit rng, process)
   expect_plain(processes[..1 + rng.below(8)], Trial { ..short, noise }, settings)
+}
+
+// Returns how many of the settings ended early.
+fn expect_plain_but_for_travel(seed: Int) -> Int {
+  var rng = random.new(seed)
+  (process, trial) = textbook.any_shaken_loop(edit rng, 1000.0)
+  processes = plan.variants(process, 20.0)[6..]
+  settings = List.filled_by(6, _ => textbook.any_shaken_setting(edit rng, process))
+  found = survivors(processes, trial, settings)
+  expected = plain_survivors(processes, trial, settings)
+  expect settings_of(found) == settings_of(expected)
+  for i, contender in found {
+    (score, whole) = (contender.worst, expected[i].worst)
+    expect score.settling == whole.settling
+    expect if score.is_whole { score.travel == whole.travel } else { score.travel <= whole.travel }
+  }
+
+  expect run_whole(processes, trial, settings_of(found)) == expected
+  found.count(contender => not contender.worst.is_whole)
+}
+
+test "ending a run early changes nothing but its travel" (seed: Int) {
+  _ = expect_plain_but_for_travel(seed)
+}
+
+test "some runs do end early" {
+  expect List.filled_by(6, expect_plain_but_for_travel).sum() > 0
 }

@@ -85,6 +85,39 @@ pub fn any_setting(edit rng: random.Rng, process: Process, boldness: F64) -> Set
   }
 }
 
+// A finely sampled loop, in which one slip of the valve is about as large as the tolerance.
+pub fn any_shaken_loop(edit rng: random.Rng, lag: F64) -> (Process, Trial) {
+  process = Process {
+    gain: any_sign(edit rng) * uniform(edit rng, 0.5, 3.0),
+    lag,
+    delay: rng.below(10),
+    interval: 1.0,
+  }
+
+  step = process.gain * 5.0 * any_sign(edit rng)
+  deadline = (4.0 * lag).to_int() else panic("it's small")
+  level = uniform(edit rng, 0.005, 0.03)
+  trial = Trial {
+    valve: Valve { start: 40.0, low: 0.0, high: 100.0, stiction: uniform(edit rng, 0.1, 0.6) },
+    step,
+    noise: List.filled_by(8 * deadline, _ => level * rng.normal()),
+    noise_level: level * step.abs(),
+    band: uniform(edit rng, 3.0, 10.0),
+    deadline,
+    overshoot_limit: uniform(edit rng, 3.0, 15.0),
+  }
+
+  (process, trial)
+}
+
+pub fn any_shaken_setting(edit rng: random.Rng, process: Process) -> Setting {
+  Setting {
+    gain: uniform(edit rng, 1.0, 6.0) / process.gain.abs(),
+    integral_time: process.lag * uniform(edit rng, 0.6, 1.2),
+    derivative_time: if rng.chance(0.5) { 0.0 } else { 0.5 },
+  }
+}
+
 fn any_sign(edit rng: random.Rng) -> F64 {
   if rng.chance(0.5) { 1.0 } else { -1.0 }
 }

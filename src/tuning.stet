@@ -2,6 +2,7 @@
 import parallel
 import ./control { Outcome, Setting, Trial, simulate }
 import ./process { Process }
+import ./rows { lanes }
 import ./sweep { Contender, survivors }
 
 pub type Style = gentle | balanced | fast
@@ -21,13 +22,13 @@ pub fn advise(processes: [Process], trial: Trial, settings: [Setting]) -> Advice
     }
   }
 
-  contenders = survivors(processes, trial, settings)
-  quickest = try contenders.map(contender => contender.settling).min()
+  var contenders = survivors(processes, trial, settings)
+  quickest = try contenders.map(contender => contender.worst.settling).min()
   var recommendations = List<Recommendation>()
   for style in Style.all {
     allowed = allowance(style, quickest, open_loop_settling(processes[0], trial.band))
-    chosen = least_travel(contenders, allowed) else panic("the quickest is always allowed")
-    recommendations.push(confirm(style, chosen.setting, processes, trial))
+    chosen = least_travel(edit contenders, allowed, processes, trial)
+    recommendations.push(confirm(style, chosen, processes, trial))
   }
 
   Advice { tried: settings.size, passed: contenders.size, recommendations }
@@ -50,10 +51,28 @@ fn allowance(style: Style, quickest: Size, open_loop: F64) -> F64 {
 }
 
 // Of those that tie, this takes the one that settles first.
-fn least_travel(contenders: [Contender], allowed: F64) -> Contender? {
-  contenders
-    .filter(contender => F64(contender.settling) <= allowed)
-    .min_by(contender => (contender.travel, contender.settling))
+//
+// A run that ended early has more travel to come, so it only has to be finished if it's in the
+// lead.
+fn least_travel(
+  edit contenders: [Contender],
+  allowed: F64,
+  processes: [Process],
+  trial: Trial,
+) -> Setting {
+  loop {
+    ranked = List
+      .filled_by(contenders.size, i => i)
+      .filter(i => F64(contenders[i].worst.settling) <= allowed)
+      .sorted_by(i => (contenders[i].worst.travel, contenders[i].worst.settling))
+    leader = ranked.first() else panic("the quickest is always allowed")
+    if contenders[leader].worst.is_whole { return contenders[leader].setting }
+
+    unfinished = ranked.filter(i => not contenders[i].worst.is_whole)
+    next = unfinished.first_items(lanes)
+    finished = sweep.run_whole(processes, trial, next.map(i => contenders[i].setting))
+    for at, i in next { contenders[i] = finished[at] }
+  }
 }
 
 // The outcomes are the plain simulation's, and every one is within the overshoot limit.

@@ -1,4 +1,5 @@
 import random
+import ./block
 import ./plan
 import ./response
 import ./samples { StepTest }
@@ -110,4 +111,21 @@ test "a setting that only overshoots on a variant isn't recommended" {
   expect advise(processes[..1], trial, [brisk]) is not none
   expect advise(processes, trial, [brisk]) is none
   expect advise(processes, trial, []) is none
+}
+
+test "a run that ended early is finished before its travel is believed" {
+  var rng = random.new(1)
+  (process, trial) = textbook.any_shaken_loop(edit rng, 200.0)
+  settings = List.filled_by(3 * lanes, _ => textbook.any_shaken_setting(edit rng, process))
+  whole = survivors([process], trial, settings)
+  expect whole.size > lanes
+
+  // The more a setting has to travel, the less of that it has done.
+  var early = whole.map(contender => Contender {
+    ..contender,
+    worst: block.Score { ..contender.worst, travel: 1.0 / contender.worst.travel, is_whole: false },
+  })
+
+  expect least_travel(edit early, F64(trial.deadline), [process], trial)
+    == whole.min_by(contender => contender.worst.travel)?.setting
 }

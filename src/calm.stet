@@ -18,7 +18,6 @@ import ./sensitivity { Plant, Sensitivity }
 // These only affect how many runs end early, and how soon.
 const looks_per_deadline = 4
 const averages_per_lag = 8.0
-const least_spare = 0.1   // of the tolerance. With less, a loop is seldom quiet enough to use it.
 const least_lag = 1000.0  // in samples
 
 // The bias is taken to be at most this many stictions, until it's been measured.
@@ -166,7 +165,7 @@ fn in_progress(course: Course, terms: Terms) -> Terms {
 }
 
 // A loop that's safe once what's left of its start fits in `spare`.
-pub type Prospect { terms: Terms, pace: F64, sensitivity: Sensitivity, spare: F64 }
+pub type Prospect { terms: Terms, pace: F64, sensitivity: Sensitivity, pub readonly spare: F64 }
 
 type Candidate { index: Size, terms: Terms, motion: Motion, bias: F64 }
 
@@ -196,7 +195,7 @@ pub fn Outlook.prospects(self, course: Course, settings: [Setting]) -> List<Pros
     steady =
       found.progress * candidate.bias + to_noise * (@average_noise + candidate.motion.rounding)
     spare = @tolerance - steady
-    if spare > least_spare * @tolerance {
+    if spare > 0.0 {
       prospects[candidate.index] = Prospect {
         terms,
         pace: candidate.motion.pace,

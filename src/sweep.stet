@@ -105,11 +105,11 @@ fn run_for(course: Course, settings: [Setting], samples: Size) -> List<Score?> {
   scores
 }
 
-// A block can only end early if all of its lanes do, so those that may are put together. They go
-// last, where their short runs fill the gaps between the cores.
+// A block can only end early if all of its lanes do, so lanes with as much to spare are put
+// together. Those with the most go last, where their short runs fill the gaps between the cores.
 fn run_until_safe(course: Course, outlook: Outlook, settings: [Setting]) -> List<Score?> {
   prospects = outlook.prospects(course, settings)
-  order = List.filled_by(settings.size, i => i).sorted_by(i => prospects[i] is not none)
+  order = List.filled_by(settings.size, i => i).sorted_by(i => prospects[i]?.spare else 0.0)
   found = parallel
     .map(order.chunks(lanes).list(), some_of => {
       var block = Block(course, some_of.map(i => settings[i]))

@@ -38,9 +38,16 @@ pub fn fit(recording: Recording, max_delay: Size) -> Fit {
 fn average(xs: [F64]) -> F64 { xs.sum() / F64(xs.size) }
 
 fn search_delays(valve: [F64], centered: [F64], max_delay: Size) -> Candidate {
-  var delays = first_delays(max_delay)
+  // Until the valve first moves, every sum in `try_lags` stays at exactly 0.
+  still = valve.find_where(position => position != valve[0]) else valve.size
+  var delays = first_delays(max_delay), candidates = List<Candidate>()
   loop {
-    candidates = parallel.map(delays, delay => search_lags(valve, centered, delay))
+    // A round has some of the same delays as the one before it.
+    candidates = parallel.map(delays, delay => {
+      candidates.first_where(known => known.delay == delay)
+        else search_lags(valve, centered, still, delay)
+    })
+
     at = position_of_best(candidates)
     low = delays[max(at - 1, 0)]
     high = delays[min(at + 1, delays.size - 1)]
@@ -63,15 +70,15 @@ fn first_delays(max_delay: Size) -> List<Size> {
   delays + [max_delay]
 }
 
-fn search_lags(valve: [F64], centered: [F64], delay: Size) -> Candidate {
+fn search_lags(valve: [F64], centered: [F64], still: Size, delay: Size) -> Candidate {
   // A lag far longer than the recording looks like a ramp, whatever its length.
   var lags = geometric(shortest_lag, 10.0 * F64(valve.size), lanes)
   for _ in 1..lag_rounds {
-    at = position_of_best(try_lags(valve, centered, delay, lags))
+    at = position_of_best(try_lags(valve, centered, still, delay, lags))
     lags = geometric(lags[max(at - 1, 0)], lags[min(at + 1, lanes - 1)], lanes)
   }
 
-  candidates = try_lags(valve, centered, delay, lags)
+  candidates = try_lags(valve, centered, still, delay, lags)
   candidates[position_of_best(candidates)]
 }
 
@@ -80,7 +87,13 @@ fn position_of_best(candidates: [Candidate]) -> Size {
 }
 
 // Regresses the temperature on the response of a process with a gain of 1, for each lag.
-simd fn try_lags(valve: [F64], centered: [F64], delay: Size, lags: [F64]) -> List<Candidate> {
+simd fn try_lags(
+  valve: [F64],
+  centered: [F64],
+  still: Size,
+  delay: Size,
+  lags: [F64],
+) -> List<Candidate> {
   require valve.size == centered.size, delay < valve.size, lags.size == lanes
 
   var rate = [0.0; lanes]
@@ -90,7 +103,9 @@ simd fn try_lags(valve: [F64], centered: [F64], delay: Size, lags: [F64]) -> Lis
   // many times slower.
   rest = valve[0] + 1.0
   var level = [rest; lanes], sum = [0.0; lanes], squares = [0.0; lanes], products = [0.0; lanes]
-  for i, degrees in centered[delay + 1..] {
+  answers = centered[delay + 1..]
+  for i in still..answers.size {
+    degrees = answers[i]
     target = valve[i] + 1.0
     for k in 0..lanes {
       level[k] += rate[k] * (target - level[k])

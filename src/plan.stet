@@ -59,18 +59,16 @@ pub fn grid(fitted: Process) -> List<Setting> {
   lag = fitted.lag
   loop_gains = geometric(0.1, 0.6 + 1.2 * lag / delay, gain_count)
   integral_times = geometric(max(delay / 4.0, lag / 50.0), 2.0 * (lag + delay), integral_count)
+    .map(time => significant(time, 3))
+  derivative_times = derivative_shares.map(share => significant(share * delay, 3))
 
   // Neighbors tend to fail together, which lets a whole block of lanes stop early.
   var settings = List<Setting>()
   for loop_gain in loop_gains {
     gain = significant(loop_gain / fitted.gain.abs(), 3)
-    for integral_time in integral_times.map(time => significant(time, 3)) {
-      for share in derivative_shares {
-        settings.push(Setting {
-          gain,
-          integral_time,
-          derivative_time: significant(share * delay, 3),
-        })
+    for integral_time in integral_times {
+      for derivative_time in derivative_times {
+        settings.push(Setting { gain, integral_time, derivative_time })
       }
     }
   }

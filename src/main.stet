@@ -51,10 +51,17 @@ type NothingPassed {}
 const nothing_passed =
   "no setting passed. A larger --step, --band or --overshoot may let some through"
 
+fn read_recording(file: cli.FileOrDash) -> recording.Recording {
+  bytes = io.reader_or_stdin(file.path()).read_all()
+  if bytes.utf8() is some(text) { return recording.parse(text) }
+  recording.parse(bytes.utf8_lossy())  // Only the ignored columns can hold more than ASCII.
+}
+
+// The file and its samples are gone once this returns, which leaves their memory to the trial.
+fn identify(file: cli.FileOrDash) -> response.Response { response.identify(read_recording(file)) }
+
 fn run(options: Options) {
-  bytes = io.reader_or_stdin(options.file.path()).read_all()
-  text = bytes.utf8_lossy()  // Only the ignored columns can hold more than ASCII.
-  found = response.identify(recording.parse(text))
+  found = identify(options.file)
   conditions = plan.Conditions {
     overshoot_limit: options.overshoot,
     band: options.band,

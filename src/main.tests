@@ -1,5 +1,5 @@
 // These tests run the real main on a simulated machine.
-import server/scenarios { CommandResult, run_command }
+import server/scenarios { CommandResult, run_command, write_file }
 import ./control { Outcome, Setting, Trial, Valve }
 import ./process { Process }
 import ./samples { StepTest, to_csv }
@@ -202,5 +202,12 @@ test "input that can't be read exits with 2" with scenarios {
     expect run_command("-", input: "time,valve,temperature\n0,140,20\n")
       == refusal(2, "line 2: the valve has to be a percentage from 0 to 100")
     expect run_command("-", input: "time,valve,temperature\n0,40\n").exit_code == 2
+  })
+}
+
+test "an ignored column doesn't have to be UTF-8" with scenarios {
+  with_tool(() => {
+    write_file("in", concat(["time,valve,temperature,unit\n0,40,20,", [u8(0xb0)], "C\n1,40,20,\n"]))
+    expect run_command("in") == refusal(1, "no clear response: the valve never moves")
   })
 }

@@ -50,6 +50,12 @@ pub fn parse(text: Str) -> Recording {
   temperature_at = find_column(reader.names, :temperature)
 
   var stamps = List<Stamp>(), valve = List<Percent>(), temperature = List<F64>()
+
+  // Lists that grew would leave their old copies behind. The shortest row is "0,0,0" and a newline.
+  rows = min(text.count("\n"), text.size / 6)
+  stamps.reserve(rows)
+  valve.reserve(rows)
+  temperature.reserve(rows)
   while reader.next() {
     line = reader.line
     seconds = number_in(reader.row[time_at], F64.min_value(), F64.max_value())
@@ -88,15 +94,10 @@ fn even_interval(stamps: [Stamp]) -> Interval {
   require stamps.size >= 2
 
   start = stamps[0].seconds
-  gaps = List.filled_by(stamps.size - 1, i => stamps[i + 1].seconds - stamps[i].seconds)
-  interval = Interval.of((stamps[gaps.size].seconds - start) / F64(gaps.size))
+  last = stamps.size - 1
+  interval = Interval.of((stamps[last].seconds - start) / F64(last))
     else fail FormatError.interval_out_of_range
-
-  // One long gap moves the mean but not the median, so this names the line that's at fault.
-  median = gaps.sorted_by(gap => gap)[gaps.size / 2]
-  if gaps.find_where(gap => (gap - median).abs() > median / 2.0) is some(i) {
-    fail FormatError.uneven_time(stamps[i + 1].line)
-  }
+  if uneven_line(stamps) is some(line) { fail FormatError.uneven_time(line) }
 
   for i, stamp in stamps {
     drift = stamp.seconds - start - F64(i) * interval
@@ -104,4 +105,27 @@ fn even_interval(stamps: [Stamp]) -> Interval {
   }
 
   interval
+}
+
+// Nearly always, the gaps are so alike that none can be far from the median, wherever that is.
+fn uneven_line(stamps: [Stamp]) -> Int? {
+  require stamps.size >= 2
+
+  var shortest = F64.infinity(), longest = 0.0
+  for i in 1..stamps.size {
+    gap = stamps[i].seconds - stamps[i - 1].seconds
+    (shortest, longest) = (min(shortest, gap), max(longest, gap))
+  }
+
+  if longest - shortest <= shortest / 2.0 { none } else { first_far_from_median(stamps) }
+}
+
+// One long gap moves the mean but not the median, so this names the line that's at fault.
+fn first_far_from_median(stamps: [Stamp]) -> Int? {
+  require stamps.size >= 2
+
+  gaps = List.filled_by(stamps.size - 1, i => stamps[i + 1].seconds - stamps[i].seconds)
+  median = gaps.sorted_by(gap => gap)[gaps.size / 2]
+  at = try gaps.find_where(gap => (gap - median).abs() > median / 2.0)
+  stamps[at + 1].line
 }

@@ -41,3 +41,12 @@ test "repeated, missing and drifting times are refused" {
   expect parse(at_times([0.0, 1.0, 2.0, 3.0, 60.0, 61.0])) fails FormatError.uneven_time(6)
   expect parse(at_times([0.0, 0.8, 1.6, 2.4, 3.6, 4.8, 6.0])) fails FormatError.uneven_time(5)
 }
+
+test "skipping the median never hides an uneven gap" {
+  var stamps: List<Stamp> = [Stamp { seconds: 0.0, line: 2 }]
+  for i in 0..4 {
+    stamps.push(Stamp { seconds: stamps[i].seconds + each(1.0, 1.5, 1.51, 2.1), line: i + 3 })
+  }
+
+  expect uneven_line(stamps) == first_far_from_median(stamps)
+}

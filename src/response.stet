@@ -4,6 +4,7 @@ import ./fit
 import ./numbers { rms, significant }
 import ./process { Process }
 import ./recording { Recording }
+import ./rows { largest_size }
 
 const least_nudge = 0.01        // percent
 const samples_before = 5        // before the valve moves
@@ -56,9 +57,10 @@ pub fn identify(recording: Recording) -> Response {
 
   found = fit.fit(recording, max_delay)
   changes = found.process.respond(recording.valve)
-  errors = List.filled_by(changes.size, k => recording.temperature[k] - found.baseline - changes[k])
+  size = largest_size(changes)
+  var errors = take changes
+  for k, edit error in errors { error = recording.temperature[k] - found.baseline - error }
   onset = moved_at + found.process.delay + 1
-  size = changes.map(change => change.abs()).max() else panic("a recording has samples")
   evidence = Evidence {
     size,
     scatter: max(rms(errors[..onset]), rms(errors[onset..])),
@@ -95,8 +97,13 @@ fn objection(evidence: Evidence) -> Unclear? {
 fn differences(xs: [F64]) -> List<F64> { List.filled_by(xs.size - 1, k => xs[k + 1] - xs[k]) }
 
 fn resolution(readings: [F64]) -> F64 {
-  changes = differences(readings).map(change => change.abs())
-  changes.filter(change => change >= finest_resolution).min() else finest_resolution
+  var smallest: F64? = none
+  for k in 1..readings.size {
+    change = (readings[k] - readings[k - 1]).abs()
+    if change >= finest_resolution { smallest = min(change, smallest else change) }
+  }
+
+  smallest else finest_resolution
 }
 
 fn wander(errors: [F64]) -> F64 {

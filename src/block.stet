@@ -16,8 +16,6 @@ const glance = 8  // A rough range looks at one sample in this many.
 // A run that ended early isn't whole, and its travel is only what it had come to by then.
 pub data Score { settling: Size, travel: F64, is_whole: Bool }
 
-pub const no_score = Score { settling: 0, travel: 0.0, is_whole: true }
-
 pub fn Score.or_worse(self, other: Score) -> Score {
   Score {
     settling: max(@settling, other.settling),

@@ -64,6 +64,7 @@ pub fn grid(fitted: Process) -> List<Setting> {
 
   // Neighbors tend to fail together, which lets a whole block of lanes stop early.
   var settings = List<Setting>()
+  settings.reserve(gain_count * integral_count * derivative_shares.size)
   for loop_gain in loop_gains {
     gain = significant(loop_gain / fitted.gain.abs(), 3)
     for integral_time in integral_times {

@@ -17,44 +17,53 @@ pub data Contender { setting: Setting, worst: Score }
 pub fn survivors(processes: [Process], trial: Trial, settings: [Setting]) -> List<Contender> {
   require processes.size > 0
 
-  var contenders = settings.map(setting => Contender { setting, worst: block.no_score })
   courses = hardest_first(processes).map(process => Course(process, trial))
-  is_long = trial.noise.size >= long_run * trial.deadline
+  if trial.noise.size < long_run * trial.deadline { return run_each(courses, settings) }
 
   // A lane that has failed idles until its block ends. So before a long run, it pays to weed out
   // the settings that have already failed at the deadline.
-  if is_long {
-    for course in courses.first_items(probe_count) {
-      scores = run_for(course, settings_of(contenders), trial.deadline + 1)
-      record(edit contenders, scores.map(score => score.map(_ => block.no_score)))
-    }
-  }
+  var left = weed_out(courses[0], settings)
+  for course in courses.first_items(probe_count)[1..] { left = weed_out(course, left) }
+  if not calm.is_promising(courses[0]) { return run_each(courses, left) }
 
-  if is_long and calm.is_promising(courses[0]) {
-    outlook = Outlook(courses, settings_of(contenders))
-    for course in courses {
-      record(edit contenders, run_until_safe(course, outlook, settings_of(contenders)))
-    }
-  } else {
-    for course in courses {
-      record(edit contenders, run_for(course, settings_of(contenders), trial.noise.size))
-    }
+  outlook = Outlook(courses, left)
+  var contenders = passed(left, run_until_safe(courses[0], outlook, left))
+  for course in courses[1..] {
+    record(edit contenders, run_until_safe(course, outlook, settings_of(contenders)))
   }
 
   contenders
 }
 
-// Runs some survivors to the end on every process, so that all of their travel is counted.
-pub fn run_whole(processes: [Process], trial: Trial, settings: [Setting]) -> List<Contender> {
-  var contenders = settings.map(setting => Contender { setting, worst: block.no_score })
-  for scores in parallel.map(
-    processes,
-    process => run_for(Course(process, trial), settings, trial.noise.size),
-  ) {
-    if scores.has(none) { panic("a setting that was shown to be safe has failed") }
-    record(edit contenders, scores)
+fn weed_out(course: Course, settings: [Setting]) -> List<Setting> {
+  settings_of(passed(settings, run_for(course, settings, course.trial.deadline + 1)))
+}
+
+fn run_each(courses: [Course], settings: [Setting]) -> List<Contender> {
+  require courses.size > 0
+
+  samples = courses[0].trial.noise.size
+  var contenders = passed(settings, run_for(courses[0], settings, samples))
+  for course in courses[1..] {
+    record(edit contenders, run_for(course, settings_of(contenders), samples))
   }
 
+  contenders
+}
+
+// Runs a few survivors to the end, on all processes at once, so that all of their travel is
+// counted.
+pub fn run_whole(processes: [Process], trial: Trial, settings: [Setting]) -> List<Contender> {
+  require processes.size > 0
+
+  scores =
+    parallel.map(processes, process => run_for(Course(process, trial), settings, trial.noise.size))
+  if scores.any(of_one => of_one.has(none)) {
+    panic("a setting that was shown to be safe has failed")
+  }
+
+  var contenders = passed(settings, scores[0])
+  for of_one in scores[1..] { record(edit contenders, of_one) }
   contenders
 }
 
@@ -76,7 +85,18 @@ fn settings_of(contenders: [Contender]) -> List<Setting> {
   contenders.map(contender => contender.setting)
 }
 
-// Drops the contenders that have no score.
+fn passed(settings: [Setting], scores: [Score?]) -> List<Contender> {
+  require scores.size == settings.size
+
+  var contenders = List<Contender>()
+  for i, score in scores {
+    if score is some(worst) { contenders.push(Contender { setting: settings[i], worst }) }
+  }
+
+  contenders
+}
+
+// Adds another process's scores, and drops the contenders that have none.
 fn record(edit contenders: List<Contender>, scores: [Score?]) {
   require scores.size == contenders.size
 

@@ -1,6 +1,7 @@
 // A block of controllers, one in each SIMD lane, that go through a trial side by side.
 //
 // This file judges the lanes, a stretch of samples at a time, and src/stepping.stet moves them.
+// The small factors and terms in its bounds are far more than rounding could amount to.
 part stepping
 
 import hint
@@ -152,16 +153,19 @@ pub simd fn Block.run(edit self, course: Course, samples: Size) {
 // by.
 //
 // Most stretches stay well clear of the output limits. So this tries one without them, and runs it
-// again if they could have mattered. With a very short delay, an output beyond a limit could spoil
-// the very sample that the rough range looks at.
+// again if they could have mattered.
 inline fn Block.advance(edit self, course: Course, noise: [F64]) -> Span {
   before = @state
-  if not @needs_limits and noise.size == stretch and course.process.delay >= glance / 2 {
+  if not @needs_limits and noise.size == stretch and course.process.delay > 0 {
     @step_freely(course, noise)
     @note_pace(course, before)
-    rough = @rough_range()
-    if @is_decisive(course.trial, rough) and @is_clear_of_limits(course, before, rough) {
-      return rough
+
+    // With a shorter delay, an output beyond a limit could spoil the very sample that's looked at.
+    if course.process.delay >= glance / 2 {
+      rough = @rough_range()
+      if @is_decisive(course.trial, rough) and @is_clear_of_limits(course, before, rough) {
+        return rough
+      }
     }
 
     exact = range_of(@latest(stretch), 1)
@@ -171,9 +175,13 @@ inline fn Block.advance(edit self, course: Course, noise: [F64]) -> Span {
 
   @step_within_limits(course, noise)
   @note_pace(course, before)
-  exact = range_of(@latest(noise.size), 1)
-  @needs_limits = not @is_clear_of_limits(course, before, exact)
-  exact
+  var range = @rough_range()
+  if noise.size < stretch or not @is_decisive(course.trial, range) {
+    range = range_of(@latest(noise.size), 1)
+  }
+
+  @needs_limits = not @is_clear_of_limits(course, before, range)
+  range
 }
 
 // The progress at each sample of the stretch that starts at `elapsed`.
@@ -194,8 +202,6 @@ inline fn range_of(samples: [Row], spacing: Size) -> Span {
 
   Span { low, high }
 }
-
-// Each bound from here on has a small factor or term that's far more than rounding could amount to.
 
 // In a sample, the process covers a share of the way to where the valve is taking it. That way
 // can't grow by more than the valve's travel, nor be longer than the valve's whole range.

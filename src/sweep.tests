@@ -37,7 +37,7 @@ test "every lane matches the plain simulation to the bit" (seed: Int, is_bold: B
 // A slower loop, whose run has many stretches and laps of the ring.
 fn any_long_loop(edit rng: random.Rng) -> (Process, Trial) {
   (short, trial) = textbook.any_loop(edit rng)
-  delay = rng.choice([0, 3, 4, 30, 126, 127, 128, 260]) else panic("it isn't empty")
+  delay = rng.choice([0, 1, 3, 4, 30, 126, 127, 128, 260]) else panic("it isn't empty")
   lag = uniform(edit rng, 2.0, 150.0)
   deadline = 6 * (lag.to_int() else panic("it's small")) + 8 * delay + 100
   level = trial.noise[0] * uniform(edit rng, 0.0, 1.0)

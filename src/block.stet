@@ -4,7 +4,6 @@
 // The small factors and terms in its bounds are far more than rounding could amount to.
 part stepping
 
-import hint
 import masks { Lane16 }
 import ./control { Setting, Terms, Trial, Valve, overshoot_at }
 import ./process { Process, approach_rate }

@@ -3,13 +3,10 @@
 // Each lane rounds just as `control.simulate` does, so the two agree to the bit. Nothing less would
 // do, because a sticky valve turns the smallest difference into another run altogether.
 //
-// The loops aren't inlined, since each needs all of the registers. They work on copies of the rows,
-// since a record's fields would be stored at every change.
+// The loops work on copies of the rows, since a record's fields would be stored at every change.
 part of block
 
 simd fn Block.step_within_limits(edit self, course: Course, noise: [F64]) {
-  hint.no_inline()
-
   var filtered = copy @state.filtered, integral = copy @state.integral
   var position = copy @state.position, travel = copy @state.travel, heading = copy @state.heading
   now = @slot
@@ -30,8 +27,6 @@ simd fn Block.step_within_limits(edit self, course: Course, noise: [F64]) {
 // does a third of each of three samples, which a delay of at least one sample allows.
 simd fn Block.step_freely(edit self, course: Course, noise: [F64]) {
   require noise.size == stretch, course.process.delay > 0, @slot <= @progress.size - stretch
-
-  hint.no_inline()
 
   var filtered = copy @state.filtered, integral = copy @state.integral
   var position = copy @state.position, travel = copy @state.travel, heading = copy @state.heading

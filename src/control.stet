@@ -63,46 +63,66 @@ fn Valve.limit(self, wanted: F64) -> F64 {
   if raised < @high { raised } else { @high }
 }
 
+// The controller and its valve, between two samples.
+pub data Controller { filtered: F64, integral: F64, position: F64, travel: F64 }
+
+pub fn Controller.at_rest(valve: Valve) -> Controller {
+  Controller { filtered: 0.0, integral: valve.start, position: valve.start, travel: 0.0 }
+}
+
+// Answers one reading of the sensor.
+pub inline fn Controller.after(self, terms: Terms, valve: Valve, reading: F64) -> Controller {
+  claim if valve.low <= @position <= valve.high { valve.low <= result.position <= valve.high }
+
+  // The derivative acts on the reading and not the error, so a new setpoint doesn't kick it.
+  error = 1.0 - reading
+  rise = reading - @filtered
+  integrated = @integral + terms.integral * error
+  wanted = integrated + (terms.proportional * error - terms.derivative * rise)
+  output = valve.limit(wanted)
+
+  // The valve sticks until it's pushed by more than its stiction, and then jumps to the output.
+  push = (output - @position).abs()
+  Controller {
+    filtered: @filtered + terms.smoothing * rise,
+    integral: if output == wanted { integrated } else { @integral },  // No windup at a limit.
+    position: if push > valve.stiction { output } else { @position },
+    travel: if push > valve.stiction { @travel + push } else { @travel },
+  }
+}
+
+// The progress a sample later, while the process feels the valve at this position.
+pub inline fn approach(progress: F64, position: F64, start: F64, rate: F64, reach: F64) -> F64 {
+  progress + rate * (reach * (position - start) - progress)
+}
+
 // src/stepping.stet does the same arithmetic in the same order, and has to change with this.
 pub fn simulate(process: Process, trial: Trial, setting: Setting) -> Outcome {
+  // At every sample, the valve that the process feels is within the output limits.
+  claim before approach(_, position, _, _, _) { trial.valve.low <= position <= trial.valve.high }
+  claim approach.calls.size == trial.noise.size
+
   valve = trial.valve
   terms = setting.terms(process, trial.step)
   rate = approach_rate(process.lag_in_samples())
   reach = process.gain / trial.step
 
-  var progress = 0.0, filtered = 0.0, integral = valve.start, position = valve.start
-  var peak = 1.0, settling: Size = 0, travel = 0.0
+  var controller = Controller.at_rest(valve), progress = 0.0, peak = 1.0, settling: Size = 0
 
   // A ring of the positions that are still on their way to the process.
   var in_transit = List.filled(process.delay + 1, valve.start), slot: Size = 0
   for sample, noise in trial.noise {
-    // This is the rule that the valve never leaves the output limits. No other proof needs it.
-    invariant valve.low <= position <= valve.high
+    invariant valve.low <= controller.position <= valve.high
+    invariant every position in in_transit { valve.low <= position <= valve.high }
 
     if progress > peak { peak = progress }
     if (1.0 - progress).abs() > trial.band / 100.0 { settling = sample + 1 }
 
-    // The derivative acts on the reading and not the error, so a new setpoint doesn't kick it.
-    reading = progress + noise
-    error = 1.0 - reading
-    rise = reading - filtered
-    filtered += terms.smoothing * rise
-    integrated = integral + terms.integral * error
-    wanted = integrated + (terms.proportional * error - terms.derivative * rise)
-    output = valve.limit(wanted)
-    if output == wanted { integral = integrated }  // The integral doesn't wind up at a limit.
-
-    // The valve sticks until it's pushed by more than its stiction, and then jumps to the output.
-    push = (output - position).abs()
-    if push > valve.stiction {
-      position = output
-      travel += push
-    }
-
-    in_transit[slot] = position
+    controller = controller.after(terms, valve, progress + noise)
+    in_transit[slot] = controller.position
     slot = if slot + 1 == in_transit.size { 0 } else { slot + 1 }
-    progress += rate * (reach * (in_transit[slot] - valve.start) - progress)
+    progress = approach(progress, in_transit[slot], valve.start, rate, reach)
   }
 
-  Outcome { overshoot: overshoot_at(peak), settling, travel }
+  Outcome { overshoot: overshoot_at(peak), settling, travel: controller.travel }
 }

@@ -32,24 +32,104 @@ pub fn Conflict.message(self) -> Text {
   }
 }
 
+// The fitted process comes first, and every mix of a larger gain, lag and delay is there. The last
+// has all three.
+pub spec fn covers_margin(processes: [Process], fitted: Process, margin: F64) -> Bool {
+  processes.size > 0
+    and identical(processes[0], fitted)
+    and is_variant(processes[processes.size - 1], fitted, margin, harshest)
+    and every mix: Mix { has_variant(processes, fitted, margin, mix) }
+}
+
+data Mix { is_stronger: Bool, is_slower: Bool, is_later: Bool }
+
+const harshest = Mix { is_stronger: true, is_slower: true, is_later: true }
+
+spec fn has_variant(processes: [Process], fitted: Process, margin: F64, mix: Mix) -> Bool {
+  any process in processes { is_variant(process, fitted, margin, mix) }
+}
+
+spec fn is_variant(process: Process, fitted: Process, margin: F64, mix: Mix) -> Bool {
+  factor = 1.0 + margin / 100.0
+  is_same(process.gain, if mix.is_stronger { fitted.gain * factor } else { fitted.gain })
+    and is_same(process.lag, if mix.is_slower { fitted.lag * factor } else { fitted.lag })
+    and is_same(process.interval, fitted.interval)
+    and if mix.is_later {
+      is_later_by(process.delay, fitted.delay, margin)
+    } else {
+      process.delay == fitted.delay
+    }
+}
+
+// This holds for two NaNs too, so the claims need no exception for them.
+spec fn is_same(a: F64, b: F64) -> Bool { a == b or identical(a, b) }
+
+// It's longer by at least the margin, and any margin at all adds a sample.
+spec fn is_later_by(longer: Size, delay: Size, margin: F64) -> Bool {
+  F64(longer - delay) >= F64(delay) * margin / 100.0 and (longer > delay) == (margin > 0.0)
+}
+
 // Returns the fitted process, and then every combination of a larger gain, lag and delay.
 pub fn variants(fitted: Process, margin: Percent) -> List<Process> {
-  factor = 1.0 + margin / 100.0
-  extra_delay = (F64(fitted.delay) * margin / 100.0).ceil().to_int(0, fitted.delay)
-    else panic("the margin is at most 100%")
+  claim covers_margin(result, fitted, margin)
 
-  // A delay that was fitted as 0 may really be up to half a sample.
-  longer_delay = fitted.delay + if margin > 0.0 { max(extra_delay, 1) } else { 0 }
-  var processes = List<Process>()
-  for gain in [fitted.gain, fitted.gain * factor] {
-    for lag in [fitted.lag, fitted.lag * factor] {
-      for delay in [fitted.delay, longer_delay] {
-        processes.push_unique(Process { ..fitted, gain, lag, delay })
-      }
-    }
+  // None of them is an easier test than the model: not weaker, quicker or sooner.
+  claim every process in result {
+    not (process.gain.abs() < fitted.gain.abs() or process.lag.abs() < fitted.lag.abs())
+      and process.delay >= fitted.delay
+  }
+
+  factor = 1.0 + margin / 100.0
+  (gain, lag) = (fitted.gain * factor, fitted.lag * factor)
+  delay = longer_delay(fitted.delay, margin)
+  proof never_shrinks(fitted.gain, factor)
+  proof never_shrinks(fitted.lag, factor)
+
+  var processes: List<Process> = [fitted]
+  if delay != fitted.delay {
+    processes += processes.map(process => Process { ..process, delay })
+  }
+
+  prove every mix: Mix {
+    mix.is_stronger or mix.is_slower or has_variant(processes, fitted, margin, mix)
+  }
+
+  spec quick = processes
+  if lag != fitted.lag {
+    processes += processes.map(process => Process { ..process, lag })
+  }
+
+  prove every mix: Mix {
+    mix.is_stronger or has_variant(processes, fitted, margin, mix)
+  } by {
+    prove has_variant(quick, fitted, margin, Mix { ..mix, is_stronger: false, is_slower: false })
+  }
+
+  spec weak = processes
+  if gain != fitted.gain {
+    processes += processes.map(process => Process { ..process, gain })
+  }
+
+  prove every mix: Mix { has_variant(processes, fitted, margin, mix) } by {
+    prove has_variant(weak, fitted, margin, Mix { ..mix, is_stronger: false })
   }
 
   processes
+}
+
+proof fn never_shrinks(x: F64, factor: F64) {
+  require 1.0 <= factor <= 2.0
+  claim not ((x * factor).abs() < x.abs())
+}
+
+fn longer_delay(delay: Size, margin: Percent) -> Size {
+  claim result >= delay and is_later_by(result, delay, margin)
+
+  extra =
+    (F64(delay) * margin / 100.0).ceil().to_int(0, delay) else panic("the margin is at most 100%")
+
+  // A delay that was fitted as 0 may really be up to half a sample.
+  delay + if margin > 0.0 { max(extra, 1) } else { 0 }
 }
 
 // Returns the settings to try, already rounded to the digits that the report shows. They reach from
@@ -77,15 +157,22 @@ pub fn grid(fitted: Process) -> List<Setting> {
   settings
 }
 
+// The trial is the one that the user asked for, and runs for as long again after its deadline.
+pub spec fn is_as_asked(trial: Trial, conditions: Conditions) -> Bool {
+  identical(trial.overshoot_limit, conditions.overshoot_limit)
+    and identical(trial.band, conditions.band)
+    and identical(trial.valve.low, conditions.low)
+    and identical(trial.valve.high, conditions.high)
+    and identical(trial.valve.stiction, conditions.stiction)
+    and identical(trial.step, conditions.step else trial.step)
+    and trial.deadline >= 100
+    and trial.noise.size >= 2 * trial.deadline
+}
+
 // Every setting and variant meets the same noise, so that they're compared fairly.
 pub fn trial(response: Response, conditions: Conditions, processes: [Process]) -> Trial {
-  claim if succeeds {
-    identical(result.overshoot_limit, conditions.overshoot_limit)
-  }
-
-  claim if succeeds {
-    identical(result.valve.low, conditions.low) and identical(result.valve.high, conditions.high)
-  }
+  claim if succeeds { is_as_asked(result, conditions) }
+  claim if succeeds { identical(result.valve.start, response.start) }
 
   Conditions { overshoot_limit, band, low, high, stiction, .. } = conditions
   start = response.start

@@ -38,6 +38,30 @@ pub fn Trial.accepts(self, outcome: Outcome) -> Bool {
   outcome.overshoot <= @overshoot_limit and outcome.settling <= @deadline
 }
 
+// No outcome is worse by any measure, and each measure is that of one of the outcomes.
+pub spec fn is_worst(found: Outcome, outcomes: [Outcome]) -> Bool {
+  (any outcome in outcomes { identical(outcome.overshoot, found.overshoot) })
+    and (any outcome in outcomes { outcome.settling == found.settling })
+    and (any outcome in outcomes { identical(outcome.travel, found.travel) })
+    and every outcome in outcomes {
+      (outcome.overshoot <= found.overshoot or found.overshoot.is_nan())
+        and outcome.settling <= found.settling
+        and (outcome.travel <= found.travel or found.travel.is_nan())
+    }
+}
+
+// The worst of each measure, which may come from different variants.
+pub fn worst(outcomes: [Outcome]) -> Outcome {
+  require outcomes.size > 0
+  claim is_worst(result, outcomes)
+
+  Outcome {
+    overshoot: outcomes.map(outcome => outcome.overshoot).max() else panic("there is one"),
+    settling: outcomes.map(outcome => outcome.settling).max() else panic("there is one"),
+    travel: outcomes.map(outcome => outcome.travel).max() else panic("there is one"),
+  }
+}
+
 // A setting as the multipliers for one sample, from progress to percent of valve.
 pub data Terms { proportional: F64, integral: F64, derivative: F64, smoothing: F64 }
 

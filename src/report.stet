@@ -1,6 +1,6 @@
 // Words the results, with everything that a reader needs to enter a setting in a controller.
 import unicode
-import ./control { Outcome, Trial }
+import ./control { Outcome, Trial, worst }
 import ./numbers { significant }
 import ./plan
 import ./process { Process }
@@ -93,20 +93,6 @@ fn outcomes_table(recommendations: [Recommendation], interval: F64, limit: F64) 
   }
 
   unicode.format_table(rows, [:left, :left, :right, :right, :right])
-}
-
-// The worst of each measure, which may come from different variants.
-fn worst(outcomes: [Outcome]) -> Outcome {
-  var so_far = Outcome { overshoot: 0.0, settling: 0, travel: 0.0 }
-  for outcome in outcomes {
-    so_far = Outcome {
-      overshoot: max(so_far.overshoot, outcome.overshoot),
-      settling: max(so_far.settling, outcome.settling),
-      travel: max(so_far.travel, outcome.travel),
-    }
-  }
-
-  so_far
 }
 
 fn cells(outcome: Outcome, interval: F64, limit: F64) -> List<Text> {

@@ -1,6 +1,6 @@
 // Sweeps the settings over every variant, and picks a gentle, a balanced and a fast one.
 import parallel
-import ./control { Outcome, Setting, Trial, simulate }
+import ./control { Outcome, Setting, Trial, simulate, worst }
 import ./process { Process }
 import ./rows { lanes }
 import ./sweep { Contender, survivors }
@@ -13,23 +13,56 @@ pub data Recommendation { style: Style, setting: Setting, outcomes: List<Outcome
 // `passed` counts the settings that the trial accepted on every process.
 pub data Advice { tried: Size, passed: Size, recommendations: List<Recommendation> }
 
+// There's one recommendation of each style, each is confirmed, and their worst travel is in order.
+pub spec fn is_sound(advice: Advice, processes: [Process], trial: Trial) -> Bool {
+  [gentle, balanced, fast] = advice.recommendations else return false
+  (gentle.style, balanced.style, fast.style) == (Style.gentle, Style.balanced, Style.fast)
+    and (every one in advice.recommendations { is_confirmed(one, processes, trial) })
+    and travels_no_further(gentle, balanced)
+    and travels_no_further(balanced, fast)
+}
+
+// The outcomes are the plain simulation's, and every one is within the limit and the deadline.
+pub spec fn is_confirmed(
+  recommendation: Recommendation,
+  processes: [Process],
+  trial: Trial,
+) -> Bool {
+  recommendation.outcomes.size == processes.size and every i, outcome in recommendation.outcomes {
+    identical(outcome, simulate(processes[i], trial, recommendation.setting))
+      and outcome.overshoot <= trial.overshoot_limit
+      and outcome.settling <= trial.deadline
+  }
+}
+
+// However far the gentler one moves the valve, the faster one moves it as far on some process.
+spec fn travels_no_further(gentler: Recommendation, faster: Recommendation) -> Bool {
+  any furthest in faster.outcomes {
+    every outcome in gentler.outcomes { outcome.travel <= furthest.travel }
+  }
+}
+
 // Returns none if no setting passes on every process. The first process is the fitted one.
 pub fn advise(processes: [Process], trial: Trial, settings: [Setting]) -> Advice? {
   require processes.size > 0
-  claim if result is some(advice) {
-    every recommendation in advice.recommendations {
-      is_confirmed(recommendation, processes, trial)
-    }
-  }
+  claim if result is some(advice) { is_sound(advice, processes, trial) }
+  claim (result is none) == survivors(processes, trial, settings).is_empty()
 
   var contenders = survivors(processes, trial, settings)
   quickest = try contenders.map(contender => contender.worst.settling).min()
-  var recommendations = List<Recommendation>()
-  for style in Style.all {
-    allowed = allowance(style, quickest, open_loop_settling(processes[0], trial.band))
-    chosen = least_travel(edit contenders, allowed, processes, trial)
-    recommendations.push(confirm(style, chosen, processes, trial))
-  }
+  allowed = allowances(quickest, open_loop_settling(processes[0], trial.band))
+
+  // Each style could have the one before it, so it travels no further.
+  fast = least_travel(edit contenders, allowed.fast, processes, trial)
+  balanced = least_travel(edit contenders, allowed.balanced, processes, trial)
+  gentle = least_travel(edit contenders, allowed.gentle, processes, trial)
+  prove not (fast.worst.travel < balanced.worst.travel)
+  prove not (balanced.worst.travel < gentle.worst.travel)
+  recommendations: List<Recommendation> = [
+    confirm(:gentle, gentle, processes, trial),
+    confirm(:balanced, balanced, processes, trial),
+    confirm(:fast, fast, processes, trial),
+  ]
 
   Advice { tried: settings.size, passed: contenders.size, recommendations }
 }
@@ -39,19 +72,19 @@ fn open_loop_settling(process: Process, band: F64) -> F64 {
   F64(process.delay) + process.lag_in_samples() * (100.0 / band).ln()
 }
 
-// How many samples a style may take to settle.
-fn allowance(style: Style, quickest: Size, open_loop: F64) -> F64 {
+// How many samples each style may take to settle.
+type Allowances { gentle: F64, balanced: F64, fast: F64 }
+
+fn allowances(quickest: Size, open_loop: F64) -> Allowances {
+  claim not (result.balanced < result.fast or result.gentle < result.balanced)
+
   fast = 1.1 * F64(quickest)
   gentle = max(2.5 * F64(quickest), 1.5 * open_loop)
-  match style {
-    :gentle => gentle
-    :balanced => (fast * gentle).sqrt()
-    :fast => fast
-  }
+
+  // The mean is between the two anyway, unless the product overflows.
+  Allowances { gentle, balanced: min(max((fast * gentle).sqrt(), fast), gentle), fast }
 }
 
-// Of those that tie, this takes the one that settles first.
-//
 // A run that ended early has more travel to come, so it only has to be finished if it's in the
 // lead.
 fn least_travel(
@@ -59,42 +92,93 @@ fn least_travel(
   allowed: F64,
   processes: [Process],
   trial: Trial,
-) -> Setting {
+) -> Contender {
+  claim result.worst.is_whole and settles_within(result, allowed)
+  claim any contender in contenders { identical(contender, result) }
+  claim every other in old contenders {
+    if other.worst.is_whole and settles_within(other, allowed) {
+      not (other.worst.travel < result.worst.travel)
+    }
+  }
+
   loop {
+    invariant keeps_whole_runs(contenders, old contenders)
+
+    leader = find_leader(contenders, allowed) else panic("the quickest is always allowed")
+    if contenders[leader].worst.is_whole { return contenders[leader] }
+
     ranked = List
       .filled_by(contenders.size, i => i)
-      .filter(i => F64(contenders[i].worst.settling) <= allowed)
+      .filter(i => settles_within(contenders[i], allowed))
       .sorted_by(i => (contenders[i].worst.travel, contenders[i].worst.settling))
-    leader = ranked.first() else panic("the quickest is always allowed")
-    if contenders[leader].worst.is_whole { return contenders[leader].setting }
-
-    unfinished = ranked.filter(i => not contenders[i].worst.is_whole)
-    next = unfinished.first_items(lanes)
-    finished = sweep.run_whole(processes, trial, next.map(i => contenders[i].setting))
-    for at, i in next { contenders[i] = finished[at] }
+    finish_first(edit contenders, ranked, processes, trial)
   }
 }
 
-// The outcomes are the plain simulation's, and every one is within the overshoot limit.
-pub spec fn is_confirmed(
-  recommendation: Recommendation,
-  processes: [Process],
-  trial: Trial,
-) -> Bool {
-  recommendation.outcomes.size == processes.size and every i, outcome in recommendation.outcomes {
-    identical(outcome, simulate(processes[i], trial, recommendation.setting))
-      and outcome.overshoot <= trial.overshoot_limit
+fn settles_within(contender: Contender, allowed: F64) -> Bool {
+  F64(contender.worst.settling) <= allowed
+}
+
+// The one with the least travel so far. Of those that tie, this takes the one that settles first.
+fn find_leader(contenders: [Contender], allowed: F64) -> Size? {
+  claim (result is not none) == any other in contenders { settles_within(other, allowed) }
+  claim if result is some(at) { leads(contenders, at, allowed) }
+
+  var leader: Size? = none
+  for i, contender in contenders {
+    invariant (leader is not none)
+      == any other in contenders[..i] { settles_within(other, allowed) }
+    invariant if leader is some(at) { leads(contenders[..i], at, allowed) }
+
+    if not settles_within(contender, allowed) { continue }
+    (score, best) = (contender.worst, contenders[leader else i].worst)
+    if leader is none or (score.travel, score.settling) < (best.travel, best.settling) {
+      leader = i
+    }
+  }
+
+  leader
+}
+
+spec fn leads(contenders: [Contender], at: Size, allowed: F64) -> Bool {
+  at < contenders.size and settles_within(contenders[at], allowed) and every other in contenders {
+    not (settles_within(other, allowed) and other.worst.travel < contenders[at].worst.travel)
   }
 }
 
-// The sweep only proposes. What the user sees comes from running the plain simulation again.
-fn confirm(style: Style, setting: Setting, processes: [Process], trial: Trial) -> Recommendation {
-  claim is_confirmed(result, processes, trial)
+// Runs a block's worth of the contenders to the end: the first in `ranked` that ended early.
+fn finish_first(edit contenders: [Contender], ranked: [Int], processes: [Process], trial: Trial) {
+  claim keeps_whole_runs(contenders, old contenders)
 
-  outcomes = parallel.map(processes, process => simulate(process, trial, setting))
-  if not outcomes.all(outcome => trial.accepts(outcome)) {
+  unfinished = ranked.filter(i => not contenders[i].worst.is_whole)
+  next = unfinished.first_items(lanes)
+  finished = sweep.run_whole(processes, trial, next.map(i => contenders[i].setting))
+  for at, i in next {
+    invariant keeps_whole_runs(contenders, old contenders)
+
+    contenders[i] = finished[at]
+  }
+}
+
+spec fn keeps_whole_runs(contenders: [Contender], before: [Contender]) -> Bool {
+  contenders.size == before.size and every i, was in before {
+    if was.worst.is_whole { identical(contenders[i], was) }
+  }
+}
+
+// The sweep only proposes. What the user sees comes from running the plain simulation again, and
+// has to be just what the setting was chosen for.
+fn confirm(style: Style, chosen: Contender, processes: [Process], trial: Trial) -> Recommendation {
+  claim result.style == style and is_confirmed(result, processes, trial)
+  claim every outcome in result.outcomes { outcome.travel <= chosen.worst.travel }
+  claim any outcome in result.outcomes { outcome.travel == chosen.worst.travel }
+
+  outcomes = parallel.map(processes, process => simulate(process, trial, chosen.setting))
+  Outcome { settling, travel, .. } = worst(outcomes)
+  is_as_swept = settling == chosen.worst.settling and travel == chosen.worst.travel
+  if not (is_as_swept and outcomes.all(outcome => trial.accepts(outcome))) {
     panic("the sweep and the plain simulation disagree")
   }
 
-  Recommendation { style, setting, outcomes }
+  Recommendation { style, setting: chosen.setting, outcomes }
 }

@@ -126,6 +126,20 @@ test "a run that ended early is finished before its travel is believed" {
     worst: block.Score { ..contender.worst, travel: 1.0 / contender.worst.travel, is_whole: false },
   })
 
-  expect least_travel(edit early, F64(trial.deadline), [process], trial)
+  expect least_travel(edit early, F64(trial.deadline), [process], trial).setting
     == whole.min_by(contender => contender.worst.travel)?.setting
+}
+
+fn scoring(settling: Size, travel: F64) -> Contender {
+  Contender {
+    setting: Setting { gain: 1.0, integral_time: 1.0, derivative_time: 0.0 },
+    worst: block.Score { settling, travel, is_whole: true },
+  }
+}
+
+test "a tie in travel goes to the one that settles first, and then to the first in the grid" {
+  contenders = [scoring(51, 1.0), scoring(50, 2.0), scoring(40, 2.0), scoring(40, 2.0)]
+  expect find_leader(contenders, 51.0) == 0
+  expect find_leader(contenders, 50.0) == 2
+  expect find_leader(contenders, 39.0) is none
 }

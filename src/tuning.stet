@@ -49,7 +49,7 @@ pub fn advise(processes: [Process], trial: Trial, settings: [Setting]) -> Advice
   claim (result is none) == survivors(processes, trial, settings).is_empty()
 
   var contenders = survivors(processes, trial, settings)
-  quickest = try contenders.map(contender => contender.worst.settling).min()
+  quickest = try least_settling(edit contenders, processes, trial)
   allowed = allowances(quickest, open_loop_settling(processes[0], trial.band))
 
   // Each style could have the one before it, so it travels no further.
@@ -83,6 +83,24 @@ fn allowances(quickest: Size, open_loop: F64) -> Allowances {
 
   // The mean is between the two anyway, unless the product overflows.
   Allowances { gentle, balanced: min(max((fast * gentle).sqrt(), fast), gentle), fast }
+}
+
+// Every style's time comes from this, so it's taken from a whole run. Then the choice of the three
+// doesn't rest on the bounds that end a run early.
+fn least_settling(edit contenders: [Contender], processes: [Process], trial: Trial) -> Size? {
+  claim (result is none) == contenders.is_empty()
+  claim if result is some(least) {
+    (any one in contenders { one.worst.is_whole and one.worst.settling == least })
+      and every other in contenders { other.worst.settling >= least }
+  }
+
+  loop {
+    least = try contenders.map(one => one.worst.settling).min()
+    if contenders.any(one => one.worst.is_whole and one.worst.settling == least) { return least }
+
+    ranked = List.filled_by(contenders.size, i => i).sorted_by(i => contenders[i].worst.settling)
+    finish_first(edit contenders, ranked, processes, trial)
+  }
 }
 
 // A run that ended early has more travel to come, so it only has to be finished if it's in the

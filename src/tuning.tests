@@ -130,6 +130,23 @@ test "a run that ended early is finished before its travel is believed" {
     == whole.min_by(contender => contender.worst.travel)?.setting
 }
 
+test "the quickest is finished before its settling time is believed" {
+  var rng = random.new(1)
+  (process, trial) = textbook.any_shaken_loop(edit rng, 200.0)
+  settings = List.filled_by(3 * lanes, _ => textbook.any_shaken_setting(edit rng, process))
+  whole = survivors([process], trial, settings)
+  expect whole.size > lanes
+
+  // As if the bounds were wrong, and every run had ended before it left the band for the last time.
+  var early = whole.map(contender => Contender {
+    ..contender,
+    worst: block.Score { ..contender.worst, settling: 1, is_whole: false },
+  })
+
+  expect least_settling(edit early, [process], trial)
+    == whole.map(contender => contender.worst.settling).min()
+}
+
 fn scoring(settling: Size, travel: F64) -> Contender {
   Contender {
     setting: Setting { gain: 1.0, integral_time: 1.0, derivative_time: 0.0 },

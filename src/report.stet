@@ -1,6 +1,6 @@
 // Words the results, with everything that a reader needs to enter a setting in a controller.
 import unicode
-import ./control { Outcome, Trial, worst }
+import ./control { Outcome, Setting, Trial, worst }
 import ./numbers { significant }
 import ./plan
 import ./process { Process }
@@ -9,6 +9,11 @@ import ./tuning { Advice, Recommendation }
 // The first process is the fitted one, and the last is its harshest variant.
 pub fn format(processes: [Process], trial: Trial, advice: Advice) -> Text {
   require processes.size > 0
+  claim result.starts_with(summary(processes, trial))
+  claim result.contains(settings_table(advice.recommendations))
+  claim result.contains(
+    outcomes_table(advice.recommendations, processes[0].interval, trial.overshoot_limit)
+  )
 
   fitted = processes[0]
   sections: List<Text> = [
@@ -19,7 +24,13 @@ pub fn format(processes: [Process], trial: Trial, advice: Advice) -> Text {
     outcomes_table(advice.recommendations, fitted.interval, trial.overshoot_limit),
   ]
 
-  sections.join("\n") + repeats(advice.recommendations)
+  notes = repeats(advice.recommendations)
+  proof has_third(sections[0], sections[1], sections[2], sections[3], notes)
+  sections.join("\n") + notes
+}
+
+proof fn has_third(a: [u8], b: [u8], c: [u8], d: [u8], rest: [u8]) {
+  claim (a + "\n" + b + "\n" + c + "\n" + d + rest).contains(c)
 }
 
 // What was fitted and what was asked of it. This is worth showing even if no setting passes.
@@ -70,29 +81,100 @@ fn action(process: Process) -> Text {
   }
 }
 
+const setting_headings: List<Text> = [
+  "",
+  "gain (%/degree)",
+  "integral time (s)",
+  "derivative time (s)",
+]
+
+const outcome_headings: List<Text> = ["", "", "overshoot", "settling time", "valve travel"]
+
 // The settings are printed in full, because they're exactly the ones that were tested.
 fn settings_table(recommendations: [Recommendation]) -> Text {
-  var rows: List<List<Text>> = [["", "gain (%/degree)", "integral time (s)", "derivative time (s)"]]
-  for recommendation in recommendations {
-    control.Setting { gain, integral_time, derivative_time } = recommendation.setting
+  claim any unicode.format_table(rows, _) returned table {
+    result == table and shows_settings(rows, recommendations)
+  }
+
+  var rows: List<List<Text>> = [setting_headings]
+  for i, recommendation in recommendations {
+    invariant shows_settings(rows, recommendations[..i])
+
+    Setting { gain, integral_time, derivative_time } = recommendation.setting
     rows.push([recommendation.style.name, "{gain}", "{integral_time}", "{derivative_time}"])
   }
 
   unicode.format_table(rows, [:left, :right, :right, :right])
 }
 
-fn outcomes_table(recommendations: [Recommendation], interval: F64, limit: F64) -> Text {
-  var rows: List<List<Text>> = [["", "", "overshoot", "settling time", "valve travel"]]
-  for recommendation in recommendations {
-    outcomes = recommendation.outcomes
-    on_model = outcomes.first() else panic("the fitted process is tested")
-    rows.push([recommendation.style.name, "on the model"] + cells(on_model, interval, limit))
-    if outcomes.size > 1 {
-      rows.push(["", "at worst"] + cells(worst(outcomes), interval, limit))
+spec fn shows_settings(rows: [List<Text>], recommendations: [Recommendation]) -> Bool {
+  rows.size == 1 + recommendations.size
+    and rows[0] == setting_headings
+    and every i, one in recommendations {
+      rows[1 + i] is [style, gain, integral_time, derivative_time]
+        and style == one.style.name
+        and gain == "{one.setting.gain}"
+        and integral_time == "{one.setting.integral_time}"
+        and derivative_time == "{one.setting.derivative_time}"
     }
+}
+
+fn outcomes_table(recommendations: [Recommendation], interval: F64, limit: F64) -> Text {
+  claim any unicode.format_table(rows, _) returned table {
+    result == table
+      and rows
+        == [outcome_headings] + recommendations.flat_map(one => outcome_rows(one, interval, limit))
   }
 
+  var rows: List<List<Text>> = [outcome_headings]
+  rows += recommendations.flat_map(one => outcome_rows(one, interval, limit))
   unicode.format_table(rows, [:left, :left, :right, :right, :right])
+}
+
+// A row for the fitted process, and one for the worst of them all if it has any variants.
+fn outcome_rows(recommendation: Recommendation, interval: F64, limit: F64) -> List<List<Text>> {
+  spec all = recommendation.outcomes
+  claim all.size > 0 and result.size == min(all.size, 2)
+  claim shows_outcome(result[0], all[0], limit)
+    and result[0][0] == recommendation.style.name
+    and result[0][1] == "on the model"
+  claim if all.size > 1 {
+    shows_outcome(result[1], worst(all), limit) and result[1][1] == "at worst"
+  }
+
+  outcomes = recommendation.outcomes
+  on_model = outcomes.first() else panic("the fitted process is tested")
+  var rows = List<List<Text>>()
+  rows.push([recommendation.style.name, "on the model"] + cells(on_model, interval, limit))
+  if outcomes.size > 1 {
+    rows.push(["", "at worst"] + cells(worst(outcomes), interval, limit))
+  }
+
+  rows
+}
+
+spec fn shows_outcome(row: [Text], outcome: Outcome, limit: F64) -> Bool {
+  row is [_, _, overshoot, settling, travel]
+    and shows_overshoot(overshoot, outcome.overshoot, limit)
+    and shows_samples(settling, outcome.settling)
+    and travel == "{outcome.travel.to_fixed(1)}%"
+}
+
+// It's rounded to 0.1%, unless that would take it over the limit, which is then shown in its place.
+spec fn shows_overshoot(cell: Str, overshoot: F64, limit: F64) -> Bool {
+  if overshoot <= limit {
+    if overshoot.round_to(1) > limit {
+      cell == "{limit}%"
+    } else {
+      cell == "{overshoot.to_fixed(1)}%"
+    }
+  }
+}
+
+spec fn shows_samples(cell: Str, samples: Size) -> Bool {
+  cell.ends_with(
+    "(" + decimal_with_commas(samples) + if samples == 1 { " sample)" } else { " samples)" }
+  )
 }
 
 fn cells(outcome: Outcome, interval: F64, limit: F64) -> List<Text> {
@@ -105,6 +187,8 @@ fn cells(outcome: Outcome, interval: F64, limit: F64) -> List<Text> {
 
 // Rounding mustn't make an overshoot that's within the limit look as if it's over.
 fn overshoot_cell(overshoot: F64, limit: F64) -> Text {
+  claim shows_overshoot(result, overshoot, limit)
+
   if overshoot <= limit < overshoot.round_to(1) { "{limit}%" } else { "{overshoot.to_fixed(1)}%" }
 }
 
@@ -126,6 +210,8 @@ fn repeats(recommendations: [Recommendation]) -> Text {
 }
 
 fn duration(samples: Size, interval: F64) -> Text {
+  claim shows_samples(result, samples)
+
   "{tidy(F64(samples) * interval)} s ({samples.with_noun("sample", "samples")})"
 }
 

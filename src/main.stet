@@ -5,6 +5,7 @@ import cli
 import csv
 import io
 import system
+import ./control
 import ./plan
 import ./recording { Percent, max_degrees }
 import ./report
@@ -43,6 +44,36 @@ Options is cli.Cli {
   noise as "--noise DEGREES"
 }
 
+// Settings are only reported for a clear response. They're sound on that response's model and its
+// variants, in the trial that the command line asked for.
+claim before report.format(processes, trial, advice) {
+  tuning.is_sound(advice, processes, trial)
+    and any cli.read<Options>(_, _, _, _, _) returned options {
+      follows_options(trial, options) and any response.identify(_) returned found {
+        response.is_clear(found.evidence)
+          and plan.covers_margin(processes, found.process, options.margin)
+      }
+    }
+}
+
+// All that's printed is such a report, or just its summary, or the help.
+claim before io.write_stdout(bytes) {
+  (any report.format(_, _, _) returned text { bytes == text.bytes })
+    or (any report.summary(_, _) returned text { bytes == text.bytes })
+}
+
+claim before io.write_stdout(_) { response.identify returned _ }
+claim never uses Stdout except [io.write_stdout, cli.read, cli.report]
+
+spec fn follows_options(trial: control.Trial, options: Options) -> Bool {
+  identical(trial.overshoot_limit, options.overshoot)
+    and identical(trial.band, options.band)
+    and identical(trial.valve.low, options.low)
+    and identical(trial.valve.high, options.high)
+    and identical(trial.valve.stiction, options.stiction)
+    and if options.step is some(step) { identical(trial.step, step) }
+}
+
 const no_answer: u8 = 1
 const bad_input: u8 = 2
 
@@ -61,6 +92,10 @@ fn read_recording(file: cli.FileOrDash) -> recording.Recording {
 fn identify(file: cli.FileOrDash) -> response.Response { response.identify(read_recording(file)) }
 
 fn run(options: Options) {
+  claim if succeeds {
+    any report.format(_, _, _) returned text { io.printed() == text.bytes }
+  }
+
   found = identify(options.file)
   conditions = plan.Conditions {
     overshoot_limit: options.overshoot,

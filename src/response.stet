@@ -76,7 +76,7 @@ pub fn identify(recording: Recording) -> Response {
   Response { process: found.process, start, nudge, noise, evidence }
 }
 
-spec fn is_clear(evidence: Evidence) -> Bool {
+pub spec fn is_clear(evidence: Evidence) -> Bool {
   evidence.size > 5.0 * evidence.scatter
     and evidence.size >= 5.0 * evidence.resolution
     and evidence.size >= 20.0 * evidence.wander

@@ -2,6 +2,7 @@
 //
 // The temperature is kept as progress, which is 0 at the start and 1 at the new setpoint, so that
 // heating, cooling and steps down are all the same.
+import ./history
 import ./process { Process, approach_rate }
 
 // The derivative is filtered with a lag of this share of its own time.
@@ -126,6 +127,9 @@ pub fn simulate(process: Process, trial: Trial, setting: Setting) -> Outcome {
   claim before approach(_, position, _, _, _) { trial.valve.low <= position <= trial.valve.high }
   claim approach.calls.size == trial.noise.size
 
+  spec run = history.run_of(process, trial, setting)
+  claim if run.is_finite() { run.ends_in(result) }
+
   valve = trial.valve
   terms = setting.terms(process, trial.step)
   rate = approach_rate(process.lag_in_samples())
@@ -138,6 +142,19 @@ pub fn simulate(process: Process, trial: Trial, setting: Setting) -> Outcome {
   for sample, noise in trial.noise {
     invariant valve.low <= controller.position <= valve.high
     invariant every position in in_transit { valve.low <= position <= valve.high }
+    invariant if run.is_finite() {
+      identical(controller, run.at(sample).controller)
+        and identical(progress, run.progress(sample))
+        and identical(peak, run.peak(sample))
+        and settling == run.settling(sample)
+    }
+
+    invariant if run.is_finite() {
+      every i, position in in_transit {
+        age = if i < slot { slot - 1 - i } else { slot + process.delay - i }
+        identical(position, run.at(sample - age).controller.position)
+      }
+    }
 
     if progress > peak { peak = progress }
     if (1.0 - progress).abs() > trial.band / 100.0 { settling = sample + 1 }
@@ -146,6 +163,7 @@ pub fn simulate(process: Process, trial: Trial, setting: Setting) -> Outcome {
     in_transit[slot] = controller.position
     slot = if slot + 1 == in_transit.size { 0 } else { slot + 1 }
     progress = approach(progress, in_transit[slot], valve.start, rate, reach)
+    proof history.delay_commutes(run, sample)
   }
 
   Outcome { overshoot: overshoot_at(peak), settling, travel: controller.travel }

@@ -2,10 +2,11 @@
 //
 // This file judges the lanes, a stretch of samples at a time, and src/stepping.stet moves them.
 // The small factors and terms in its bounds are far more than rounding could amount to.
-part stepping
+part stepping, proofs/steps
 
 import masks { Lane16 }
-import ./control { Setting, Terms, Trial, Valve, overshoot_at }
+import ./control { Controller, Setting, Terms, Trial, Valve, approach, overshoot_at }
+import ./history { Point, Run }
 import ./process { Process, approach_rate }
 import ./rows { Gains, Row, lanes, larger, largest_size, smaller }
 

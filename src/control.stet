@@ -80,12 +80,19 @@ pub fn Setting.terms(self, process: Process, step: F64) -> Terms {
 pub fn overshoot_at(peak: F64) -> F64 { (peak - 1.0) * 100.0 }
 
 // Limits the controller's output to the valve's range.
-fn Valve.limit(self, wanted: F64) -> F64 {
+pub fn Valve.limit(self, wanted: F64) -> F64 {
   claim @low <= result <= @high
   claim if @low <= wanted <= @high { result == wanted }
 
   raised = if wanted > @low { wanted } else { @low }
   if raised < @high { raised } else { @high }
+}
+
+// The valve sticks until it's pushed by more than its stiction, and then jumps to the output.
+// Returns its position and its travel.
+pub inline fn Valve.follow(self, output: F64, position: F64, travel: F64) -> (F64, F64) {
+  push = (output - position).abs()
+  if push > @stiction { (output, travel + push) } else { (position, travel) }
 }
 
 // The controller and its valve, between two samples.
@@ -95,24 +102,29 @@ pub fn Controller.at_rest(valve: Valve) -> Controller {
   Controller { filtered: 0.0, integral: valve.start, position: valve.start, travel: 0.0 }
 }
 
+pub inline fn Controller.integrated(self, terms: Terms, reading: F64) -> F64 {
+  @integral + terms.integral * (1.0 - reading)
+}
+
+// The derivative acts on the reading and not the error, so a new setpoint doesn't kick it.
+pub inline fn Controller.wanted(self, terms: Terms, reading: F64) -> F64 {
+  @integrated(terms, reading)
+    + (terms.proportional * (1.0 - reading) - terms.derivative * (reading - @filtered))
+}
+
 // Answers one reading of the sensor.
 pub inline fn Controller.after(self, terms: Terms, valve: Valve, reading: F64) -> Controller {
   claim if valve.low <= @position <= valve.high { valve.low <= result.position <= valve.high }
 
-  // The derivative acts on the reading and not the error, so a new setpoint doesn't kick it.
-  error = 1.0 - reading
-  rise = reading - @filtered
-  integrated = @integral + terms.integral * error
-  wanted = integrated + (terms.proportional * error - terms.derivative * rise)
+  wanted = @wanted(terms, reading)
   output = valve.limit(wanted)
-
-  // The valve sticks until it's pushed by more than its stiction, and then jumps to the output.
-  push = (output - @position).abs()
+  (position, travel) = valve.follow(output, @position, @travel)
   Controller {
-    filtered: @filtered + terms.smoothing * rise,
-    integral: if output == wanted { integrated } else { @integral },  // No windup at a limit.
-    position: if push > valve.stiction { output } else { @position },
-    travel: if push > valve.stiction { @travel + push } else { @travel },
+    filtered: @filtered + terms.smoothing * (reading - @filtered),
+    // The integral doesn't wind up at a limit.
+    integral: if output == wanted { @integrated(terms, reading) } else { @integral },
+    position,
+    travel,
   }
 }
 

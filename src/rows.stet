@@ -1,4 +1,5 @@
 // A row has a number for each SIMD lane.
+import masks { Lane16 }
 import ./control { Terms }
 
 pub const lanes = 16
@@ -8,9 +9,19 @@ pub type Row = [F64; lanes]
 // Each lane's `Terms`.
 pub data Gains { proportional: Row, integral: Row, derivative: Row, smoothing: Row }
 
+pub spec fn Gains.lane(self, k: Lane16) -> Terms {
+  Terms {
+    proportional: @proportional[k],
+    integral: @integral[k],
+    derivative: @derivative[k],
+    smoothing: @smoothing[k],
+  }
+}
+
 // Spare lanes get zeros.
 pub fn Gains.of(terms: [Terms]) -> Gains {
   require terms.size <= lanes
+  claim every k, lane in terms { identical(result.lane(k), lane) }
 
   zeros = [0.0; lanes]
   var gains = Gains { proportional: zeros, integral: zeros, derivative: zeros, smoothing: zeros }

@@ -7,12 +7,30 @@
 part of block
 
 simd fn Block.step_within_limits(edit self, course: Course, noise: [F64]) {
+  claim every k in 0..lanes {
+    if (old self).is_ready(course, k, noise) { @is_plain(course, k, noise.size) }
+  }
+
   var filtered = copy @state.filtered, integral = copy @state.integral
   var position = copy @state.position, travel = copy @state.travel, heading = copy @state.heading
   now = @slot
   edit ring = @progress[..]
   var later: Size = (now + course.process.delay + 1) % ring.size
   for i, error in noise {
+    invariant if (old self).fits(course) and noise.size <= stretch {
+      later == wrapped(now + course.process.delay + 1 + i, ring.size)
+    }
+
+    invariant every k in 0..lanes {
+      run = course.run(@gains, k)
+      if (old self).is_ready(course, k, noise) {
+        identical(
+          State { filtered, integral, position, travel, heading }.lane(k),
+          run.at(@elapsed + i),
+        ) and ring_has(ring, now, k, run, @elapsed, run.delay + 1 + i)
+      }
+    }
+
     output = limited_output(@gains, course, ring[now + i], error, edit filtered, edit integral)
     course.move_valve(output, edit position, edit travel)
     course.respond(position, edit heading, edit ring, edit later)
@@ -56,6 +74,20 @@ inline fn limited_output(
   edit filtered: Row,
   edit integral: Row,
 ) -> Row {
+  claim every k in 0..lanes {
+    reading = progress[k] + noise
+    before = Controller {
+      filtered: (old filtered)[k],
+      integral: (old integral)[k],
+      position: 0.0,
+      travel: 0.0,
+    }
+
+    after = before.after(gains.lane(k), course.trial.valve, reading)
+    identical((filtered[k], integral[k]), (after.filtered, after.integral))
+      and identical(result[k], course.trial.valve.limit(before.wanted(gains.lane(k), reading)))
+  }
+
   Valve { low, high, .. } = course.trial.valve
   var output = [0.0; lanes]
   for k in 0..lanes {
@@ -97,6 +129,13 @@ inline fn free_output(
 inline fn times_error(gain: F64, reading: F64) -> F64 { (-reading).mul_add(gain, gain) }
 
 inline fn Course.move_valve(self, output: Row, edit position: Row, edit travel: Row) {
+  claim every k in 0..lanes {
+    identical(
+      (position[k], travel[k]),
+      @trial.valve.follow(output[k], (old position)[k], (old travel)[k]),
+    )
+  }
+
   stiction = @trial.valve.stiction
   for k in 0..lanes {
     push = (output[k] - position[k]).abs()
@@ -113,6 +152,16 @@ inline fn Course.respond(
   edit ring: [Row],
   edit slot: Size,
 ) {
+  claim every k in 0..lanes {
+    identical(
+      heading[k],
+      approach((old heading)[k], position[k], @trial.valve.start, @rate, @reach),
+    ) and identical(ring[old slot][k], heading[k])
+  }
+
+  claim every at, row in ring { at == old slot or identical(row, (old ring)[at]) }
+  claim slot == wrapped(old slot + 1, ring.size)
+
   start = @trial.valve.start
   edit progress = ring[slot]
   for k in 0..lanes {

@@ -21,6 +21,8 @@ pub data Point { controller: Controller, heading: F64 }
 // Where the loop is after this many samples.
 pub spec fn Run.at(self, samples: Int) -> Point {
   decreases max(samples, 0)
+  claim result.controller.travel >= 0.0
+  claim @trial.valve.low <= result.controller.position <= @trial.valve.high
 
   valve = @trial.valve
   if samples <= 0 {
@@ -39,6 +41,10 @@ pub spec fn Run.at(self, samples: Int) -> Point {
 pub spec fn Run.noise(self, sample: Int) -> F64 { @trial.noise.get(sample) else 0.0 }
 pub spec fn Run.progress(self, sample: Int) -> F64 { @at(sample - @delay).heading }
 pub spec fn Run.reading(self, sample: Int) -> F64 { @progress(sample) + @noise(sample) }
+
+pub spec fn Run.output(self, sample: Int) -> F64 {
+  @trial.valve.limit(@at(sample).controller.wanted(@terms, @reading(sample)))
+}
 
 pub spec fn Run.peak(self, samples: Int) -> F64 {
   claim result >= 1.0

@@ -17,17 +17,19 @@ simd fn Block.step_within_limits(edit self, course: Course, noise: [F64]) {
   edit ring = @progress[..]
   var later: Size = (now + course.process.delay + 1) % ring.size
   for i, error in noise {
-    invariant if (old self).fits(course) and noise.size <= stretch {
-      later == wrapped(now + course.process.delay + 1 + i, ring.size)
+    invariant every k in 0..lanes {
+      pass = (old self).pass(course, k, stretch)
+      if (old self).is_ready(course, k, noise) {
+        pass.has_sensed(i, filtered, integral)
+          and pass.has_moved(i, position)
+          and pass.has_traveled(i, travel)
+          and pass.has_responded(i, heading, ring, later)
+      }
     }
 
-    invariant every k in 0..lanes {
-      run = course.run(@gains, k)
+    prove every k in 0..lanes {
       if (old self).is_ready(course, k, noise) {
-        identical(
-          State { filtered, integral, position, travel, heading }.lane(k),
-          run.at(@elapsed + i),
-        ) and ring_has(ring, now, k, run, @elapsed, run.delay + 1 + i)
+        (old self).pass(course, k, stretch).has_read(i + 1, ring[now + i], error)
       }
     }
 
@@ -45,24 +47,64 @@ simd fn Block.step_within_limits(edit self, course: Course, noise: [F64]) {
 // does a third of each of three samples, which a delay of at least one sample allows.
 simd fn Block.step_freely(edit self, course: Course, noise: [F64]) {
   require noise.size == stretch, course.process.delay > 0, @slot <= @progress.size - stretch
+  claim every k in 0..lanes {
+    if (old self).is_ready(course, k, noise) { @is_plain_while_free(course, k) }
+  }
 
   var filtered = copy @state.filtered, integral = copy @state.integral
   var position = copy @state.position, travel = copy @state.travel, heading = copy @state.heading
   now = @slot
   edit ring = @progress[..]
   var later: Size = (now + course.process.delay + 1) % ring.size
+  prove every k in 0..lanes {
+    pass = (old self).free_pass(course, k)
+    if (old self).is_ready(course, k, noise) {
+      pass.has_sensed(0, filtered, integral)
+        and pass.has_moved(0, position)
+        and pass.has_traveled(0, travel)
+        and pass.has_responded(0, heading, ring, later)
+        and pass.has_read(1, ring[now], noise[0])
+        and pass.has_read(2, ring[now + 1], noise[1])
+    }
+  }
+
   var output = free_output(@gains, ring[now], noise[0], edit filtered, edit integral)
   course.move_valve(output, edit position, edit travel)
   output = free_output(@gains, ring[now + 1], noise[1], edit filtered, edit integral)
   for i in 2..stretch {
+    invariant every k in 0..lanes {
+      pass = (old self).free_pass(course, k)
+      if (old self).is_ready(course, k, noise) {
+        pass.has_sensed(i, filtered, integral)
+          and pass.has_output(i, output)
+          and pass.has_moved(i - 1, position)
+          and pass.has_traveled(i - 1, travel)
+          and pass.has_responded(i - 2, heading, ring, later)
+      }
+    }
+
     course.respond(position, edit heading, edit ring, edit later)
     course.move_valve(output, edit position, edit travel)
+    prove every k in 0..lanes {
+      pass = (old self).free_pass(course, k)
+      if (old self).is_ready(course, k, noise) { pass.has_read(i + 1, ring[now + i], noise[i]) }
+    }
+
     output = free_output(@gains, ring[now + i], noise[i], edit filtered, edit integral)
   }
 
   course.respond(position, edit heading, edit ring, edit later)
   course.move_valve(output, edit position, edit travel)
   course.respond(position, edit heading, edit ring, edit later)
+  prove every k in 0..lanes {
+    pass = (old self).free_pass(course, k)
+    if (old self).is_ready(course, k, noise) {
+      pass.has_moved(stretch, position)
+        and pass.has_traveled(stretch, travel)
+        and pass.has_responded(stretch, heading, ring, later)
+    }
+  }
+
   @state = State { filtered, integral, position, travel, heading }
 }
 
@@ -74,18 +116,15 @@ inline fn limited_output(
   edit filtered: Row,
   edit integral: Row,
 ) -> Row {
-  claim every k in 0..lanes {
-    reading = progress[k] + noise
-    before = Controller {
-      filtered: (old filtered)[k],
-      integral: (old integral)[k],
-      position: 0.0,
-      travel: 0.0,
+  claim every pass: Pass {
+    every i in 0..stretch {
+      if pass.is_on(course)
+          and identical(pass.run.terms, gains.lane(pass.k))
+          and pass.has_sensed(i, old filtered, old integral)
+          and pass.has_read(i + 1, progress, noise) {
+        pass.has_sensed(i + 1, filtered, integral) and pass.has_output(i + 1, result)
+      }
     }
-
-    after = before.after(gains.lane(k), course.trial.valve, reading)
-    identical((filtered[k], integral[k]), (after.filtered, after.integral))
-      and identical(result[k], course.trial.valve.limit(before.wanted(gains.lane(k), reading)))
   }
 
   Valve { low, high, .. } = course.trial.valve
@@ -101,6 +140,20 @@ inline fn limited_output(
     integral[k] = if output[k] == wanted { integrated } else { integral[k] }
   }
 
+  prove every k in 0..lanes {
+    (terms, reading) = (gains.lane(k), progress[k] + noise)
+    before = Controller {
+      filtered: (old filtered)[k],
+      integral: (old integral)[k],
+      position: 0.0,
+      travel: 0.0,
+    }
+
+    after = before.after(terms, course.trial.valve, reading)
+    identical((filtered[k], integral[k]), (after.filtered, after.integral))
+      and identical(output[k], course.trial.valve.limit(before.wanted(terms, reading)))
+  }
+
   output
 }
 
@@ -111,6 +164,17 @@ inline fn free_output(
   edit filtered: Row,
   edit integral: Row,
 ) -> Row {
+  claim every pass: Pass {
+    every i in 0..stretch {
+      if pass.is_all_free()
+          and identical(pass.run.terms, gains.lane(pass.k))
+          and pass.has_sensed(i, old filtered, old integral)
+          and pass.has_read(i + 1, progress, noise) {
+        pass.has_sensed(i + 1, filtered, integral) and pass.has_output(i + 1, result)
+      }
+    }
+  }
+
   var output = [0.0; lanes]
   for k in 0..lanes {
     reading = progress[k] + noise
@@ -121,6 +185,15 @@ inline fn free_output(
       integral[k] + (times_error(gains.proportional[k], reading) - gains.derivative[k] * rise)
   }
 
+  prove every k in 0..lanes {
+    (reading, was) = (progress[k] + noise, (old filtered)[k])
+    identical(filtered[k], was + gains.smoothing[k] * (reading - was))
+      and identical(
+        (integral[k], output[k]),
+        free_step(gains.lane(k), was, (old integral)[k], reading),
+      )
+  }
+
   output
 }
 
@@ -129,11 +202,15 @@ inline fn free_output(
 inline fn times_error(gain: F64, reading: F64) -> F64 { (-reading).mul_add(gain, gain) }
 
 inline fn Course.move_valve(self, output: Row, edit position: Row, edit travel: Row) {
-  claim every k in 0..lanes {
-    identical(
-      (position[k], travel[k]),
-      @trial.valve.follow(output[k], (old position)[k], (old travel)[k]),
-    )
+  claim every pass: Pass {
+    every i in 0..stretch {
+      if pass.is_on(self)
+          and pass.has_moved(i, old position)
+          and pass.has_traveled(i, old travel)
+          and pass.has_output(i + 1, output) {
+        pass.has_moved(i + 1, position) and pass.has_traveled(i + 1, travel)
+      }
+    }
   }
 
   stiction = @trial.valve.stiction
@@ -141,6 +218,15 @@ inline fn Course.move_valve(self, output: Row, edit position: Row, edit travel: 
     push = (output[k] - position[k]).abs()
     position[k] = if push > stiction { output[k] } else { position[k] }
     travel[k] = if push > stiction { travel[k] + push } else { travel[k] }
+  }
+
+  prove every k in 0..lanes {
+    plain = @trial.valve.follow(output[k], (old position)[k], (old travel)[k])
+    identical((position[k], travel[k]), plain)
+  }
+
+  prove every k in 0..lanes {
+    if (old travel)[k] >= 0.0 { travel[k] >= (old travel)[k] }
   }
 }
 
@@ -152,15 +238,15 @@ inline fn Course.respond(
   edit ring: [Row],
   edit slot: Size,
 ) {
-  claim every k in 0..lanes {
-    identical(
-      heading[k],
-      approach((old heading)[k], position[k], @trial.valve.start, @rate, @reach),
-    ) and identical(ring[old slot][k], heading[k])
+  claim every pass: Pass {
+    every i in 0..stretch {
+      if pass.is_on(self)
+          and pass.has_responded(i, old heading, old ring, old slot)
+          and pass.has_moved(i + 1, position) {
+        pass.has_responded(i + 1, heading, ring, slot)
+      }
+    }
   }
-
-  claim every at, row in ring { at == old slot or identical(row, (old ring)[at]) }
-  claim slot == wrapped(old slot + 1, ring.size)
 
   start = @trial.valve.start
   edit progress = ring[slot]
@@ -168,6 +254,13 @@ inline fn Course.respond(
     heading[k] += @rate * (@reach * (position[k] - start) - heading[k])
     progress[k] = heading[k]
   }
+
+  prove every k in 0..lanes {
+    identical(heading[k], approach((old heading)[k], position[k], start, @rate, @reach))
+      and identical(ring[slot][k], heading[k])
+  }
+
+  prove every at, row in ring { at == slot or identical(row, (old ring)[at]) }
 
   slot = if slot + 1 == ring.size { 0 } else { slot + 1 }
 }

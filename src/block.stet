@@ -2,7 +2,7 @@
 //
 // This file judges the lanes, a stretch of samples at a time, and src/stepping.stet moves them.
 // The small factors and terms in its bounds are far more than rounding could amount to.
-part stepping, proofs/steps
+part stepping, proofs/pace, proofs/steps
 
 import masks { Lane16 }
 import ./control { Controller, Setting, Terms, Trial, Valve, approach, overshoot_at }
@@ -162,7 +162,7 @@ inline fn Block.advance(edit self, course: Course, noise: [F64]) -> Span {
 
     // With a shorter delay, an output beyond a limit could spoil the very sample that's looked at.
     if course.process.delay >= glance / 2 {
-      rough = @rough_range()
+      rough = @rough_range(proof_only(course))
       if @is_decisive(course.trial, rough) and @is_clear_of_limits(course, before, rough) {
         return rough
       }
@@ -175,7 +175,7 @@ inline fn Block.advance(edit self, course: Course, noise: [F64]) -> Span {
 
   @step_within_limits(course, noise)
   @note_pace(course, before)
-  var range = @rough_range()
+  var range = @rough_range(proof_only(course))
   if noise.size < stretch or not @is_decisive(course.trial, range) {
     range = range_of(@latest(noise.size), 1)
   }
@@ -191,12 +191,22 @@ inline fn Block.holds_where_passing(self, holds: fn(Lane16) -> Bool) -> Bool {
   @passing & ~masks.bitmask_x16(holds) == 0
 }
 
+// A lane that went past a limit may hold NaNs from there on. They're skipped.
 inline fn range_of(samples: [Row], spacing: Size) -> Span {
+  claim every k in 0..lanes { spans(result, samples, spacing, k) }
+
   var low = [F64.infinity(); lanes], high = [-F64.infinity(); lanes]
   for i in 0..samples.size by spacing {
+    invariant every k in 0..lanes { not low[k].is_nan() and not high[k].is_nan() }
+    invariant every k in 0..lanes {
+      spans(Span { low, high }, samples.first_items(i), spacing, k)
+    }
+
+    invariant spacing != glance or i % glance == 0
+
     for k in 0..lanes {
-      low[k] = smaller(low[k], samples[i][k])
-      high[k] = larger(high[k], samples[i][k])
+      low[k] = smaller(samples[i][k], low[k])
+      high[k] = larger(samples[i][k], high[k])
     }
   }
 
@@ -206,22 +216,71 @@ inline fn range_of(samples: [Row], spacing: Size) -> Span {
 // In a sample, the process covers a share of the way to where the valve is taking it. That way
 // can't grow by more than the valve's travel, nor be longer than the valve's whole range.
 inline fn Block.note_pace(edit self, course: Course, before: State) {
+  claim every k in 0..lanes {
+    every sure in 0..=stretch {
+      if (old self).can_note_pace(course, before, k, sure) { @knows_pace(course, k, sure) }
+    }
+  }
+
   Valve { start, low, high, .. } = course.trial.valve
   reach = course.reach.abs()
   for k in 0..lanes {
     way = (course.reach * (before.position[k] - start) - before.heading[k]).abs()
-    moved = 1.000000001 * @state.travel[k] - before.travel[k]
+    moved = 1.000000001 * @state.travel[k] - before.travel[k] + 1e-9
     @pace[k] = larger(@pace[k], course.rate * smaller(way + reach * moved, reach * (high - low)))
+  }
+
+  prove every k in 0..lanes {
+    every sure in 0..=stretch {
+      if (old self).can_note_pace(course, before, k, sure) { @knows_pace(course, k, sure) }
+    }
+  } by {
+    spec run = course.run(@gains, k)
+    spec pace = pace_after(run, @elapsed, @state.travel[k])
+    prove identical(@pace[k], larger((old @pace)[k], pace))
+    pace_is_enough(run, @elapsed, sure, @state.travel[k])
+    paces_join(run, @elapsed - @slot, @elapsed, @elapsed + sure, (old @pace)[k], pace)
   }
 }
 
 // Looks at a few samples of a stretch, and allows for how far the others can be from those.
-inline fn Block.rough_range(self) -> Span {
+inline fn Block.rough_range(self, course: ProofOnly<Course>) -> Span {
+  claim every k in 0..lanes {
+    every sure in 0..=stretch {
+      if @is_sure_for(course, k, sure) and (sure == stretch or course.process.delay >= glance / 2) {
+        stays_in(
+          course.run(@gains, k),
+          @elapsed,
+          min(sure + 1, stretch),
+          result.low[k],
+          result.high[k],
+        )
+      }
+    }
+  }
+
   var range = range_of(@latest(stretch)[glance / 2..], glance)
+  spec seen = range
   for k in 0..lanes {
     doubt = 1.000001 * F64(glance / 2) * larger(@pace[k], @pace_before[k]) + 1e-9
     range.low[k] -= doubt
     range.high[k] += doubt
+  }
+
+  prove every k in 0..lanes {
+    every sure in 0..=stretch {
+      if @is_sure_for(course, k, sure) and (sure == stretch or course.process.delay >= glance / 2) {
+        stays_in(
+          course.run(@gains, k),
+          @elapsed,
+          min(sure + 1, stretch),
+          range.low[k],
+          range.high[k],
+        )
+      }
+    }
+  } by {
+    glances_are_enough(self, course, k, sure, seen)
   }
 
   range

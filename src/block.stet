@@ -2,13 +2,13 @@
 //
 // This file judges the lanes, a stretch of samples at a time, and src/stepping.stet moves them.
 // The small factors and terms in its bounds are far more than rounding could amount to.
-part stepping, proofs/pace, proofs/steps
+part stepping, proofs/limits, proofs/pace, proofs/steps
 
 import masks { Lane16 }
 import ./control { Controller, Setting, Terms, Trial, Valve, approach, overshoot_at }
 import ./history { Point, Run }
 import ./process { Process, approach_rate }
-import ./rows { Gains, Row, lanes, larger, largest_size, smaller }
+import ./rows { Gains, Row, is_no_louder, lanes, larger, largest_size, smaller }
 
 pub const stretch = 128
 const glance = 8  // A rough range looks at one sample in this many.
@@ -288,11 +288,19 @@ inline fn Block.rough_range(self, course: ProofOnly<Course>) -> Span {
 
 // Whether a stretch is sure to go the same with the limits or without, in each lane that passes.
 inline fn Block.is_clear_of_limits(self, course: Course, before: State, range: Span) -> Bool {
+  claim every k in 0..lanes {
+    if result and @is_in_range(course, k, before, range) { @free_pass(course, k).sure == stretch }
+  } by {
+    spec run = course.run(@gains, k)
+    prove has_room(run, @elapsed, range.low[k] - course.loudest, range.high[k] + course.loudest)
+    none_is_limited(run, @elapsed, range.low[k], range.high[k], course.loudest)
+  }
+
   Valve { low, high, .. } = course.trial.valve
   @holds_where_passing(k => {
     lowest = range.low[k] - course.loudest
     highest = range.high[k] + course.loudest
-    error = larger(1.0 - lowest, highest - 1.0)
+    error = larger((1.0 - lowest).abs(), (1.0 - highest).abs())
     rise = larger(highest, before.filtered[k]) - smaller(lowest, before.filtered[k]) + 1e-9
     gain = F64(stretch) * @gains.integral[k].abs() + @gains.proportional[k].abs()
     swing = gain * error + @gains.derivative[k].abs() * rise + 1e-6

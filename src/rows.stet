@@ -44,18 +44,33 @@ pub inline fn smaller(a: F64, b: F64) -> F64 {
   if a < b { a } else { b }
 }
 
+pub spec fn is_no_louder(xs: [F64], size: F64) -> Bool {
+  size >= 0.0 and every x in xs { not (x.abs() > size) }
+}
+
 // How far the furthest of the numbers is from 0.
 pub simd fn largest_size(xs: [F64]) -> F64 {
+  claim is_no_louder(xs, result)
+
   var largest = [0.0; lanes], at: Size = 0
   while at + lanes <= xs.size {
+    invariant at % lanes == 0 and every size in largest { size >= 0.0 }
+    invariant every i in 0..at { not (xs[i].abs() > largest[i % lanes]) }
+
     for k in 0..lanes { largest[k] = larger(xs[at + k].abs(), largest[k]) }
     at += lanes
   }
 
-  var result = 0.0
-  for x in largest { result = larger(x, result) }
-  for x in xs[at..] { result = larger(x.abs(), result) }
-  result
+  var furthest = 0.0
+  for x in largest { furthest = larger(x, furthest) }
+  prove every size in largest { size <= furthest }
+  for i in at..xs.size {
+    invariant is_no_louder(xs[..i], furthest)
+
+    furthest = larger(xs[i].abs(), furthest)
+  }
+
+  furthest
 }
 
 test "the largest is found wherever it is" {

@@ -13,7 +13,7 @@ spec fn is_moderate(run: Run) -> Bool {
     and proportional.abs() <= 1e30
     and integral.abs() <= 1e30
     and derivative.abs() <= 1e30
-    and every error in run.trial.noise { error.abs() <= 1000.0 }
+    and every error in run.trial.noise { error.abs() <= 100.0 }
 }
 
 // The progress that the valve leads to from this position.

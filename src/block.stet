@@ -2,7 +2,7 @@
 //
 // This file judges the lanes, a stretch of samples at a time, and src/stepping.stet moves them.
 // The small factors and terms in its bounds are far more than rounding could amount to.
-part stepping, proofs/limits, proofs/pace, proofs/steps
+part stepping, proofs/limits, proofs/pace, proofs/steps, proofs/verdicts
 
 import masks { Lane16 }
 import ./control { Controller, Setting, Terms, Trial, Valve, approach, overshoot_at }
@@ -139,14 +139,60 @@ pub simd fn Block.snapshots(self, course: Course) -> List<Snapshot> {
 // Runs for at least this many samples in all, unless the noise ends or every lane fails first.
 // Overshoot and settling only grow, so a lane that has failed stays failed.
 pub simd fn Block.run(edit self, course: Course, samples: Size) {
-  while @elapsed < min(samples, course.trial.noise.size) and @passing != 0 {
-    noise = course.trial.noise[@elapsed..min(@elapsed + stretch, course.trial.noise.size)]
-    range = @advance(course, noise)
-    @judge(course.trial, range, noise.size)
-    @elapsed += noise.size
-    @slot += stretch
-    if @slot == @progress.size { (@slot, @pace_before, @pace) = (0, @pace, [0.0; lanes]) }
+  claim every k in 0..lanes {
+    if (old self).follows(course, k) { @follows(course, k) }
   }
+
+  claim @elapsed >= min(samples, course.trial.noise.size) or @passing == 0
+
+  while @elapsed < min(samples, course.trial.noise.size) and @passing != 0 {
+    invariant every k in 0..lanes {
+      if (old self).follows(course, k) { @follows(course, k) }
+    }
+
+    @run_stretch(course)
+  }
+}
+
+inline fn Block.run_stretch(edit self, course: Course) {
+  require @elapsed < course.trial.noise.size
+  claim every k in 0..lanes {
+    if (old self).follows(course, k) { @follows(course, k) }
+  } by {
+    failure_lasts(course.run(@gains, k), old @elapsed, @elapsed)
+  }
+
+  noise = course.trial.noise[@elapsed..min(@elapsed + stretch, course.trial.noise.size)]
+  prove every k in 0..lanes {
+    if (old self).is_live(course, k) { @can_advance(course, k, noise) }
+  }
+
+  range = @advance(course, noise)
+  prove every k in 0..lanes {
+    if (old self).is_live(course, k) { @can_judge(course, k, noise.size, range) }
+  }
+
+  @judge(course, range, noise.size)
+  prove every k in 0..lanes {
+    if (old self).is_live(course, k) { @can_move_on(course, k, noise.size) }
+  }
+
+  @move_on(proof_only(course), noise.size)
+}
+
+inline fn Block.move_on(edit self, course: ProofOnly<Course>, samples: Size) {
+  claim @elapsed == old @elapsed + samples
+  claim every k in 0..lanes {
+    if (old self).can_move_on(course, k, samples) { @follows(course, k) }
+  } by {
+    if samples == stretch {
+      ring_moves_on(@progress, old @slot, @slot, k, course.run(@gains, k), old @elapsed)
+    }
+  }
+
+  @elapsed += samples
+  @slot += stretch
+  if @slot == @progress.size { (@slot, @pace_before, @pace) = (0, @pace, [0.0; lanes]) }
 }
 
 // Runs a stretch, and returns a range of each lane's progress in it that's close enough to judge
@@ -155,29 +201,66 @@ pub simd fn Block.run(edit self, course: Course, samples: Size) {
 // Most stretches stay well clear of the output limits. So this tries one without them, and runs it
 // again if they could have mattered.
 inline fn Block.advance(edit self, course: Course, noise: [F64]) -> Span {
+  claim every k in 0..lanes {
+    if (old self).can_advance(course, k, noise) { @has_advanced(course, k, noise.size, result) }
+  }
+
   before = @state
   if not @needs_limits and noise.size == stretch and course.process.delay > 0 {
     @step_freely(course, noise)
+    prove every k in 0..lanes {
+      if (old self).can_advance(course, k, noise) {
+        @can_note_pace(course, before, k, @free_pass(course, k).sure)
+      }
+    }
+
     @note_pace(course, before)
+    prove every k in 0..lanes {
+      if (old self).can_advance(course, k, noise) {
+        @is_sure_for(course, k, @free_pass(course, k).sure) and @is_plain_while_free(course, k)
+      }
+    }
 
     // With a shorter delay, an output beyond a limit could spoil the very sample that's looked at.
     if course.process.delay >= glance / 2 {
       rough = @rough_range(proof_only(course))
+      prove every k in 0..lanes {
+        if (old self).can_advance(course, k, noise) { @is_in_range(course, k, before, rough) }
+      }
+
       if @is_decisive(course.trial, rough) and @is_clear_of_limits(course, before, rough) {
         return rough
       }
     }
 
-    exact = range_of(@latest(stretch), 1)
+    exact = @exact_range(proof_only(course), stretch)
+    prove every k in 0..lanes {
+      if (old self).can_advance(course, k, noise) { @is_in_range(course, k, before, exact) }
+    }
+
     if @is_clear_of_limits(course, before, exact) { return exact }
     @state = copy before
   }
 
+  prove every k in 0..lanes {
+    if (old self).can_advance(course, k, noise) { @can_advance(course, k, noise) }
+  }
+
   @step_within_limits(course, noise)
+  prove every k in 0..lanes {
+    if (old self).can_advance(course, k, noise) { @can_note_pace(course, before, k, noise.size) }
+  }
+
   @note_pace(course, before)
+  prove every k in 0..lanes {
+    if (old self).can_advance(course, k, noise) {
+      @is_sure_for(course, k, noise.size) and @is_plain(course, k, noise.size)
+    }
+  }
+
   var range = @rough_range(proof_only(course))
   if noise.size < stretch or not @is_decisive(course.trial, range) {
-    range = range_of(@latest(noise.size), 1)
+    range = @exact_range(proof_only(course), noise.size)
   }
 
   @needs_limits = not @is_clear_of_limits(course, before, range)
@@ -194,6 +277,7 @@ inline fn Block.holds_where_passing(self, holds: fn(Lane16) -> Bool) -> Bool {
 // A lane that went past a limit may hold NaNs from there on. They're skipped.
 inline fn range_of(samples: [Row], spacing: Size) -> Span {
   claim every k in 0..lanes { spans(result, samples, spacing, k) }
+  claim every k in 0..lanes { is_high_seen(result, samples, k) }
 
   var low = [F64.infinity(); lanes], high = [-F64.infinity(); lanes]
   for i in 0..samples.size by spacing {
@@ -202,6 +286,7 @@ inline fn range_of(samples: [Row], spacing: Size) -> Span {
       spans(Span { low, high }, samples.first_items(i), spacing, k)
     }
 
+    invariant every k in 0..lanes { is_high_seen(Span { low, high }, samples, k) }
     invariant spacing != glance or i % glance == 0
 
     for k in 0..lanes {
@@ -211,6 +296,26 @@ inline fn range_of(samples: [Row], spacing: Size) -> Span {
   }
 
   Span { low, high }
+}
+
+inline fn Block.exact_range(self, course: ProofOnly<Course>, samples: Size) -> Span {
+  claim every k in 0..lanes {
+    every sure in 0..=samples {
+      if 1 <= samples <= stretch and @is_sure_for(course, k, sure) {
+        stays_in(
+          course.run(@gains, k),
+          @elapsed,
+          min(sure + 1, samples),
+          result.low[k],
+          result.high[k],
+        ) and (sure < samples or reaches(course.run(@gains, k), @elapsed, samples, result.high[k]))
+      }
+    }
+  } by {
+    every_sample_is_seen(self, course, k, sure, samples, result)
+  }
+
+  range_of(@latest(samples), 1)
 }
 
 // In a sample, the process covers a share of the way to where the valve is taking it. That way
@@ -311,6 +416,10 @@ inline fn Block.is_clear_of_limits(self, course: Course, before: State, range: S
 
 // Whether there's nothing to gain by knowing a stretch's range more closely.
 inline fn Block.is_decisive(self, trial: Trial, range: Span) -> Bool {
+  claim every k in 0..lanes {
+    if result and @is_passing(k) { is_within_limit(trial, range.high[k]) }
+  }
+
   last = @latest(stretch)[stretch - 1]
   @holds_where_passing(k => {
     is_within_limit(trial, range.high[k]) & (not may_have_come_in(trial, range, last, k))
@@ -318,7 +427,34 @@ inline fn Block.is_decisive(self, trial: Trial, range: Span) -> Bool {
 }
 
 // Brings the settling times, and the lanes that pass, up to the end of the latest stretch.
-inline fn Block.judge(edit self, trial: Trial, range: Span, samples: Size) {
+inline fn Block.judge(edit self, course: Course, range: Span, samples: Size) {
+  claim every k in 0..lanes { (old self).is_passing(k) or not @is_passing(k) }
+  claim every k in 0..lanes {
+    if (old self).can_judge(course, k, samples, range) { @is_judged(course, k, samples) }
+  } by {
+    counts_are_exact(course.run(@gains, k).settling(@elapsed + samples), course.trial.deadline)
+    range_decides_overshoot(course.run(@gains, k), @elapsed, samples, range.low[k], range.high[k])
+  }
+
+  settling = @settling_after(course, range, samples)
+  @settling = settling
+  deadline = F64(course.trial.deadline)
+  @passing &= masks.bitmask_x16(
+    k => is_within_limit(course.trial, range.high[k]) & (settling[k] <= deadline)
+  )
+
+  prove every k in 0..lanes {
+    @is_passing(k)
+      == ((old self).is_passing(k)
+        and is_within_limit(course.trial, range.high[k])
+        and settling[k] <= deadline)
+  }
+}
+
+inline fn Block.settling_after(self, course: Course, range: Span, samples: Size) -> Row {
+  claim @has_settling(course, samples, range, samples, result)
+
+  trial = course.trial
   last = copy @latest(samples)[samples - 1]
   var settling = copy @settling, count = F64(@elapsed)
   if @holds_where_passing(k => not may_have_come_in(trial, range, last, k)) {
@@ -326,8 +462,33 @@ inline fn Block.judge(edit self, trial: Trial, range: Span, samples: Size) {
     for k in 0..lanes {
       settling[k] = if is_outside(trial, last[k]) { count } else { settling[k] }
     }
+
+    prove every k in 0..lanes {
+      if @can_judge(course, k, samples, range) {
+        settling[k] == F64(course.run(@gains, k).settling(@elapsed + samples))
+      }
+    } by {
+      ring_gives(self, course, k, samples, samples - 1)
+      prove count == F64(@elapsed + samples)
+      prove not may_have_come_in(trial, range, last, k)
+      if not is_outside(trial, last[k]) {
+        stays_settled(course.run(@gains, k), @elapsed, samples, range.low[k], range.high[k])
+      }
+    }
   } else {
-    for row in @latest(samples) {
+    for i, row in @latest(samples) {
+      invariant @elapsed + samples > 1 << 48 or count == F64(@elapsed + i)
+      invariant @has_settling(course, samples, range, i, settling)
+
+      prove every k in 0..lanes {
+        if @can_judge(course, k, samples, range) {
+          identical(row[k], course.run(@gains, k).progress(@elapsed + i))
+        }
+      } by {
+        ring_gives(self, course, k, samples, i)
+      }
+
+      proof counts_are_exact(@elapsed + i, 0)
       count += 1.0
       for k in 0..lanes {
         settling[k] = if is_outside(trial, row[k]) { count } else { settling[k] }
@@ -335,11 +496,7 @@ inline fn Block.judge(edit self, trial: Trial, range: Span, samples: Size) {
     }
   }
 
-  @settling = settling
-  deadline = F64(trial.deadline)
-  @passing &= masks.bitmask_x16(
-    k => is_within_limit(trial, range.high[k]) & (settling[k] <= deadline)
-  )
+  settling
 }
 
 // Whether a lane ends a stretch inside the band, but may not have been there throughout.

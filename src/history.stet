@@ -68,6 +68,11 @@ pub spec fn Run.settling(self, samples: Int) -> Int {
   }
 }
 
+// The trial accepts what has happened in this many samples.
+pub spec fn Run.passes(self, samples: Int) -> Bool {
+  overshoot_at(@peak(samples)) <= @trial.overshoot_limit and @settling(samples) <= @trial.deadline
+}
+
 pub spec fn Run.is_finite(self) -> Bool {
   @rate.is_finite() and @reach.is_finite() and @trial.valve.start.is_finite()
 }

@@ -7,6 +7,7 @@ spec fn is_moderate(run: Run) -> Bool {
   Terms { proportional, integral, derivative, smoothing } = run.terms
   0.0 <= run.trial.valve.low
     and run.trial.valve.high <= 100.0
+    and run.trial.overshoot_limit >= 0.0
     and 0.0 <= run.rate <= 1.0
     and run.reach.abs() <= 100.0
     and 0.0 <= smoothing <= 1.0

@@ -26,13 +26,16 @@ pub fn Score.or_worse(self, other: Score) -> Score {
 }
 
 // What all lanes share.
-pub data Course {
-  process: Process,
-  trial: read Trial,
-  loudest: F64,  // the furthest that any of the noise is from 0
-  rate: F64,
-  reach: F64,
+pub type Course {
+  pub readonly process: Process,
+  pub readonly trial: read Trial,
+  pub readonly loudest: F64,  // the furthest that any of the noise is from 0
+  pub readonly rate: F64,
+  pub readonly reach: F64,
 }
+  claim is_no_louder(@trial.noise, @loudest)
+  claim identical(@rate, approach_rate(@process.lag_in_samples()))
+  claim identical(@reach, @process.gain / @trial.step)
 
 pub fn Course.new(process: Process, trial: Trial) -> Course {
   Course {
@@ -45,6 +48,42 @@ pub fn Course.new(process: Process, trial: Trial) -> Course {
 }
 
 pub fn Course.terms(self, setting: Setting) -> Terms { setting.terms(@process, @trial.step) }
+
+// The runs that the lanes are proved for. Any others are only tested.
+pub spec fn is_in_scope(run: Run) -> Bool { is_fused_error_exact() and is_moderate(run) }
+
+// A setting has no score only if it fails the plain run. A score never has more settling time or
+// travel than that run, and a whole one has just the same, and means that it passes.
+pub spec fn Course.is_true_score(self, setting: Setting, found: Score?) -> Bool {
+  opaque
+
+  run = history.run_of(@process, @trial, setting)
+  end = @trial.noise.size
+  if not is_in_scope(run) { return true }
+
+  score = found else return not run.passes(end)
+  if score.is_whole {
+    run.passes(end) and score.settling == run.settling(end) and score.travel == travel_at(run, end)
+  } else {
+    score.settling <= run.settling(end) and score.travel <= travel_at(run, end)
+  }
+}
+
+// The same, in terms of what `simulate` returns.
+pub proof fn true_score_is_plain(course: Course, setting: Setting, found: Score?) {
+  require is_in_scope(history.run_of(course.process, course.trial, setting))
+  require course.is_true_score(setting, found)
+  claim {
+    plain = control.simulate(course.process, course.trial, setting)
+    match found {
+      none => not course.trial.accepts(plain)
+      some(score) if score.is_whole => course.trial.accepts(plain)
+        and score.settling == plain.settling
+        and score.travel == plain.travel
+      some(score) => score.settling <= plain.settling and score.travel <= plain.travel
+    }
+  }
+}
 
 // The delay comes after the lag here, and before it in the plain simulation, which makes no
 // difference. So `heading` is the progress that will be seen once the delay is over.
@@ -72,8 +111,28 @@ pub type Block {
   needs_limits: Bool = true,     // Whether the last stretch may have reached an output limit.
 }
 
+// This lane has the setting, and has done with it just what the plain simulation does.
+pub spec fn Block.is_running(self, course: Course, lane: Int, setting: Setting) -> Bool {
+  opaque
+
+  run = history.run_of(course.process, course.trial, setting)
+  0 <= lane < lanes
+    and if is_in_scope(run) {
+      identical(course.run(@gains, lane), run) and @follows(course, lane)
+    }
+}
+
+pub spec fn Block.carries_on(self, before: Block, course: Course) -> Bool {
+  every lane in 0..lanes {
+    every setting: Setting {
+      if before.is_running(course, lane, setting) { @is_running(course, lane, setting) }
+    }
+  }
+}
+
 pub fn Block.new(course: Course, settings: [Setting]) -> Block {
   require 1 <= settings.size <= lanes
+  claim every lane, setting in settings { result.is_running(course, lane, setting) }
 
   zeros = [0.0; lanes]
   start = [course.trial.valve.start; lanes]
@@ -94,6 +153,15 @@ pub fn Block.new(course: Course, settings: [Setting]) -> Block {
 // Returns none if the trial doesn't accept what the lane has done so far.
 pub fn Block.score(self, course: Course, lane: Size) -> Score? {
   require lane < lanes
+  claim every setting: Setting {
+    if @is_running(course, lane, setting) { course.is_true_score(setting, result) }
+  } by {
+    spec run = course.run(@gains, lane)
+    if @follows(course, lane) {
+      failure_lasts(run, @elapsed, course.trial.noise.size)
+      travel_grows(run, @elapsed, course.trial.noise.size)
+    }
+  }
 
   if (@passing >> lane) & 1 == 0 { return none }
   Score {
@@ -139,10 +207,7 @@ pub simd fn Block.snapshots(self, course: Course) -> List<Snapshot> {
 // Runs for at least this many samples in all, unless the noise ends or every lane fails first.
 // Overshoot and settling only grow, so a lane that has failed stays failed.
 pub simd fn Block.run(edit self, course: Course, samples: Size) {
-  claim every k in 0..lanes {
-    if (old self).follows(course, k) { @follows(course, k) }
-  }
-
+  claim @carries_on(old self, course)
   claim @elapsed >= min(samples, course.trial.noise.size) or @passing == 0
 
   while @elapsed < min(samples, course.trial.noise.size) and @passing != 0 {

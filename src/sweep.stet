@@ -114,15 +114,31 @@ fn record(edit contenders: List<Contender>, scores: [Score?]) {
   contenders.truncate(kept)
 }
 
+spec fn are_true_scores(course: Course, settings: [Setting], scores: [Score?]) -> Bool {
+  scores.size == settings.size
+    and every i, score in scores { course.is_true_score(settings[i], score) }
+}
+
 fn run_for(course: Course, settings: [Setting], samples: Size) -> List<Score?> {
+  claim are_true_scores(course, settings, result)
+
   var scores: List<Score?> = List.filled(settings.size, none)
   scores.parallel_chunks(lanes, (first, edit part) => {
-    var block = Block(course, settings[first..first + part.size])
-    block.run(course, samples)
-    for lane, edit score in part { score = block.score(course, lane) }
+    invariant every i in 0..min(first, scores.size) { course.is_true_score(settings[i], scores[i]) }
+
+    score_block(course, settings[first..first + part.size], samples, edit part)
   })
 
   scores
+}
+
+fn score_block(course: Course, settings: [Setting], samples: Size, edit scores: [Score?]) {
+  require scores.size == settings.size
+  claim are_true_scores(course, settings, scores)
+
+  var block = Block(course, settings)
+  block.run(course, samples)
+  for lane, edit score in scores { score = block.score(course, lane) }
 }
 
 // A block can only end early if all of its lanes do, so lanes with as much to spare are put
@@ -132,9 +148,12 @@ fn run_until_safe(course: Course, outlook: Outlook, settings: [Setting]) -> List
   order = List.filled_by(settings.size, i => i).sorted_by(i => prospects[i]?.spare else 0.0)
   found = parallel
     .map(order.chunks(lanes).list(), some_of => {
-      var block = Block(course, some_of.map(i => settings[i]))
-      run_block(edit block, course, outlook, some_of.map(i => prospects[i]))
-      List.filled_by(some_of.size, lane => block.score(course, lane))
+      score_until_safe(
+        course,
+        outlook,
+        some_of.map(i => settings[i]),
+        some_of.map(i => prospects[i]),
+      )
     })
     .flatten()
 
@@ -143,9 +162,27 @@ fn run_until_safe(course: Course, outlook: Outlook, settings: [Setting]) -> List
   scores
 }
 
+// However wrong the bounds were, they could only stop a run too soon, and never change it.
+fn score_until_safe(
+  course: Course,
+  outlook: Outlook,
+  settings: [Setting],
+  prospects: [Prospect?],
+) -> List<Score?> {
+  claim are_true_scores(course, settings, result)
+
+  var block = Block(course, settings)
+  run_block(edit block, course, outlook, prospects)
+  List.filled_by(settings.size, lane => block.score(course, lane))
+}
+
 fn run_block(edit block: Block, course: Course, outlook: Outlook, prospects: [Prospect?]) {
+  claim block.carries_on(old block, course)
+
   var unsure = List.filled_by(prospects.size, lane => lane)
   for periods in 1..course.trial.noise.size.ceil_div(outlook.period) {
+    invariant block.carries_on(old block, course)
+
     block.run(course, periods * outlook.period)
     unsure.retain(lane => block.score(course, lane) is not none)
     if unsure.any(lane => prospects[lane] is none) { continue }

@@ -1,8 +1,9 @@
 // The fast simulation: one controller in each SIMD lane, and blocks of lanes on every core.
 import parallel
-import ./block { Block, Course, Score }
+import ./block { Block, Course, Score, is_in_scope }
 import ./calm { Outlook, Prospect }
 import ./control { Setting, Trial }
+import ./history
 import ./process { Process }
 import ./rows { lanes }
 
@@ -12,23 +13,63 @@ const long_run = 8     // In deadlines.
 // A setting that has passed so far, with its worst score.
 pub data Contender { setting: Setting, worst: Score }
 
+// The plain simulation accepts the setting, in a run that the lanes are proved for.
+pub spec fn is_good(setting: Setting, process: Process, trial: Trial) -> Bool {
+  opaque
+
+  run = history.run_of(process, trial, setting)
+  is_in_scope(run) and run.passes(trial.noise.size)
+}
+
+spec fn is_good_on(setting: Setting, courses: [Course]) -> Bool {
+  every course in courses { is_good(setting, course.process, course.trial) }
+}
+
+spec fn is_among(setting: Setting, contenders: [Contender]) -> Bool {
+  any contender in contenders { identical(contender.setting, setting) }
+}
+
 // Returns the settings that the trial accepts on every process, in the order that they were given.
 // Each sweep only runs those that passed the ones before it.
 pub fn survivors(processes: [Process], trial: Trial, settings: [Setting]) -> List<Contender> {
   require processes.size > 0
 
+  // No good setting is lost.
+  claim every setting in settings {
+    if every process in processes { is_good(setting, process, trial) } { is_among(setting, result) }
+  }
+
   courses = hardest_first(processes).map(process => Course(process, trial))
+  prove every setting in settings {
+    if every process in processes { is_good(setting, process, trial) } {
+      is_good_on(setting, courses)
+    }
+  }
+
   if trial.noise.size < long_run * trial.deadline { return run_each(courses, settings) }
 
   // A lane that has failed idles until its block ends. So before a long run, it pays to weed out
   // the settings that have already failed at the deadline.
   var left = weed_out(courses[0], settings)
-  for course in courses.first_items(probe_count)[1..] { left = weed_out(course, left) }
+  for course in courses.first_items(probe_count)[1..] {
+    invariant every setting in settings {
+      if is_good_on(setting, courses) {
+        any kept in left { identical(kept, setting) }
+      }
+    }
+
+    left = weed_out(course, left)
+  }
+
   if not calm.is_promising(courses[0]) { return run_each(courses, left) }
 
   outlook = Outlook(courses, left)
   var contenders = passed(left, run_until_safe(courses[0], outlook, left))
   for course in courses[1..] {
+    invariant every setting in settings {
+      if is_good_on(setting, courses) { is_among(setting, contenders) }
+    }
+
     record(edit contenders, run_until_safe(course, outlook, settings_of(contenders)))
   }
 
@@ -36,15 +77,28 @@ pub fn survivors(processes: [Process], trial: Trial, settings: [Setting]) -> Lis
 }
 
 fn weed_out(course: Course, settings: [Setting]) -> List<Setting> {
+  claim every setting in settings {
+    if is_good(setting, course.process, course.trial) {
+      any kept in result { identical(kept, setting) }
+    }
+  }
+
   settings_of(passed(settings, run_for(course, settings, course.trial.deadline + 1)))
 }
 
 fn run_each(courses: [Course], settings: [Setting]) -> List<Contender> {
   require courses.size > 0
+  claim every setting in settings {
+    if is_good_on(setting, courses) { is_among(setting, result) }
+  }
 
   samples = courses[0].trial.noise.size
   var contenders = passed(settings, run_for(courses[0], settings, samples))
   for course in courses[1..] {
+    invariant every setting in settings {
+      if is_good_on(setting, courses) { is_among(setting, contenders) }
+    }
+
     record(edit contenders, run_for(course, settings_of(contenders), samples))
   }
 
@@ -71,6 +125,9 @@ pub fn run_whole(processes: [Process], trial: Trial, settings: [Setting]) -> Lis
 // the one that's quickest to oscillate and the one that's slowest to settle.
 fn hardest_first(processes: [Process]) -> List<Process> {
   require processes.size > 0
+  claim every process in result {
+    any given in processes { identical(given, process) }
+  }
 
   harshest = processes[processes.size - 1]
   others = processes[..processes.size - 1]
@@ -87,6 +144,7 @@ fn settings_of(contenders: [Contender]) -> List<Setting> {
 
 fn passed(settings: [Setting], scores: [Score?]) -> List<Contender> {
   require scores.size == settings.size
+  claim every i, score in scores { score is none or is_among(settings[i], result) }
 
   var contenders = List<Contender>()
   for i, score in scores {
@@ -99,9 +157,18 @@ fn passed(settings: [Setting], scores: [Score?]) -> List<Contender> {
 // Adds another process's scores, and drops the contenders that have none.
 fn record(edit contenders: List<Contender>, scores: [Score?]) {
   require scores.size == contenders.size
+  claim every i, score in scores {
+    score is none or is_among((old contenders)[i].setting, contenders)
+  }
 
   var kept: Size = 0
   for i, found in scores {
+    invariant kept <= i
+      and every later in i..scores.size { identical(contenders[later], (old contenders)[later]) }
+    invariant every done in 0..i {
+      scores[done] is none or is_among((old contenders)[done].setting, contenders[..kept])
+    }
+
     score = found else continue
     contenders[kept] = Contender {
       setting: contenders[i].setting,
@@ -144,21 +211,24 @@ fn score_block(course: Course, settings: [Setting], samples: Size, edit scores: 
 // A block can only end early if all of its lanes do, so lanes with as much to spare are put
 // together. Those with the most go last, where their short runs fill the gaps between the cores.
 fn run_until_safe(course: Course, outlook: Outlook, settings: [Setting]) -> List<Score?> {
+  claim are_true_scores(course, settings, result)
+
   prospects = outlook.prospects(course, settings)
   order = List.filled_by(settings.size, i => i).sorted_by(i => prospects[i]?.spare else 0.0)
-  found = parallel
-    .map(order.chunks(lanes).list(), some_of => {
-      score_until_safe(
-        course,
-        outlook,
-        some_of.map(i => settings[i]),
-        some_of.map(i => prospects[i]),
-      )
-    })
-    .flatten()
+  found = parallel.filled_by(order.size.ceil_div(lanes), number => {
+    some_of = order[number * lanes..].first_items(lanes)
+    score_until_safe(course, outlook, some_of.map(i => settings[i]), some_of.map(i => prospects[i]))
+  })
 
   var scores: List<Score?> = List.filled(settings.size, none)
-  for at, i in order { scores[i] = found[at] }
+  for at, i in order {
+    invariant every done in order[..at] { course.is_true_score(settings[done], scores[done]) }
+
+    prove course.is_true_score(settings[i], found[at / lanes][at % lanes])
+    scores[i] = found[at / lanes][at % lanes]
+  }
+
+  prove every i in 0..settings.size { order.has(i) }
   scores
 }
 

@@ -48,6 +48,11 @@ pub fn advise(processes: [Process], trial: Trial, settings: [Setting]) -> Advice
   claim if result is some(advice) { is_sound(advice, processes, trial) }
   claim (result is none) == survivors(processes, trial, settings).is_empty()
 
+  // Nobody is told that no setting passed, if one does.
+  claim every setting in settings {
+    if every process in processes { sweep.is_good(setting, process, trial) } { result is not none }
+  }
+
   var contenders = survivors(processes, trial, settings)
   quickest = try least_settling(edit contenders, processes, trial)
   allowed = allowances(quickest, open_loop_settling(processes[0], trial.band))

@@ -1,6 +1,6 @@
 import random
 import ./block { Block }
-import ./control { Trial, Valve }
+import ./control { Controller, Trial, Valve, approach }
 import ./process { Process }
 import ./samples { uniform }
 import ./textbook
@@ -33,6 +33,108 @@ test "a loop that's said to be safe never leaves the tolerance again" (seed: Int
     expect control.simulate(process, narrowed, setting).settling <= sample
     narrowed.band *= 0.75
   }
+}
+
+// Follows the plain loop, and tries each link in the argument at every sample from `first` on.
+fn expect_bounds_hold(process: Process, trial: Trial, setting: Setting, first: Size) {
+  course = Course(process, trial)
+  outlook = Outlook([course], [setting])
+  (terms, valve) = (course.terms(setting), trial.valve)
+  bounds = outlook.candidate(course, 0, terms) else panic("it was said to be safe")
+
+  var controller = Controller.at_rest(valve), progress = List.filled(process.delay + 1, 0.0)
+  var filtered = 0.0, slow = 0.0, offset = 0.0
+  var miss = 0.0, pace = 0.0, drift = 0.0, bias = 0.0, room = 100.0
+  for sample, noise in trial.noise {
+    (now, heading, slow_before) = (progress[sample], progress[progress.size - 1], slow)
+    wanted = controller.wanted(terms, now + noise)
+    controller = controller.after(terms, valve, now + noise)
+    next = approach(heading, controller.position, valve.start, course.rate, course.reach)
+    progress.push(next)
+    slow =
+      controller.integral + terms.proportional * (1.0 - now) - terms.derivative * (now - filtered)
+    filtered += terms.smoothing * (now - filtered)
+    if sample < first { continue }
+
+    offset += outlook.averaging * (controller.position - slow - offset)
+    miss = max(miss, (1.0 - now).abs())
+    pace = max(pace, (next - heading).abs())
+    bias = max(bias, (course.reach * offset).abs())
+    room = min(room, min(wanted - valve.low, valve.high - wanted))
+    if sample > first {
+      drift = max(drift, (course.reach * (slow - slow_before)).abs())
+    }
+  }
+
+  expect 100.0 * miss <= min(trial.band, trial.overshoot_limit)
+  expect pace <= bounds.motion.pace
+  expect drift <= bounds.motion.drift
+  expect bias <= bounds.bias
+  expect room > 0.0
+}
+
+type Narrowing = band | overshoot | limits
+
+// Narrows the band, the overshoot limit or the output limits for as long as the loop is said to be
+// safe, and tries the bounds there. Returns whether it ever was.
+fn expect_safe_at_the_edge(
+  process: Process,
+  drawn: Trial,
+  setting: Setting,
+  narrowing: Narrowing,
+) -> Bool {
+  settled = drawn.valve.start + drawn.step / process.gain
+  var trial = Trial { ..drawn, band: 15.0, overshoot_limit: 15.0 }, edge: (Trial, Size)? = none
+  for _ in 0..20 {
+    first = safe_from(process, trial, setting) else break
+    edge = (trial, first)
+    Valve { start, low, high, .. } = trial.valve
+    match narrowing {
+      :band => trial.band *= 0.7
+      :overshoot => trial.overshoot_limit *= 0.7
+      :limits => trial.valve = Valve {
+        ..trial.valve,
+        low: min(start, (low + settled) / 2.0),
+        high: max(start, (high + settled) / 2.0),
+      }
+    }
+  }
+
+  (narrowest, sample) = edge else return false
+  expect_bounds_hold(process, narrowest, setting, sample)
+  true
+}
+
+test "every bound holds in a safe loop, whatever its delay, valve and limits" (
+  seed: Int,
+  narrowing: Narrowing,
+) {
+  set_time_limit(120s)
+  var rng = random.new(seed)
+  lag = textbook.any_scale(edit rng, 200.0, 3000.0)
+  (process, trial) = textbook.any_plant_loop(edit rng, lag, 3)
+  _ = expect_safe_at_the_edge(
+    process,
+    trial,
+    textbook.any_plant_setting(edit rng, process),
+    narrowing,
+  )
+}
+
+test "some of those have narrow limits, and a derivative time of hundreds of samples" {
+  set_time_limit(120s)
+  narrowing = each(Narrowing.all)
+  var rng = random.new(1), safe = 0
+  for _ in 0..1000 {
+    (process, trial) = textbook.any_plant_loop(edit rng, 3000.0, 3)
+    setting = textbook.any_plant_setting(edit rng, process)
+    if setting.derivative_time < 200.0 * process.interval { continue }
+    if trial.valve.high - trial.valve.low > 20.0 { continue }
+    if expect_safe_at_the_edge(process, trial, setting, narrowing) { safe += 1 }
+    if safe == 3 { break }
+  }
+
+  expect safe == 3
 }
 
 const oven = Process { gain: 1.0, lag: 1200.0, delay: 10, interval: 1.0 }

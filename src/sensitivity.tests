@@ -44,6 +44,19 @@ test "the bounds hold however soon the response is cut off" (seed: Int) {
   }
 }
 
+test "they hold with a delay and a derivative time of hundreds of samples" (seed: Int) {
+  var rng = random.new(seed)
+  lag = textbook.any_scale(edit rng, 100.0, 1500.0)
+  process = Process { gain: 1.0, lag, delay: 20 + rng.below(600), interval: 1.0 }
+  rate = approach_rate(lag)
+  plant = Plant { rate, delay: process.delay, averaging: rate * uniform(edit rng, 8.0, 16.0) }
+  terms = textbook.any_plant_setting(edit rng, process).terms(process, 1.0)
+  samples = 6 * lag.to_int_clamped(0, 1500) + 12 * process.delay
+  bound = measure(plant, [terms], rng.below(samples))[0] else return
+  sums = plain_measure(plant, terms, 4 * samples)
+  expect sums.area <= bound.area and sums.progress <= bound.progress and sums.valve <= bound.valve
+}
+
 const oven = Plant { rate: 0.02, delay: 5, averaging: 0.1 }
 const steady = Terms { proportional: 3.0, integral: 0.06, derivative: 4.0, smoothing: 0.8 }
 

@@ -139,11 +139,8 @@ test "weeding out before a long run changes nothing, with any number of variants
 }
 
 // Returns how many of the settings ended early.
-fn expect_plain_but_for_travel(seed: Int) -> Int {
-  var rng = random.new(seed)
-  (process, trial) = textbook.any_shaken_loop(edit rng, 1000.0)
+fn expect_plain_but_for_travel(process: Process, trial: Trial, settings: [Setting]) -> Int {
   processes = plan.variants(process, 20.0)[6..]
-  settings = List.filled_by(6, _ => textbook.any_shaken_setting(edit rng, process))
   found = survivors(processes, trial, settings)
   expected = plain_survivors(processes, trial, settings)
   expect settings_of(found) == settings_of(expected)
@@ -157,10 +154,28 @@ fn expect_plain_but_for_travel(seed: Int) -> Int {
   found.count(contender => not contender.worst.is_whole)
 }
 
-test "ending a run early changes nothing but its travel" (seed: Int) {
-  _ = expect_plain_but_for_travel(seed)
+fn try_shaken_loop(seed: Int) -> Int {
+  var rng = random.new(seed)
+  (process, trial) = textbook.any_shaken_loop(edit rng, 1000.0)
+  settings = List.filled_by(6, _ => textbook.any_shaken_setting(edit rng, process))
+  expect_plain_but_for_travel(process, trial, settings)
+}
+
+fn try_plant_loop(seed: Int) -> Int {
+  var rng = random.new(seed)
+  (process, trial) = textbook.any_plant_loop(edit rng, 1000.0, long_run)
+  settings = List.filled_by(6, _ => textbook.any_plant_setting(edit rng, process))
+  expect_plain_but_for_travel(process, trial, settings)
+}
+
+test "ending a run early changes nothing but its travel" (seed: Int) { _ = try_shaken_loop(seed) }
+
+test "nor does it with a long delay and narrow limits" (seed: Int) {
+  set_time_limit(120s)
+  _ = try_plant_loop(seed)
 }
 
 test "some runs do end early" {
-  expect List.filled_by(6, expect_plain_but_for_travel).sum() > 0
+  expect List.filled_by(6, try_shaken_loop).sum() > 0
+  expect List.filled_by(12, try_plant_loop).sum() > 0
 }

@@ -118,6 +118,51 @@ pub fn any_shaken_setting(edit rng: random.Rng, process: Process) -> Setting {
   }
 }
 
-fn any_sign(edit rng: random.Rng) -> F64 {
+// A shaken loop as a real recording gives it. The delay is up to a third of the lag, the valve
+// starts anywhere and moves by any amount, and a limit may be close to where it starts or settles.
+pub fn any_plant_loop(edit rng: random.Rng, lag: F64, deadlines: Size) -> (Process, Trial) {
+  interval = any_scale(edit rng, 0.05, 5.0)
+  delay = uniform(edit rng, 0.0, lag / 3.0).to_int() else panic("it's small")
+  gain = any_sign(edit rng) * any_scale(edit rng, 0.1, 30.0)
+  move = any_sign(edit rng) * any_scale(edit rng, 0.5, 30.0)
+  start = uniform(edit rng, max(-move, 0.0), min(100.0 - move, 100.0))
+  valve = Valve {
+    start,
+    low: max(min(start, start + move - move.abs() * any_scale(edit rng, 0.2, 20.0)), 0.0),
+    high: min(max(start, start + move + move.abs() * any_scale(edit rng, 0.2, 20.0)), 100.0),
+    stiction: move.abs() * any_scale(edit rng, 0.01, 0.15),
+  }
+
+  deadline = (3.0 * lag).to_int_clamped(0, 1 << 20) + 6 * delay
+  level = any_scale(edit rng, 0.002, 0.03)
+  trial = Trial {
+    valve,
+    step: gain * move,
+    noise: List.filled_by(deadlines * deadline, _ => level * rng.normal()),
+    noise_level: level * (gain * move).abs(),
+    band: uniform(edit rng, 3.0, 20.0),
+    deadline,
+    overshoot_limit: uniform(edit rng, 3.0, 25.0),
+  }
+
+  (Process { gain, lag: lag * interval, delay, interval }, trial)
+}
+
+// Its derivative time is up to half of the delay, as in the grid.
+pub fn any_plant_setting(edit rng: random.Rng, process: Process) -> Setting {
+  delay = F64(process.delay + 1) * process.interval
+  Setting {
+    gain: min(0.6 * process.lag / delay, 8.0) * uniform(edit rng, 0.3, 1.0) / process.gain.abs(),
+    integral_time: process.lag * uniform(edit rng, 0.6, 1.2),
+    derivative_time: if rng.chance(0.2) { 0.0 } else { delay * uniform(edit rng, 0.0, 0.5) },
+  }
+}
+
+// Each power of ten is as likely as the next.
+pub fn any_scale(edit rng: random.Rng, low: F64, high: F64) -> F64 {
+  uniform(edit rng, low.ln(), high.ln()).exp()
+}
+
+pub fn any_sign(edit rng: random.Rng) -> F64 {
   if rng.chance(0.5) { 1.0 } else { -1.0 }
 }

@@ -1,7 +1,8 @@
 // A block of controllers, one in each SIMD lane, that go through a trial side by side.
 //
 // This file judges the lanes, a stretch of samples at a time, and src/stepping.stet moves them.
-// The small factors and terms in its bounds are far more than rounding could amount to.
+// The small factors and terms in its bounds allow for rounding. src/proofs/ shows that they're
+// enough, and `stet doc src/block.stet --code` prints this file without its proofs.
 part stepping, proofs/limits, proofs/pace, proofs/steps, proofs/verdicts
 
 import masks { Lane16 }

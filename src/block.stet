@@ -234,9 +234,6 @@ inline fn Block.run_stretch(edit self, course: Course) {
   }
 
   range = @advance(course, noise)
-  prove every k in 0..lanes {
-    if (old self).is_live(course, k) { @can_judge(course, k, noise.size, range) }
-  }
 
   @judge(course, range, noise.size)
   prove every k in 0..lanes {
@@ -290,9 +287,6 @@ inline fn Block.advance(edit self, course: Course, noise: [F64]) -> Span {
     // With a shorter delay, an output beyond a limit could spoil the very sample that's looked at.
     if course.process.delay >= glance / 2 {
       rough = @rough_range(proof_only(course))
-      prove every k in 0..lanes {
-        if (old self).can_advance(course, k, noise) { @is_in_range(course, k, before, rough) }
-      }
 
       if @is_decisive(course.trial, rough) and @is_clear_of_limits(course, before, rough) {
         return rough
@@ -300,9 +294,6 @@ inline fn Block.advance(edit self, course: Course, noise: [F64]) -> Span {
     }
 
     exact = @exact_range(proof_only(course), stretch)
-    prove every k in 0..lanes {
-      if (old self).can_advance(course, k, noise) { @is_in_range(course, k, before, exact) }
-    }
 
     if @is_clear_of_limits(course, before, exact) { return exact }
     @state = copy before
@@ -352,7 +343,6 @@ inline fn range_of(samples: [Row], spacing: Size) -> Span {
       spans(Span { low, high }, samples.first_items(i), spacing, k)
     }
 
-    invariant every k in 0..lanes { is_high_seen(Span { low, high }, samples, k) }
     invariant spacing != glance or i % glance == 0
 
     for k in 0..lanes {
@@ -508,13 +498,6 @@ inline fn Block.judge(edit self, course: Course, range: Span, samples: Size) {
   @passing &= masks.bitmask_x16(
     k => is_within_limit(course.trial, range.high[k]) & (settling[k] <= deadline)
   )
-
-  prove every k in 0..lanes {
-    @is_passing(k)
-      == ((old self).is_passing(k)
-        and is_within_limit(course.trial, range.high[k])
-        and settling[k] <= deadline)
-  }
 }
 
 inline fn Block.settling_after(self, course: Course, range: Span, samples: Size) -> Row {

@@ -152,7 +152,6 @@ pub fn simulate(process: Process, trial: Trial, setting: Setting) -> Outcome {
   // A ring of the positions that are still on their way to the process.
   var in_transit = List.filled(process.delay + 1, valve.start), slot: Size = 0
   for sample, noise in trial.noise {
-    invariant valve.low <= controller.position <= valve.high
     invariant every position in in_transit { valve.low <= position <= valve.high }
     invariant if run.is_finite() {
       identical(controller, run.at(sample).controller)

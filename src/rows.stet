@@ -63,12 +63,7 @@ pub simd fn largest_size(xs: [F64]) -> F64 {
 
   var furthest = 0.0
   for x in largest { furthest = larger(x, furthest) }
-  prove every size in largest { size <= furthest }
-  for i in at..xs.size {
-    invariant is_no_louder(xs[..i], furthest)
-
-    furthest = larger(xs[i].abs(), furthest)
-  }
+  for i in at..xs.size { furthest = larger(xs[i].abs(), furthest) }
 
   furthest
 }

@@ -260,7 +260,5 @@ inline fn Course.respond(
       and identical(ring[slot][k], heading[k])
   }
 
-  prove every at, row in ring { at == slot or identical(row, (old ring)[at]) }
-
   slot = if slot + 1 == ring.size { 0 } else { slot + 1 }
 }

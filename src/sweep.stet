@@ -95,10 +95,6 @@ fn run_each(courses: [Course], settings: [Setting]) -> List<Contender> {
   samples = courses[0].trial.noise.size
   var contenders = passed(settings, run_for(courses[0], settings, samples))
   for course in courses[1..] {
-    invariant every setting in settings {
-      if is_good_on(setting, courses) { is_among(setting, contenders) }
-    }
-
     record(edit contenders, run_for(course, settings_of(contenders), samples))
   }
 
@@ -165,9 +161,6 @@ fn record(edit contenders: List<Contender>, scores: [Score?]) {
   for i, found in scores {
     invariant kept <= i
       and every later in i..scores.size { identical(contenders[later], (old contenders)[later]) }
-    invariant every done in 0..i {
-      scores[done] is none or is_among((old contenders)[done].setting, contenders[..kept])
-    }
 
     score = found else continue
     contenders[kept] = Contender {
@@ -191,8 +184,6 @@ fn run_for(course: Course, settings: [Setting], samples: Size) -> List<Score?> {
 
   var scores: List<Score?> = List.filled(settings.size, none)
   scores.parallel_chunks(lanes, (first, edit part) => {
-    invariant every i in 0..min(first, scores.size) { course.is_true_score(settings[i], scores[i]) }
-
     score_block(course, settings[first..first + part.size], samples, edit part)
   })
 
@@ -251,8 +242,6 @@ fn run_block(edit block: Block, course: Course, outlook: Outlook, prospects: [Pr
 
   var unsure = List.filled_by(prospects.size, lane => lane)
   for periods in 1..course.trial.noise.size.ceil_div(outlook.period) {
-    invariant block.carries_on(old block, course)
-
     block.run(course, periods * outlook.period)
     unsure.retain(lane => block.score(course, lane) is not none)
     if unsure.any(lane => prospects[lane] is none) { continue }

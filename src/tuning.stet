@@ -57,12 +57,14 @@ pub fn advise(processes: [Process], trial: Trial, settings: [Setting]) -> Advice
   quickest = try least_settling(edit contenders, processes, trial)
   allowed = allowances(quickest, open_loop_settling(processes[0], trial.band))
 
-  // Each style could have the one before it, so it travels no further.
   fast = least_travel(edit contenders, allowed.fast, processes, trial)
   balanced = least_travel(edit contenders, allowed.balanced, processes, trial)
   gentle = least_travel(edit contenders, allowed.gentle, processes, trial)
-  prove not (fast.worst.travel < balanced.worst.travel)
-  prove not (balanced.worst.travel < gentle.worst.travel)
+
+  // In this order, each style could have had the one chosen before it, so it travels no further.
+  prove not (fast.worst.travel < balanced.worst.travel
+    or balanced.worst.travel < gentle.worst.travel)
+
   recommendations: List<Recommendation> = [
     confirm(:gentle, gentle, processes, trial),
     confirm(:balanced, balanced, processes, trial),
@@ -125,8 +127,6 @@ fn least_travel(
   }
 
   loop {
-    invariant keeps_whole_runs(contenders, old contenders)
-
     leader = find_leader(contenders, allowed) else panic("the quickest is always allowed")
     if contenders[leader].worst.is_whole { return contenders[leader] }
 
@@ -176,11 +176,7 @@ fn finish_first(edit contenders: [Contender], ranked: [Int], processes: [Process
   unfinished = ranked.filter(i => not contenders[i].worst.is_whole)
   next = unfinished.first_items(lanes)
   finished = sweep.run_whole(processes, trial, next.map(i => contenders[i].setting))
-  for at, i in next {
-    invariant keeps_whole_runs(contenders, old contenders)
-
-    contenders[i] = finished[at]
-  }
+  for at, i in next { contenders[i] = finished[at] }
 }
 
 spec fn keeps_whole_runs(contenders: [Contender], before: [Contender]) -> Bool {

@@ -104,7 +104,6 @@ proof fn creeps_once(from: F64, to: F64, added: F64, samples: Int, step: F64) {
   require has_crept(from, to, samples, step)
   claim has_crept(from, to + added, samples + 1, step) and has_crept(from, to, samples + 1, step)
 
-  prove F64(samples + 1) == F64(samples) + 1.0
   prove F64(samples) * (step + 1e-10) + (step + 5e-11) <= F64(samples + 1) * (step + 1e-10) <= 130.0
 }
 
@@ -176,8 +175,6 @@ proof fn inside_is_free(run: Run, sample: Int) {
   claim is_free(run, sample)
 
   spec free = free_step(run.terms, before.filtered, before.integral, reading)
-  prove times_error(run.terms.integral, reading) == run.terms.integral * (1.0 - reading)
-  prove times_error(run.terms.proportional, reading) == run.terms.proportional * (1.0 - reading)
   sums_are_same(
     before.integral,
     times_error(run.terms.integral, reading),
@@ -190,9 +187,6 @@ proof fn inside_is_free(run: Run, sample: Int) {
     run.terms.proportional * (1.0 - reading),
     run.terms.derivative * (reading - before.filtered),
   )
-  prove identical(free.0, before.integrated(run.terms, reading))
-  prove identical(free.1, before.wanted(run.terms, reading))
-  prove identical(run.output(sample), before.wanted(run.terms, reading))
 }
 
 proof fn error_is_within(reading: F64, lowest: F64, highest: F64) {
@@ -200,7 +194,6 @@ proof fn error_is_within(reading: F64, lowest: F64, highest: F64) {
   claim (1.0 - reading).abs() <= larger((1.0 - lowest).abs(), (1.0 - highest).abs()) <= 1.0
 
   prove 1.0 - highest <= 1.0 - reading <= 1.0 - lowest
-  prove -1.0 <= 1.0 - highest and 1.0 - lowest <= 1.0
 }
 
 proof fn rise_is_within(run: Run, first: Int, sample: Int, lowest: F64, highest: F64) {
@@ -212,7 +205,6 @@ proof fn rise_is_within(run: Run, first: Int, sample: Int, lowest: F64, highest:
   claim (run.reading(sample) - run.at(sample).controller.filtered).abs() <= rise <= 1e5
 
   filter_is_moderate(run, first)
-  prove lowest <= run.reading(sample) <= highest
   filter_stays(run, first, sample, smaller(lowest, filtered), larger(highest, filtered))
   spec low = smaller(lowest, filtered)
   spec high = larger(highest, filtered)
@@ -289,7 +281,6 @@ proof fn none_is_limited(run: Run, first: Int, low: F64, high: F64, loudest: F64
     prove every sample in first..first + free + 1 {
       low - loudest <= run.reading(sample) <= high + loudest
     } by {
-      prove run.noise(sample).abs() <= loudest
       sum_is_within(run.progress(sample), run.noise(sample), low, high, loudest)
     }
 
@@ -305,7 +296,6 @@ proof fn sum_is_within(progress: F64, noise: F64, low: F64, high: F64, loudest: 
   claim low - loudest <= progress + noise <= high + loudest
 
   prove low - loudest == low + -loudest
-  prove low + -loudest <= progress + noise
 }
 
 // The lanes' claims are about the runs that meet this.

@@ -181,8 +181,6 @@ proof fn travel_keeps_up(
   require 0.0 <= spread <= travel - start + F64(samples - 1) * unit
   require 0.0 <= wider <= spread + push + 5e-13
   claim wider <= travel + push - start + F64(samples) * unit
-
-  prove F64(samples - 1) * unit + 0.9 * unit <= F64(samples) * unit <= 129.0 * unit
 }
 
 proof fn spread_is_moved(run: Run, first: Int, samples: Int, travel: F64) {
@@ -389,9 +387,6 @@ proof fn one_more_move(a: F64, b: F64, c: F64, samples: Int, pace: F64) {
   require 1 <= samples <= glance / 2, 0.0 <= pace <= 11000.0
   require (b - a).abs() <= F64(samples - 1) * (pace + 2e-10), (c - b).abs() <= pace + 1e-10
   claim (c - a).abs() <= F64(samples) * (pace + 2e-10)
-
-  prove F64(samples) == F64(samples - 1) + 1.0
-  prove F64(samples - 1) * (pace + 2e-10) + (pace + 1.5e-10) <= F64(samples) * (pace + 2e-10)
 }
 
 spec fn doubt_at(pace: F64) -> F64 { 1.000001 * F64(glance / 2) * pace + 1e-9 }
@@ -401,7 +396,7 @@ proof fn doubt_is_enough(a: F64, seen: F64, samples: Int, pace: F64) {
   require 0 <= samples <= glance / 2, 0.0 <= pace <= 11000.0
   require (a - seen).abs() <= F64(samples) * (pace + 2e-10)
     or (seen - a).abs() <= F64(samples) * (pace + 2e-10)
-  claim seen - doubt_at(pace) <= a <= seen + doubt_at(pace) by { cases samples }
+  claim seen - doubt_at(pace) <= a <= seen + doubt_at(pace)
 }
 
 // A sample is within the doubt of one that's up to half a glance from it.
@@ -460,10 +455,6 @@ proof fn glances_are_enough(block: Block, course: Course, k: Lane16, sure: Int, 
     heading_is_in_reach(run, near - run.delay)
     prove identical(
       block.progress[wrapped(block.slot + (at + glance / 2), block.progress.size)][k],
-      run.progress(near),
-    )
-    prove identical(
-      block.progress[block.slot + glance / 2..block.slot + stretch][at][k],
       run.progress(near),
     )
     is_near_one_seen(run, sample, near, pace, seen.low[k], seen.high[k])

@@ -66,15 +66,6 @@ proof fn every_sample_is_seen(
   prove every i in 0..min(sure + 1, samples) { rows[i][k] == run.progress(block.elapsed + i) } by {
     ring_gives(block, course, k, sure, i)
   }
-
-  prove every sample in block.elapsed..block.elapsed + min(sure + 1, samples) {
-    range.low[k] <= run.progress(sample) <= range.high[k]
-  } by {
-    prove rows[sample - block.elapsed][k] == run.progress(sample)
-  }
-
-  heading_is_in_reach(run, block.elapsed - run.delay)
-  prove run.progress(block.elapsed) <= range.high[k]
 }
 
 proof fn ring_gives(block: Block, course: Course, k: Lane16, sure: Int, i: Int) {
@@ -85,7 +76,6 @@ proof fn ring_gives(block: Block, course: Course, k: Lane16, sure: Int, i: Int) 
   claim run.progress(block.elapsed + i).abs() <= 11000.0
 
   heading_is_in_reach(run, block.elapsed + i - run.delay)
-  prove wrapped(block.slot + i, block.progress.size) == block.slot + i
 }
 
 spec fn is_high_seen(range: Span, samples: [Row], k: Lane16) -> Bool {
@@ -114,7 +104,6 @@ proof fn failure_lasts(run: Run, from: Int, to: Int) {
   claim if run.passes(to) { run.passes(from) }
 
   if to > from { failure_lasts(run, from, to - 1) }
-  peak_is_highest(run, from, to)
   overshoot_grows(run.peak(from), run.peak(to))
 }
 
@@ -126,7 +115,6 @@ proof fn range_decides_overshoot(run: Run, first: Int, samples: Int, low: F64, h
   claim is_within_limit(run.trial, high) == (overshoot_at(peak) <= run.trial.overshoot_limit)
 
   peak_is_highest(run, first, first + samples)
-  prove run.progress(first) <= high
   if not is_within_limit(run.trial, high) {
     overshoot_grows(larger(high, 1.0), peak)
   } else if peak == run.peak(first) {
@@ -184,13 +172,6 @@ proof fn ring_moves_on(ring: [Row], slot: Size, next: Size, k: Lane16, run: Run,
   require next == wrapped(slot + stretch, ring.size),
     ring_has(ring, slot, k, run, first, run.delay + 1 + stretch)
   claim ring_has(ring, next, k, run, first + stretch, run.delay + 1)
-
-  prove every i in 0..run.delay + 1 {
-    ring.get(wrapped(next + i, ring.size)) is some(row)
-      and identical(row[k], run.progress(first + stretch + i))
-  } by {
-    prove wrapped(next + i, ring.size) == wrapped(slot + (stretch + i), ring.size)
-  }
 }
 
 spec fn Block.can_move_on(self, course: Course, k: Lane16, samples: Int) -> Bool {

@@ -85,3 +85,11 @@ test "of 100 random walks, at most two pass" {
 
   expect passed <= 2
 }
+
+test "an oven that's still warming up or cooling down isn't answering the valve" {
+  (change, moved_at) = (each(30.0, -30.0), each(50, 200))
+  dead = StepTest { gain: 0.0, noise: 0.05, size: 3000, moves: [(moved_at, 10.0)] }.record()
+  temperature =
+    List.filled_by(3000, k => dead.temperature[k] + change * (1.0 - (-F64(k) / 500.0).exp()))
+  expect identify(Recording { ..dead, temperature }) fails Unclear
+}

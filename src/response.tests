@@ -1,5 +1,6 @@
 import random
-import ./samples { StepTest }
+import ./samples { StepTest, uniform }
+import ./textbook { any_scale, any_sign }
 
 // A usual step of the valve, with any temperature at all.
 fn with_temperature(size: Size, degrees: fn(Int) -> F64) -> Recording {
@@ -92,4 +93,48 @@ test "an oven that's still warming up or cooling down isn't answering the valve"
   temperature =
     List.filled_by(3000, k => dead.temperature[k] + change * (1.0 - (-F64(k) / 500.0).exp()))
   expect identify(Recording { ..dead, temperature }) fails Unclear
+}
+
+fn whole(x: F64) -> Size { x.to_int(0, 1 << 20) else panic("it's a count of samples") }
+
+// One nudge, with at least 30 samples before it, and five lags after the delay.
+fn any_step_test(edit rng: random.Rng) -> StepTest {
+  (lag, moved_at) = (any_scale(edit rng, 10.0, 150.0), 30 + rng.below(200))
+  delay = uniform(edit rng, 0.0, lag)
+  StepTest {
+    gain: any_sign(edit rng) * uniform(edit rng, 1.0, 3.0),
+    lag,
+    delay,
+    size: moved_at + whole(delay + lag * uniform(edit rng, 5.0, 8.0)),
+    moves: [(moved_at, 10.0)],
+    seed: rng.below(1000),
+  }
+}
+
+test "whatever sets the temperature moving before the valve does, it's refused" (seed: Int) {
+  var rng = random.new(seed)
+  drawn = StepTest { ..any_step_test(edit rng), noise: uniform(edit rng, 0.0, 0.01) }
+  lead = max(uniform(edit rng, 0.1, 1.0) * drawn.lag, 4.0)
+  expect identify(StepTest { ..drawn, delay: -lead }.record()) fails Unclear
+}
+
+// The other side of every refusal: real sensors are filtered and round, and real processes have a
+// second lag.
+test "a clear response is accepted from an imperfect sensor" (seed: Int) {
+  var rng = random.new(seed)
+  drawn = any_step_test(edit rng)
+  clean = drawn.record()
+  noise = any_scale(edit rng, 0.001, 0.1)
+  resolution = any_scale(edit rng, 0.001, 0.5)
+  memory = (-1.0 / any_scale(edit rng, 0.1, 30.0)).exp()
+  follows = 1.0 - (-1.0 / (drawn.lag * uniform(edit rng, 0.01, 0.5))).exp()
+  var sensed = 60.0, error = noise * rng.normal()
+  temperature = clean.temperature.map(degrees => {
+    sensed += follows * (degrees - sensed)
+    error = memory * error + noise * (1.0 - memory * memory).sqrt() * rng.normal()
+    ((sensed + error) / resolution).round() * resolution
+  })
+
+  found = identify(Recording { ..clean, temperature })
+  expect (found.process.gain / drawn.gain).is_near(1.0, 0.1)
 }

@@ -27,6 +27,8 @@ The recording
 - A clear response needs a nudge of at least 0.01%, with 5 samples before it and 10 after the delay.
   It has to be over 5 times the fit's RMS error, at least 5 of the sensor's steps, at least 20 times
   the drift that the fit leaves, and at least 85% complete.
+- It's refused if the temperature was already moving when the valve did: clearly more than the noise,
+  and fast enough to cover a fifth of the response in one lag, or in 10 samples if that's more.
 - The delay is fitted in whole samples. A variant's longer delay is rounded up, by at least a sample.
 
 The trial

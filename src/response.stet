@@ -20,6 +20,7 @@ pub table Unclear | message: Str {
   too_coarse      | "the temperature changes by fewer than 5 of the sensor's steps"
   wanders         | "the temperature wanders in a way that the valve doesn't explain"
   not_level       | "the temperature hadn't leveled off, so hold the valve and record for longer"
+  already_moving  | "the temperature was already moving, so let it settle before moving the valve"
 }
 
 // What the recording says for and against its fit. All but `completion` are in degrees.
@@ -29,6 +30,7 @@ pub data Evidence {
   resolution: F64,  // the smallest change between two readings
   wander: F64,      // the RMS error that's left after averaging out the noise
   completion: F64,  // `size`, as a share of where the response was heading
+  head_start: F64,  // where the trend from before the valve moved leads, in a lag or 10 samples
 }
 
 pub data Response {
@@ -61,12 +63,16 @@ pub fn identify(recording: Recording) -> Response {
   var errors = take changes
   for k, edit error in errors { error = recording.temperature[k] - found.baseline - error }
   onset = moved_at + found.process.delay + 1
+  sensor_step = resolution(recording.temperature)
+  settled = errors[(onset + errors.size) / 2..]  // The model's own error is mostly over by then.
+  horizon = max(found.process.lag_in_samples(), F64(samples_after))
   evidence = Evidence {
     size,
     scatter: max(rms(errors[..onset]), rms(errors[onset..])),
-    resolution: resolution(recording.temperature),
+    resolution: sensor_step,
     wander: wander(errors),
     completion: size / (found.process.gain * nudge).abs(),
+    head_start: horizon * last_trend(errors[..moved_at], settled, sensor_step),
   }
 
   if objection(evidence) is some(reason) { fail reason }
@@ -81,6 +87,7 @@ pub spec fn is_clear(evidence: Evidence) -> Bool {
     and evidence.size >= 5.0 * evidence.resolution
     and evidence.size >= 20.0 * evidence.wander
     and evidence.completion >= 0.85
+    and evidence.size >= 5.0 * evidence.head_start
 }
 
 // Each test is written so that a NaN fails it.
@@ -91,6 +98,7 @@ fn objection(evidence: Evidence) -> Unclear? {
   if not (evidence.size >= 5.0 * evidence.resolution) { return :too_coarse }
   if not (evidence.size >= 20.0 * evidence.wander) { return :wanders }
   if not (evidence.completion >= 0.85) { return :not_level }  // about two lags
+  if not (evidence.size >= 5.0 * evidence.head_start) { return :already_moving }
   none
 }
 
@@ -112,4 +120,26 @@ fn wander(errors: [F64]) -> F64 {
     block = errors[errors.size * i / blocks..errors.size * (i + 1) / blocks]
     block.sum() / F64(block.size)
   }))
+}
+
+// How fast the errors were surely moving at the end of `before`, in degrees a sample.
+//
+// This looks at the means of the last three blocks, for blocks of every size. A sensor's noise may
+// be slow, so it's measured by how such means change in `settled`.
+fn last_trend(before: [F64], settled: [F64], resolution: F64) -> F64 {
+  var fastest = 0.0, width = 1
+  while 3 * width <= before.size and 8 * width <= settled.size {
+    [first, second] =
+      differences(block_means(before.last_items(3 * width), width)) else panic("there are three")
+    doubt = 4.0 * rms(differences(block_means(settled, width))) + resolution
+    steady = max(min(first, second), min(-first, -second))
+    fastest = max(fastest, (steady - doubt) / F64(width))
+    width *= 2
+  }
+
+  fastest
+}
+
+fn block_means(xs: [F64], width: Size) -> List<F64> {
+  List.filled_by(xs.size / width, i => xs[i * width..][..width].sum() / F64(width))
 }

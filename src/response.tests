@@ -138,3 +138,13 @@ test "a clear response is accepted from an imperfect sensor" (seed: Int) {
   found = identify(Recording { ..clean, temperature })
   expect (found.process.gain / drawn.gain).is_near(1.0, 0.1)
 }
+
+test "a sensor that fails isn't answering the valve" {
+  var broken = StepTest { noise: 0.05 }.record()
+  broken.temperature[120..].fill(-200.0)
+  expect identify(broken) fails Unclear
+
+  var stuck = StepTest { noise: 0.05 }.record()
+  stuck.temperature[40..].fill(stuck.temperature[39])
+  expect identify(stuck) fails Unclear
+}

@@ -148,3 +148,28 @@ test "a sensor that fails isn't answering the valve" {
   stuck.temperature[40..].fill(stuck.temperature[39])
   expect identify(stuck) fails Unclear
 }
+
+type Failure = sticks | drops_out | tops_out
+
+test "a noisy sensor that stops changing is refused, however it fails" (
+  seed: Int,
+  failure: Failure,
+) {
+  var rng = random.new(seed)
+  drawn = StepTest { ..any_step_test(edit rng), noise: uniform(edit rng, 0.05, 0.2) }
+  var recording = drawn.record()
+  for edit degrees in recording.temperature { degrees = degrees.round_to(2) }
+
+  moved_at = drawn.moves[0].0
+  fails_at = moved_at + whole(drawn.delay + drawn.lag * uniform(edit rng, 0.2, 2.0))
+  (last, wild) = (recording.temperature[fails_at], uniform(edit rng, -1000.0, 2000.0))
+  for edit degrees in recording.temperature[fails_at..] {
+    degrees = match failure {
+      :sticks => last
+      :drops_out => wild
+      :tops_out => if drawn.gain > 0.0 { min(degrees, last) } else { max(degrees, last) }
+    }
+  }
+
+  expect identify(recording) fails Unclear
+}

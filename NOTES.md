@@ -29,6 +29,8 @@ The recording
   the drift that the fit leaves, and at least 85% complete.
 - It's refused if the temperature was already moving when the valve did: clearly more than the noise,
   and fast enough to cover a fifth of the response in one lag, or in 10 samples if that's more.
+- It's refused if a noisy sensor gives one reading for a tenth of the response, and 10 samples or
+  more. Noisy means that before the nudge it often went up and down by 3 of its steps.
 - The delay is fitted in whole samples. A variant's longer delay is rounded up, by at least a sample.
 
 The trial

@@ -21,9 +21,11 @@ pub table Unclear | message: Str {
   wanders         | "the temperature wanders in a way that the valve doesn't explain"
   not_level       | "the temperature hadn't leveled off, so hold the valve and record for longer"
   already_moving  | "the temperature was already moving, so let it settle before moving the valve"
+  sensor_stuck    | "the readings stop changing, so the sensor may be stuck or out of its range"
 }
 
-// What the recording says for and against its fit. All but `completion` are in degrees.
+// What the recording says for and against its fit. Its amounts are in degrees, but for
+// `completion`.
 pub data Evidence {
   size: F64,        // the fitted response at its largest
   scatter: F64,     // the RMS error before the response or during it, whichever is larger
@@ -31,6 +33,7 @@ pub data Evidence {
   wander: F64,      // the RMS error that's left after averaging out the noise
   completion: F64,  // `size`, as a share of where the response was heading
   head_start: F64,  // where the trend from before the valve moved leads, in a lag or 10 samples
+  is_stuck: Bool,   // whether a noisy sensor went quiet for much of the response
 }
 
 pub data Response {
@@ -73,6 +76,8 @@ pub fn identify(recording: Recording) -> Response {
     wander: wander(errors),
     completion: size / (found.process.gain * nudge).abs(),
     head_start: horizon * last_trend(errors[..moved_at], settled, sensor_step),
+    is_stuck: is_noisy(recording.temperature[..moved_at], sensor_step)
+      and is_held(recording.temperature[onset..]),
   }
 
   if objection(evidence) is some(reason) { fail reason }
@@ -88,6 +93,7 @@ pub spec fn is_clear(evidence: Evidence) -> Bool {
     and evidence.size >= 20.0 * evidence.wander
     and evidence.completion >= 0.85
     and evidence.size >= 5.0 * evidence.head_start
+    and not evidence.is_stuck
 }
 
 // Each test is written so that a NaN fails it.
@@ -99,6 +105,7 @@ fn objection(evidence: Evidence) -> Unclear? {
   if not (evidence.size >= 20.0 * evidence.wander) { return :wanders }
   if not (evidence.completion >= 0.85) { return :not_level }  // about two lags
   if not (evidence.size >= 5.0 * evidence.head_start) { return :already_moving }
+  if evidence.is_stuck { return :sensor_stuck }
   none
 }
 
@@ -142,4 +149,19 @@ fn last_trend(before: [F64], settled: [F64], resolution: F64) -> F64 {
 
 fn block_means(xs: [F64], width: Size) -> List<F64> {
   List.filled_by(xs.size / width, i => xs[i * width..][..width].sum() / F64(width))
+}
+
+// Whether the readings often go up and down by 3 steps or more. Such a sensor rarely repeats
+// itself, whereas a quiet or coarse one may give the same reading for hours.
+fn is_noisy(readings: [F64], resolution: F64) -> Bool {
+  changes = differences(readings)
+  rises = changes.count(change => change > 2.5 * resolution)
+  falls = changes.count(change => change < -2.5 * resolution)
+  min(rises, falls) >= max(changes.size / 5, 2)
+}
+
+// Whether one reading repeats for a tenth of them, which is more than a logger's hiccup.
+fn is_held(readings: [F64]) -> Bool {
+  least = max(readings.size / 10, samples_after)
+  readings.chunks_by(degrees => degrees).any(run => run.size >= least)
 }

@@ -173,3 +173,8 @@ test "a noisy sensor that stops changing is refused, however it fails" (
 
   expect identify(recording) fails Unclear
 }
+
+test "a response that only begins in the last 10 samples is refused" {
+  expect identify(StepTest { lag: 0.5, delay: 120.0 }.record()) fails :ends_too_soon
+  expect identify(StepTest { lag: 0.5, delay: 119.0 }.record()) succeeds
+}

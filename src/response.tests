@@ -178,3 +178,14 @@ test "a response that only begins in the last 10 samples is refused" {
   expect identify(StepTest { lag: 0.5, delay: 120.0 }.record()) fails :ends_too_soon
   expect identify(StepTest { lag: 0.5, delay: 119.0 }.record()) succeeds
 }
+
+test "wherever a clean recording is cut off, it's refused or gives the true process" (seed: Int) {
+  var rng = random.new(seed)
+  (lag, delay) = (any_scale(edit rng, 0.3, 10.0), rng.below(60))
+  for answering in 0..14 {
+    cut_off = StepTest { lag, delay: F64(delay), size: 21 + delay + answering }
+    found = identify(cut_off.record()) catch _ { continue }
+    expect answering >= 10 and found.process.delay == delay
+    expect found.process.lag.is_near(lag, 0.01) and found.process.gain == cut_off.gain
+  }
+}

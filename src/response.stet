@@ -15,7 +15,7 @@ const wander_blocks = 20
 pub table Unclear | message: Str {
   valve_still     | "the valve never moves"
   no_baseline     | "record at least 5 samples before moving the valve"
-  ends_too_soon   | "record at least 10 samples after moving the valve"
+  ends_too_soon   | "record at least 10 samples after the temperature starts to respond"
   lost_in_noise   | "the temperature doesn't follow the valve by enough to stand out from the noise"
   too_coarse      | "the temperature changes by fewer than 5 of the sensor's steps"
   wanders         | "the temperature wanders in a way that the valve doesn't explain"
@@ -24,10 +24,10 @@ pub table Unclear | message: Str {
   sensor_stuck    | "the readings stop changing, so the sensor may be stuck or out of its range"
 }
 
-// What the recording says for and against its fit. Its amounts are in degrees, but for
-// `completion`.
+// What the recording says for and against its fit. Temperatures are in degrees.
 pub data Evidence {
   size: F64,        // the fitted response at its largest
+  samples: Size,    // how many were recorded after the delay
   scatter: F64,     // the RMS error before the response or during it, whichever is larger
   resolution: F64,  // the smallest change between two readings
   wander: F64,      // the RMS error that's left after averaging out the noise
@@ -57,10 +57,11 @@ pub fn identify(recording: Recording) -> Response {
   moved_at = recording.valve.find_where(position => (position - start).abs() >= nudge.abs() / 2.0)
     else panic("the furthest position is one of them")
   if moved_at < samples_before { fail Unclear.no_baseline }
-  max_delay =
-    Size.of(recording.valve.size - 1 - moved_at - samples_after) else fail Unclear.ends_too_soon
+  samples_left = recording.valve.size - 1 - moved_at
+  if samples_left < samples_after { fail Unclear.ends_too_soon }
 
-  found = fit.fit(recording, max_delay)
+  // Every delay is tried, so that one that's too long is refused, and not fitted as a shorter one.
+  found = fit.fit(recording, samples_left - 1)
   changes = found.process.respond(recording.valve)
   size = largest_size(changes)
   var errors = take changes
@@ -71,6 +72,7 @@ pub fn identify(recording: Recording) -> Response {
   horizon = max(found.process.lag_in_samples(), F64(samples_after))
   evidence = Evidence {
     size,
+    samples: errors.size - onset,
     scatter: max(rms(errors[..onset]), rms(errors[onset..])),
     resolution: sensor_step,
     wander: wander(errors),
@@ -91,6 +93,7 @@ pub spec fn is_clear(evidence: Evidence) -> Bool {
   evidence.size > 5.0 * evidence.scatter
     and evidence.size >= 5.0 * evidence.resolution
     and evidence.size >= 20.0 * evidence.wander
+    and evidence.samples >= 10
     and evidence.completion >= 0.85
     and evidence.size >= 5.0 * evidence.head_start
     and not evidence.is_stuck
@@ -103,6 +106,7 @@ fn objection(evidence: Evidence) -> Unclear? {
   if not (evidence.size > 5.0 * evidence.scatter) { return :lost_in_noise }
   if not (evidence.size >= 5.0 * evidence.resolution) { return :too_coarse }
   if not (evidence.size >= 20.0 * evidence.wander) { return :wanders }
+  if evidence.samples < samples_after { return :ends_too_soon }
   if not (evidence.completion >= 0.85) { return :not_level }  // about two lags
   if not (evidence.size >= 5.0 * evidence.head_start) { return :already_moving }
   if evidence.is_stuck { return :sensor_stuck }

@@ -67,3 +67,16 @@ test "the search finds just what the plain one does" (seed: Int) {
   expect search_delays(recording.valve, centered, 140)
     == plain_search(recording.valve, centered, 140)
 }
+
+// The valve goes 5% above and below where it began, and stays at each for `hold` samples.
+fn to_and_fro(first: Int, hold: Int, count: Size) -> List<(Int, F64)> {
+  List.filled_by(count, i => {
+    (first + i * hold, if i == 0 { 5.0 } else if i % 2 == 0 { 10.0 } else { -10.0 })
+  })
+}
+
+test "the delay is found when the valve goes to and fro in less time than that" {
+  moves = to_and_fro(36, 69, 80)
+  recording = StepTest { lag: 15.7, delay: 176.0, size: 5556, moves }.record()
+  expect fit(recording, 5500).process == Process { gain: 1.5, lag: 15.7, delay: 176, interval: 1.0 }
+}

@@ -80,3 +80,21 @@ test "the delay is found when the valve goes to and fro in less time than that" 
   recording = StepTest { lag: 15.7, delay: 176.0, size: 5556, moves }.record()
   expect fit(recording, 5500).process == Process { gain: 1.5, lag: 15.7, delay: 176, interval: 1.0 }
 }
+
+test "however the valve moves, a clean recording gives back its process" (
+  seed: Int,
+  is_regular: Bool,
+) {
+  var rng = random.new(seed)
+  (lag, delay) = (uniform(edit rng, 0.5, 10.0).round_to(1), rng.below(200))
+  (hold, count) = (3 + rng.below(30), 1 + rng.below(20))
+  moves = if is_regular {
+    to_and_fro(10, hold, count)
+  } else {
+    List.filled_by(count, _ => (10 + rng.below(hold * count), uniform(edit rng, -2.0, 2.0)))
+  }
+
+  size = 10 + hold * count + delay + 30
+  found = fit(StepTest { lag, delay: F64(delay), size, moves }.record(), size - 12)
+  expect found.process == Process { gain: 1.5, lag, delay, interval: 1.0 }
+}

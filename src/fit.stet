@@ -2,8 +2,9 @@
 //
 // Once a lag and a delay are chosen, the best gain and baseline have a closed form. So this
 // searches only those two, each on a grid that closes in on its best point, with one lag in each
-// SIMD lane.
+// SIMD lane. If the valve moves more than once, a rough scan of every delay gives a second start.
 import parallel
+import ./correlation { correlate }
 import ./numbers { geometric, significant }
 import ./process { Process, approach_rate }
 import ./recording { Recording }
@@ -12,6 +13,7 @@ import ./rows { lanes }
 const shortest_lag = 0.05  // In samples. Any shorter lag gives the same readings.
 const lag_rounds = 7       // Each narrows the range 7.5 times, which leaves six digits or so.
 const delays_per_round = 8
+const scanned_lags = 32
 
 pub data Fit { process: Process, baseline: F64 }
 
@@ -24,7 +26,7 @@ pub fn fit(recording: Recording, max_delay: Size) -> Fit {
 
   mean = average(recording.temperature)
   centered = recording.temperature.map(degrees => degrees - mean)
-  best = search_delays(recording.valve, centered, max_delay)
+  best = search(recording.valve, centered, max_delay)
   process = Process {
     gain: significant(best.gain, 4),
     lag: significant(best.lag * recording.interval, 4),
@@ -37,10 +39,22 @@ pub fn fit(recording: Recording, max_delay: Size) -> Fit {
 
 fn average(xs: [F64]) -> F64 { xs.sum() / F64(xs.size) }
 
-fn search_delays(valve: [F64], centered: [F64], max_delay: Size) -> Candidate {
+fn search(valve: [F64], centered: [F64], max_delay: Size) -> Candidate {
+  found = search_delays(valve, centered, first_delays(max_delay))
+  moves = valve.chunks_by(position => position).size - 1
+  if moves <= 1 { return found }
+
+  // A delay that pairs the temperature with the wrong move fits better than its neighbors do, so
+  // the grid may have closed in on that.
+  rough = scan(valve, centered, max_delay)
+  other = search_delays(valve, centered, delays_around(rough, max_delay))
+  if other.explained > found.explained { other } else { found }
+}
+
+fn search_delays(valve: [F64], centered: [F64], take first_round: List<Size>) -> Candidate {
   // Until the valve first moves, every sum in `try_lags` stays at exactly 0.
   still = valve.find_where(position => position != valve[0]) else valve.size
-  var delays = first_delays(max_delay), candidates = List<Candidate>()
+  var delays = first_round, candidates = List<Candidate>()
   loop {
     // A round has some of the same delays as the one before it.
     candidates = parallel.map(delays, delay => {
@@ -68,6 +82,43 @@ fn first_delays(max_delay: Size) -> List<Size> {
   }
 
   delays + [max_delay]
+}
+
+// A rough lag can put the delay out by a share of that lag.
+fn delays_around(rough: Candidate, max_delay: Size) -> List<Size> {
+  offsets = first_delays(2 + (rough.lag / 2.0).to_int_clamped(0, max_delay))
+  shorter = offsets[1..].reversed().filter_map(offset => Size.of(rough.delay - offset))
+  longer = offsets.filter_map(offset => Size.of(rough.delay + offset))
+  shorter + longer.filter(delay => delay <= max_delay)
+}
+
+// Tries every delay, with a coarse grid of lags.
+fn scan(valve: [F64], centered: [F64], max_delay: Size) -> Candidate {
+  overlaps = correlate(valve.map(position => position - valve[0]), centered[1..])
+  candidates = parallel.map(geometric(shortest_lag, F64(valve.size), scanned_lags), lag => {
+    scan_delays(valve, overlaps, max_delay, lag)
+  })
+
+  candidates[position_of_best(candidates)]
+}
+
+// This has the same sums as `try_lags`. A delay that's a sample shorter leaves room for one more
+// sample of the response, so each sum follows from the last.
+fn scan_delays(valve: [F64], overlaps: [F64], max_delay: Size, lag: F64) -> Candidate {
+  (rate, rest) = (approach_rate(lag), valve[0] + 1.0)
+  var level = rest, sum = 0.0, squares = 0.0, products = 0.0
+  var best = Candidate { lag, delay: 0, gain: 0.0, explained: 0.0 }
+  for delay in reverse 0..overlaps.size {
+    level += rate * (valve[overlaps.size - 1 - delay] + 1.0 - level)
+    change = level - rest
+    sum += change
+    squares += change * change
+    products += rate * (overlaps[delay] - products)
+    candidate = regress(lag, delay, valve.size, sum, squares, products)
+    if delay <= max_delay and candidate.explained > best.explained { best = candidate }
+  }
+
+  best
 }
 
 fn search_lags(valve: [F64], centered: [F64], still: Size, delay: Size) -> Candidate {
@@ -116,12 +167,19 @@ simd fn try_lags(
     }
   }
 
-  var candidates = List<Candidate>()
-  for k in 0..lanes {
-    spread = squares[k] - sum[k] * sum[k] / F64(valve.size)
-    gain = if spread > 0.0 { products[k] / spread } else { 0.0 }  // The move may not have arrived.
-    candidates.push(Candidate { lag: lags[k], delay, gain, explained: gain * products[k] })
-  }
+  List.filled_by(lanes, k => regress(lags[k], delay, valve.size, sum[k], squares[k], products[k]))
+}
 
-  candidates
+// The sums are of the response, its squares, and its products with the centered temperature.
+fn regress(
+  lag: F64,
+  delay: Size,
+  samples: Size,
+  sum: F64,
+  squares: F64,
+  products: F64,
+) -> Candidate {
+  spread = squares - sum * sum / F64(samples)
+  gain = if spread > 0.0 { products / spread } else { 0.0 }  // The move may not have arrived.
+  Candidate { lag, delay, gain, explained: gain * products }
 }

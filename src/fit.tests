@@ -64,7 +64,7 @@ test "the search finds just what the plain one does" (seed: Int) {
   moves = List.filled_by(rng.below(3), _ => (rng.below(150), uniform(edit rng, -10.0, 10.0)))
   recording = StepTest { delay: uniform(edit rng, 0.0, 90.0), noise: 0.5, moves, seed }.record()
   centered = recording.temperature.map(degrees => degrees - 60.0)
-  expect search_delays(recording.valve, centered, 140)
+  expect search_delays(recording.valve, centered, first_delays(140))
     == plain_search(recording.valve, centered, 140)
 }
 

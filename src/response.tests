@@ -189,3 +189,13 @@ test "wherever a clean recording is cut off, it's refused or gives the true proc
     expect found.process.lag.is_near(lag, 0.01) and found.process.gain == cut_off.gain
   }
 }
+
+test "the least nudge is enough, wherever the valve starts" {
+  start = each(0..100)
+  written = "time,valve,temperature\n"
+    + List
+      .filled_by(40, k => "{k},{start}.0{Int(k >= 10)},{20.0 - F64(0.5).powi(max(k - 10, 0))}\n")
+      .join("")
+  expect identify(recording.parse(written)) succeeds
+  expect identify(recording.parse(written.replace(".01,", ".00999,"))) fails :valve_still
+}

@@ -51,7 +51,9 @@ pub fn identify(recording: Recording) -> Response {
   furthest = recording.valve.max_by(position => (position - start).abs())
     else panic("a recording has samples")
   nudge = furthest - start
-  if nudge.abs() < least_nudge { fail Unclear.valve_still }
+
+  // As floats, 40.01 less 40 is under 0.01.
+  if nudge.abs().round_to(9) < least_nudge { fail Unclear.valve_still }
 
   // Half of the nudge, so that a flickering position reading doesn't count as the move.
   moved_at = recording.valve.find_where(position => (position - start).abs() >= nudge.abs() / 2.0)

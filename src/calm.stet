@@ -119,7 +119,7 @@ fn Outlook.motion(self, course: Course, terms: Terms) -> Motion? {
   scaled = in_progress(course, terms)
   Terms { proportional, integral, derivative, smoothing } = scaled
   filter = try @filters.get(smoothing.bits())
-  lead = course.rate * derivative / smoothing  // the derivative's answer to the process's way
+  lead = lead_of(course.rate, scaled)
   if not (sensitivity.is_ordinary(scaled) and lead < 0.9 and course.loudest <= 1.0) { return none }
 
   valve = course.trial.valve
@@ -131,12 +131,7 @@ fn Outlook.motion(self, course: Course, terms: Terms) -> Motion? {
   stiction = reach * valve.stiction
   kick = proportional * course.loudest + derivative * filter.widest_rise
   integral_step = integral * (@tolerance + course.loudest)
-
-  // The integral less the heading is a running average, at the process's own rate, of the valve's
-  // offset, the controller's other terms, and the integral's steps over the rate.
-  integral_gap = most_bias * stiction
-    + (proportional + 2.0 * lead) * @tolerance
-    + integral / course.rate * (@tolerance + @average_noise + rounding)
+  integral_gap = @integral_gap(course.rate, scaled, stiction, rounding)
 
   // The way that the process has to go is from the heading to the valve. The derivative's part of
   // it is at most `lead` times the whole.
@@ -153,6 +148,17 @@ fn Outlook.motion(self, course: Course, terms: Terms) -> Motion? {
     pace,
     rounding,
   }
+}
+
+// The derivative's answer to the process's way.
+fn lead_of(rate: F64, terms: Terms) -> F64 { rate * terms.derivative / terms.smoothing }
+
+// The integral less the heading is a running average, at the process's own rate, of the valve's
+// offset, the controller's other terms, and the integral's steps over the rate.
+fn Outlook.integral_gap(self, rate: F64, terms: Terms, stiction: F64, rounding: F64) -> F64 {
+  most_bias * stiction
+    + (terms.proportional + 2.0 * lead_of(rate, terms)) * @tolerance
+    + terms.integral / rate * (@tolerance + @average_noise + rounding)
 }
 
 fn in_progress(course: Course, terms: Terms) -> Terms {

@@ -251,6 +251,33 @@ test "the pace, the drift and the room hold for a hostile progress and valve" (s
   }
 }
 
+// The progress waits at the bottom of the tolerance, and then goes to the top. The derivative only
+// outweighs the proportional term if its time is longer than the lag, as it is after a long delay.
+test "the integral's gap holds for a hostile progress, whatever the derivative time" (seed: Int) {
+  var rng = random.new(seed)
+  process = Process { gain: 1.0, lag: 200.0, delay: 0, interval: 1.0 }
+  setting = Setting {
+    gain: any_scale(edit rng, 0.01, 0.1),
+    integral_time: any_scale(edit rng, 200.0, 20000.0),
+    derivative_time: uniform(edit rng, 0.0, 8.0) * process.lag,
+  }
+
+  course = Course(process, bare_trial(0.0, 0.0, 5.0, 1e6))
+  outlook = Outlook([course], [setting])
+  (terms, tolerance) = (course.terms(setting), outlook.tolerance)
+  var heading = 0.0, integral = 0.0, filtered = -tolerance, gap = 0.0
+  for sample in 0..long_quiet {
+    now = if sample < long_quiet / 2 { -tolerance } else { tolerance }
+    integral -= terms.integral * now
+    output = integral - terms.proportional * now - terms.derivative * (now - filtered)
+    filtered += terms.smoothing * (now - filtered)
+    heading += course.rate * (output - heading)
+    gap = max(gap, (integral - heading).abs())
+  }
+
+  expect gap <= outlook.integral_gap(course.rate, terms, 0.0, 0.0)
+}
+
 test "the bounds are the same for a valve that moves less, if the process is that much stronger" {
   scale = each(8.0, 64.0)
   (trial, strong) = (oven_trial(), Process { ..oven, gain: scale })

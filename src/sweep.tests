@@ -74,6 +74,27 @@ test "so do runs that only reach a limit after they've settled" (seed: Int) {
   expect_plain([process], trial, settings)
 }
 
+// These two are outside the conditions of the lanes' proofs.
+test "so do runs in which the valve barely has to move" (seed: Int) {
+  var rng = random.new(seed)
+  var (process, trial) = any_long_loop(edit rng)
+  scale = textbook.any_scale(edit rng, 1e-15, 1e-3)
+  trial.step *= scale
+  trial.valve.stiction *= scale
+  expect_plain([process], trial, any_settings(edit rng, process))
+}
+
+test "and runs in which the noise dwarfs the setpoint change" (seed: Int) {
+  var rng = random.new(seed)
+  var (process, trial) = any_long_loop(edit rng)
+  loudness = textbook.any_scale(edit rng, 100.0, 1e13)
+  from = rng.below(trial.noise.size)
+  to = min(from + (1 << rng.below(10)), trial.noise.size)
+  for edit error in trial.noise[from..to] { error = loudness * rng.normal() }
+
+  expect_plain([process], trial, any_settings(edit rng, process))
+}
+
 // A limit or a band that's only just broken is broken between the samples that a rough range sees.
 test "a single sample over the limit or outside the band is noticed" (seed: Int) {
   var rng = random.new(seed)

@@ -7,6 +7,7 @@ import io
 import system
 import ./control
 import ./plan
+import ./process { Process }
 import ./recording { Percent, max_degrees }
 import ./report
 import ./response
@@ -47,13 +48,12 @@ Options is cli.Cli {
 // Settings are only reported for a clear response. They're sound on that response's model and its
 // variants, in the trial that the command line asked for.
 claim before report.format(processes, trial, advice) {
-  tuning.is_sound(advice, processes, trial)
-    and any cli.read<Options>(_, _, _, _, _) returned options {
-      follows_options(trial, options) and any response.identify(_) returned found {
-        response.is_clear(found.evidence)
-          and plan.covers_margin(processes, found.process, options.margin)
-      }
-    }
+  tuning.is_sound(advice, processes, trial) and is_as_asked(processes, trial)
+}
+
+// The whole grid is swept in that trial, so nothing else can be the reason that no setting passed.
+claim before tuning.advise(processes, trial, settings) {
+  is_as_asked(processes, trial) and identical(settings, plan.grid(processes[0])[..])
 }
 
 // All that's printed is such a report, or just its summary, or the help.
@@ -64,6 +64,15 @@ claim before io.write_stdout(bytes) {
 
 claim before io.write_stdout(_) { response.identify returned _ }
 claim never uses Stdout except [io.write_stdout, cli.read, cli.report]
+
+spec fn is_as_asked(processes: [Process], trial: control.Trial) -> Bool {
+  any cli.read<Options>(_, _, _, _, _) returned options {
+    follows_options(trial, options) and any response.identify(_) returned found {
+      response.is_clear(found.evidence)
+        and plan.covers_margin(processes, found.process, options.margin)
+    }
+  }
+}
 
 spec fn follows_options(trial: control.Trial, options: Options) -> Bool {
   identical(trial.overshoot_limit, options.overshoot)
@@ -95,6 +104,8 @@ fn run(options: Options) {
   claim if succeeds {
     any report.format(_, _, _) returned text { io.printed() == text.bytes }
   }
+
+  claim if fails NothingPassed(_) { tuning.advise returned none }
 
   found = identify(options.file)
   conditions = plan.Conditions {

@@ -2,6 +2,20 @@
 
 ## Open questions
 SPEC.md is a short brief. These are the choices that the owner is likeliest to want changed.
+- **Does a setting have to hold after the trial ends?** Today it doesn't. A sticky valve can sit
+  still to the end while the integral creeps, and slip afterward. In runs of 64 deadlines with no
+  noise, 16 of 39 recommendations for a 3% nudge went over the limit, to about twice it. Those
+  reports have a warning. For a 10% nudge, 26 of 201 left the band again, with no warning. The
+  alternatives are to warn whenever one slip is wider than the band, or to give no settings when
+  it's over the limit, which by default rules out nudges under 6%.
+- **Which move is the nudge, if there are several?** The furthest, even if it wasn't held. So going
+  briefly to 20% and settling on 10%, or shutting the valve just before the end, is refused. The
+  alternative is to judge by the move that was held longest.
+- **Where does the valve start, if its reading flickers?** At the first sample. If that's out by a
+  tenth of the nudge, so is the gain, roughly. The alternative is the mean before the nudge.
+- **Can a temperature jump in one sample, long after the nudge?** It's fitted as a pure delay. So a
+  sensor that drops out can still get settings, if it was too quiet or coarse to look stuck. The
+  alternative is to refuse a lag that's a tiny share of the delay.
 - **What is the overshoot limit?** 10% of the setpoint change, unless the user gives another.
 - **What is a slower or stronger variant?** The fitted model with its gain, lag or delay 20% larger,
   in all seven combinations. Weaker processes and shorter lags aren't tested.
@@ -21,8 +35,9 @@ SPEC.md is a short brief. These are the choices that the owner is likeliest to w
 ## Other rules
 The recording
 - Column names may be in any order and case, and other columns are ignored.
-- Samples are 0.000001 to 1000000 seconds apart. Jitter of up to half an interval is accepted, and
-  a missing sample isn't. Temperatures are within a million degrees of zero.
+- Samples are 0.000001 to 1000000 seconds apart. Each gap has to be within half of the median gap,
+  and each time within half an interval of its place, so a missing sample is refused. Temperatures
+  are within a million degrees of zero.
 - The process is taken to be at rest at the start. The valve may move more than once.
 - A clear response needs a nudge of at least 0.01%, with 5 samples before it and 10 after the delay.
   It has to be over 5 times the fit's RMS error, at least 5 of the sensor's steps, at least 20 times

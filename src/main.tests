@@ -2,6 +2,7 @@
 import server/scenarios { CommandResult, run_command, write_file }
 import ./control { Outcome, Setting, Trial, Valve }
 import ./process { Process }
+import ./recording { Recording }
 import ./samples { StepTest, to_csv }
 import ./textbook
 
@@ -209,5 +210,27 @@ test "an ignored column doesn't have to be UTF-8" with scenarios {
   with_tool(() => {
     write_file("in", concat(["time,valve,temperature,unit\n0,40,20,", [u8(0xb0)], "C\n1,40,20,\n"]))
     expect run_command("in") == refusal(1, "no clear response: the valve never moves")
+  })
+}
+
+// A nudge at 40 s, on a process with a gain of 1.6 degrees/%, a lag of 40 s and a delay of 12 s.
+const heater = StepTest { gain: 1.6, lag: 20.0, delay: 6.0, size: 160, interval: 2.0 }
+
+const before_dropout = """
+  60.0 60.0 60.0 60.0 60.0 60.0 60.0 60.0 60.0 60.0 60.0 60.0 60.0 60.0 60.0 60.1 60.0 60.0 60.0
+  60.0 60.0 60.0 60.0 59.9 60.0 60.0 60.0 60.8 61.5 62.2 62.9 63.5 64.2 64.7 65.3 65.8 66.3 66.7
+  67.3 67.6 68.0 68.4 68.8 69.1 69.5 69.8 70.1 70.4 70.7 70.9 71.2 71.5 71.6 71.9 72.1 72.2 72.4
+  72.6 72.8 72.9 73.0 73.3 73.3 73.5 73.6 73.7 73.9 73.9 74.0 74.1 74.2 74.3 74.4 74.5 74.6 74.6
+  74.7 74.7 74.8 74.8 74.9 75.0 75.1 75.1 75.1 75.2 75.2 75.2 75.3 75.3 75.3 75.4 75.4 75.5 75.5
+  75.5 75.5 75.5 75.6 75.6 75.6 75.6 75.7 75.7 75.7 75.7 75.7 75.7 75.7 75.7
+  """
+
+test "a coarse sensor that drops out gets no settings" with scenarios {
+  with_tool(() => {
+    temperature = before_dropout.words().map(number) + List.filled(50, -200.0)
+    expect run_command("-", input: to_csv(Recording { ..heater.record(), temperature })) == refusal(
+      1,
+      "no clear response: the temperature jumps in one sample, so check the sensor or record faster",
+    )
   })
 }

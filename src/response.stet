@@ -47,6 +47,9 @@ pub data Response {
 pub fn identify(recording: Recording) -> Response {
   claim if succeeds { is_clear(result.evidence) }
 
+  // A temperature that jumps in one sample is never taken for a process.
+  claim if succeeds { result.process.lag / result.process.interval >= 0.5 }
+
   start = recording.valve[0]
   furthest = recording.valve.max_by(position => (position - start).abs())
     else panic("a recording has samples")

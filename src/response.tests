@@ -174,6 +174,30 @@ test "a noisy sensor that stops changing is refused, however it fails" (
   expect identify(recording) fails Unclear
 }
 
+test "a sensor that drops out is refused, however quiet or coarse it was" (seed: Int) {
+  var rng = random.new(seed)
+  drawn = StepTest { ..any_step_test(edit rng), noise: any_scale(edit rng, 1e-4, 0.1) }
+  var recording = drawn.record()
+  places = rng.below(4)
+  for edit degrees in recording.temperature { degrees = degrees.round_to(places) }
+
+  wild = any_sign(edit rng) * any_scale(edit rng, 200.0, 1e5)
+  recording.temperature[rng.below(drawn.size)..].fill(wild)
+  expect identify(recording) fails Unclear
+}
+
+test "a lag is too short just when it's under half of the time between samples" (seed: Int) {
+  var rng = random.new(seed)
+  drawn = StepTest { interval: significant(any_scale(edit rng, 0.01, 100.0), 2) }
+  for lag in [uniform(edit rng, 0.01, 0.499), 0.499] {
+    expect identify(StepTest { ..drawn, lag }.record()) fails Unclear
+  }
+
+  for lag in [0.5, uniform(edit rng, 0.5, 2.0)] {
+    expect identify(StepTest { ..drawn, lag }.record()) succeeds
+  }
+}
+
 test "a response that only begins in the last 10 samples is refused" {
   expect identify(StepTest { lag: 0.5, delay: 120.0 }.record()) fails :ends_too_soon
   expect identify(StepTest { lag: 0.5, delay: 119.0 }.record()) succeeds

@@ -13,9 +13,6 @@ SPEC.md is a short brief. These are the choices that the owner is likeliest to w
   alternative is to judge by the move that was held longest.
 - **Where does the valve start, if its reading flickers?** At the first sample. If that's out by a
   tenth of the nudge, so is the gain, roughly. The alternative is the mean before the nudge.
-- **Can a temperature jump in one sample, long after the nudge?** It's fitted as a pure delay. So a
-  sensor that drops out can still get settings, if it was too quiet or coarse to look stuck. The
-  alternative is to refuse a lag that's a tiny share of the delay.
 - **What is the overshoot limit?** 10% of the setpoint change, unless the user gives another.
 - **What is a slower or stronger variant?** The fitted model with its gain, lag or delay 20% larger,
   in all seven combinations. Weaker processes and shorter lags aren't tested.
@@ -31,6 +28,7 @@ SPEC.md is a short brief. These are the choices that the owner is likeliest to w
 4. The settings that I'm shown are exactly the ones that were tested, and not roundings of them.
 5. The simulated valve never goes past my output limits.
 6. At its worst, gentle never works the valve harder than balanced does, nor balanced than fast.
+7. If the fitted temperature jumps in one sample, I'm told so, and get no settings.
 
 ## Other rules
 The recording
@@ -46,6 +44,8 @@ The recording
   and fast enough to cover a fifth of the response in one lag, or in 10 samples if that's more.
 - It's refused if a noisy sensor gives one reading for a tenth of the response, and 10 samples or
   more. Noisy means that before the nudge it often went up and down by 3 of its steps.
+- The temperature jumps if the fitted lag is under half of the time between samples. Any other
+  reason to refuse the recording is given first. The output limits are only checked after that.
 - The delay is fitted in whole samples. A variant's longer delay is rounded up, by at least a sample.
 
 The trial

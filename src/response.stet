@@ -22,6 +22,7 @@ pub table Unclear | message: Str {
   not_level       | "the temperature hadn't leveled off, so hold the valve and record for longer"
   already_moving  | "the temperature was already moving, so let it settle before moving the valve"
   sensor_stuck    | "the readings stop changing, so the sensor may be stuck or out of its range"
+  jumps           | "the temperature jumps in one sample, so check the sensor or record faster"
 }
 
 // What the recording says for and against its fit. Temperatures are in degrees.
@@ -34,6 +35,7 @@ pub data Evidence {
   completion: F64,  // `size`, as a share of where the response was heading
   head_start: F64,  // where the trend from before the valve moved leads, in a lag or 10 samples
   is_stuck: Bool,   // whether a noisy sensor went quiet for much of the response
+  lag: F64,         // the fitted lag, in samples
 }
 
 pub data Response {
@@ -85,6 +87,7 @@ pub fn identify(recording: Recording) -> Response {
     head_start: horizon * last_trend(errors[..moved_at], settled, sensor_step),
     is_stuck: is_noisy(recording.temperature[..moved_at], sensor_step)
       and is_held(recording.temperature[onset..]),
+    lag: found.process.lag_in_samples(),
   }
 
   if objection(evidence) is some(reason) { fail reason }
@@ -102,6 +105,7 @@ pub spec fn is_clear(evidence: Evidence) -> Bool {
     and evidence.completion >= 0.85
     and evidence.size >= 5.0 * evidence.head_start
     and not evidence.is_stuck
+    and evidence.lag >= 0.5
 }
 
 // Each test is written so that a NaN fails it.
@@ -115,6 +119,7 @@ fn objection(evidence: Evidence) -> Unclear? {
   if not (evidence.completion >= 0.85) { return :not_level }  // about two lags
   if not (evidence.size >= 5.0 * evidence.head_start) { return :already_moving }
   if evidence.is_stuck { return :sensor_stuck }
+  if not (evidence.lag >= 0.5) { return :jumps }
   none
 }
 

@@ -188,14 +188,24 @@ test "a sensor that drops out is refused, however quiet or coarse it was" (seed:
 
 test "a lag is too short just when it's under half of the time between samples" (seed: Int) {
   var rng = random.new(seed)
-  drawn = StepTest { interval: significant(any_scale(edit rng, 0.01, 100.0), 2) }
+
+  // With no noise at all, a jump would be one step of the sensor, and refused for that.
+  drawn = StepTest { interval: significant(any_scale(edit rng, 0.01, 100.0), 2), noise: 1e-5 }
   for lag in [uniform(edit rng, 0.01, 0.499), 0.499] {
-    expect identify(StepTest { ..drawn, lag }.record()) fails Unclear
+    expect identify(StepTest { ..drawn, lag }.record()) fails :jumps
   }
 
   for lag in [0.5, uniform(edit rng, 0.5, 2.0)] {
     expect identify(StepTest { ..drawn, lag }.record()) succeeds
   }
+}
+
+test "any other reason to refuse comes before a jump" {
+  var broken = StepTest { noise: 0.05 }.record()
+  broken.temperature[120..].fill(-200.0)
+  expect identify(broken) fails :sensor_stuck
+  expect identify(StepTest { lag: 0.01 }.record()) fails :too_coarse
+  expect identify(StepTest { lag: 0.1, delay: 120.0 }.record()) fails :ends_too_soon
 }
 
 test "a response that only begins in the last 10 samples is refused" {

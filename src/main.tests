@@ -234,3 +234,116 @@ test "a coarse sensor that drops out gets no settings" with scenarios {
     )
   })
 }
+
+// Runs on the recording as a logger with four decimal places would write it.
+fn run_on(options: Str, take recording: Recording) -> CommandResult {
+  for edit degrees in recording.temperature { degrees = degrees.round_to(4) }
+  write_file("test.csv", to_csv(recording))
+  run_command("{options} test.csv")
+}
+
+const small_nudge = StepTest { ..heater, moves: [(20, 3.0)] }
+
+const small_nudge_report = """
+  Model     gain 1.6 degrees/%, lag 40 s, delay 12 s (6 samples)
+  Variants  7, up to gain 1.92 degrees/%, lag 48 s, delay 16 s (8 samples)
+  Trial     a setpoint change of 20 degrees, for 504 samples of 2 s
+  Sensor    noise of 0.02 degrees
+  Valve     starts at 40%, limits 0% to 100%, stiction 0.5%
+  To pass   overshoot by at most 10%, and stay within 5% from sample 252
+
+  1,709 of 9,216 settings passed. These are in the ISA standard form.
+  Use reverse action: the valve opens when the temperature is too low.
+
+            gain (%/degree)  integral time (s)  derivative time (s)
+  gentle              0.257               32.8                  2.1
+  balanced            0.565               44.1                  5.6
+  fast                 0.98               51.2                  5.6
+
+                          overshoot       settling time  valve travel
+  gentle    on the model       3.1%  194 s (97 samples)         13.4%
+            at worst           4.5%  194 s (97 samples)         14.4%
+  balanced  on the model       1.8%  118 s (59 samples)         20.9%
+            at worst           4.1%  118 s (59 samples)         24.1%
+  fast      on the model       1.1%   72 s (36 samples)         45.7%
+            at worst           4.7%   72 s (36 samples)         51.5%
+
+  """
+
+test "a small nudge is tried as a move of 25 stictions" with scenarios {
+  with_tool(() => {
+    expect run_on("--noise 0.02", small_nudge.record())
+      == CommandResult { exit_code: 0, stdout: small_nudge_report }
+  })
+}
+
+test "so is a small nudge that closes a cooler's valve" with scenarios {
+  with_tool(() => {
+    cooler = StepTest { ..heater, gain: -1.6, start: 60.0, moves: [(20, -5.0)] }
+    stdout = small_nudge_report
+      .replace("gain 1.", "gain -1.")
+      .replace("starts at 40%", "starts at 60%")
+      .replace("reverse action", "direct action")
+      .replace("too low", "too high")
+    expect run_on("--noise 0.02", cooler.record()) == CommandResult { exit_code: 0, stdout }
+  })
+}
+
+const small_step_summary = """
+  Model     gain 1.6 degrees/%, lag 40 s, delay 12 s (6 samples)
+  Variants  7, up to gain 1.92 degrees/%, lag 48 s, delay 16 s (8 samples)
+  Trial     a setpoint change of 4.8 degrees, for 504 samples of 2 s
+  Sensor    noise of 0 degrees
+  Valve     starts at 40%, limits 0% to 100%, stiction 0.5%
+  To pass   overshoot by at most 10%, and stay within 5% from sample 252
+  Warning   One slip of the valve can move the temperature by 20.0% of the change, which is
+            wider than the band. The temperature may leave the band again after the trial.
+
+  """
+
+const slip_error = "looptune: one slip of the valve could break the overshoot limit. "
+  + "A larger --step or --overshoot, or a smaller --stiction, is needed\n"
+
+test "nothing is recommended if one slip could break the limit" with scenarios {
+  with_tool(() => {
+    expect run_on("--noise 0 --step 4.8", small_nudge.record())
+      == CommandResult { exit_code: 1, stdout: small_step_summary, stderr: slip_error }
+  })
+}
+
+const nearly_open_report = """
+  Model     gain 1.6 degrees/%, lag 40 s, delay 12 s (6 samples)
+  Variants  7, up to gain 1.92 degrees/%, lag 48 s, delay 16 s (8 samples)
+  Trial     a setpoint change of 12.8 degrees, for 504 samples of 2 s
+  Sensor    noise of 0.02 degrees
+  Valve     starts at 90%, limits 0% to 100%, stiction 0.5%
+  To pass   overshoot by at most 10%, and stay within 5% from sample 252
+  Warning   One slip of the valve can move the temperature by 7.5% of the change, which is
+            wider than the band. The temperature may leave the band again after the trial.
+
+  1,838 of 9,216 settings passed. These are in the ISA standard form.
+  Use reverse action: the valve opens when the temperature is too low.
+
+            gain (%/degree)  integral time (s)  derivative time (s)
+  gentle              0.301                 38                  1.4
+  balanced            0.483               44.1                    7
+  fast                0.837               32.8                  0.7
+
+                          overshoot        settling time  valve travel
+  gentle    on the model       4.8%  200 s (100 samples)          8.9%
+            at worst           4.9%  200 s (100 samples)          9.4%
+  balanced  on the model       1.7%   138 s (69 samples)         12.5%
+            at worst           4.4%   138 s (69 samples)         14.0%
+  fast      on the model       3.4%    88 s (44 samples)         15.8%
+            at worst           4.1%    92 s (46 samples)         16.0%
+
+  """
+
+test "with no room for the larger move, the nudge's own is tried, and a wide slip gets a warning"
+    with scenarios {
+  with_tool(() => {
+    nearly_open = StepTest { ..heater, start: 90.0, moves: [(20, 8.0)] }
+    expect run_on("--noise 0.02", nearly_open.record())
+      == CommandResult { exit_code: 0, stdout: nearly_open_report }
+  })
+}

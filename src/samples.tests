@@ -2,7 +2,7 @@
 import random
 import ./recording { Percent, Recording }
 
-// Times are in samples. Each move is a sample and the valve's change there, from a start at 40%.
+// Times are in samples. Each move is a sample and the valve's change there.
 pub data StepTest {
   gain: F64 = 1.5,
   lag: F64 = 20.0,
@@ -10,6 +10,7 @@ pub data StepTest {
   noise: F64 = 0.0,
   size: Size = 150,
   interval: F64 = 1.0,
+  start: F64 = 40.0,
   moves: List<(Int, F64)> = [(20, 10.0)],
   seed: Int = 1,
 }
@@ -17,7 +18,7 @@ pub data StepTest {
 pub fn StepTest.record(self) -> Recording {
   var rng = random.new(@seed), valve = List<Percent>(), temperature = List<F64>()
   for k in 0..@size {
-    var position = 40.0, degrees = 60.0 + @noise * rng.normal()
+    var position = @start, degrees = 60.0 + @noise * rng.normal()
     for (at, change) in @moves {
       if k >= at { position += change }
       elapsed = F64(k - at) - @delay

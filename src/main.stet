@@ -51,6 +51,12 @@ claim before report.format(processes, trial, advice) {
   tuning.is_sound(advice, processes, trial) and is_as_asked(processes, trial)
 }
 
+// However long a valve has been stuck, it may yet slip. So settings are only reported if that
+// couldn't break the overshoot limit, on the model or any variant.
+claim before report.format(processes, trial, _) {
+  plan.slips_within(processes, trial, trial.overshoot_limit)
+}
+
 // The whole grid is swept in that trial, so nothing else can be the reason that no setting passed.
 claim before tuning.advise(processes, trial, settings) {
   is_as_asked(processes, trial) and identical(settings, plan.grid(processes[0])[..])

@@ -166,7 +166,7 @@ pub spec fn is_as_asked(trial: Trial, conditions: Conditions) -> Bool {
     and identical(trial.valve.stiction, conditions.stiction)
     and identical(trial.step, conditions.step else trial.step)
     and trial.deadline >= 100
-    and trial.noise.size >= 2 * trial.deadline
+    and trial.noise.size == 2 * trial.deadline
 }
 
 // Every setting and variant meets the same noise, so that they're compared fairly.
@@ -203,6 +203,14 @@ pub fn trial(response: Response, conditions: Conditions, processes: [Process]) -
     band,
     deadline,
     overshoot_limit,
+  }
+}
+
+// On every process, one slip of the valve moves the temperature by at most this percent of the
+// step.
+pub spec fn slips_within(processes: [Process], trial: Trial, percent: F64) -> Bool {
+  every process in processes {
+    100.0 * (process.gain * trial.valve.stiction / trial.step).abs() <= percent
   }
 }
 

@@ -1,4 +1,6 @@
-import ./samples { StepTest }
+import random
+import ./samples { StepTest, uniform }
+import ./textbook { any_scale, any_sign }
 
 const oven = Process { gain: 2.0, lag: 100.0, delay: 11, interval: 2.0 }
 
@@ -78,4 +80,47 @@ test "the run is longer if one slip of the valve could break the overshoot limit
   long = trial_under(Conditions { ..usual, stiction: 1.0, overshoot_limit: 11.0 })
   expect short.noise.size == 2 * short.deadline
   expect long.noise.size == 16 * long.deadline and long.deadline == short.deadline
+}
+
+// A heater or a cooler, with a nudge of any size either way.
+fn any_response(edit rng: random.Rng) -> Response {
+  Response {
+    ..response.identify(StepTest { lag: 2.0, size: 50 }.record()),
+    process: Process { ..oven, gain: any_sign(edit rng) * any_scale(edit rng, 0.01, 100.0) },
+    start: uniform(edit rng, 30.0, 70.0),
+    nudge: any_sign(edit rng) * any_scale(edit rng, 0.01, 25.0),
+  }
+}
+
+test "however small the nudge, a valve with room is tried where a slip stays in the band" (
+  seed: Int,
+) {
+  var rng = random.new(seed)
+  found = any_response(edit rng)
+  processes = variants(found.process, 20.0)
+  stiction = uniform(edit rng, 0.0, 1.0)
+  planned = trial(found, Conditions { ..usual, stiction }, processes)
+  expect processes.all(process => process.gain.abs() * stiction < 0.05 * planned.step.abs())
+}
+
+test "the step is the first that's in reach, of the larger move's and the nudge's" (seed: Int) {
+  var rng = random.new(seed)
+  found = any_response(edit rng)
+  conditions = Conditions {
+    ..usual,
+    stiction: any_scale(edit rng, 0.01, 3.0),
+    band: uniform(edit rng, 1.0, 30.0),
+    low: found.start - uniform(edit rng, 0.0, 30.0),
+    high: found.start + uniform(edit rng, 0.0, 30.0),
+  }
+
+  sticky = found.nudge.sign() * 25.0 * conditions.stiction
+  for move in [if sticky.abs() > found.nudge.abs() { sticky } else { found.nudge }, found.nudge] {
+    step = significant(found.process.gain * move, 3)
+    given = trial(found, Conditions { ..conditions, step }, [found.process]) catch _ { continue }
+    expect trial(found, conditions, [found.process]) == given
+    return
+  }
+
+  expect trial(found, conditions, [found.process]) fails Conflict.out_of_reach(_)
 }

@@ -58,6 +58,8 @@ pub fn summary(processes: [Process], trial: Trial) -> Text {
 
 // Then the settings that pass are mostly ones that amplify the noise, and so shake the valve loose.
 fn slip_warning(processes: [Process], trial: Trial) -> Text {
+  claim result.is_empty() == plan.slips_within(processes, trial, trial.band)
+
   slip = plan.largest_slip(processes, trial.valve.stiction, trial.step)
   if slip <= trial.overshoot_limit { return "" }
 

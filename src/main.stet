@@ -29,7 +29,7 @@ data Options {
   stiction: Percent = 0.5,    // how far the output has to move before the valve does
   low: Percent = 0.0,         // the controller's lowest output
   high: Percent = 100.0,      // the controller's highest output
-  step: Step?,                // the setpoint change, if not the change that was recorded
+  step: Step?,                // the setpoint change, if not the nudge's or that of 25 stictions
   noise: Noise?,              // the sensor's standard deviation, if not the recording's
 } where low < high, "--min-output has to be below --max-output"
 
@@ -92,7 +92,11 @@ spec fn follows_options(trial: control.Trial, options: Options) -> Bool {
 const no_answer: u8 = 1
 const bad_input: u8 = 2
 
+type SlipsTooFar {}
 type NothingPassed {}
+
+const slips_too_far = "one slip of the valve could break the overshoot limit. "
+  + "A larger --step or --overshoot, or a smaller --stiction, is needed"
 
 const nothing_passed =
   "no setting passed. A larger --step, --band or --overshoot may let some through"
@@ -112,6 +116,11 @@ fn run(options: Options) {
   }
 
   claim if fails NothingPassed(_) { tuning.advise returned none }
+  claim if fails SlipsTooFar(_) {
+    any plan.trial(_, _, processes) returned trial {
+      not plan.slips_within(processes, trial, trial.overshoot_limit)
+    }
+  }
 
   found = identify(options.file)
   conditions = plan.Conditions {
@@ -126,6 +135,11 @@ fn run(options: Options) {
 
   processes = plan.variants(found.process, options.margin)
   trial = plan.trial(found, conditions, processes)
+  if not (plan.largest_slip(processes, trial) <= trial.overshoot_limit) {
+    io.write_stdout(report.summary(processes, trial))
+    fail SlipsTooFar {}
+  }
+
   advice = tuning.advise(processes, trial, plan.grid(found.process)) else {
     io.write_stdout(report.summary(processes, trial))
     fail NothingPassed {}
@@ -146,6 +160,7 @@ fn main() -> u8 {
       csv.ParseError(error) => report_error(bad_input, "{error}")
       recording.FormatError(error) => report_error(bad_input, error.message())
       plan.Conflict(conflict) => report_error(bad_input, conflict.message())
+      SlipsTooFar(_) => report_error(no_answer, slips_too_far)
       NothingPassed(_) => report_error(no_answer, nothing_passed)
       response.Unclear(reason) => report_error(no_answer, "no clear response: {reason.message}")
     }

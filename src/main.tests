@@ -65,13 +65,13 @@ test "the report's numbers are those of the textbook's simulation" with scenario
     expect result.stdout.starts_with("""
       Model     gain 1.5 degrees/%, lag 40 s, delay 10 s (5 samples)
       Variants  7, up to gain 1.8 degrees/%, lag 48 s, delay 12 s (6 samples)
-      Trial     a setpoint change of 15 degrees, for 456 samples of 2 s
+      Trial     a setpoint change of 18.8 degrees, for 456 samples of 2 s
       """)
     expect result.stdout.contains("Use reverse action")
 
     trial = Trial {
       valve: Valve { start: 40.0, low: 0.0, high: 100.0, stiction: 0.5 },
-      step: 15.0,
+      step: 18.8,
       noise: List.filled(456, 0.0),
       noise_level: 0.0,
       band: 5.0,
@@ -132,18 +132,33 @@ test "styles that come out the same are pointed out" with scenarios {
   })
 }
 
-test "a valve that's too sticky for the step gets a warning" with scenarios {
+// On the model, a slip of 0.5% moves the temperature by 1 degree.
+test "the warning is for a slip that's wider than the band, and the refusal for one over the limit"
+    with scenarios {
   with_tool(() => {
-    input = to_csv(StepTest { lag: 4.0 }.record())
-    expect run_command("--margin 0 --step 5 -", input: input).stdout
-      .contains("One slip of the valve can move the temperature by 15.0% of the change")
-    expect not run_command("--margin 0 --step 8 -", input: input).stdout.contains("Warning")
+    (band, limit) = (each(12.49, 12.5), each(12.49, 12.5))
+    options = "--margin 0 --step 8 --band {band} --overshoot {limit}"
+    result = run_on(options, StepTest { gain: 2.0, lag: 4.0 }.record())
+    expect result.stdout.contains(
+      "One slip of the valve can move the temperature by 12.5% of the change"
+    ) == (band < 12.5)
+    expect result.stdout.contains("gentle") == (limit == 12.5)
+    expect (result.exit_code, result.stderr) == if limit < 12.5 { (1, slip_error) } else { (0, "") }
+  })
+}
+
+test "a setting doesn't pass by leaving the valve stuck until the run ends" with scenarios {
+  with_tool(() => {
+    recording = StepTest { lag: 30.0, delay: 30.0, size: 300 }.record()
+    result = run_on("--stiction 1 --step 15 --noise 0.05", recording)
+    expect result.exit_code == 1 and result.stderr == slip_error
+    expect result.stdout.starts_with("Model") and not result.stdout.contains("gentle")
   })
 }
 
 test "if no setting passes, the model is shown and the exit code is 1" with scenarios {
   with_tool(() => {
-    result = run_command("--stiction 100 -", input: to_csv(StepTest { lag: 4.0 }.record()))
+    result = run_command("--noise 1000 -", input: to_csv(StepTest { lag: 4.0 }.record()))
     expect result.exit_code == 1 and result.stderr.starts_with("looptune: no setting passed")
     expect result.stdout.starts_with("Model") and not result.stdout.contains("gentle")
   })

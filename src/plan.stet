@@ -10,6 +10,7 @@ const gain_count = 48
 const integral_count = 24
 const derivative_shares = [0.0, 0.05, 0.1, 0.15, 0.2, 0.3, 0.4, 0.5]  // of the delay
 const noise_seed = 1
+const least_move = 25.0  // in stictions, so that one slip is a small share of the setpoint change
 
 // What the user knows or wants, and the recording can't say.
 pub data Conditions {
@@ -18,7 +19,7 @@ pub data Conditions {
   low: Percent,
   high: Percent,
   stiction: Percent,
-  step: F64?,   // By default, the change that the recorded nudge causes.
+  step: F64?,   // By default, `default_step`.
   noise: F64?,  // By default, the recording's.
 }
 
@@ -178,21 +179,15 @@ pub fn trial(response: Response, conditions: Conditions, processes: [Process]) -
   start = response.start
   if not (low <= start <= high) { fail Conflict.start_outside_limits(start) }
 
-  step = conditions.step else significant(response.process.gain * response.nudge, 3)
-
-  // A setpoint at a limit is fine, as long as the temperature can get into the band around it.
-  move = step / response.process.gain
-  if not (low <= start + move * (1.0 - band / 100.0) <= high) {
-    fail Conflict.out_of_reach(start + move)
+  step = conditions.step else default_step(response, conditions)
+  if not is_in_reach(step, response, conditions) {
+    fail Conflict.out_of_reach(start + step / response.process.gain)
   }
 
   deadline = processes.map(settling_deadline).max() else panic("the fitted process is tested")
 
-  // A loop that settles at the very end of a run may just be passing through the band. And if one
-  // slip of the valve could break the limit, a setting mustn't pass by being stuck until the end.
-  may_slip_too_far = largest_slip(processes, stiction, step) > overshoot_limit
-  samples = deadline * if may_slip_too_far { 16 } else { 2 }
-  var noise = white_noise(samples, conditions.noise else response.noise)
+  // A loop that settles at the very end of a run may just be passing through the band.
+  var noise = white_noise(2 * deadline, conditions.noise else response.noise)
   noise_level = rms(noise)
   for edit error in noise { error /= step }
   Trial {
@@ -206,6 +201,20 @@ pub fn trial(response: Response, conditions: Conditions, processes: [Process]) -
   }
 }
 
+// What the nudge gives, or what the least move gives if that's larger and in reach.
+fn default_step(response: Response, conditions: Conditions) -> F64 {
+  (gain, nudge) = (response.process.gain, response.nudge)
+  move = max(nudge.abs(), least_move * conditions.stiction).copysign(nudge)
+  step = significant(gain * move, 3)
+  if is_in_reach(step, response, conditions) { step } else { significant(gain * nudge, 3) }
+}
+
+// A setpoint at a limit is fine, as long as the temperature can get into the band around it.
+fn is_in_reach(step: F64, response: Response, conditions: Conditions) -> Bool {
+  move = step / response.process.gain
+  conditions.low <= response.start + move * (1.0 - conditions.band / 100.0) <= conditions.high
+}
+
 // On every process, one slip of the valve moves the temperature by at most this percent of the
 // step.
 pub spec fn slips_within(processes: [Process], trial: Trial, percent: F64) -> Bool {
@@ -215,8 +224,8 @@ pub spec fn slips_within(processes: [Process], trial: Trial, percent: F64) -> Bo
 }
 
 // How far the valve's smallest move takes the temperature, in percent of the step.
-pub fn largest_slip(processes: [Process], stiction: F64, step: F64) -> F64 {
-  processes.map(process => 100.0 * (process.gain * stiction / step).abs()).max()
+pub fn largest_slip(processes: [Process], trial: Trial) -> F64 {
+  processes.map(process => 100.0 * (process.gain * trial.valve.stiction / trial.step).abs()).max()
     else panic("the fitted process is tested")
 }
 

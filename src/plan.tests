@@ -59,8 +59,9 @@ fn spread(trial: Trial) -> F64 {
 test "the step and the noise come from the recording, unless they're given" {
   recorded = trial_under(usual)
   measured = response.identify(StepTest { noise: 0.05 }.record()).noise
-  expect recorded.step == 15.0 and spread(recorded).is_near(measured, 1e-9)
+  expect recorded.step == 18.8 and spread(recorded).is_near(measured, 1e-9)
   expect recorded.valve == Valve { start: 40.0, low: 0.0, high: 100.0, stiction: 0.5 }
+  expect trial_under(Conditions { ..usual, stiction: 0.4 }).step == 15.0
 
   given = trial_under(Conditions { ..usual, step: -4.0, noise: 1.0 })
   expect given.step == -4.0 and spread(given).is_near(1.0, 1e-9)
@@ -74,12 +75,11 @@ test "the start and the setpoint have to be within the output limits" {
   expect trial_under(Conditions { ..usual, step: -70.0 }) fails Conflict.out_of_reach(_)
 }
 
-test "the run is longer if one slip of the valve could break the overshoot limit" {
+test "the run is twice its deadline, even if one slip of the valve could break the overshoot limit" {
   // On the stronger variants, a slip of 1% is 12% of the step.
-  short = trial_under(Conditions { ..usual, stiction: 1.0, overshoot_limit: 13.0 })
-  long = trial_under(Conditions { ..usual, stiction: 1.0, overshoot_limit: 11.0 })
-  expect short.noise.size == 2 * short.deadline
-  expect long.noise.size == 16 * long.deadline and long.deadline == short.deadline
+  overshoot_limit = each(11.0, 13.0)
+  planned = trial_under(Conditions { ..usual, stiction: 1.0, step: 15.0, overshoot_limit })
+  expect planned.noise.size == 2 * planned.deadline
 }
 
 // A heater or a cooler, with a nudge of any size either way.

@@ -56,16 +56,16 @@ pub fn summary(processes: [Process], trial: Trial) -> Text {
     """
 }
 
-// Then the settings that pass are mostly ones that amplify the noise, and so shake the valve loose.
+// A valve that's stuck when the trial ends can slip later.
 fn slip_warning(processes: [Process], trial: Trial) -> Text {
   claim result.is_empty() == plan.slips_within(processes, trial, trial.band)
 
-  slip = plan.largest_slip(processes, trial.valve.stiction, trial.step)
-  if slip <= trial.overshoot_limit { return "" }
+  slip = plan.largest_slip(processes, trial)
+  if slip <= trial.band { return "" }
 
   """
     Warning   One slip of the valve can move the temperature by {slip.to_fixed(1)}% of the change, which is
-              over the limit. A setting may pass only by keeping the valve moving, so check its travel.
+              wider than the band. The temperature may leave the band again after the trial.
 
     """
 }

@@ -54,7 +54,7 @@ test "the advice is what trying every setting by the textbook gives" (seed: Int)
   }
 }
 
-fn set_up(step_test: StepTest, stiction: F64) -> (List<Process>, Trial) {
+fn set_up(step_test: StepTest, stiction: F64, step: F64?) -> (List<Process>, Trial) {
   found = response.identify(step_test.record())
   processes = plan.variants(found.process, 20.0)
   conditions = plan.Conditions {
@@ -63,7 +63,7 @@ fn set_up(step_test: StepTest, stiction: F64) -> (List<Process>, Trial) {
     low: 0.0,
     high: 100.0,
     stiction,
-    step: none,
+    step,
     noise: none,
   }
 
@@ -88,25 +88,33 @@ fn expect_safe_for_longer(processes: [Process], trial: Trial, advice: Advice) {
 test "the full grid gives three different settings, which hold up for longer and in other noise" {
   set_time_limit(120s)
   (lag, delay) = each((1.0, 0.0), (20.0, 5.0), (60.0, 1.0), (3.0, 15.0))
-  (processes, trial) = set_up(StepTest { lag, delay, noise: 0.05, size: 300 }, 0.5)
+  (processes, trial) = set_up(StepTest { lag, delay, noise: 0.05, size: 300 }, 0.5, 15.0)
   advice = advise(processes, trial, plan.grid(processes[0])) else panic("nothing passed")
   [gentle, balanced, fast] = advice.recommendations else panic("there are three styles")
   expect gentle.outcomes[0].settling > balanced.outcomes[0].settling > fast.outcomes[0].settling
   expect_safe_for_longer(processes, trial, advice)
 }
 
-test "a setting doesn't pass by leaving the valve stuck until the run ends" {
-  (processes, trial) = set_up(StepTest { lag: 30.0, delay: 30.0, size: 300 }, 1.0)
-  var rng = random.new(1)
-  noisy = Trial { ..trial, noise: trial.noise.map(_ => 0.05 * rng.normal() / trial.step) }
-  lucky = Setting { gain: 0.0709, integral_time: 22.8, derivative_time: 0.0 }
-  cut_short = Trial { ..noisy, noise: noisy.noise[..2 * noisy.deadline] }
-  expect advise(processes, cut_short, [lucky]) is not none
-  expect advise(processes, noisy, [lucky]) is none
+test "the settings for a small nudge stay within the limit when they're left running" {
+  set_time_limit(120s)
+  (lag, delay) = each((1.0, 0.0), (20.0, 6.0), (60.0, 1.0), (3.0, 15.0))
+  noise = each(0.0, 0.05)
+  nudged = StepTest { lag, delay, noise, size: 300, moves: [(20, 3.0)] }
+  (processes, trial) = set_up(nudged, 0.5, none)
+  advice = advise(processes, trial, plan.grid(processes[0])) else panic("nothing passed")
+
+  var rng = random.new(99)
+  later = List.filled_by(62 * trial.deadline, _ => noise * rng.normal() / trial.step)
+  longer = Trial { ..trial, noise: trial.noise + later }
+  for recommendation in advice.recommendations {
+    for process in processes {
+      expect textbook.simulate(process, longer, recommendation.setting).overshoot <= 10.0
+    }
+  }
 }
 
 test "a setting that only overshoots on a variant isn't recommended" {
-  (processes, trial) = set_up(StepTest {}, 0.0)
+  (processes, trial) = set_up(StepTest {}, 0.0, none)
   brisk = Setting { gain: 1.3, integral_time: 20.0, derivative_time: 0.0 }
   expect advise(processes[..1], trial, [brisk]) is not none
   expect advise(processes, trial, [brisk]) is none

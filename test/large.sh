@@ -16,14 +16,14 @@ cat report
 grep -qF 'Model     gain 1.5 degrees/%, lag 8000 s, delay 1000 s' report
 
 awk '
-  # Sets `overshoot` and `settling`, for a step of 15 degrees and the current style.
+  # Sets `overshoot` and `settling`, for a step of 18.8 degrees and the current style.
   function simulate(gain, lag, delay,    k, y, last, slope, sum, error, wanted, output, position) {
     overshoot = settling = 0
     position = 40
     for (k = 0; k < samples; k++) {
-      error = 15 - y
-      if (-error / 0.15 > overshoot) overshoot = -error / 0.15
-      if (error > 0.75 || error < -0.75) settling = k + 1
+      error = 18.8 - y
+      if (-error / 0.188 > overshoot) overshoot = -error / 0.188
+      if (error > 0.94 || error < -0.94) settling = k + 1
       slope = (td[style] / 10 * slope + y - last) / (td[style] / 10 + 1)
       last = y
       wanted = 40 + kc[style] * (error + (sum + error) / ti[style] - td[style] * slope)

@@ -1,6 +1,6 @@
 #!/bin/sh
-# Runs the built program, $PROGRAM, on trials in which many runs end early. The expected reports came
-# from a version that ran every setting to the end.
+# Runs the built program, $PROGRAM, on noisy trials of slow processes. The expected tables came from
+# an earlier version, given the same setpoint change.
 set -eu
 
 awk 'BEGIN {
@@ -15,28 +15,26 @@ awk 'BEGIN {
 diff - report << 'END'
 Model     gain 1 degrees/%, lag 1000 s, delay 60 s (60 samples)
 Variants  7, up to gain 1.2 degrees/%, lag 1200 s, delay 72 s (72 samples)
-Trial     a setpoint change of 5 degrees, for 129216 samples of 1 s
+Trial     a setpoint change of 12.5 degrees, for 16152 samples of 1 s
 Sensor    noise of 0.05 degrees
 Valve     starts at 40%, limits 0% to 100%, stiction 0.5%
 To pass   overshoot by at most 10%, and stay within 5% from sample 8076
-Warning   One slip of the valve can move the temperature by 12.0% of the change, which is
-          over the limit. A setting may pass only by keeping the valve moving, so check its travel.
 
-1,387 of 9,216 settings passed. These are in the ISA standard form.
+2,207 of 9,216 settings passed. These are in the ISA standard form.
 Use reverse action: the valve opens when the temperature is too low.
 
           gain (%/degree)  integral time (s)  derivative time (s)
-gentle              0.856                943                    0
+gentle              0.388                628                    0
 balanced             2.11                943                    0
-fast                 8.21                943                 18.3
+fast                 9.19                342                 9.15
 
                         overshoot           settling time  valve travel
-gentle    on the model       4.2%  2724 s (2,724 samples)         44.3%
-          at worst           4.6%  2945 s (2,945 samples)         52.5%
-balanced  on the model       1.5%  1202 s (1,202 samples)        443.9%
-          at worst           2.6%  1202 s (1,202 samples)        527.6%
-fast      on the model       2.0%     261 s (261 samples)     519591.3%
-          at worst           7.8%     311 s (311 samples)     520123.2%
+gentle    on the model       3.0%  4090 s (4,090 samples)         13.5%
+          at worst           4.7%  4090 s (4,090 samples)         13.6%
+balanced  on the model       0.6%  1194 s (1,194 samples)        111.0%
+          at worst           2.6%  1202 s (1,202 samples)        111.0%
+fast      on the model       1.4%     313 s (313 samples)      60249.0%
+          at worst           6.6%     375 s (375 samples)      60348.1%
 END
 
 # A cooler with narrow output limits, and a delay and derivative times of hundreds of samples.
@@ -48,30 +46,30 @@ awk 'BEGIN {
   }
 }' > cooler.csv
 
-"$PROGRAM" --noise 0.08 --min-output 70 --max-output 82 cooler.csv > report
+"$PROGRAM" --noise 0.08 --overshoot 16 --min-output 70 --max-output 82 cooler.csv > report
 diff - report << 'END'
 Model     gain -2 degrees/%, lag 3000 s, delay 800 s (800 samples)
 Variants  7, up to gain -2.4 degrees/%, lag 3600 s, delay 960 s (960 samples)
-Trial     a setpoint change of -8 degrees, for 530112 samples of 1 s
+Trial     a setpoint change of -8 degrees, for 66264 samples of 1 s
 Sensor    noise of 0.08 degrees
 Valve     starts at 72%, limits 70% to 82%, stiction 0.5%
-To pass   overshoot by at most 10%, and stay within 5% from sample 33132
+To pass   overshoot by at most 16%, and stay within 5% from sample 33132
 Warning   One slip of the valve can move the temperature by 15.0% of the change, which is
-          over the limit. A setting may pass only by keeping the valve moving, so check its travel.
+          wider than the band. The temperature may leave the band again after the trial.
 
-1,396 of 9,216 settings passed. These are in the ISA standard form.
+1,889 of 9,216 settings passed. These are in the ISA standard form.
 Use direct action: the valve opens when the temperature is too high.
 
           gain (%/degree)  integral time (s)  derivative time (s)
-gentle              0.727               4730                    0
-balanced            0.478               2940                 40.1
+gentle              0.668               3450                    0
+balanced             0.79               2940                    0
 fast                  1.2               2940                  240
 
                         overshoot             settling time  valve travel
-gentle    on the model       3.5%  14253 s (14,253 samples)         98.7%
-          at worst           4.9%  14454 s (14,454 samples)         98.7%
-balanced  on the model       0.3%    7194 s (7,194 samples)     144192.5%
-          at worst           3.9%    7194 s (7,194 samples)     144231.1%
-fast      on the model       0.2%    3377 s (3,377 samples)     584320.1%
-          at worst           5.8%    3533 s (3,533 samples)     584356.3%
+gentle    on the model       3.9%  10122 s (10,122 samples)         17.9%
+          at worst           4.9%  10122 s (10,122 samples)         18.4%
+balanced  on the model       2.9%    3282 s (3,282 samples)         23.1%
+          at worst          14.6%    7207 s (7,207 samples)         23.9%
+fast      on the model       0.2%    3377 s (3,377 samples)      72732.3%
+          at worst           5.8%    3533 s (3,533 samples)      72735.7%
 END

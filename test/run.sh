@@ -28,6 +28,9 @@ expect_exit 0 "$PROGRAM" - < "$oven"
 cmp first out
 
 expect_exit 1 "$PROGRAM" --stiction 3 --step 5 "$oven"
+expect_text err 'one slip of the valve could break the overshoot limit'
+
+expect_exit 1 "$PROGRAM" --noise 1000 "$oven"
 expect_text err 'no setting passed'
 
 printf 'time,valve,temperature\n0,40,20\n2,50,21\n' > in

@@ -172,39 +172,6 @@ pub fn Block.score(self, course: Course, lane: Size) -> Score? {
   }
 }
 
-// Where a lane is, between two stretches. All of it is in progress, measured from the setpoint.
-pub data Snapshot {
-  now: F64,       // the progress
-  heading: F64,   // the progress once the delay is over
-  furthest: F64,  // the largest size of the progress until then
-  steepest: F64,  // the most that it moves in a sample until then
-  filtered: F64,  // the filtered reading
-  integral: F64,  // the progress that the integral alone would lead to
-}
-
-pub simd fn Block.snapshots(self, course: Course) -> List<Snapshot> {
-  now = @progress[@slot]
-  var furthest = [0.0; lanes], steepest = [0.0; lanes], last = copy now
-  for i in 0..=course.process.delay {
-    at = @slot + i
-    row = @progress[if at < @progress.size { at } else { at - @progress.size }]
-    for k in 0..lanes {
-      furthest[k] = larger((row[k] - 1.0).abs(), furthest[k])
-      steepest[k] = larger((row[k] - last[k]).abs(), steepest[k])
-      last[k] = row[k]
-    }
-  }
-
-  List.filled_by(lanes, k => Snapshot {
-    now: now[k] - 1.0,
-    heading: @state.heading[k] - 1.0,
-    furthest: furthest[k],
-    steepest: steepest[k],
-    filtered: @state.filtered[k] - 1.0,
-    integral: course.reach * (@state.integral[k] - course.trial.valve.start) - 1.0,
-  })
-}
-
 // Runs for at least this many samples in all, unless the noise ends or every lane fails first.
 // Overshoot and settling only grow, so a lane that has failed stays failed.
 pub simd fn Block.run(edit self, course: Course, samples: Size) {

@@ -23,33 +23,3 @@ test "the fused error is exact for a reading from a half to two" (seed: Int, any
     }
   }
 }
-
-test "a snapshot is of where the plain loop is" (seed: Int) {
-  var rng = random.new(seed)
-  (process, drawn) = textbook.any_plant_loop(edit rng, uniform(edit rng, 300.0, 900.0), 1)
-  trial = Trial { ..drawn, overshoot_limit: 1e9 }
-  settings = List.filled_by(lanes, _ => textbook.any_plant_setting(edit rng, process))
-  (lane, samples) = (rng.below(lanes), stretch * (1 + rng.below(6)))
-  course = Course(process, trial)
-  var block = Block(course, settings)
-  block.run(course, samples)
-
-  valve = trial.valve
-  var controller = Controller.at_rest(valve), progress = List.filled(process.delay + 1, 0.0)
-  for sample, noise in trial.noise[..samples] {
-    controller = controller.after(course.terms(settings[lane]), valve, progress[sample] + noise)
-    heading = progress[progress.size - 1]
-    progress.push(approach(heading, controller.position, valve.start, course.rate, course.reach))
-  }
-
-  in_transit = progress[samples..]
-  moves = List.filled_by(process.delay, i => (in_transit[i + 1] - in_transit[i]).abs())
-  expect block.snapshots(course)[lane] == Snapshot {
-    now: in_transit[0] - 1.0,
-    heading: in_transit[process.delay] - 1.0,
-    furthest: in_transit.map(x => (x - 1.0).abs()).max() else 0.0,
-    steepest: moves.max() else 0.0,
-    filtered: controller.filtered - 1.0,
-    integral: course.reach * (controller.integral - valve.start) - 1.0,
-  }
-}

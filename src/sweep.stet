@@ -1,14 +1,10 @@
 // The fast simulation: one controller in each SIMD lane, and blocks of lanes on every core.
 import parallel
 import ./block { Block, Course, Score, is_in_scope }
-import ./calm { Outlook, Prospect }
 import ./control { Setting, Trial }
 import ./history
 import ./process { Process }
 import ./rows { lanes }
-
-const probe_count = 3  // The processes that show up most of the settings that fail.
-const long_run = 8     // In deadlines.
 
 // A setting that has passed so far, with its worst score.
 pub data Contender { setting: Setting, worst: Score }
@@ -46,44 +42,7 @@ pub fn survivors(processes: [Process], trial: Trial, settings: [Setting]) -> Lis
     }
   }
 
-  if trial.noise.size < long_run * trial.deadline { return run_each(courses, settings) }
-
-  // A lane that has failed idles until its block ends. So before a long run, it pays to weed out
-  // the settings that have already failed at the deadline.
-  var left = weed_out(courses[0], settings)
-  for course in courses.first_items(probe_count)[1..] {
-    invariant every setting in settings {
-      if is_good_on(setting, courses) {
-        any kept in left { identical(kept, setting) }
-      }
-    }
-
-    left = weed_out(course, left)
-  }
-
-  if not calm.is_promising(courses[0]) { return run_each(courses, left) }
-
-  outlook = Outlook(courses, left)
-  var contenders = passed(left, run_until_safe(courses[0], outlook, left))
-  for course in courses[1..] {
-    invariant every setting in settings {
-      if is_good_on(setting, courses) { is_among(setting, contenders) }
-    }
-
-    record(edit contenders, run_until_safe(course, outlook, settings_of(contenders)))
-  }
-
-  contenders
-}
-
-fn weed_out(course: Course, settings: [Setting]) -> List<Setting> {
-  claim every setting in settings {
-    if is_good(setting, course.process, course.trial) {
-      any kept in result { identical(kept, setting) }
-    }
-  }
-
-  settings_of(passed(settings, run_for(course, settings, course.trial.deadline + 1)))
+  run_each(courses, settings)
 }
 
 fn run_each(courses: [Course], settings: [Setting]) -> List<Contender> {
@@ -197,62 +156,4 @@ fn score_block(course: Course, settings: [Setting], samples: Size, edit scores: 
   var block = Block(course, settings)
   block.run(course, samples)
   for lane, edit score in scores { score = block.score(course, lane) }
-}
-
-// A block can only end early if all of its lanes do, so lanes with as much to spare are put
-// together. Those with the most go last, where their short runs fill the gaps between the cores.
-fn run_until_safe(course: Course, outlook: Outlook, settings: [Setting]) -> List<Score?> {
-  claim are_true_scores(course, settings, result)
-
-  prospects = outlook.prospects(course, settings)
-  order = List.filled_by(settings.size, i => i).sorted_by(i => prospects[i]?.spare else 0.0)
-  found = parallel.filled_by(order.size.ceil_div(lanes), number => {
-    some_of = order[number * lanes..].first_items(lanes)
-    score_until_safe(course, outlook, some_of.map(i => settings[i]), some_of.map(i => prospects[i]))
-  })
-
-  var scores: List<Score?> = List.filled(settings.size, none)
-  for at, i in order {
-    invariant every done in order[..at] { course.is_true_score(settings[done], scores[done]) }
-
-    prove course.is_true_score(settings[i], found[at / lanes][at % lanes])
-    scores[i] = found[at / lanes][at % lanes]
-  }
-
-  prove every i in 0..settings.size { order.has(i) }
-  scores
-}
-
-// However wrong the bounds were, they could only stop a run too soon, and never change it.
-fn score_until_safe(
-  course: Course,
-  outlook: Outlook,
-  settings: [Setting],
-  prospects: [Prospect?],
-) -> List<Score?> {
-  claim are_true_scores(course, settings, result)
-
-  var block = Block(course, settings)
-  run_block(edit block, course, outlook, prospects)
-  List.filled_by(settings.size, lane => block.score(course, lane))
-}
-
-fn run_block(edit block: Block, course: Course, outlook: Outlook, prospects: [Prospect?]) {
-  claim block.carries_on(old block, course)
-
-  var unsure = List.filled_by(prospects.size, lane => lane)
-  for periods in 1..course.trial.noise.size.ceil_div(outlook.period) {
-    block.run(course, periods * outlook.period)
-    unsure.retain(lane => block.score(course, lane) is not none)
-    if unsure.any(lane => prospects[lane] is none) { continue }
-
-    snapshots = block.snapshots(course)
-    unsure.retain(
-      lane => not (prospects[lane] is some(prospect)
-        and outlook.is_safe(course, prospect, periods, snapshots[lane]))
-    )
-    if unsure.is_empty() { return }
-  }
-
-  block.run(course, course.trial.noise.size)
 }

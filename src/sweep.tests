@@ -150,53 +150,25 @@ test "the deadline and the overshoot limit are exact" {
   expect survivors([oven], just_under, [brisk]) == []
 }
 
-test "weeding out before a long run changes nothing, with any number of variants" (seed: Int) {
+test "only the settings that pass on every variant are left, however many there are" (seed: Int) {
   var rng = random.new(seed)
-  (process, short) = textbook.any_loop(edit rng)
-  noise = List.filled_by(long_run * short.deadline, i => short.noise[i % short.noise.size])
+  (process, trial) = textbook.any_loop(edit rng)
   processes = plan.variants(process, 20.0)
   settings = any_settings(edit rng, process)
-  expect_plain(processes[..1 + rng.below(8)], Trial { ..short, noise }, settings)
+  expect_plain(processes[..1 + rng.below(8)], trial, settings)
 }
 
-// Returns how many of the settings ended early.
-fn expect_plain_but_for_travel(process: Process, trial: Trial, settings: [Setting]) -> Int {
-  processes = plan.variants(process, 20.0)[6..]
-  found = survivors(processes, trial, settings)
-  expected = plain_survivors(processes, trial, settings)
-  expect settings_of(found) == settings_of(expected)
-  for i, contender in found {
-    (score, whole) = (contender.worst, expected[i].worst)
-    expect score.settling == whole.settling
-    expect if score.is_whole { score.travel == whole.travel } else { score.travel <= whole.travel }
-  }
-
-  expect run_whole(processes, trial, settings_of(found)) == expected
-  found.count(contender => not contender.worst.is_whole)
-}
-
-fn try_shaken_loop(seed: Int) -> Int {
+test "a slow loop whose noise shakes the valve matches the plain simulation" (seed: Int) {
   var rng = random.new(seed)
   (process, trial) = textbook.any_shaken_loop(edit rng, 1000.0)
   settings = List.filled_by(6, _ => textbook.any_shaken_setting(edit rng, process))
-  expect_plain_but_for_travel(process, trial, settings)
+  expect_plain(plan.variants(process, 20.0)[6..], trial, settings)
 }
 
-fn try_plant_loop(seed: Int) -> Int {
-  var rng = random.new(seed)
-  (process, trial) = textbook.any_plant_loop(edit rng, 1000.0, long_run)
-  settings = List.filled_by(6, _ => textbook.any_plant_setting(edit rng, process))
-  expect_plain_but_for_travel(process, trial, settings)
-}
-
-test "ending a run early changes nothing but its travel" (seed: Int) { _ = try_shaken_loop(seed) }
-
-test "nor does it with a long delay and narrow limits" (seed: Int) {
+test "so does one with a long delay and narrow limits" (seed: Int) {
   set_time_limit(120s)
-  _ = try_plant_loop(seed)
-}
-
-test "some runs do end early" {
-  expect List.filled_by(6, try_shaken_loop).sum() > 0
-  expect List.filled_by(12, try_plant_loop).sum() > 0
+  var rng = random.new(seed)
+  (process, trial) = textbook.any_plant_loop(edit rng, 1000.0, 8)
+  settings = List.filled_by(6, _ => textbook.any_plant_setting(edit rng, process))
+  expect_plain(plan.variants(process, 20.0)[6..], trial, settings)
 }

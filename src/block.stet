@@ -11,19 +11,14 @@ import ./history { Point, Run }
 import ./process { Process, approach_rate }
 import ./rows { Gains, Row, is_no_louder, lanes, larger, largest_size, smaller }
 
-pub const stretch = 128
+const stretch = 128
 const glance = 8  // A rough range looks at one sample in this many.
 
 // What's needed to choose among the settings that pass. It's exactly the plain simulation's.
-// A run that ended early isn't whole, and its travel is only what it had come to by then.
-pub data Score { settling: Size, travel: F64, is_whole: Bool }
+pub data Score { settling: Size, travel: F64 }
 
 pub fn Score.or_worse(self, other: Score) -> Score {
-  Score {
-    settling: max(@settling, other.settling),
-    travel: max(@travel, other.travel),
-    is_whole: @is_whole and other.is_whole,
-  }
+  Score { settling: max(@settling, other.settling), travel: max(@travel, other.travel) }
 }
 
 // What all lanes share.
@@ -48,13 +43,12 @@ pub fn Course.new(process: Process, trial: Trial) -> Course {
   }
 }
 
-pub fn Course.terms(self, setting: Setting) -> Terms { setting.terms(@process, @trial.step) }
+fn Course.terms(self, setting: Setting) -> Terms { setting.terms(@process, @trial.step) }
 
 // The runs that the lanes are proved for. Any others are only tested.
 pub spec fn is_in_scope(run: Run) -> Bool { is_fused_error_exact() and is_moderate(run) }
 
-// A setting has no score only if it fails the plain run. A score never has more settling time or
-// travel than that run, and a whole one has just the same, and means that it passes.
+// A setting has a score just if it passes the plain run, with that run's settling time and travel.
 pub spec fn Course.is_true_score(self, setting: Setting, found: Score?) -> Bool {
   opaque
 
@@ -63,11 +57,7 @@ pub spec fn Course.is_true_score(self, setting: Setting, found: Score?) -> Bool 
   if not is_in_scope(run) { return true }
 
   score = found else return not run.passes(end)
-  if score.is_whole {
-    run.passes(end) and score.settling == run.settling(end) and score.travel == travel_at(run, end)
-  } else {
-    score.settling <= run.settling(end) and score.travel <= travel_at(run, end)
-  }
+  run.passes(end) and score.settling == run.settling(end) and score.travel == travel_at(run, end)
 }
 
 // The same, in terms of what `simulate` returns.
@@ -78,10 +68,9 @@ pub proof fn true_score_is_plain(course: Course, setting: Setting, found: Score?
     plain = control.simulate(course.process, course.trial, setting)
     match found {
       none => not course.trial.accepts(plain)
-      some(score) if score.is_whole => course.trial.accepts(plain)
+      some(score) => course.trial.accepts(plain)
         and score.settling == plain.settling
         and score.travel == plain.travel
-      some(score) => score.settling <= plain.settling and score.travel <= plain.travel
     }
   }
 }
@@ -151,34 +140,35 @@ pub fn Block.new(course: Course, settings: [Setting]) -> Block {
   }
 }
 
-// Returns none if the trial doesn't accept what the lane has done so far.
+// Overshoot and settling only grow, so a lane that has failed stays failed.
+pub spec fn Block.is_finished(self, course: Course) -> Bool {
+  @elapsed >= course.trial.noise.size or @passing == 0
+}
+
+// Returns none if the trial doesn't accept the lane.
 pub fn Block.score(self, course: Course, lane: Size) -> Score? {
   require lane < lanes
+  proved require @is_finished(course)
   claim every setting: Setting {
     if @is_running(course, lane, setting) { course.is_true_score(setting, result) }
   } by {
     spec run = course.run(@gains, lane)
-    if @follows(course, lane) {
-      failure_lasts(run, @elapsed, course.trial.noise.size)
-      travel_grows(run, @elapsed, course.trial.noise.size)
-    }
+    if @follows(course, lane) { failure_lasts(run, @elapsed, course.trial.noise.size) }
   }
 
   if (@passing >> lane) & 1 == 0 { return none }
   Score {
     settling: @settling[lane].to_int(0, @elapsed) else panic("it's a count of samples"),
     travel: @state.travel[lane],
-    is_whole: @elapsed == course.trial.noise.size,
   }
 }
 
-// Runs for at least this many samples in all, unless the noise ends or every lane fails first.
-// Overshoot and settling only grow, so a lane that has failed stays failed.
-pub simd fn Block.run(edit self, course: Course, samples: Size) {
+// Runs until the noise ends or every lane has failed.
+pub simd fn Block.run(edit self, course: Course) {
   claim @carries_on(old self, course)
-  claim @elapsed >= min(samples, course.trial.noise.size) or @passing == 0
+  claim @is_finished(course)
 
-  while @elapsed < min(samples, course.trial.noise.size) and @passing != 0 {
+  while @elapsed < course.trial.noise.size and @passing != 0 {
     invariant every k in 0..lanes {
       if (old self).follows(course, k) { @follows(course, k) }
     }

@@ -1,5 +1,4 @@
 // The fast simulation: one controller in each SIMD lane, and blocks of lanes on every core.
-import parallel
 import ./block { Block, Course, Score, is_in_scope }
 import ./control { Setting, Trial }
 import ./history
@@ -42,37 +41,11 @@ pub fn survivors(processes: [Process], trial: Trial, settings: [Setting]) -> Lis
     }
   }
 
-  run_each(courses, settings)
-}
-
-fn run_each(courses: [Course], settings: [Setting]) -> List<Contender> {
-  require courses.size > 0
-  claim every setting in settings {
-    if is_good_on(setting, courses) { is_among(setting, result) }
-  }
-
-  samples = courses[0].trial.noise.size
-  var contenders = passed(settings, run_for(courses[0], settings, samples))
+  var contenders = passed(settings, scores_of(courses[0], settings))
   for course in courses[1..] {
-    record(edit contenders, run_for(course, settings_of(contenders), samples))
+    record(edit contenders, scores_of(course, settings_of(contenders)))
   }
 
-  contenders
-}
-
-// Runs a few survivors to the end, on all processes at once, so that all of their travel is
-// counted.
-pub fn run_whole(processes: [Process], trial: Trial, settings: [Setting]) -> List<Contender> {
-  require processes.size > 0
-
-  scores =
-    parallel.map(processes, process => run_for(Course(process, trial), settings, trial.noise.size))
-  if scores.any(of_one => of_one.has(none)) {
-    panic("a setting that was shown to be safe has failed")
-  }
-
-  var contenders = passed(settings, scores[0])
-  for of_one in scores[1..] { record(edit contenders, of_one) }
   contenders
 }
 
@@ -138,22 +111,22 @@ spec fn are_true_scores(course: Course, settings: [Setting], scores: [Score?]) -
     and every i, score in scores { course.is_true_score(settings[i], score) }
 }
 
-fn run_for(course: Course, settings: [Setting], samples: Size) -> List<Score?> {
+fn scores_of(course: Course, settings: [Setting]) -> List<Score?> {
   claim are_true_scores(course, settings, result)
 
   var scores: List<Score?> = List.filled(settings.size, none)
   scores.parallel_chunks(lanes, (first, edit part) => {
-    score_block(course, settings[first..first + part.size], samples, edit part)
+    score_block(course, settings[first..first + part.size], edit part)
   })
 
   scores
 }
 
-fn score_block(course: Course, settings: [Setting], samples: Size, edit scores: [Score?]) {
+fn score_block(course: Course, settings: [Setting], edit scores: [Score?]) {
   require scores.size == settings.size
   claim are_true_scores(course, settings, scores)
 
   var block = Block(course, settings)
-  block.run(course, samples)
+  block.run(course)
   for lane, edit score in scores { score = block.score(course, lane) }
 }

@@ -13,7 +13,6 @@ fn plain_survivors(processes: [Process], trial: Trial, settings: [Setting]) -> L
       worst: Score {
         settling: try outcomes.map(outcome => outcome.settling).max(),
         travel: try outcomes.map(outcome => outcome.travel).max(),
-        is_whole: true,
       },
     }
   })
@@ -112,8 +111,8 @@ const oven = Process { gain: 2.0, lag: 10.0, delay: 2, interval: 1.0 }
 const steady = Setting { gain: 0.5, integral_time: 10.0, derivative_time: 0.5 }
 const unstable = Setting { ..steady, gain: 50.0 }
 
-fn whole_score(outcome: control.Outcome) -> Score {
-  Score { settling: outcome.settling, travel: outcome.travel, is_whole: true }
+fn score_of(outcome: control.Outcome) -> Score {
+  Score { settling: outcome.settling, travel: outcome.travel }
 }
 
 fn oven_trial() -> Trial {
@@ -134,13 +133,13 @@ test "one good setting among unstable ones runs to the end, in any lane" {
   settings = List.filled_by(lanes + 3, k => if k == at { steady } else { unstable })
   outcome = control.simulate(oven, oven_trial(), steady)
   expect survivors([oven], oven_trial(), settings)
-    == [Contender { setting: steady, worst: whole_score(outcome) }]
+    == [Contender { setting: steady, worst: score_of(outcome) }]
 }
 
 test "the deadline and the overshoot limit are exact" {
   brisk = Setting { ..steady, gain: 1.3 }
   outcome = control.simulate(oven, oven_trial(), brisk)
-  passed = [Contender { setting: brisk, worst: whole_score(outcome) }]
+  passed = [Contender { setting: brisk, worst: score_of(outcome) }]
   expect survivors([oven], Trial { ..oven_trial(), deadline: outcome.settling }, [brisk]) == passed
   expect survivors([oven], Trial { ..oven_trial(), deadline: outcome.settling - 1 }, [brisk]) == []
 

@@ -2,7 +2,6 @@
 import parallel
 import ./control { Outcome, Setting, Trial, simulate, worst }
 import ./process { Process }
-import ./rows { lanes }
 import ./sweep { Contender, survivors }
 
 pub type Style = gentle | balanced | fast
@@ -53,13 +52,13 @@ pub fn advise(processes: [Process], trial: Trial, settings: [Setting]) -> Advice
     if every process in processes { sweep.is_good(setting, process, trial) } { result is not none }
   }
 
-  var contenders = survivors(processes, trial, settings)
-  quickest = try least_settling(edit contenders, processes, trial)
+  contenders = survivors(processes, trial, settings)
+  quickest = try contenders.map(one => one.worst.settling).min()
   allowed = allowances(quickest, open_loop_settling(processes[0], trial.band))
 
-  fast = least_travel(edit contenders, allowed.fast, processes, trial)
-  balanced = least_travel(edit contenders, allowed.balanced, processes, trial)
-  gentle = least_travel(edit contenders, allowed.gentle, processes, trial)
+  fast = least_travel(contenders, allowed.fast)
+  balanced = least_travel(contenders, allowed.balanced)
+  gentle = least_travel(contenders, allowed.gentle)
 
   // In this order, each style could have had the one chosen before it, so it travels no further.
   prove not (fast.worst.travel < balanced.worst.travel
@@ -92,57 +91,22 @@ fn allowances(quickest: Size, open_loop: F64) -> Allowances {
   Allowances { gentle, balanced: min(max((fast * gentle).sqrt(), fast), gentle), fast }
 }
 
-// Every style's time comes from this, so it's taken from a whole run. Then the choice of the three
-// doesn't rest on the bounds that end a run early.
-fn least_settling(edit contenders: [Contender], processes: [Process], trial: Trial) -> Size? {
-  claim (result is none) == contenders.is_empty()
-  claim if result is some(least) {
-    (any one in contenders { one.worst.is_whole and one.worst.settling == least })
-      and every other in contenders { other.worst.settling >= least }
-  }
-
-  loop {
-    least = try contenders.map(one => one.worst.settling).min()
-    if contenders.any(one => one.worst.is_whole and one.worst.settling == least) { return least }
-
-    ranked = List.filled_by(contenders.size, i => i).sorted_by(i => contenders[i].worst.settling)
-    finish_first(edit contenders, ranked, processes, trial)
-  }
-}
-
-// A run that ended early has more travel to come, so it only has to be finished if it's in the
-// lead.
-fn least_travel(
-  edit contenders: [Contender],
-  allowed: F64,
-  processes: [Process],
-  trial: Trial,
-) -> Contender {
-  claim result.worst.is_whole and settles_within(result, allowed)
+fn least_travel(contenders: [Contender], allowed: F64) -> Contender {
+  claim settles_within(result, allowed)
   claim any contender in contenders { identical(contender, result) }
-  claim every other in old contenders {
-    if other.worst.is_whole and settles_within(other, allowed) {
-      not (other.worst.travel < result.worst.travel)
-    }
+  claim every other in contenders {
+    if settles_within(other, allowed) { not (other.worst.travel < result.worst.travel) }
   }
 
-  loop {
-    leader = find_leader(contenders, allowed) else panic("the quickest is always allowed")
-    if contenders[leader].worst.is_whole { return contenders[leader] }
-
-    ranked = List
-      .filled_by(contenders.size, i => i)
-      .filter(i => settles_within(contenders[i], allowed))
-      .sorted_by(i => (contenders[i].worst.travel, contenders[i].worst.settling))
-    finish_first(edit contenders, ranked, processes, trial)
-  }
+  leader = find_leader(contenders, allowed) else panic("the quickest is always allowed")
+  contenders[leader]
 }
 
 fn settles_within(contender: Contender, allowed: F64) -> Bool {
   F64(contender.worst.settling) <= allowed
 }
 
-// The one with the least travel so far. Of those that tie, this takes the one that settles first.
+// The one with the least travel. Of those that tie, this takes the one that settles first.
 fn find_leader(contenders: [Contender], allowed: F64) -> Size? {
   claim (result is not none) == any other in contenders { settles_within(other, allowed) }
   claim if result is some(at) { leads(contenders, at, allowed) }
@@ -166,22 +130,6 @@ fn find_leader(contenders: [Contender], allowed: F64) -> Size? {
 spec fn leads(contenders: [Contender], at: Size, allowed: F64) -> Bool {
   at < contenders.size and settles_within(contenders[at], allowed) and every other in contenders {
     not (settles_within(other, allowed) and other.worst.travel < contenders[at].worst.travel)
-  }
-}
-
-// Runs a block's worth of the contenders to the end: the first in `ranked` that ended early.
-fn finish_first(edit contenders: [Contender], ranked: [Int], processes: [Process], trial: Trial) {
-  claim keeps_whole_runs(contenders, old contenders)
-
-  unfinished = ranked.filter(i => not contenders[i].worst.is_whole)
-  next = unfinished.first_items(lanes)
-  finished = sweep.run_whole(processes, trial, next.map(i => contenders[i].setting))
-  for at, i in next { contenders[i] = finished[at] }
-}
-
-spec fn keeps_whole_runs(contenders: [Contender], before: [Contender]) -> Bool {
-  contenders.size == before.size and every i, was in before {
-    if was.worst.is_whole { identical(contenders[i], was) }
   }
 }
 

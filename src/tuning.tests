@@ -121,44 +121,10 @@ test "a setting that only overshoots on a variant isn't recommended" {
   expect advise(processes, trial, []) is none
 }
 
-test "a run that ended early is finished before its travel is believed" {
-  var rng = random.new(1)
-  (process, trial) = textbook.any_shaken_loop(edit rng, 200.0)
-  settings = List.filled_by(3 * lanes, _ => textbook.any_shaken_setting(edit rng, process))
-  whole = survivors([process], trial, settings)
-  expect whole.size > lanes
-
-  // The more a setting has to travel, the less of that it has done.
-  var early = whole.map(contender => Contender {
-    ..contender,
-    worst: block.Score { ..contender.worst, travel: 1.0 / contender.worst.travel, is_whole: false },
-  })
-
-  expect least_travel(edit early, F64(trial.deadline), [process], trial).setting
-    == whole.min_by(contender => contender.worst.travel)?.setting
-}
-
-test "the quickest is finished before its settling time is believed" {
-  var rng = random.new(1)
-  (process, trial) = textbook.any_shaken_loop(edit rng, 200.0)
-  settings = List.filled_by(3 * lanes, _ => textbook.any_shaken_setting(edit rng, process))
-  whole = survivors([process], trial, settings)
-  expect whole.size > lanes
-
-  // As if the bounds were wrong, and every run had ended before it left the band for the last time.
-  var early = whole.map(contender => Contender {
-    ..contender,
-    worst: block.Score { ..contender.worst, settling: 1, is_whole: false },
-  })
-
-  expect least_settling(edit early, [process], trial)
-    == whole.map(contender => contender.worst.settling).min()
-}
-
 fn scoring(settling: Size, travel: F64) -> Contender {
   Contender {
     setting: Setting { gain: 1.0, integral_time: 1.0, derivative_time: 0.0 },
-    worst: block.Score { settling, travel, is_whole: true },
+    worst: block.Score { settling, travel },
   }
 }
 

@@ -362,3 +362,40 @@ test "with no room for the larger move, the nudge's own is tried, and a wide sli
       == CommandResult { exit_code: 0, stdout: nearly_open_report }
   })
 }
+
+const plain_nudge = StepTest { ..heater, moves: [(20, 15.0)] }
+
+const plain_report = """
+  Model     gain 1.6 degrees/%, lag 40 s, delay 12 s (6 samples)
+  Variants  7, up to gain 1.92 degrees/%, lag 48 s, delay 16 s (8 samples)
+  Trial     a setpoint change of 24 degrees, for 504 samples of 2 s
+  Sensor    noise of 0.02 degrees
+  Valve     starts at 40%, limits 0% to 100%, stiction 0.5%
+  To pass   overshoot by at most 10%, and stay within 5% from sample 252
+
+  1,743 of 9,216 settings passed. These are in the ISA standard form.
+  Use reverse action: the valve opens when the temperature is too low.
+
+            gain (%/degree)  integral time (s)  derivative time (s)
+  gentle              0.326                 38                  5.6
+  balanced            0.565               44.1                    0
+  fast                 0.98               51.2                  5.6
+
+                          overshoot       settling time  valve travel
+  gentle    on the model       0.1%  180 s (90 samples)         15.0%
+            at worst           4.5%  180 s (90 samples)         16.4%
+  balanced  on the model       2.2%  120 s (60 samples)         21.8%
+            at worst           2.3%  120 s (60 samples)         28.1%
+  fast      on the model       0.5%   72 s (36 samples)         49.6%
+            at worst           4.6%   72 s (36 samples)         62.0%
+
+  """
+
+test "a brief larger move gives the report of a plain nudge" with scenarios {
+  with_tool(() => {
+    mistyped = StepTest { ..heater, moves: [(20, 30.0), (23, -15.0)] }
+    shut = StepTest { ..heater, moves: [(20, 15.0), (157, -55.0)] }
+    expect run_on("--noise 0.02", each(plain_nudge, mistyped, shut).record())
+      == CommandResult { exit_code: 0, stdout: plain_report }
+  })
+}

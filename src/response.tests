@@ -1,4 +1,5 @@
 import random
+import ./recording { Percent }
 import ./samples { StepTest, uniform }
 import ./textbook { any_scale, any_sign }
 
@@ -232,4 +233,50 @@ test "the least nudge is enough, wherever the valve starts" {
       .join("")
   expect identify(recording.parse(written)) succeeds
   expect identify(recording.parse(written.replace(".01,", ".00999,"))) fails :valve_still
+}
+
+// The valve goes anywhere for up to three samples, whether before the nudge or after it.
+fn with_brief_move(edit rng: random.Rng, plain: StepTest) -> StepTest {
+  (at, change) = (5 + rng.below(plain.size - 5), uniform(edit rng, -40.0, 50.0).round())
+  StepTest { ..plain, moves: plain.moves + [(at, change), (at + 1 + rng.below(3), -change)] }
+}
+
+test "a brief move, however large, changes neither the nudge nor the model" (seed: Int) {
+  var rng = random.new(seed)
+  drawn = any_step_test(edit rng)
+  plain = StepTest {
+    ..drawn,
+    gain: drawn.gain.round_to(2),
+    lag: drawn.lag.round(),
+    delay: drawn.delay.round(),
+  }
+
+  found = identify(with_brief_move(edit rng, plain).record())
+  expect found.nudge == 10.0 and found.process == identify(plain.record()).process
+}
+
+test "nor does it make up for a recording that was stopped early" (seed: Int) {
+  var rng = random.new(seed)
+  early = StepTest { lag: uniform(edit rng, 30.0, 100.0), delay: 0.0, size: 60 }
+  expect identify(with_brief_move(edit rng, early).record()) fails Unclear
+}
+
+// The rule is worked out in whole tenths of a percent, where ties are exact and common.
+test "the nudge is the first position with the most distance times samples" (seed: Int) {
+  var rng = random.new(seed)
+  start = 100 + rng.below(800)
+  var tenths = List.filled(10, start)
+  for _ in 0..1 + rng.below(6) {
+    offset = rng.choice([-62, -31, 31, 62, 93]) else panic("it isn't empty")
+    tenths.grow_by(20 * (1 + rng.below(3)), start + offset)
+  }
+
+  weights =
+    tenths.map(position => (position - start).abs() * tenths.count(other => other == position))
+  first = weights.find_where(weight => weight == weights.max()) else panic("one is the most")
+  valve = tenths.map(position => Percent(F64(position) / 10.0))
+  changes = Process { gain: 1.5, lag: 2.0, delay: 1, interval: 1.0 }.respond(valve)
+  temperature = changes.map(change => change + 0.001 * rng.normal())
+  found = identify(Recording { interval: 1.0, valve, temperature })
+  expect found.nudge == valve[first] - valve[0]
 }

@@ -6,9 +6,6 @@ SPEC.md is a short brief. These are the choices that the owner is likeliest to w
   make the valve stick elsewhere on the way up. With a lag of one sample and no delay, a fast setting
   that shows 8.1% overshoot at worst reached 11.2%. The alternative is to keep one slip's room under
   the limit, which would change the settings in many reports.
-- **Which move is the nudge, if there are several?** The furthest, even if it wasn't held. So going
-  briefly to 20% and settling on 10%, or shutting the valve just before the end, is refused. The
-  alternative is to judge by the move that was held longest.
 - **Where does the valve start, if its reading flickers?** At the first sample. If that's out by a
   tenth of the nudge, so is the gain, roughly. The alternative is the mean before the nudge.
 
@@ -33,7 +30,10 @@ The recording
 - The process is taken to be at rest at the start. The valve may move more than once.
 - A clear response needs a nudge of at least 0.01%, with 5 samples before it and 10 after the delay.
   It has to be over 5 times the fit's RMS error, at least 5 of the sensor's steps, at least 20 times
-  the drift that the fit leaves, and at least 85% complete.
+  the drift that the fit leaves, and at least 85% complete. For that last, a move beyond the nudge
+  only counts as far as the nudge.
+- The samples before the nudge and after the delay are counted from the first reading that's at least
+  half as far from the start as the nudge, either way.
 - It's refused if the temperature was already moving when the valve did: clearly more than the noise,
   and fast enough to cover a fifth of the response in one lag, or in 10 samples if that's more.
 - It's refused if a noisy sensor gives one reading for a tenth of the response, and 10 samples or

@@ -32,7 +32,7 @@ pub data Evidence {
   scatter: F64,     // the RMS error before the response or during it, whichever is larger
   resolution: F64,  // the smallest change between two readings
   wander: F64,      // the RMS error that's left after averaging out the noise
-  completion: F64,  // `size`, as a share of where the response was heading
+  completion: F64,  // how far the response got, as a share of where the nudge was taking it
   head_start: F64,  // where the trend from before the valve moved leads, in a lag or 10 samples
   is_stuck: Bool,   // whether a noisy sensor went quiet for much of the response
   lag: F64,         // the fitted lag, in samples
@@ -41,7 +41,7 @@ pub data Evidence {
 pub data Response {
   process: Process,
   start: F64,  // where the valve began
-  nudge: F64,  // its furthest move from there
+  nudge: F64,  // its main move from there
   noise: F64,  // the standard deviation of the sensor's noise
   evidence: Evidence,
 }
@@ -53,16 +53,14 @@ pub fn identify(recording: Recording) -> Response {
   claim if succeeds { result.process.lag / result.process.interval >= 0.5 }
 
   start = recording.valve[0]
-  furthest = recording.valve.max_by(position => (position - start).abs())
-    else panic("a recording has samples")
-  nudge = furthest - start
+  nudge = find_nudge(recording.valve, start)
 
   // As floats, 40.01 less 40 is under 0.01.
   if nudge.abs().round_to(9) < least_nudge { fail Unclear.valve_still }
 
   // Half of the nudge, so that a flickering position reading doesn't count as the move.
   moved_at = recording.valve.find_where(position => (position - start).abs() >= nudge.abs() / 2.0)
-    else panic("the furthest position is one of them")
+    else panic("the nudge's position is one of them")
   if moved_at < samples_before { fail Unclear.no_baseline }
   samples_left = recording.valve.size - 1 - moved_at
   if samples_left < samples_after { fail Unclear.ends_too_soon }
@@ -83,7 +81,7 @@ pub fn identify(recording: Recording) -> Response {
     scatter: max(rms(errors[..onset]), rms(errors[onset..])),
     resolution: sensor_step,
     wander: wander(errors),
-    completion: size / (found.process.gain * nudge).abs(),
+    completion: completion(found.process, recording.valve, start, nudge),
     head_start: horizon * last_trend(errors[..moved_at], settled, sensor_step),
     is_stuck: is_noisy(recording.temperature[..moved_at], sensor_step)
       and is_held(recording.temperature[onset..]),
@@ -95,6 +93,31 @@ pub fn identify(recording: Recording) -> Response {
   // Differences leave out the slow part of the error, which is the model's and not the sensor's.
   noise = significant(rms(differences(errors)) / F64(2).sqrt(), 2)
   Response { process: found.process, start, nudge, noise, evidence }
+}
+
+// Returns the move to the position with the largest distance from the start times the samples spent
+// at it, or to the first of those that tie.
+fn find_nudge(valve: [F64], start: F64) -> F64 {
+  var samples_at = Map<Int, Int>()
+  for position in valve { samples_at.increment(billionths(position - start)) }
+
+  held = valve.max_by(position => {
+    move = billionths(position - start)
+    i128(move.abs()) * (samples_at.get(move) else panic("each was counted"))
+  })
+
+  (held else panic("a recording has samples")) - start
+}
+
+// As floats, two moves that tie on paper may not.
+fn billionths(percent: F64) -> Int {
+  (percent * 1e9).round().to_int() else panic("the valve is from 0% to 100%")
+}
+
+// A larger move only counts as far as the nudge, or its heat could pass for the nudge leveling off.
+fn completion(process: Process, valve: [F64], start: F64, nudge: F64) -> F64 {
+  capped = valve.map(position => position.clamp(start - nudge.abs(), start + nudge.abs()))
+  largest_size(process.respond(capped)) / (process.gain * nudge).abs()
 }
 
 pub spec fn is_clear(evidence: Evidence) -> Bool {

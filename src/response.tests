@@ -255,7 +255,12 @@ test "a brief move, however large, changes neither the nudge nor the model" (see
   expect found.nudge == 10.0 and found.process == identify(plain.record()).process
 }
 
-test "nor does it make up for a recording that was stopped early" (seed: Int) {
+test "a move at the very end doesn't pass for the nudge leveling off" {
+  kicked = StepTest { lag: 40.0, delay: 0.0, size: 60, moves: [(20, 10.0), (56, 50.0)] }
+  expect identify(kicked.record()) fails :not_level
+}
+
+test "no brief move makes up for a recording that was stopped early" (seed: Int) {
   var rng = random.new(seed)
   early = StepTest { lag: uniform(edit rng, 30.0, 100.0), delay: 0.0, size: 60 }
   expect identify(with_brief_move(edit rng, early).record()) fails Unclear

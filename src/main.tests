@@ -399,3 +399,11 @@ test "a brief larger move gives the report of a plain nudge" with scenarios {
       == CommandResult { exit_code: 0, stdout: plain_report }
   })
 }
+
+test "a flicker in the first valve readings gives the report of a plain nudge" with scenarios {
+  with_tool(() => {
+    var recording = plain_nudge.record()
+    (recording.valve[0], recording.valve[1]) = (39.5, 40.5)
+    expect run_on("--noise 0.02", recording) == CommandResult { exit_code: 0, stdout: plain_report }
+  })
+}

@@ -98,3 +98,15 @@ test "however the valve moves, a clean recording gives back its process" (
   found = fit(StepTest { lag, delay: F64(delay), size, moves }.record(), size - 12)
   expect found.process == Process { gain: 1.5, lag, delay, interval: 1.0 }
 }
+
+test "a process is at rest at the valve's start, even if the first readings are elsewhere" (
+  seed: Int,
+) {
+  var rng = random.new(seed)
+  (lag, delay) = (uniform(edit rng, 0.5, 30.0).round_to(1), rng.below(50))
+  change = uniform(edit rng, -4.0, 4.0)
+  moves: List<(Int, F64)> = [(0, change), (1 + rng.below(2), -change), (20, 10.0)]
+  found = fit(StepTest { lag, delay: F64(delay), moves }.record(), 100)
+  expect found.process == Process { gain: 1.5, lag, delay, interval: 1.0 }
+  expect found.baseline.is_near(60.0, 1e-9)
+}

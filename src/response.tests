@@ -285,3 +285,19 @@ test "the nudge is the first position with the most distance times samples" (see
   found = identify(Recording { interval: 1.0, valve, temperature })
   expect found.nudge == valve[first] - valve[0]
 }
+
+test "a flicker in any two of the first five readings moves neither the start nor the gain" (
+  seed: Int,
+) {
+  var rng = random.new(seed)
+  drawn = StepTest { ..any_step_test(edit rng), start: uniform(edit rng, 1.0, 89.0) }
+  var recording = drawn.record()
+  steady = identify(recording)
+  for _ in 0..2 {
+    recording.valve[rng.below(5)] = drawn.start + uniform(edit rng, -1.0, 1.0)
+  }
+
+  found = identify(recording)
+  expect found.start == drawn.start and found.nudge == steady.nudge
+  expect (found.process.gain / steady.process.gain).is_near(1.0, 0.005)
+}

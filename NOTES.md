@@ -6,8 +6,6 @@ SPEC.md is a short brief. These are the choices that the owner is likeliest to w
   make the valve stick elsewhere on the way up. With a lag of one sample and no delay, a fast setting
   that shows 8.1% overshoot at worst reached 11.2%. The alternative is to keep one slip's room under
   the limit, which would change the settings in many reports.
-- **Where does the valve start, if its reading flickers?** At the first sample. If that's out by a
-  tenth of the nudge, so is the gain, roughly. The alternative is the mean before the nudge.
 
 ## Rules that must always hold
 1. A recommended setting never overshoots by more than my limit, on the fitted model or on any
@@ -27,7 +25,8 @@ The recording
 - Samples are 0.000001 to 1000000 seconds apart. Each gap has to be within half of the median gap,
   and each time within half an interval of its place, so a missing sample is refused. Temperatures
   are within a million degrees of zero.
-- The process is taken to be at rest at the start. The valve may move more than once.
+- The valve's start is the median of its first five readings, and the process is at rest there. The
+  fit takes a flicker as a move. One of half the nudge or more is refused, as too early a move.
 - A clear response needs a nudge of at least 0.01%, with 5 samples before it and 10 after the delay.
   It has to be over 5 times the fit's RMS error, at least 5 of the sensor's steps, at least 20 times
   the drift that the fit leaves, and at least 85% complete. For that last, a move beyond the nudge

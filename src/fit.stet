@@ -26,7 +26,8 @@ pub fn fit(recording: Recording, max_delay: Size) -> Fit {
 
   mean = average(recording.temperature)
   centered = recording.temperature.map(degrees => degrees - mean)
-  best = search(recording.valve, centered, max_delay)
+  start = recording.start()
+  best = search(recording.valve, start, centered, max_delay)
   process = Process {
     gain: significant(best.gain, 4),
     lag: significant(best.lag * recording.interval, 4),
@@ -34,32 +35,37 @@ pub fn fit(recording: Recording, max_delay: Size) -> Fit {
     interval: significant(recording.interval, 6),
   }
 
-  Fit { process, baseline: mean - average(process.respond(recording.valve)) }
+  Fit { process, baseline: mean - average(process.respond(recording.valve, start)) }
 }
 
 fn average(xs: [F64]) -> F64 { xs.sum() / F64(xs.size) }
 
-fn search(valve: [F64], centered: [F64], max_delay: Size) -> Candidate {
-  found = search_delays(valve, centered, first_delays(max_delay))
+fn search(valve: [F64], start: F64, centered: [F64], max_delay: Size) -> Candidate {
+  found = search_delays(valve, start, centered, first_delays(max_delay))
   moves = valve.chunks_by(position => position).size - 1
   if moves <= 1 { return found }
 
   // A delay that pairs the temperature with the wrong move fits better than its neighbors do, so
   // the grid may have closed in on that.
-  rough = scan(valve, centered, max_delay)
-  other = search_delays(valve, centered, delays_around(rough, max_delay))
+  rough = scan(valve, start, centered, max_delay)
+  other = search_delays(valve, start, centered, delays_around(rough, max_delay))
   if other.explained > found.explained { other } else { found }
 }
 
-fn search_delays(valve: [F64], centered: [F64], take first_round: List<Size>) -> Candidate {
+fn search_delays(
+  valve: [F64],
+  start: F64,
+  centered: [F64],
+  take first_round: List<Size>,
+) -> Candidate {
   // Until the valve first moves, every sum in `try_lags` stays at exactly 0.
-  still = valve.find_where(position => position != valve[0]) else valve.size
+  still = valve.find_where(position => position != start) else valve.size
   var delays = first_round, candidates = List<Candidate>()
   loop {
     // A round has some of the same delays as the one before it.
     candidates = parallel.map(delays, delay => {
       candidates.first_where(known => known.delay == delay)
-        else search_lags(valve, centered, still, delay)
+        else search_lags(valve, start, centered, still, delay)
     })
 
     at = position_of_best(candidates)
@@ -93,10 +99,10 @@ fn delays_around(rough: Candidate, max_delay: Size) -> List<Size> {
 }
 
 // Tries every delay, with a coarse grid of lags.
-fn scan(valve: [F64], centered: [F64], max_delay: Size) -> Candidate {
-  overlaps = correlate(valve.map(position => position - valve[0]), centered[1..])
+fn scan(valve: [F64], start: F64, centered: [F64], max_delay: Size) -> Candidate {
+  overlaps = correlate(valve.map(position => position - start), centered[1..])
   candidates = parallel.map(geometric(shortest_lag, F64(valve.size), scanned_lags), lag => {
-    scan_delays(valve, overlaps, max_delay, lag)
+    scan_delays(valve, start, overlaps, max_delay, lag)
   })
 
   candidates[position_of_best(candidates)]
@@ -104,8 +110,8 @@ fn scan(valve: [F64], centered: [F64], max_delay: Size) -> Candidate {
 
 // This has the same sums as `try_lags`. A delay that's a sample shorter leaves room for one more
 // sample of the response, so each sum follows from the last.
-fn scan_delays(valve: [F64], overlaps: [F64], max_delay: Size, lag: F64) -> Candidate {
-  (rate, rest) = (approach_rate(lag), valve[0] + 1.0)
+fn scan_delays(valve: [F64], start: F64, overlaps: [F64], max_delay: Size, lag: F64) -> Candidate {
+  (rate, rest) = (approach_rate(lag), start + 1.0)
   var level = rest, sum = 0.0, squares = 0.0, products = 0.0
   var best = Candidate { lag, delay: 0, gain: 0.0, explained: 0.0 }
   for delay in reverse 0..overlaps.size {
@@ -121,15 +127,15 @@ fn scan_delays(valve: [F64], overlaps: [F64], max_delay: Size, lag: F64) -> Cand
   best
 }
 
-fn search_lags(valve: [F64], centered: [F64], still: Size, delay: Size) -> Candidate {
+fn search_lags(valve: [F64], start: F64, centered: [F64], still: Size, delay: Size) -> Candidate {
   // A lag far longer than the recording looks like a ramp, whatever its length.
   var lags = geometric(shortest_lag, 10.0 * F64(valve.size), lanes)
   for _ in 1..lag_rounds {
-    at = position_of_best(try_lags(valve, centered, still, delay, lags))
+    at = position_of_best(try_lags(valve, start, centered, still, delay, lags))
     lags = geometric(lags[max(at - 1, 0)], lags[min(at + 1, lanes - 1)], lanes)
   }
 
-  candidates = try_lags(valve, centered, still, delay, lags)
+  candidates = try_lags(valve, start, centered, still, delay, lags)
   candidates[position_of_best(candidates)]
 }
 
@@ -140,6 +146,7 @@ fn position_of_best(candidates: [Candidate]) -> Size {
 // Regresses the temperature on the response of a process with a gain of 1, for each lag.
 simd fn try_lags(
   valve: [F64],
+  start: F64,
   centered: [F64],
   still: Size,
   delay: Size,
@@ -152,7 +159,7 @@ simd fn try_lags(
 
   // The filter runs above zero. One that decayed to zero would reach subnormal numbers, which are
   // many times slower.
-  rest = valve[0] + 1.0
+  rest = start + 1.0
   var level = [rest; lanes], sum = [0.0; lanes], squares = [0.0; lanes], products = [0.0; lanes]
   answers = centered[delay + 1..]
   for i in still..answers.size {

@@ -46,10 +46,10 @@ test "a noisy recording is fitted as well as the true process fits it" (seed: In
 }
 
 // The search with nothing skipped or remembered.
-fn plain_search(valve: [F64], centered: [F64], max_delay: Size) -> Candidate {
+fn plain_search(valve: [F64], start: F64, centered: [F64], max_delay: Size) -> Candidate {
   var delays = first_delays(max_delay)
   loop {
-    candidates = delays.map(delay => search_lags(valve, centered, 0, delay))
+    candidates = delays.map(delay => search_lags(valve, start, centered, 0, delay))
     at = position_of_best(candidates)
     (low, high) = (delays[max(at - 1, 0)], delays[min(at + 1, delays.size - 1)])
     if delays[at] - low <= 1 and high - delays[at] <= 1 { return candidates[at] }
@@ -64,8 +64,8 @@ test "the search finds just what the plain one does" (seed: Int) {
   moves = List.filled_by(rng.below(3), _ => (rng.below(150), uniform(edit rng, -10.0, 10.0)))
   recording = StepTest { delay: uniform(edit rng, 0.0, 90.0), noise: 0.5, moves, seed }.record()
   centered = recording.temperature.map(degrees => degrees - 60.0)
-  expect search_delays(recording.valve, centered, first_delays(140))
-    == plain_search(recording.valve, centered, 140)
+  expect search_delays(recording.valve, recording.start(), centered, first_delays(140))
+    == plain_search(recording.valve, recording.start(), centered, 140)
 }
 
 // The valve goes 5% above and below where it began, and stays at each for `hold` samples.

@@ -14,6 +14,12 @@ pub data Recording {
   temperature: List<F64>,
 } where valve.size == temperature.size, valve.size >= 2
 
+// Where the valve began, with the process at rest. A median, because a reading may flicker.
+pub fn Recording.start(self) -> Percent {
+  first = @valve.first_items(5).sorted_by(position => position)
+  first[first.size / 2]
+}
+
 pub table Column | expected: Str {
   time           | "a number of seconds"
   valve          | "a percentage from 0 to 100"

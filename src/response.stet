@@ -52,7 +52,7 @@ pub fn identify(recording: Recording) -> Response {
   // A temperature that jumps in one sample is never taken for a process.
   claim if succeeds { result.process.lag / result.process.interval >= 0.5 }
 
-  start = recording.valve[0]
+  start = recording.start()
   nudge = find_nudge(recording.valve, start)
 
   // As floats, 40.01 less 40 is under 0.01.
@@ -67,7 +67,7 @@ pub fn identify(recording: Recording) -> Response {
 
   // Every delay is tried, so that one that's too long is refused, and not fitted as a shorter one.
   found = fit.fit(recording, samples_left - 1)
-  changes = found.process.respond(recording.valve)
+  changes = found.process.respond(recording.valve, start)
   size = largest_size(changes)
   var errors = take changes
   for k, edit error in errors { error = recording.temperature[k] - found.baseline - error }
@@ -117,7 +117,7 @@ fn billionths(percent: F64) -> Int {
 // A larger move only counts as far as the nudge, or its heat could pass for the nudge leveling off.
 fn completion(process: Process, valve: [F64], start: F64, nudge: F64) -> F64 {
   capped = valve.map(position => position.clamp(start - nudge.abs(), start + nudge.abs()))
-  largest_size(process.respond(capped)) / (process.gain * nudge).abs()
+  largest_size(process.respond(capped, start)) / (process.gain * nudge).abs()
 }
 
 pub spec fn is_clear(evidence: Evidence) -> Bool {

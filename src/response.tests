@@ -280,7 +280,7 @@ test "the nudge is the first position with the most distance times samples" (see
     tenths.map(position => (position - start).abs() * tenths.count(other => other == position))
   first = weights.find_where(weight => weight == weights.max()) else panic("one is the most")
   valve = tenths.map(position => Percent(F64(position) / 10.0))
-  changes = Process { gain: 1.5, lag: 2.0, delay: 1, interval: 1.0 }.respond(valve)
+  changes = Process { gain: 1.5, lag: 2.0, delay: 1, interval: 1.0 }.respond(valve, valve[0])
   temperature = changes.map(change => change + 0.001 * rng.normal())
   found = identify(Recording { interval: 1.0, valve, temperature })
   expect found.nudge == valve[first] - valve[0]
@@ -300,4 +300,14 @@ test "a flicker in any two of the first five readings moves neither the start no
   found = identify(recording)
   expect found.start == drawn.start and found.nudge == steady.nudge
   expect (found.process.gain / steady.process.gain).is_near(1.0, 0.005)
+}
+
+test "a move among the first five samples is refused, whichever side the median takes" {
+  expect identify(StepTest { moves: [(each(1..5), each(10.0, -10.0))] }.record()) fails :no_baseline
+}
+
+test "so is a recording with fewer than five" {
+  size = each(2..5)
+  expect identify(StepTest { size, moves: [(1, 10.0)] }.record()) fails :no_baseline
+  expect identify(StepTest { size, moves: [] }.record()) fails :valve_still
 }

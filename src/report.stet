@@ -36,6 +36,8 @@ proof fn has_third(a: [u8], b: [u8], c: [u8], d: [u8], rest: [u8]) {
 // What was fitted and what was asked of it. This is worth showing even if no setting passes.
 pub fn summary(processes: [Process], trial: Trial) -> Text {
   require processes.size > 0
+  tested claim result.contains("Trial     a setpoint change of {trial.step} degrees")
+  claim result.ends_with(slip_warning(processes, trial))
 
   fitted = processes[0]
   valve = trial.valve

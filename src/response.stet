@@ -67,6 +67,7 @@ pub fn identify(recording: Recording) -> Response {
 
   // Every delay is tried, so that one that's too long is refused, and not fitted as a shorter one.
   found = fit.fit(recording, samples_left - 1)
+  completion = measure_completion(found.process, recording.valve, start, nudge)
   changes = found.process.respond(recording.valve, start)
   size = largest_size(changes)
   var errors = take changes
@@ -81,7 +82,7 @@ pub fn identify(recording: Recording) -> Response {
     scatter: max(rms(errors[..onset]), rms(errors[onset..])),
     resolution: sensor_step,
     wander: wander(errors),
-    completion: completion(found.process, recording.valve, start, nudge),
+    completion,
     head_start: horizon * last_trend(errors[..moved_at], settled, sensor_step),
     is_stuck: is_noisy(recording.temperature[..moved_at], sensor_step)
       and is_held(recording.temperature[onset..]),
@@ -115,7 +116,7 @@ fn billionths(percent: F64) -> Int {
 }
 
 // A larger move only counts as far as the nudge, or its heat could pass for the nudge leveling off.
-fn completion(process: Process, valve: [F64], start: F64, nudge: F64) -> F64 {
+fn measure_completion(process: Process, valve: [F64], start: F64, nudge: F64) -> F64 {
   capped = valve.map(position => position.clamp(start - nudge.abs(), start + nudge.abs()))
   largest_size(process.respond(capped, start)) / (process.gain * nudge).abs()
 }

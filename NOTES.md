@@ -1,7 +1,6 @@
 # Notes
 
 ## Open questions
-SPEC.md is a short brief. These are the choices that the owner is likeliest to want changed.
 - **Does a setting have to hold in other noise?** Today it's tried in one run of noise. Another can
   make the valve stick elsewhere on the way up. With a lag of one sample and no delay, a fast setting
   that shows 8.1% overshoot at worst reached 11.2%. The alternative is to keep one slip's room under
@@ -31,8 +30,8 @@ The recording
   It has to be over 5 times the fit's RMS error, at least 5 of the sensor's steps, at least 20 times
   the drift that the fit leaves, and at least 85% complete. For that last, a move beyond the nudge
   only counts as far as the nudge.
-- The samples before the nudge and after the delay are counted from the first reading that's at least
-  half as far from the start as the nudge, either way.
+- The samples before the nudge and after the delay are counted from the first reading that's at
+  least half as far from the start as the nudge, either way.
 - It's refused if the temperature was already moving when the valve did: clearly more than the noise,
   and fast enough to cover a fifth of the response in one lag, or in 10 samples if that's more.
 - It's refused if a noisy sensor gives one reading for a tenth of the response, and 10 samples or

@@ -1,11 +1,5 @@
 # Notes
 
-## Open questions
-- **Does a setting have to hold in other noise?** Today it's tried in one run of noise. Another can
-  make the valve stick elsewhere on the way up. With a lag of one sample and no delay, a fast setting
-  that shows 8.1% overshoot at worst reached 11.2%. The alternative is to keep one slip's room under
-  the limit, which would change the settings in many reports.
-
 ## Rules that must always hold
 1. A recommended setting never overshoots by more than my limit, on the fitted model or on any
    slower or stronger variant that was tested.
@@ -17,6 +11,10 @@
 7. If the fitted temperature jumps in one sample, I'm told so, and get no settings.
 8. I never get a setting for a trial in which one slip of the valve could break my overshoot limit.
 9. The report shows the setpoint change that was really tried.
+10. A recommended setting never wears the valve by more than my limit, on the fitted model or on any
+    variant that was tested.
+11. The overshoot, settling time, travel and wear that I'm shown are those of a plain simulation with
+    exactly the filter time that I'm shown.
 
 ## Other rules
 The recording
@@ -41,8 +39,11 @@ The recording
 - The delay is fitted in whole samples. A variant's longer delay is rounded up, by at least a sample.
 
 The trial
-- The controller runs once per sample of the recording. Its derivative acts on the reading, through
-  a filter of a tenth of the derivative time. Its integral holds still while the output is limited.
+- The controller runs once per sample of the recording. Its reading starts at the resting
+  temperature, and at each sample first moves toward the sensor's by interval / (filter time +
+  interval) of the gap. With a filter time of 0, it's exactly the sensor's.
+- The whole controller uses that reading. Its derivative acts on it through another filter, of a
+  tenth of the derivative time. Its integral holds still while the output is limited.
 - The valve sticks until the output is more than the stiction away, and then jumps to the output.
 - The default setpoint change goes the nudge's way, and is rounded to three digits. A setpoint whose
   band the valve can't reach within its limits is refused.
@@ -53,12 +54,17 @@ The trial
   setpoint change as sample 0.
 - A setting has to settle within 6 lags plus 12 times (the delay and one sample) of the slowest
   variant, or 100 samples if that's more. The trial runs for twice that.
+- Wear counts a move at the deadline's own sample. It's compared with the limit before it's rounded.
 
 The advice
-- Each style is the setting with the least travel, of those that settle in its time. Both are taken
-  at their worst over the variants. Two styles can be the same setting, and the report then says so.
-- Travel has no limit. With a noisy sensor, fast can move the valve at nearly every sample.
+- Each style is the setting with the least travel, of those that pass and settle in its time. Both
+  are taken at their worst over the variants. Two styles can be the same setting, and the report then
+  says so.
+- A tie in travel goes to the setting that settles first, and then to the shorter filter.
+- Travel before the deadline has no limit.
 - Fast has 1.1 times as long as the quickest setting that passed. Gentle has 2.5 times as long, or
   1.5 times what the model takes with no controller if that's more. Balanced has their geometric mean.
-- Overshoot is shown to the nearest 0.1%, or as the limit itself if rounding would take it over.
-- If no setting passes, the model and the trial are still printed.
+- Overshoot and wear are shown to the nearest 0.1, or as the limit itself if rounding would take them
+  over.
+- If no setting passes, the model and the trial are still printed. If some only fail on wear, I'm
+  told the least of their worst wear, rounded up to 0.1. Any other refusal is given first.

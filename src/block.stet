@@ -6,7 +6,7 @@
 part stepping, proofs/limits, proofs/pace, proofs/steps, proofs/verdicts
 
 import masks { Lane16 }
-import ./control { Controller, Setting, Terms, Trial, Valve, approach, overshoot_at }
+import ./control { Controller, Setting, Terms, Trial, Valve, approach, filter, overshoot_at }
 import ./history { Point, Run }
 import ./process { Process, approach_rate }
 import ./rows { Gains, Row, is_no_louder, lanes, larger, largest_size, smaller }
@@ -77,7 +77,7 @@ pub proof fn true_score_is_plain(course: Course, setting: Setting, found: Score?
 
 // The delay comes after the lag here, and before it in the plain simulation, which makes no
 // difference. So `heading` is the progress that will be seen once the delay is over.
-type State { filtered: Row, integral: Row, position: Row, travel: Row, heading: Row }
+type State { reading: Row, filtered: Row, integral: Row, position: Row, travel: Row, heading: Row }
 
 type Span { low: Row, high: Row }
 
@@ -129,6 +129,7 @@ pub fn Block.new(course: Course, settings: [Setting]) -> Block {
   Block {
     gains: Gains.of(settings.map(setting => course.terms(setting))),
     state: State {
+      reading: zeros,
       filtered: zeros,
       integral: start,
       position: start,
@@ -410,14 +411,15 @@ inline fn Block.is_clear_of_limits(self, course: Course, before: State, range: S
     if result and @is_in_range(course, k, before, range) { @free_pass(course, k).sure == stretch }
   } by {
     spec run = course.run(@gains, k)
-    prove has_room(run, @elapsed, range.low[k] - course.loudest, range.high[k] + course.loudest)
+    spec ends = reading_range(before.reading[k], range.low[k], range.high[k], course.loudest)
+    prove has_room(run, @elapsed, ends.0, ends.1)
     none_is_limited(run, @elapsed, range.low[k], range.high[k], course.loudest)
   }
 
   Valve { low, high, .. } = course.trial.valve
   @holds_where_passing(k => {
-    lowest = range.low[k] - course.loudest
-    highest = range.high[k] + course.loudest
+    (lowest, highest) =
+      reading_range(before.reading[k], range.low[k], range.high[k], course.loudest)
     error = larger((1.0 - lowest).abs(), (1.0 - highest).abs())
     rise = larger(highest, before.filtered[k]) - smaller(lowest, before.filtered[k]) + 1e-9
     gain = F64(stretch) * @gains.integral[k].abs() + @gains.proportional[k].abs()
@@ -425,6 +427,11 @@ inline fn Block.is_clear_of_limits(self, course: Course, before: State, range: S
     is_error_exact = (lowest >= 0.5) & (highest <= 2.0)
     is_error_exact & (before.integral[k] - swing > low) & (before.integral[k] + swing < high)
   })
+}
+
+// The reading stays between where it was and what's measured, while the progress is in this range.
+inline fn reading_range(was: F64, low: F64, high: F64, loudest: F64) -> (F64, F64) {
+  (smaller(was, low - loudest) - 1e-9, larger(was, high + loudest) + 1e-9)
 }
 
 // Whether there's nothing to gain by knowing a stretch's range more closely.

@@ -10,9 +10,10 @@ const derivative_filter = 0.1
 
 // A PID controller in the ISA standard form.
 pub data Setting {
-  gain: F64,             // percent for each degree, and always positive
-  integral_time: F64,    // seconds
-  derivative_time: F64,  // seconds
+  gain: F64,               // percent for each degree, and always positive
+  integral_time: F64,      // seconds
+  derivative_time: F64,    // seconds
+  filter_time: F64 = 0.0,  // seconds, of the filter on the reading
 }
 
 // The valve. All are in percent.
@@ -64,16 +65,23 @@ pub fn worst(outcomes: [Outcome]) -> Outcome {
 }
 
 // A setting as the multipliers for one sample, from progress to percent of valve.
-pub data Terms { proportional: F64, integral: F64, derivative: F64, smoothing: F64 }
+pub data Terms {
+  proportional: F64,
+  integral: F64,
+  derivative: F64,
+  smoothing: F64,  // the share of its gap that the derivative's filter covers
+  uptake: F64,     // the same for the filter on the reading
+}
 
 pub fn Setting.terms(self, process: Process, step: F64) -> Terms {
   proportional = @gain * step * process.gain.sign()
-  filter_time = derivative_filter * @derivative_time + process.interval
+  derivative_lag = derivative_filter * @derivative_time + process.interval
   Terms {
     proportional,
     integral: proportional * process.interval / @integral_time,
-    derivative: proportional * @derivative_time / filter_time,
-    smoothing: process.interval / filter_time,
+    derivative: proportional * @derivative_time / derivative_lag,
+    smoothing: process.interval / derivative_lag,
+    uptake: process.interval / (@filter_time + process.interval),
   }
 }
 
@@ -95,11 +103,25 @@ pub inline fn Valve.follow(self, output: F64, position: F64, travel: F64) -> (F6
   if push > @stiction { (output, travel + push) } else { (position, travel) }
 }
 
-// The controller and its valve, between two samples.
-pub data Controller { filtered: F64, integral: F64, position: F64, travel: F64 }
+// The reading a sample later. With no filter it's just what was measured, which the sum could miss
+// by a rounding.
+pub inline fn filter(reading: F64, measured: F64, uptake: F64) -> F64 {
+  moved = reading + uptake * (measured - reading)
+  if uptake == 1.0 { measured } else { moved }
+}
+
+// The controller and its valve, between two samples. `reading` has been through the setting's
+// filter, and `filtered` through the derivative's as well.
+pub data Controller { reading: F64, filtered: F64, integral: F64, position: F64, travel: F64 }
 
 pub fn Controller.at_rest(valve: Valve) -> Controller {
-  Controller { filtered: 0.0, integral: valve.start, position: valve.start, travel: 0.0 }
+  Controller {
+    reading: 0.0,
+    filtered: 0.0,
+    integral: valve.start,
+    position: valve.start,
+    travel: 0.0,
+  }
 }
 
 pub inline fn Controller.integrated(self, terms: Terms, reading: F64) -> F64 {
@@ -112,14 +134,16 @@ pub inline fn Controller.wanted(self, terms: Terms, reading: F64) -> F64 {
     + (terms.proportional * (1.0 - reading) - terms.derivative * (reading - @filtered))
 }
 
-// Answers one reading of the sensor.
-pub inline fn Controller.after(self, terms: Terms, valve: Valve, reading: F64) -> Controller {
+// Answers what the sensor measured at one sample.
+pub inline fn Controller.after(self, terms: Terms, valve: Valve, measured: F64) -> Controller {
   claim if valve.low <= @position <= valve.high { valve.low <= result.position <= valve.high }
 
+  reading = filter(@reading, measured, terms.uptake)
   wanted = @wanted(terms, reading)
   output = valve.limit(wanted)
   (position, travel) = valve.follow(output, @position, @travel)
   Controller {
+    reading,
     filtered: @filtered + terms.smoothing * (reading - @filtered),
     // The integral doesn't wind up at a limit.
     integral: if output == wanted { @integrated(terms, reading) } else { @integral },

@@ -55,6 +55,17 @@ test "noise moves the valve, but isn't counted as overshoot" {
   expect outcome.overshoot == 0.0 and outcome.travel.is_near(4.0, 1e-6)
 }
 
+test "the controller sees the filtered reading, but the overshoot is the temperature's" {
+  // The reading goes to 0, 12.5 and 32.8125%, and so the temperature to 50, 93.75 and 127.34375%.
+  trial = Trial { ..quiet_trial(free_valve), noise: List.filled(4, 0.0) }
+  outcome = simulate(instant, trial, Setting { ..halving, filter_time: 3.0 })
+  expect outcome.overshoot.is_near(27.34375, 1e-5)
+}
+
+test "with a filter time of 0, the reading is the sensor's to the bit" (was: F64, measured: F64) {
+  expect filter(was, measured, halving.terms(instant, 8.0).uptake).bits() == measured.bits()
+}
+
 test "a run matches the textbook's" (seed: Int) {
   var rng = random.new(seed)
   (process, trial) = textbook.any_loop(edit rng)

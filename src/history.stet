@@ -1,6 +1,6 @@
 // The plain simulation at each of its samples, for proofs. `control.simulate` and the SIMD lanes
 // are both proved to follow it, and so to agree.
-import ./control { Controller, Outcome, Setting, Terms, Trial, approach, overshoot_at }
+import ./control { Controller, Outcome, Setting, Terms, Trial, approach, filter, overshoot_at }
 import ./process { Process, approach_rate }
 
 pub spec data Run { trial: Trial, terms: Terms, delay: Size, rate: F64, reach: F64 }
@@ -30,8 +30,8 @@ pub spec fn Run.at(self, samples: Int) -> Point {
   }
 
   before = @at(samples - 1)
-  reading = @at(samples - 1 - @delay).heading + @noise(samples - 1)
-  controller = before.controller.after(@terms, valve, reading)
+  measured = @at(samples - 1 - @delay).heading + @noise(samples - 1)
+  controller = before.controller.after(@terms, valve, measured)
   Point {
     controller,
     heading: approach(before.heading, controller.position, valve.start, @rate, @reach),
@@ -40,7 +40,11 @@ pub spec fn Run.at(self, samples: Int) -> Point {
 
 pub spec fn Run.noise(self, sample: Int) -> F64 { @trial.noise.get(sample) else 0.0 }
 pub spec fn Run.progress(self, sample: Int) -> F64 { @at(sample - @delay).heading }
-pub spec fn Run.reading(self, sample: Int) -> F64 { @progress(sample) + @noise(sample) }
+pub spec fn Run.measured(self, sample: Int) -> F64 { @progress(sample) + @noise(sample) }
+
+pub spec fn Run.reading(self, sample: Int) -> F64 {
+  filter(@at(sample).controller.reading, @measured(sample), @terms.uptake)
+}
 
 pub spec fn Run.output(self, sample: Int) -> F64 {
   @trial.valve.limit(@at(sample).controller.wanted(@terms, @reading(sample)))

@@ -104,7 +104,7 @@ fn settings_table(recommendations: [Recommendation]) -> Text {
   for i, recommendation in recommendations {
     invariant shows_settings(rows, recommendations[..i])
 
-    Setting { gain, integral_time, derivative_time } = recommendation.setting
+    Setting { gain, integral_time, derivative_time, filter_time: _ } = recommendation.setting
     rows.push([recommendation.style.name, "{gain}", "{integral_time}", "{derivative_time}"])
   }
 

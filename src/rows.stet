@@ -7,7 +7,7 @@ pub const lanes = 16
 pub type Row = [F64; lanes]
 
 // Each lane's `Terms`.
-pub data Gains { proportional: Row, integral: Row, derivative: Row, smoothing: Row }
+pub data Gains { proportional: Row, integral: Row, derivative: Row, smoothing: Row, uptake: Row }
 
 pub spec fn Gains.lane(self, k: Lane16) -> Terms {
   Terms {
@@ -15,6 +15,7 @@ pub spec fn Gains.lane(self, k: Lane16) -> Terms {
     integral: @integral[k],
     derivative: @derivative[k],
     smoothing: @smoothing[k],
+    uptake: @uptake[k],
   }
 }
 
@@ -24,12 +25,20 @@ pub fn Gains.of(terms: [Terms]) -> Gains {
   claim every k, lane in terms { identical(result.lane(k), lane) }
 
   zeros = [0.0; lanes]
-  var gains = Gains { proportional: zeros, integral: zeros, derivative: zeros, smoothing: zeros }
+  var gains = Gains {
+    proportional: zeros,
+    integral: zeros,
+    derivative: zeros,
+    smoothing: zeros,
+    uptake: zeros,
+  }
+
   for k, lane in terms {
     gains.proportional[k] = lane.proportional
     gains.integral[k] = lane.integral
     gains.derivative[k] = lane.derivative
     gains.smoothing[k] = lane.smoothing
+    gains.uptake[k] = lane.uptake
   }
 
   gains

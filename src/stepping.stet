@@ -11,7 +11,9 @@ simd fn Block.step_within_limits(edit self, course: Course, noise: [F64]) {
     if (old self).is_ready(course, k, noise) { @is_plain(course, k, noise.size) }
   }
 
-  var filtered = copy @state.filtered, integral = copy @state.integral
+  var reading = copy @state.reading
+  var filtered = copy @state.filtered
+  var integral = copy @state.integral
   var position = copy @state.position, travel = copy @state.travel, heading = copy @state.heading
   now = @slot
   edit ring = @progress[..]
@@ -20,7 +22,7 @@ simd fn Block.step_within_limits(edit self, course: Course, noise: [F64]) {
     invariant every k in 0..lanes {
       pass = (old self).pass(course, k, stretch)
       if (old self).is_ready(course, k, noise) {
-        pass.has_sensed(i, filtered, integral)
+        pass.has_sensed(i, reading, filtered, integral)
           and pass.has_moved(i, position)
           and pass.has_traveled(i, travel)
           and pass.has_responded(i, heading, ring, later)
@@ -33,12 +35,20 @@ simd fn Block.step_within_limits(edit self, course: Course, noise: [F64]) {
       }
     }
 
-    output = limited_output(@gains, course, ring[now + i], error, edit filtered, edit integral)
+    output = limited_output(
+      @gains,
+      course,
+      ring[now + i],
+      error,
+      edit reading,
+      edit filtered,
+      edit integral,
+    )
     course.move_valve(output, edit position, edit travel)
     course.respond(position, edit heading, edit ring, edit later)
   }
 
-  @state = State { filtered, integral, position, travel, heading }
+  @state = State { reading, filtered, integral, position, travel, heading }
 }
 
 // This is only right in the lanes that turn out to be clear of the limits.
@@ -51,7 +61,9 @@ simd fn Block.step_freely(edit self, course: Course, noise: [F64]) {
     if (old self).is_ready(course, k, noise) { @is_plain_while_free(course, k) }
   }
 
-  var filtered = copy @state.filtered, integral = copy @state.integral
+  var reading = copy @state.reading
+  var filtered = copy @state.filtered
+  var integral = copy @state.integral
   var position = copy @state.position, travel = copy @state.travel, heading = copy @state.heading
   now = @slot
   edit ring = @progress[..]
@@ -59,7 +71,7 @@ simd fn Block.step_freely(edit self, course: Course, noise: [F64]) {
   prove every k in 0..lanes {
     pass = (old self).free_pass(course, k)
     if (old self).is_ready(course, k, noise) {
-      pass.has_sensed(0, filtered, integral)
+      pass.has_sensed(0, reading, filtered, integral)
         and pass.has_moved(0, position)
         and pass.has_traveled(0, travel)
         and pass.has_responded(0, heading, ring, later)
@@ -68,14 +80,14 @@ simd fn Block.step_freely(edit self, course: Course, noise: [F64]) {
     }
   }
 
-  var output = free_output(@gains, ring[now], noise[0], edit filtered, edit integral)
+  var output = free_output(@gains, ring[now], noise[0], edit reading, edit filtered, edit integral)
   course.move_valve(output, edit position, edit travel)
-  output = free_output(@gains, ring[now + 1], noise[1], edit filtered, edit integral)
+  output = free_output(@gains, ring[now + 1], noise[1], edit reading, edit filtered, edit integral)
   for i in 2..stretch {
     invariant every k in 0..lanes {
       pass = (old self).free_pass(course, k)
       if (old self).is_ready(course, k, noise) {
-        pass.has_sensed(i, filtered, integral)
+        pass.has_sensed(i, reading, filtered, integral)
           and pass.has_output(i, output)
           and pass.has_moved(i - 1, position)
           and pass.has_traveled(i - 1, travel)
@@ -90,7 +102,8 @@ simd fn Block.step_freely(edit self, course: Course, noise: [F64]) {
       if (old self).is_ready(course, k, noise) { pass.has_read(i + 1, ring[now + i], noise[i]) }
     }
 
-    output = free_output(@gains, ring[now + i], noise[i], edit filtered, edit integral)
+    output =
+      free_output(@gains, ring[now + i], noise[i], edit reading, edit filtered, edit integral)
   }
 
   course.respond(position, edit heading, edit ring, edit later)
@@ -105,7 +118,7 @@ simd fn Block.step_freely(edit self, course: Course, noise: [F64]) {
     }
   }
 
-  @state = State { filtered, integral, position, travel, heading }
+  @state = State { reading, filtered, integral, position, travel, heading }
 }
 
 inline fn limited_output(
@@ -113,6 +126,7 @@ inline fn limited_output(
   course: Course,
   progress: Row,
   noise: F64,
+  edit reading: Row,
   edit filtered: Row,
   edit integral: Row,
 ) -> Row {
@@ -120,9 +134,9 @@ inline fn limited_output(
     every i in 0..stretch {
       if pass.is_on(course)
           and identical(pass.run.terms, gains.lane(pass.k))
-          and pass.has_sensed(i, old filtered, old integral)
+          and pass.has_sensed(i, old reading, old filtered, old integral)
           and pass.has_read(i + 1, progress, noise) {
-        pass.has_sensed(i + 1, filtered, integral) and pass.has_output(i + 1, result)
+        pass.has_sensed(i + 1, reading, filtered, integral) and pass.has_output(i + 1, result)
       }
     }
   }
@@ -130,9 +144,9 @@ inline fn limited_output(
   Valve { low, high, .. } = course.trial.valve
   var output = [0.0; lanes]
   for k in 0..lanes {
-    reading = progress[k] + noise
-    error = 1.0 - reading
-    rise = reading - filtered[k]
+    reading[k] = filter(reading[k], progress[k] + noise, gains.uptake[k])
+    error = 1.0 - reading[k]
+    rise = reading[k] - filtered[k]
     filtered[k] += gains.smoothing[k] * rise
     integrated = integral[k] + gains.integral[k] * error
     wanted = integrated + (gains.proportional[k] * error - gains.derivative[k] * rise)
@@ -141,17 +155,20 @@ inline fn limited_output(
   }
 
   prove every k in 0..lanes {
-    (terms, reading) = (gains.lane(k), progress[k] + noise)
+    terms = gains.lane(k)
     before = Controller {
+      reading: (old reading)[k],
       filtered: (old filtered)[k],
       integral: (old integral)[k],
       position: 0.0,
       travel: 0.0,
     }
 
-    after = before.after(terms, course.trial.valve, reading)
-    identical((filtered[k], integral[k]), (after.filtered, after.integral))
-      and identical(output[k], course.trial.valve.limit(before.wanted(terms, reading)))
+    after = before.after(terms, course.trial.valve, progress[k] + noise)
+    identical(
+      (reading[k], filtered[k], integral[k]),
+      (after.reading, after.filtered, after.integral),
+    ) and identical(output[k], course.trial.valve.limit(before.wanted(terms, reading[k])))
   }
 
   output
@@ -161,6 +178,7 @@ inline fn free_output(
   gains: Gains,
   progress: Row,
   noise: F64,
+  edit reading: Row,
   edit filtered: Row,
   edit integral: Row,
 ) -> Row {
@@ -168,29 +186,30 @@ inline fn free_output(
     every i in 0..stretch {
       if pass.is_all_free()
           and identical(pass.run.terms, gains.lane(pass.k))
-          and pass.has_sensed(i, old filtered, old integral)
+          and pass.has_sensed(i, old reading, old filtered, old integral)
           and pass.has_read(i + 1, progress, noise) {
-        pass.has_sensed(i + 1, filtered, integral) and pass.has_output(i + 1, result)
+        pass.has_sensed(i + 1, reading, filtered, integral) and pass.has_output(i + 1, result)
       }
     }
   }
 
   var output = [0.0; lanes]
   for k in 0..lanes {
-    reading = progress[k] + noise
-    rise = reading - filtered[k]
+    reading[k] = filter(reading[k], progress[k] + noise, gains.uptake[k])
+    rise = reading[k] - filtered[k]
     filtered[k] += gains.smoothing[k] * rise
-    integral[k] += times_error(gains.integral[k], reading)
+    integral[k] += times_error(gains.integral[k], reading[k])
     output[k] =
-      integral[k] + (times_error(gains.proportional[k], reading) - gains.derivative[k] * rise)
+      integral[k] + (times_error(gains.proportional[k], reading[k]) - gains.derivative[k] * rise)
   }
 
   prove every k in 0..lanes {
-    (reading, was) = (progress[k] + noise, (old filtered)[k])
-    identical(filtered[k], was + gains.smoothing[k] * (reading - was))
+    was = (old filtered)[k]
+    identical(reading[k], filter((old reading)[k], progress[k] + noise, gains.uptake[k]))
+      and identical(filtered[k], was + gains.smoothing[k] * (reading[k] - was))
       and identical(
         (integral[k], output[k]),
-        free_step(gains.lane(k), was, (old integral)[k], reading),
+        free_step(gains.lane(k), was, (old integral)[k], reading[k]),
       )
   }
 

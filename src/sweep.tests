@@ -73,6 +73,19 @@ test "so do runs that only reach a limit after they've settled" (seed: Int) {
   expect_plain([process], trial, settings)
 }
 
+// Its reading is still far behind when the temperature looks clear of the limits.
+test "so do runs with a very long filter" (seed: Int) {
+  var rng = random.new(seed)
+  var (process, trial) = any_long_loop(edit rng)
+  (trial.band, trial.overshoot_limit) = (95.0, 1000.0)
+  setting = Setting {
+    ..textbook.any_setting(edit rng, process, 0.5),
+    filter_time: process.lag * textbook.any_scale(edit rng, 0.3, 100.0),
+  }
+
+  expect_plain([process], trial, [setting])
+}
+
 // These two are outside the conditions of the lanes' proofs.
 test "so do runs in which the valve barely has to move" (seed: Int) {
   var rng = random.new(seed)

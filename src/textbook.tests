@@ -15,7 +15,8 @@ pub fn simulate(process: Process, trial: Trial, setting: Setting) -> Outcome {
   var temperatures: List<F64> = [0.0], positions = List.filled(process.delay + 1, valve.start)
   var error_sum = 0.0, slope = 0.0, last_reading = 0.0
   for k, noise in trial.noise {
-    reading = temperatures[k] + noise * trial.step
+    sensor = temperatures[k] + noise * trial.step
+    reading = (setting.filter_time * last_reading + dt * sensor) / (setting.filter_time + dt)
     error = trial.step - reading
     slope = (filter * slope + reading - last_reading) / (filter + dt)
     last_reading = reading
@@ -82,7 +83,14 @@ pub fn any_setting(edit rng: random.Rng, process: Process, boldness: F64) -> Set
     } else {
       min(delay, process.lag) * uniform(edit rng, 0.0, 0.3)
     },
+    filter_time: any_filter_time(edit rng, process),
   }
+}
+
+// Many have no filter, and some have a longer one than any in the grid.
+fn any_filter_time(edit rng: random.Rng, process: Process) -> F64 {
+  delay = F64(process.delay + 1) * process.interval
+  if rng.chance(0.4) { 0.0 } else { delay * any_scale(edit rng, 0.02, 2.0) }
 }
 
 // A finely sampled loop, in which one slip of the valve is about as large as the tolerance.
@@ -115,6 +123,7 @@ pub fn any_shaken_setting(edit rng: random.Rng, process: Process) -> Setting {
     gain: uniform(edit rng, 1.0, 6.0) / process.gain.abs(),
     integral_time: process.lag * uniform(edit rng, 0.6, 1.2),
     derivative_time: if rng.chance(0.5) { 0.0 } else { 0.5 },
+    filter_time: any_filter_time(edit rng, process),
   }
 }
 
@@ -155,6 +164,7 @@ pub fn any_plant_setting(edit rng: random.Rng, process: Process) -> Setting {
     gain: min(0.6 * process.lag / delay, 8.0) * uniform(edit rng, 0.3, 1.0) / process.gain.abs(),
     integral_time: process.lag * uniform(edit rng, 0.6, 1.2),
     derivative_time: if rng.chance(0.2) { 0.0 } else { delay * uniform(edit rng, 0.0, 0.5) },
+    filter_time: any_filter_time(edit rng, process),
   }
 }
 

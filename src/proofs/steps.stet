@@ -8,6 +8,7 @@ spec fn Course.run(self, gains: Gains, k: Lane16) -> Run {
 spec fn State.lane(self, k: Lane16) -> Point {
   Point {
     controller: Controller {
+      reading: @reading[k],
       filtered: @filtered[k],
       integral: @integral[k],
       position: @position[k],
@@ -105,14 +106,18 @@ spec fn Block.free_pass(self, course: Course, k: Lane16) -> Pass {
 spec fn Pass.has_read(self, samples: Int, progress: Row, noise: F64) -> Bool {
   opaque
 
-  samples > @sure or identical(progress[@k] + noise, @run.reading(@first + samples - 1))
+  samples > @sure or identical(progress[@k] + noise, @run.measured(@first + samples - 1))
 }
 
-spec fn Pass.has_sensed(self, samples: Int, filtered: Row, integral: Row) -> Bool {
+spec fn Pass.has_sensed(self, samples: Int, reading: Row, filtered: Row, integral: Row) -> Bool {
   opaque
 
   plain = @run.at(@first + samples).controller
-  samples > @sure or identical((filtered[@k], integral[@k]), (plain.filtered, plain.integral))
+  samples > @sure
+    or identical(
+      (reading[@k], filtered[@k], integral[@k]),
+      (plain.reading, plain.filtered, plain.integral),
+    )
 }
 
 spec fn Pass.has_output(self, samples: Int, output: Row) -> Bool {

@@ -15,10 +15,14 @@ const stretch = 128
 const glance = 8  // A rough range looks at one sample in this many.
 
 // What's needed to choose among the settings that pass. It's exactly the plain simulation's.
-pub data Score { settling: Size, travel: F64 }
+pub data Score { settling: Size, travel: F64, wear: F64 }
 
 pub fn Score.or_worse(self, other: Score) -> Score {
-  Score { settling: max(@settling, other.settling), travel: max(@travel, other.travel) }
+  Score {
+    settling: max(@settling, other.settling),
+    travel: max(@travel, other.travel),
+    wear: max(@wear, other.wear),
+  }
 }
 
 // What all lanes share.
@@ -48,7 +52,7 @@ fn Course.terms(self, setting: Setting) -> Terms { setting.terms(@process, @tria
 // The runs that the lanes are proved for. Any others are only tested.
 pub spec fn is_in_scope(run: Run) -> Bool { is_fused_error_exact() and is_moderate(run) }
 
-// A setting has a score just if it passes the plain run, with that run's settling time and travel.
+// A setting has a score just if it passes the plain run, and the score is that run's.
 pub spec fn Course.is_true_score(self, setting: Setting, found: Score?) -> Bool {
   opaque
 
@@ -57,7 +61,10 @@ pub spec fn Course.is_true_score(self, setting: Setting, found: Score?) -> Bool 
   if not is_in_scope(run) { return true }
 
   score = found else return not run.passes(end)
-  run.passes(end) and score.settling == run.settling(end) and score.travel == travel_at(run, end)
+  run.passes(end)
+    and score.settling == run.settling(end)
+    and score.travel == travel_at(run, end)
+    and identical(score.wear, run.wear())
 }
 
 // The same, in terms of what `simulate` returns.
@@ -71,6 +78,7 @@ pub proof fn true_score_is_plain(course: Course, setting: Setting, found: Score?
       some(score) => course.trial.accepts(plain)
         and score.settling == plain.settling
         and score.travel == plain.travel
+        and identical(score.wear, plain.wear)
     }
   }
 }
@@ -95,6 +103,8 @@ pub type Block {
   // The most that `heading` has moved in a sample, in this lap of the ring and in the one before.
   pace: Row = [0.0; lanes],
   pace_before: Row = [0.0; lanes],
+
+  early_travel: Row = [0.0; lanes],  // The travel before the deadline, once that has come.
 
   settling: Row = [0.0; lanes],  // Floats keep every row the same width, and are exact up to 2^53.
   passing: u16,                  // A bit for each lane that the trial accepts so far.
@@ -161,6 +171,7 @@ pub fn Block.score(self, course: Course, lane: Size) -> Score? {
   Score {
     settling: @settling[lane].to_int(0, @elapsed) else panic("it's a count of samples"),
     travel: @state.travel[lane],
+    wear: course.trial.wear(@state.travel[lane], @early_travel[lane], course.process.interval),
   }
 }
 
@@ -191,6 +202,14 @@ inline fn Block.run_stretch(edit self, course: Course) {
     if (old self).is_live(course, k) { @can_advance(course, k, noise) }
   }
 
+  to_deadline = course.trial.deadline - @elapsed
+  if 0 < to_deadline <= noise.size { @note_early_travel(course, noise[..to_deadline]) }
+  prove every k in 0..lanes {
+    if (old self).is_live(course, k) {
+      @can_advance(course, k, noise) and @knows_early_travel(course, k, noise.size)
+    }
+  }
+
   range = @advance(course, noise)
 
   @judge(course, range, noise.size)
@@ -199,6 +218,21 @@ inline fn Block.run_stretch(edit self, course: Course) {
   }
 
   @move_on(proof_only(course), noise.size)
+}
+
+// The deadline can be anywhere in a stretch. So this runs as far as that, and then goes back.
+inline fn Block.note_early_travel(edit self, course: Course, noise: [F64]) {
+  claim every k in 0..lanes {
+    if (old self).is_ready(course, k, noise) {
+      @is_plain(course, k, 0)
+        and identical(@early_travel[k], travel_at(course.run(@gains, k), @elapsed + noise.size))
+    }
+  }
+
+  before = @state
+  @step_within_limits(course, noise)
+  @early_travel = @state.travel
+  @state = copy before
 }
 
 inline fn Block.move_on(edit self, course: ProofOnly<Course>, samples: Size) {

@@ -8,6 +8,8 @@ import ./process { Process, approach_rate }
 // The derivative is filtered with a lag of this share of its own time.
 const derivative_filter = 0.1
 
+const seconds_in_hour = 3600.0
+
 // A PID controller in the ISA standard form.
 pub data Setting {
   gain: F64,               // percent for each degree, and always positive
@@ -28,12 +30,19 @@ pub data Trial {
   band: F64,             // how close counts as settled, in percent of the step
   deadline: Size,        // the sample by which the loop has to have settled
   overshoot_limit: F64,  // in percent of the step
-}
+} where deadline < noise.size
 
 pub data Outcome {
   overshoot: F64,  // of the true temperature, in percent of the step
   settling: Size,  // the first sample from which the temperature stays in the band
   travel: F64,     // all of the valve's movement, in percent
+  wear: F64,       // its movement from the deadline's sample on, in percent an hour
+}
+
+// The wear of a valve that traveled this far in all, and `early_travel` of it before the deadline.
+pub fn Trial.wear(self, travel: F64, early_travel: F64, interval: F64) -> F64 {
+  hours = F64(@noise.size - @deadline) * interval / seconds_in_hour
+  (travel - early_travel) / hours
 }
 
 pub fn Trial.accepts(self, outcome: Outcome) -> Bool {
@@ -45,10 +54,12 @@ pub spec fn is_worst(found: Outcome, outcomes: [Outcome]) -> Bool {
   (any outcome in outcomes { identical(outcome.overshoot, found.overshoot) })
     and (any outcome in outcomes { outcome.settling == found.settling })
     and (any outcome in outcomes { identical(outcome.travel, found.travel) })
+    and (any outcome in outcomes { identical(outcome.wear, found.wear) })
     and every outcome in outcomes {
       (outcome.overshoot <= found.overshoot or found.overshoot.is_nan())
         and outcome.settling <= found.settling
         and (outcome.travel <= found.travel or found.travel.is_nan())
+        and (outcome.wear <= found.wear or found.wear.is_nan())
     }
 }
 
@@ -61,6 +72,7 @@ pub fn worst(outcomes: [Outcome]) -> Outcome {
     overshoot: outcomes.map(outcome => outcome.overshoot).max() else panic("there is one"),
     settling: outcomes.map(outcome => outcome.settling).max() else panic("there is one"),
     travel: outcomes.map(outcome => outcome.travel).max() else panic("there is one"),
+    wear: outcomes.map(outcome => outcome.wear).max() else panic("there is one"),
   }
 }
 
@@ -172,6 +184,7 @@ pub fn simulate(process: Process, trial: Trial, setting: Setting) -> Outcome {
   reach = process.gain / trial.step
 
   var controller = Controller.at_rest(valve), progress = 0.0, peak = 1.0, settling: Size = 0
+  var early_travel = 0.0
 
   // A ring of the positions that are still on their way to the process.
   var in_transit = List.filled(process.delay + 1, valve.start), slot: Size = 0
@@ -182,6 +195,7 @@ pub fn simulate(process: Process, trial: Trial, setting: Setting) -> Outcome {
         and identical(progress, run.progress(sample))
         and identical(peak, run.peak(sample))
         and settling == run.settling(sample)
+        and identical(early_travel, run.at(min(sample, trial.deadline)).controller.travel)
     }
 
     invariant if run.is_finite() {
@@ -195,11 +209,14 @@ pub fn simulate(process: Process, trial: Trial, setting: Setting) -> Outcome {
     if (1.0 - progress).abs() > trial.band / 100.0 { settling = sample + 1 }
 
     controller = controller.after(terms, valve, progress + noise)
+    if sample < trial.deadline { early_travel = controller.travel }
     in_transit[slot] = controller.position
     slot = if slot + 1 == in_transit.size { 0 } else { slot + 1 }
     progress = approach(progress, in_transit[slot], valve.start, rate, reach)
     proof history.delay_commutes(run, sample)
   }
 
-  Outcome { overshoot: overshoot_at(peak), settling, travel: controller.travel }
+  travel = controller.travel
+  wear = trial.wear(travel, early_travel, process.interval)
+  Outcome { overshoot: overshoot_at(peak), settling, travel, wear }
 }

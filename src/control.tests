@@ -38,13 +38,18 @@ test "overshoot is a share of the step, up or down" {
 test "the valve stops at its limit, even if the setpoint is never reached" {
   trial = quiet_trial(Valve { ..free_valve, high: 55.0 })
   outcome = simulate(instant, trial, halving)
-  expect outcome == Outcome { overshoot: 0.0, settling: 40, travel: 5.0 }
+  expect outcome == Outcome { overshoot: 0.0, settling: 40, travel: 5.0, wear: 0.0 }
   expect not trial.accepts(outcome)
 }
 
 test "a sticky valve waits, and then jumps too far" {
   // The output goes to 54, 58 and 62, and only the last is enough to move the valve.
-  trial = Trial { ..quiet_trial(Valve { ..free_valve, stiction: 9.0 }), noise: List.filled(4, 0.0) }
+  trial = Trial {
+    ..quiet_trial(Valve { ..free_valve, stiction: 9.0 }),
+    noise: List.filled(4, 0.0),
+    deadline: 2,
+  }
+
   outcome = simulate(instant, trial, halving)
   expect outcome.travel.is_near(12.0, 1e-6) and outcome.overshoot.is_near(50.0, 1e-5)
 }
@@ -55,9 +60,17 @@ test "noise moves the valve, but isn't counted as overshoot" {
   expect outcome.overshoot == 0.0 and outcome.travel.is_near(4.0, 1e-6)
 }
 
+test "wear is the travel from the deadline's sample on, for each hour" {
+  // The valve moves by 4, 2, 1 and 0.5%, at four samples that are a quarter of an hour apart.
+  (deadline, wear) = each((0, 7.5), (1, 3.5 / 0.75), (2, 3.0), (3, 2.0))
+  trial = Trial { ..quiet_trial(free_valve), noise: List.filled(4, 0.0), deadline }
+  slow = Setting { ..halving, integral_time: 900e-9 }
+  expect simulate(Process { ..instant, interval: 900.0 }, trial, slow).wear.is_near(wear, 1e-6)
+}
+
 test "the controller sees the filtered reading, but the overshoot is the temperature's" {
   // The reading goes to 0, 12.5 and 32.8125%, and so the temperature to 50, 93.75 and 127.34375%.
-  trial = Trial { ..quiet_trial(free_valve), noise: List.filled(4, 0.0) }
+  trial = Trial { ..quiet_trial(free_valve), noise: List.filled(4, 0.0), deadline: 2 }
   outcome = simulate(instant, trial, Setting { ..halving, filter_time: 3.0 })
   expect outcome.overshoot.is_near(27.34375, 1e-5)
 }
@@ -75,4 +88,5 @@ test "a run matches the textbook's" (seed: Int) {
   expect outcome.settling == expected.settling
   expect outcome.overshoot.is_near(expected.overshoot, 1e-6)
   expect outcome.travel.is_near(expected.travel, 1e-6)
+  expect outcome.wear.is_near(expected.wear, 1e-5)
 }

@@ -3,7 +3,7 @@
 import ./control { Controller, Outcome, Setting, Terms, Trial, approach, filter, overshoot_at }
 import ./process { Process, approach_rate }
 
-pub spec data Run { trial: Trial, terms: Terms, delay: Size, rate: F64, reach: F64 }
+pub spec data Run { trial: Trial, terms: Terms, delay: Size, rate: F64, reach: F64, interval: F64 }
 
 pub spec fn run_of(process: Process, trial: Trial, setting: Setting) -> Run {
   Run {
@@ -12,6 +12,7 @@ pub spec fn run_of(process: Process, trial: Trial, setting: Setting) -> Run {
     delay: process.delay,
     rate: approach_rate(process.lag_in_samples()),
     reach: process.gain / trial.step,
+    interval: process.interval,
   }
 }
 
@@ -72,6 +73,11 @@ pub spec fn Run.settling(self, samples: Int) -> Int {
   }
 }
 
+pub spec fn Run.wear(self) -> F64 {
+  (end, deadline) = (@at(@trial.noise.size), @at(@trial.deadline))
+  @trial.wear(end.controller.travel, deadline.controller.travel, @interval)
+}
+
 // The trial accepts what has happened in this many samples.
 pub spec fn Run.passes(self, samples: Int) -> Bool {
   overshoot_at(@peak(samples)) <= @trial.overshoot_limit and @settling(samples) <= @trial.deadline
@@ -86,6 +92,7 @@ pub spec fn Run.ends_in(self, outcome: Outcome) -> Bool {
   identical(outcome.overshoot, overshoot_at(@peak(samples)))
     and outcome.settling == @settling(samples)
     and identical(outcome.travel, @at(samples).controller.travel)
+    and identical(outcome.wear, @wear())
 }
 
 // It makes no difference whether the delay comes before the lag or after it.

@@ -28,9 +28,9 @@ test "an overshoot that's within the limit never reads as over it" (seed: Int) {
 test "each measure is at its worst on a process of its own, which may be the model" {
   first = each(0..3)
   outcomes = [
-    Outcome { overshoot: 9.0, settling: 10, travel: 1.0 },
-    Outcome { overshoot: 1.0, settling: 1234, travel: 2.0 },
-    Outcome { overshoot: 2.0, settling: 20, travel: 30.0 },
+    Outcome { overshoot: 9.0, settling: 10, travel: 1.0, wear: 0.0 },
+    Outcome { overshoot: 1.0, settling: 1234, travel: 2.0, wear: 0.0 },
+    Outcome { overshoot: 2.0, settling: 20, travel: 30.0, wear: 0.0 },
   ]
 
   setting = Setting { gain: 1.0, integral_time: 1.0, derivative_time: 0.0 }

@@ -13,6 +13,7 @@ fn plain_survivors(processes: [Process], trial: Trial, settings: [Setting]) -> L
       worst: Score {
         settling: try outcomes.map(outcome => outcome.settling).max(),
         travel: try outcomes.map(outcome => outcome.travel).max(),
+        wear: try outcomes.map(outcome => outcome.wear).max(),
       },
     }
   })
@@ -125,7 +126,7 @@ const steady = Setting { gain: 0.5, integral_time: 10.0, derivative_time: 0.5 }
 const unstable = Setting { ..steady, gain: 50.0 }
 
 fn score_of(outcome: control.Outcome) -> Score {
-  Score { settling: outcome.settling, travel: outcome.travel }
+  Score { settling: outcome.settling, travel: outcome.travel, wear: outcome.wear }
 }
 
 fn oven_trial() -> Trial {
@@ -153,13 +154,32 @@ test "the deadline and the overshoot limit are exact" {
   brisk = Setting { ..steady, gain: 1.3 }
   outcome = control.simulate(oven, oven_trial(), brisk)
   passed = [Contender { setting: brisk, worst: score_of(outcome) }]
-  expect survivors([oven], Trial { ..oven_trial(), deadline: outcome.settling }, [brisk]) == passed
+  on_time = Trial { ..oven_trial(), deadline: outcome.settling }
+  wear = control.simulate(oven, on_time, brisk).wear  // It's counted from the deadline.
+  expect survivors([oven], on_time, [brisk])
+    == [Contender { setting: brisk, worst: Score { ..score_of(outcome), wear } }]
   expect survivors([oven], Trial { ..oven_trial(), deadline: outcome.settling - 1 }, [brisk]) == []
 
   at_limit = Trial { ..oven_trial(), overshoot_limit: outcome.overshoot }
   expect survivors([oven], at_limit, [brisk]) == passed
   just_under = Trial { ..at_limit, overshoot_limit: outcome.overshoot.nextafter(-1.0) }
   expect survivors([oven], just_under, [brisk]) == []
+}
+
+test "wear is counted from the deadline, wherever that is in a stretch" {
+  var rng = random.new(1)
+  trial = Trial {
+    ..oven_trial(),
+    valve: control.Valve { ..oven_trial().valve, stiction: 0.0 },
+    noise: List.filled_by(400, _ => 0.01 * rng.normal()),
+    band: 100.0,
+    deadline: each(0, 1, 127, 128, 129, 255, 256, 257, 384, 385, 399),
+  }
+
+  outcome = control.simulate(oven, trial, steady)
+  expect outcome.wear > 0.0
+  expect survivors([oven], trial, [steady])
+    == [Contender { setting: steady, worst: score_of(outcome) }]
 }
 
 test "only the settings that pass on every variant are left, however many there are" (seed: Int) {

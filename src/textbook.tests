@@ -32,10 +32,13 @@ pub fn simulate(process: Process, trial: Trial, setting: Setting) -> Outcome {
   }
 
   misses = temperatures[..trial.noise.size].map(degrees => 100.0 * (degrees / trial.step - 1.0))
+  moves = List.filled_by(positions.size - 1, k => (positions[k + 1] - positions[k]).abs())
+  late = moves.last_items(trial.noise.size - trial.deadline)
   Outcome {
     overshoot: max(misses.max() else 0.0, 0.0),
     settling: (misses.find_last_where(miss => miss.abs() > trial.band) else -1) + 1,
-    travel: List.filled_by(positions.size - 1, k => (positions[k + 1] - positions[k]).abs()).sum(),
+    travel: moves.sum(),
+    wear: 3600.0 / dt * late.sum() / F64(late.size),
   }
 }
 

@@ -1,5 +1,6 @@
 // Sweeps the settings over every variant, and picks a gentle, a balanced and a fast one.
 import parallel
+import ./block { Score }
 import ./control { Outcome, Setting, Trial, simulate, worst }
 import ./process { Process }
 import ./sweep { Contender, survivors }
@@ -141,8 +142,8 @@ fn confirm(style: Style, chosen: Contender, processes: [Process], trial: Trial) 
   claim any outcome in result.outcomes { outcome.travel == chosen.worst.travel }
 
   outcomes = parallel.map(processes, process => simulate(process, trial, chosen.setting))
-  Outcome { settling, travel, .. } = worst(outcomes)
-  is_as_swept = settling == chosen.worst.settling and travel == chosen.worst.travel
+  Outcome { settling, travel, wear, .. } = worst(outcomes)
+  is_as_swept = Score { settling, travel, wear } == chosen.worst
   if not (is_as_swept and outcomes.all(outcome => trial.accepts(outcome))) {
     panic("the sweep and the plain simulation disagree")
   }

@@ -124,7 +124,7 @@ test "a setting that only overshoots on a variant isn't recommended" {
 fn scoring(settling: Size, travel: F64) -> Contender {
   Contender {
     setting: Setting { gain: 1.0, integral_time: 1.0, derivative_time: 0.0 },
-    worst: block.Score { settling, travel },
+    worst: block.Score { settling, travel, wear: 0.0 },
   }
 }
 

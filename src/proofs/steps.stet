@@ -2,7 +2,14 @@
 part of block
 
 spec fn Course.run(self, gains: Gains, k: Lane16) -> Run {
-  Run { trial: @trial, terms: gains.lane(k), delay: @process.delay, rate: @rate, reach: @reach }
+  Run {
+    trial: @trial,
+    terms: gains.lane(k),
+    delay: @process.delay,
+    rate: @rate,
+    reach: @reach,
+    interval: @process.interval,
+  }
 }
 
 spec fn State.lane(self, k: Lane16) -> Point {

@@ -9,8 +9,16 @@ spec fn Block.follows(self, course: Course, k: Lane16) -> Bool {
 
   @is_judged(course, k, 0)
     and identical(@state.travel[k], travel_at(run, @elapsed))
+    and @knows_early_travel(course, k, 0)
     and (@elapsed == course.trial.noise.size
       or (@is_plain(course, k, 0) and @is_sure_for(course, k, 0)))
+}
+
+// The travel before the deadline has been noted, if that's within this many samples.
+spec fn Block.knows_early_travel(self, course: Course, k: Lane16, samples: Int) -> Bool {
+  deadline = course.trial.deadline
+  @elapsed + samples < deadline
+    or identical(@early_travel[k], travel_at(course.run(@gains, k), deadline))
 }
 
 spec fn Block.is_live(self, course: Course, k: Lane16) -> Bool {
@@ -178,6 +186,7 @@ spec fn Block.can_move_on(self, course: Course, k: Lane16, samples: Int) -> Bool
   @is_covered(course, k)
     and samples == min(stretch, course.trial.noise.size - @elapsed)
     and @is_judged(course, k, samples)
+    and @knows_early_travel(course, k, samples)
     and @is_plain(course, k, samples)
     and @is_sure_for(course, k, samples)
 }

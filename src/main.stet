@@ -15,6 +15,7 @@ import ./tuning
 
 type Band = F64 where 0.0 < it < 100.0, "has to be between 0 and 100"
 type Noise = F64 where 0.0 <= it <= max_degrees, "has to be from 0 to 1000000"
+type FilterTime = F64 where 0.0 <= it <= 1e6, "has to be from 0 to 1000000"
 
 type Step = F64
   where 1e-6 <= it <= max_degrees or -max_degrees <= it <= -1e-6,
@@ -31,6 +32,7 @@ data Options {
   high: Percent = 100.0,      // the controller's highest output
   step: Step?,                // the setpoint change, if not the nudge's or that of 25 stictions
   noise: Noise?,              // the sensor's standard deviation, if not the recording's
+  filter: FilterTime?,        // the only filter time to try on the reading, with 0 for no filter
 } where low < high, "--min-output has to be below --max-output"
 
 Options is cli.Cli {
@@ -42,7 +44,8 @@ Options is cli.Cli {
   low as "--min-output PERCENT",
   high as "--max-output PERCENT",
   step as "--step DEGREES",
-  noise as "--noise DEGREES"
+  noise as "--noise DEGREES",
+  filter as "--filter SECONDS"
 }
 
 // Settings are only reported for a clear response. They're sound on that response's model and its
@@ -59,7 +62,9 @@ claim before report.format(processes, trial, _) {
 
 // The whole grid is swept in that trial, so nothing else can be the reason that no setting passed.
 claim before tuning.advise(processes, trial, settings) {
-  is_as_asked(processes, trial) and identical(settings, plan.grid(processes[0])[..])
+  is_as_asked(processes, trial) and any cli.read<Options>(_, _, _, _, _) returned options {
+    identical(settings, plan.grid(processes[0], options.filter)[..])
+  }
 }
 
 // All that's printed is such a report, or just its summary, or the help.
@@ -140,7 +145,7 @@ fn run(options: Options) {
     fail SlipsTooFar {}
   }
 
-  advice = tuning.advise(processes, trial, plan.grid(found.process)) else {
+  advice = tuning.advise(processes, trial, plan.grid(found.process, options.filter)) else {
     io.write_stdout(report.summary(processes, trial))
     fail NothingPassed {}
   }

@@ -26,12 +26,13 @@ fn number(word: Str) -> F64 {
 // Does what a doubter would: reads each setting off the report, and simulates it by the textbook.
 fn expect_report_holds(report: Str, processes: [Process], trial: Trial) {
   for i in 0..3 {
-    [_, gain, integral_time, derivative_time] =
-      words_at(report, "integral time", 1 + i) else panic("a setting has three numbers")
+    [_, gain, integral_time, derivative_time, filter_time] =
+      words_at(report, "integral time", 1 + i) else panic("a setting has four numbers")
     setting = Setting {
       gain: number(gain),
       integral_time: number(integral_time),
       derivative_time: number(derivative_time),
+      filter_time: number(filter_time),
     }
 
     outcomes = processes.map(process => textbook.simulate(process, trial, setting))
@@ -87,10 +88,11 @@ test "every option reaches the simulation" with scenarios {
   set_time_limit(120s)
   with_tool(() => {
     options = "--overshoot 3 --band 2 --margin 50 --stiction 0.1 --step -9 --noise 0"
-      + " --min-output 32 --max-output 70"
+      + " --min-output 32 --max-output 70 --filter 0.87654"
     recording = StepTest { lag: 8.0, delay: 2.0, moves: [(20, -10.0)] }.record()
     result = run_command("{options} -", input: to_csv(recording))
     expect result.stdout.contains("overshoot by at most 3%, and stay within 2% from sample 120")
+    expect result.stdout.count(" 0.87654\n") == 3
 
     trial = Trial {
       valve: Valve { start: 40.0, low: 32.0, high: 70.0, stiction: 0.1 },
@@ -176,6 +178,9 @@ test "an option that's out of range exits with 2" with scenarios {
       "--step nan",
       "--noise -1",
       "--noise inf",
+      "--filter -1",
+      "--filter 1000000.1",
+      "--filter nan",
       "--max-output 101",
       "--min-output 100",
     )
@@ -270,10 +275,10 @@ const small_nudge_report = """
   1,709 of 9,216 settings passed. These are in the ISA standard form.
   Use reverse action: the valve opens when the temperature is too low.
 
-            gain (%/degree)  integral time (s)  derivative time (s)
-  gentle              0.257               32.8                  2.1
-  balanced            0.565               44.1                  5.6
-  fast                 0.98               51.2                  5.6
+            gain (%/degree)  integral time (s)  derivative time (s)  filter time (s)
+  gentle              0.257               32.8                  2.1                0
+  balanced            0.565               44.1                  5.6                0
+  fast                 0.98               51.2                  5.6                0
 
                           overshoot       settling time  valve travel
   gentle    on the model       3.1%  194 s (97 samples)         13.4%
@@ -339,10 +344,10 @@ const nearly_open_report = """
   1,838 of 9,216 settings passed. These are in the ISA standard form.
   Use reverse action: the valve opens when the temperature is too low.
 
-            gain (%/degree)  integral time (s)  derivative time (s)
-  gentle              0.301                 38                  1.4
-  balanced            0.483               44.1                    7
-  fast                0.837               32.8                  0.7
+            gain (%/degree)  integral time (s)  derivative time (s)  filter time (s)
+  gentle              0.301                 38                  1.4                0
+  balanced            0.483               44.1                    7                0
+  fast                0.837               32.8                  0.7                0
 
                           overshoot        settling time  valve travel
   gentle    on the model       4.8%  200 s (100 samples)          8.9%
@@ -376,10 +381,10 @@ const plain_report = """
   1,743 of 9,216 settings passed. These are in the ISA standard form.
   Use reverse action: the valve opens when the temperature is too low.
 
-            gain (%/degree)  integral time (s)  derivative time (s)
-  gentle              0.326                 38                  5.6
-  balanced            0.565               44.1                    0
-  fast                 0.98               51.2                  5.6
+            gain (%/degree)  integral time (s)  derivative time (s)  filter time (s)
+  gentle              0.326                 38                  5.6                0
+  balanced            0.565               44.1                    0                0
+  fast                 0.98               51.2                  5.6                0
 
                           overshoot       settling time  valve travel
   gentle    on the model       0.1%  180 s (90 samples)         15.0%

@@ -135,7 +135,11 @@ fn longer_delay(delay: Size, margin: Percent) -> Size {
 
 // Returns the settings to try, already rounded to the digits that the report shows. They reach from
 // far below the usual tuning rules to about where the loop becomes unstable.
-pub fn grid(fitted: Process) -> List<Setting> {
+pub fn grid(fitted: Process, filter: F64? = none) -> List<Setting> {
+  claim if filter is some(given) {
+    every setting in result { identical(setting.filter_time, given) }
+  }
+
   delay = F64(fitted.delay + 1) * fitted.interval  // Sampling is a delay too.
   lag = fitted.lag
   loop_gains = geometric(0.1, 0.6 + 1.2 * lag / delay, gain_count)
@@ -150,7 +154,12 @@ pub fn grid(fitted: Process) -> List<Setting> {
     gain = significant(loop_gain / fitted.gain.abs(), 3)
     for integral_time in integral_times {
       for derivative_time in derivative_times {
-        settings.push(Setting { gain, integral_time, derivative_time })
+        settings.push(Setting {
+          gain,
+          integral_time,
+          derivative_time,
+          filter_time: filter else 0.0,
+        })
       }
     }
   }

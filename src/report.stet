@@ -90,6 +90,7 @@ const setting_headings: List<Text> = [
   "gain (%/degree)",
   "integral time (s)",
   "derivative time (s)",
+  "filter time (s)",
 ]
 
 const outcome_headings: List<Text> = ["", "", "overshoot", "settling time", "valve travel"]
@@ -104,22 +105,29 @@ fn settings_table(recommendations: [Recommendation]) -> Text {
   for i, recommendation in recommendations {
     invariant shows_settings(rows, recommendations[..i])
 
-    Setting { gain, integral_time, derivative_time, filter_time: _ } = recommendation.setting
-    rows.push([recommendation.style.name, "{gain}", "{integral_time}", "{derivative_time}"])
+    Setting { gain, integral_time, derivative_time, filter_time } = recommendation.setting
+    rows.push([
+      recommendation.style.name,
+      "{gain}",
+      "{integral_time}",
+      "{derivative_time}",
+      "{filter_time}",
+    ])
   }
 
-  unicode.format_table(rows, [:left, :right, :right, :right])
+  unicode.format_table(rows, [:left, :right, :right, :right, :right])
 }
 
 spec fn shows_settings(rows: [List<Text>], recommendations: [Recommendation]) -> Bool {
   rows.size == 1 + recommendations.size
     and rows[0] == setting_headings
     and every i, one in recommendations {
-      rows[1 + i] is [style, gain, integral_time, derivative_time]
+      rows[1 + i] is [style, gain, integral_time, derivative_time, filter_time]
         and style == one.style.name
         and gain == "{one.setting.gain}"
         and integral_time == "{one.setting.integral_time}"
         and derivative_time == "{one.setting.derivative_time}"
+        and filter_time == "{one.setting.filter_time}"
     }
 }
 

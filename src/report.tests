@@ -5,11 +5,16 @@ fn recommending(setting: Setting, outcomes: [Outcome]) -> Recommendation {
   Recommendation { style: :fast, setting, outcomes }
 }
 
-test "any setting reads back from the table as just what was tested" (a: F64, b: F64, c: F64) {
-  setting = Setting { gain: a, integral_time: b, derivative_time: c }
+test "any setting reads back from the table as just what was tested" (
+  a: F64,
+  b: F64,
+  c: F64,
+  d: F64,
+) {
+  setting = Setting { gain: a, integral_time: b, derivative_time: c, filter_time: d }
   table = settings_table([recommending(setting, [])])
   shown = table.lines()[1].words().list()[1..].map(word => word.to_float())
-  expect shown == [a, b, c].map(x => if x.is_finite() { some(x) } else { none })
+  expect shown == [a, b, c, d].map(x => if x.is_finite() { some(x) } else { none })
 }
 
 test "an overshoot that's within the limit never reads as over it" (seed: Int) {

@@ -23,10 +23,10 @@ To pass   overshoot by at most 10%, and stay within 5% from sample 8076
 2,207 of 9,216 settings passed. These are in the ISA standard form.
 Use reverse action: the valve opens when the temperature is too low.
 
-          gain (%/degree)  integral time (s)  derivative time (s)
-gentle              0.388                628                    0
-balanced             2.11                943                    0
-fast                 9.19                342                 9.15
+          gain (%/degree)  integral time (s)  derivative time (s)  filter time (s)
+gentle              0.388                628                    0                0
+balanced             2.11                943                    0                0
+fast                 9.19                342                 9.15                0
 
                         overshoot           settling time  valve travel
 gentle    on the model       3.0%  4090 s (4,090 samples)         13.5%
@@ -60,10 +60,10 @@ Warning   One slip of the valve can move the temperature by 15.0% of the change,
 1,889 of 9,216 settings passed. These are in the ISA standard form.
 Use direct action: the valve opens when the temperature is too high.
 
-          gain (%/degree)  integral time (s)  derivative time (s)
-gentle              0.668               3450                    0
-balanced             0.79               2940                    0
-fast                  1.2               2940                  240
+          gain (%/degree)  integral time (s)  derivative time (s)  filter time (s)
+gentle              0.668               3450                    0                0
+balanced             0.79               2940                    0                0
+fast                  1.2               2940                  240                0
 
                         overshoot             settling time  valve travel
 gentle    on the model       3.9%  10122 s (10,122 samples)         17.9%

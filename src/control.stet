@@ -30,6 +30,7 @@ pub data Trial {
   band: F64,             // how close counts as settled, in percent of the step
   deadline: Size,        // the sample by which the loop has to have settled
   overshoot_limit: F64,  // in percent of the step
+  wear_limit: F64,       // in percent of valve travel an hour
 } where deadline < noise.size
 
 pub data Outcome {
@@ -45,9 +46,12 @@ pub fn Trial.wear(self, travel: F64, early_travel: F64, interval: F64) -> F64 {
   (travel - early_travel) / hours
 }
 
+// This is everything but wear, which is judged apart so that a refusal can say how much is needed.
 pub fn Trial.accepts(self, outcome: Outcome) -> Bool {
   outcome.overshoot <= @overshoot_limit and outcome.settling <= @deadline
 }
+
+pub fn Trial.allows_wear(self, wear: F64) -> Bool { wear <= @wear_limit }
 
 // No outcome is worse by any measure, and each measure is that of one of the outcomes.
 pub spec fn is_worst(found: Outcome, outcomes: [Outcome]) -> Bool {

@@ -17,6 +17,7 @@ fn quiet_trial(valve: Valve) -> Trial {
     band: 5.0,
     deadline: 20,
     overshoot_limit: 10.0,
+    wear_limit: 100.0,
   }
 }
 

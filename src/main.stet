@@ -15,6 +15,7 @@ import ./tuning
 
 type Band = F64 where 0.0 < it < 100.0, "has to be between 0 and 100"
 type Noise = F64 where 0.0 <= it <= max_degrees, "has to be from 0 to 1000000"
+type Wear = F64 where it >= 0.0, "has to be 0 or more"
 type FilterTime = F64 where 0.0 <= it <= 1e6, "has to be from 0 to 1000000"
 
 type Step = F64
@@ -32,6 +33,7 @@ data Options {
   high: Percent = 100.0,      // the controller's highest output
   step: Step?,                // the setpoint change, if not the nudge's or that of 25 stictions
   noise: Noise?,              // the sensor's standard deviation, if not the recording's
+  wear: Wear = 100.0,         // the most that the valve may travel in an hour, after the deadline
   filter: FilterTime?,        // the only filter time to try on the reading, with 0 for no filter
 } where low < high, "--min-output has to be below --max-output"
 
@@ -45,6 +47,7 @@ Options is cli.Cli {
   high as "--max-output PERCENT",
   step as "--step DEGREES",
   noise as "--noise DEGREES",
+  wear as "--max-wear PERCENT",
   filter as "--filter SECONDS"
 }
 
@@ -87,6 +90,7 @@ spec fn is_as_asked(processes: [Process], trial: control.Trial) -> Bool {
 
 spec fn follows_options(trial: control.Trial, options: Options) -> Bool {
   identical(trial.overshoot_limit, options.overshoot)
+    and identical(trial.wear_limit, options.wear)
     and identical(trial.band, options.band)
     and identical(trial.valve.low, options.low)
     and identical(trial.valve.high, options.high)
@@ -98,13 +102,18 @@ const no_answer: u8 = 1
 const bad_input: u8 = 2
 
 type SlipsTooFar {}
-type NothingPassed {}
 
 const slips_too_far = "one slip of the valve could break the overshoot limit. "
   + "A larger --step or --overshoot, or a smaller --stiction, is needed"
 
-const nothing_passed =
-  "no setting passed. A larger --step, --band or --overshoot may let some through"
+fn explain(refusal: tuning.Refusal) -> Text {
+  match refusal {
+    :nothing_passed =>
+      "no setting passed. A larger --step, --band or --overshoot may let some through"
+    :too_much_wear(least) => "no setting is within the wear limit. "
+      + "The least wear is {report.rounded_up(least)}%/h, so a larger --max-wear is needed"
+  }
+}
 
 fn read_recording(file: cli.FileOrDash) -> recording.Recording {
   bytes = io.reader_or_stdin(file.path()).read_all()
@@ -120,7 +129,7 @@ fn run(options: Options) {
     any report.format(_, _, _) returned text { io.printed() == text.bytes }
   }
 
-  claim if fails NothingPassed(_) { tuning.advise returned none }
+  claim if fails tuning.Refusal(refusal) { tuning.advise failed refusal }
   claim if fails SlipsTooFar(_) {
     any plan.trial(_, _, processes) returned trial {
       not plan.slips_within(processes, trial, trial.overshoot_limit)
@@ -130,6 +139,7 @@ fn run(options: Options) {
   found = identify(options.file)
   conditions = plan.Conditions {
     overshoot_limit: options.overshoot,
+    wear_limit: options.wear,
     band: options.band,
     low: options.low,
     high: options.high,
@@ -145,9 +155,9 @@ fn run(options: Options) {
     fail SlipsTooFar {}
   }
 
-  advice = tuning.advise(processes, trial, plan.grid(found.process, options.filter)) else {
+  advice = tuning.advise(processes, trial, plan.grid(found.process, options.filter)) catch refusal {
     io.write_stdout(report.summary(processes, trial))
-    fail NothingPassed {}
+    fail refusal
   }
 
   io.write_stdout(report.format(processes, trial, advice))
@@ -166,7 +176,7 @@ fn main() -> u8 {
       recording.FormatError(error) => report_error(bad_input, error.message())
       plan.Conflict(conflict) => report_error(bad_input, conflict.message())
       SlipsTooFar(_) => report_error(no_answer, slips_too_far)
-      NothingPassed(_) => report_error(no_answer, nothing_passed)
+      tuning.Refusal(refusal) => report_error(no_answer, explain(refusal))
       response.Unclear(reason) => report_error(no_answer, "no clear response: {reason.message}")
     }
   }

@@ -20,7 +20,7 @@ fn words_at(report: Str, label: Str, lines_down: Size = 0) -> List<Text> {
 }
 
 fn number(word: Str) -> F64 {
-  word.trim_chars(ascii_set("(%")).to_float() else panic("{word}?")
+  word.trim_chars(ascii_set("(%/h")).to_float() else panic("{word}?")
 }
 
 // Does what a doubter would: reads each setting off the report, and simulates it by the textbook.
@@ -37,19 +37,22 @@ fn expect_report_holds(report: Str, processes: [Process], trial: Trial) {
 
     outcomes = processes.map(process => textbook.simulate(process, trial, setting))
     expect outcomes.all(outcome => outcome.overshoot <= trial.overshoot_limit)
+    expect outcomes.all(outcome => outcome.wear <= trial.wear_limit)
 
     interval = processes[0].interval
-    expect_row(words_at(report, "valve travel", 1 + 2 * i), outcomes[..1], interval)
-    expect_row(words_at(report, "valve travel", 2 + 2 * i), outcomes, interval)
+    expect_row(words_at(report, "valve wear", 1 + 2 * i), outcomes[..1], interval)
+    expect_row(words_at(report, "valve wear", 2 + 2 * i), outcomes, interval)
   }
 }
 
 fn expect_row(words: [Text], outcomes: [Outcome], interval: F64) {
-  [overshoot, seconds, _, samples, _, travel] = words.last_items(6) else panic("a row is short")
+  [overshoot, seconds, _, samples, _, travel, wear] =
+    words.last_items(7) else panic("a row is short")
   expect number(overshoot).is_near(outcomes.map(one => one.overshoot).max() else 0.0, 0.051)
   expect number(samples) == F64(outcomes.map(one => one.settling).max() else 0)
   expect number(seconds) == number(samples) * interval
   expect number(travel).is_near(outcomes.map(one => one.travel).max() else 0.0, 0.051)
+  expect number(wear).is_near(outcomes.map(one => one.wear).max() else 0.0, 0.051)
 }
 
 fn eight_variants(gains: [F64], lags: [F64], delays: [Size], interval: F64) -> List<Process> {
@@ -78,6 +81,7 @@ test "the report's numbers are those of the textbook's simulation" with scenario
       band: 5.0,
       deadline: 228,
       overshoot_limit: 10.0,
+      wear_limit: 100.0,
     }
 
     expect_report_holds(result.stdout, eight_variants([1.5, 1.8], [40.0, 48.0], [5, 6], 2.0), trial)
@@ -88,7 +92,7 @@ test "every option reaches the simulation" with scenarios {
   set_time_limit(120s)
   with_tool(() => {
     options = "--overshoot 3 --band 2 --margin 50 --stiction 0.1 --step -9 --noise 0"
-      + " --min-output 32 --max-output 70 --filter 0.87654"
+      + " --min-output 32 --max-output 70 --filter 0.87654 --max-wear 30"
     recording = StepTest { lag: 8.0, delay: 2.0, moves: [(20, -10.0)] }.record()
     result = run_command("{options} -", input: to_csv(recording))
     expect result.stdout.contains("overshoot by at most 3%, and stay within 2% from sample 120")
@@ -102,6 +106,7 @@ test "every option reaches the simulation" with scenarios {
       band: 2.0,
       deadline: 120,
       overshoot_limit: 3.0,
+      wear_limit: 30.0,
     }
 
     expect_report_holds(result.stdout, eight_variants([1.5, 2.25], [8.0, 12.0], [2, 3], 1.0), trial)
@@ -178,6 +183,8 @@ test "an option that's out of range exits with 2" with scenarios {
       "--step nan",
       "--noise -1",
       "--noise inf",
+      "--max-wear -1",
+      "--max-wear nan",
       "--filter -1",
       "--filter 1000000.1",
       "--filter nan",
@@ -271,6 +278,7 @@ const small_nudge_report = """
   Sensor    noise of 0.02 degrees
   Valve     starts at 40%, limits 0% to 100%, stiction 0.5%
   To pass   overshoot by at most 10%, and stay within 5% from sample 252
+  Wear      at most 100%/h of valve travel, from sample 252
 
   1,709 of 9,216 settings passed. These are in the ISA standard form.
   Use reverse action: the valve opens when the temperature is too low.
@@ -280,13 +288,13 @@ const small_nudge_report = """
   balanced            0.565               44.1                  5.6                0
   fast                 0.98               51.2                  5.6                0
 
-                          overshoot       settling time  valve travel
-  gentle    on the model       3.1%  194 s (97 samples)         13.4%
-            at worst           4.5%  194 s (97 samples)         14.4%
-  balanced  on the model       1.8%  118 s (59 samples)         20.9%
-            at worst           4.1%  118 s (59 samples)         24.1%
-  fast      on the model       1.1%   72 s (36 samples)         45.7%
-            at worst           4.7%   72 s (36 samples)         51.5%
+                          overshoot       settling time  valve travel  valve wear
+  gentle    on the model       3.1%  194 s (97 samples)         13.4%      0.0%/h
+            at worst           4.5%  194 s (97 samples)         14.4%     10.8%/h
+  balanced  on the model       1.8%  118 s (59 samples)         20.9%     18.5%/h
+            at worst           4.1%  118 s (59 samples)         24.1%     22.3%/h
+  fast      on the model       1.1%   72 s (36 samples)         45.7%     37.6%/h
+            at worst           4.7%   72 s (36 samples)         51.5%     44.3%/h
 
   """
 
@@ -316,6 +324,7 @@ const small_step_summary = """
   Sensor    noise of 0 degrees
   Valve     starts at 40%, limits 0% to 100%, stiction 0.5%
   To pass   overshoot by at most 10%, and stay within 5% from sample 252
+  Wear      at most 100%/h of valve travel, from sample 252
   Warning   One slip of the valve can move the temperature by 20.0% of the change, which is
             wider than the band. The temperature may leave the band again after the trial.
 
@@ -338,10 +347,11 @@ const nearly_open_report = """
   Sensor    noise of 0.02 degrees
   Valve     starts at 90%, limits 0% to 100%, stiction 0.5%
   To pass   overshoot by at most 10%, and stay within 5% from sample 252
+  Wear      at most 100%/h of valve travel, from sample 252
   Warning   One slip of the valve can move the temperature by 7.5% of the change, which is
             wider than the band. The temperature may leave the band again after the trial.
 
-  1,838 of 9,216 settings passed. These are in the ISA standard form.
+  1,731 of 9,216 settings passed. These are in the ISA standard form.
   Use reverse action: the valve opens when the temperature is too low.
 
             gain (%/degree)  integral time (s)  derivative time (s)  filter time (s)
@@ -349,13 +359,13 @@ const nearly_open_report = """
   balanced            0.483               44.1                    7                0
   fast                0.837               32.8                  0.7                0
 
-                          overshoot        settling time  valve travel
-  gentle    on the model       4.8%  200 s (100 samples)          8.9%
-            at worst           4.9%  200 s (100 samples)          9.4%
-  balanced  on the model       1.7%   138 s (69 samples)         12.5%
-            at worst           4.4%   138 s (69 samples)         14.0%
-  fast      on the model       3.4%    88 s (44 samples)         15.8%
-            at worst           4.1%    92 s (46 samples)         16.0%
+                          overshoot        settling time  valve travel  valve wear
+  gentle    on the model       4.8%  200 s (100 samples)          8.9%      3.7%/h
+            at worst           4.9%  200 s (100 samples)          9.4%     11.0%/h
+  balanced  on the model       1.7%   138 s (69 samples)         12.5%     15.2%/h
+            at worst           4.4%   138 s (69 samples)         14.0%     22.6%/h
+  fast      on the model       3.4%    88 s (44 samples)         15.8%     15.3%/h
+            at worst           4.1%    92 s (46 samples)         16.0%     19.0%/h
 
   """
 
@@ -377,6 +387,7 @@ const plain_report = """
   Sensor    noise of 0.02 degrees
   Valve     starts at 40%, limits 0% to 100%, stiction 0.5%
   To pass   overshoot by at most 10%, and stay within 5% from sample 252
+  Wear      at most 100%/h of valve travel, from sample 252
 
   1,743 of 9,216 settings passed. These are in the ISA standard form.
   Use reverse action: the valve opens when the temperature is too low.
@@ -386,13 +397,13 @@ const plain_report = """
   balanced            0.565               44.1                    0                0
   fast                 0.98               51.2                  5.6                0
 
-                          overshoot       settling time  valve travel
-  gentle    on the model       0.1%  180 s (90 samples)         15.0%
-            at worst           4.5%  180 s (90 samples)         16.4%
-  balanced  on the model       2.2%  120 s (60 samples)         21.8%
-            at worst           2.3%  120 s (60 samples)         28.1%
-  fast      on the model       0.5%   72 s (36 samples)         49.6%
-            at worst           4.6%   72 s (36 samples)         62.0%
+                          overshoot       settling time  valve travel  valve wear
+  gentle    on the model       0.1%  180 s (90 samples)         15.0%      0.0%/h
+            at worst           4.5%  180 s (90 samples)         16.4%     11.6%/h
+  balanced  on the model       2.2%  120 s (60 samples)         21.8%      7.3%/h
+            at worst           2.3%  120 s (60 samples)         28.1%     18.8%/h
+  fast      on the model       0.5%   72 s (36 samples)         49.6%     26.4%/h
+            at worst           4.6%   72 s (36 samples)         62.0%     35.5%/h
 
   """
 
@@ -410,5 +421,125 @@ test "a flicker in the first valve readings gives the report of a plain nudge" w
     var recording = plain_nudge.record()
     (recording.valve[0], recording.valve[1]) = (39.5, 40.5)
     expect run_on("--noise 0.02", recording) == CommandResult { exit_code: 0, stdout: plain_report }
+  })
+}
+
+const unfiltered_report = """
+  Model     gain 1.6 degrees/%, lag 40 s, delay 12 s (6 samples)
+  Variants  7, up to gain 1.92 degrees/%, lag 48 s, delay 16 s (8 samples)
+  Trial     a setpoint change of 24 degrees, for 504 samples of 2 s
+  Sensor    noise of 0.3 degrees
+  Valve     starts at 40%, limits 0% to 100%, stiction 0.5%
+  To pass   overshoot by at most 10%, and stay within 5% from sample 252
+  Wear      at most 100%/h of valve travel, from sample 252
+
+  738 of 9,216 settings passed. These are in the ISA standard form.
+  Use reverse action: the valve opens when the temperature is too low.
+
+            gain (%/degree)  integral time (s)  derivative time (s)  filter time (s)
+  gentle              0.188               32.8                  0.7                0
+  balanced            0.257               32.8                    0                0
+  fast                0.446                 38                    0                0
+
+                          overshoot        settling time  valve travel  valve wear
+  gentle    on the model       2.4%  288 s (144 samples)         15.9%      7.4%/h
+            at worst           2.7%  288 s (144 samples)         16.0%     15.2%/h
+  balanced  on the model       2.4%   192 s (96 samples)         17.0%     11.3%/h
+            at worst           3.5%   192 s (96 samples)         18.1%     16.7%/h
+  fast      on the model       1.9%   120 s (60 samples)         23.8%     55.7%/h
+            at worst           4.1%   120 s (60 samples)         29.8%     55.7%/h
+
+  """
+
+test "with no filter, the wear limit leaves slower settings" with scenarios {
+  with_tool(() => {
+    expect run_on("--noise 0.3 --filter 0", plain_nudge.record())
+      == CommandResult { exit_code: 0, stdout: unfiltered_report }
+  })
+}
+
+const unlimited_report = """
+  Model     gain 1.6 degrees/%, lag 40 s, delay 12 s (6 samples)
+  Variants  7, up to gain 1.92 degrees/%, lag 48 s, delay 16 s (8 samples)
+  Trial     a setpoint change of 24 degrees, for 504 samples of 2 s
+  Sensor    noise of 0.3 degrees
+  Valve     starts at 40%, limits 0% to 100%, stiction 0.5%
+  To pass   overshoot by at most 10%, and stay within 5% from sample 252
+  Wear      at most 1000000%/h of valve travel, from sample 252
+
+  1,792 of 9,216 settings passed. These are in the ISA standard form.
+  Use reverse action: the valve opens when the temperature is too low.
+
+            gain (%/degree)  integral time (s)  derivative time (s)  filter time (s)
+  gentle              0.257               32.8                    0                0
+  balanced            0.611               44.1                    0                0
+  fast                 1.06               51.2                  5.6                0
+
+                          overshoot       settling time  valve travel  valve wear
+  gentle    on the model       2.4%  192 s (96 samples)         17.0%     11.3%/h
+            at worst           3.5%  192 s (96 samples)         18.1%     16.7%/h
+  balanced  on the model       1.2%  106 s (53 samples)         48.2%    102.6%/h
+            at worst           3.7%  106 s (53 samples)         54.0%    123.0%/h
+  fast      on the model       1.7%   64 s (32 samples)        740.7%   2531.3%/h
+            at worst           8.4%   66 s (33 samples)        767.4%   2655.4%/h
+
+  """
+
+test "with no filter and a limit that nothing reaches, fast shakes the valve" with scenarios {
+  with_tool(() => {
+    expect run_on("--noise 0.3 --filter 0 --max-wear 1000000", plain_nudge.record())
+      == CommandResult { exit_code: 0, stdout: unlimited_report }
+  })
+}
+
+const fixed_filter_report = """
+  Model     gain -1.6 degrees/%, lag 40 s, delay 12 s (6 samples)
+  Variants  none
+  Trial     a setpoint change of 20 degrees, for 408 samples of 2 s
+  Sensor    noise of 0.2 degrees
+  Valve     starts at 60%, limits 0% to 100%, stiction 0.5%
+  To pass   overshoot by at most 10%, and stay within 5% from sample 204
+  Wear      at most 20%/h of valve travel, from sample 204
+
+  1,628 of 9,216 settings passed. These are in the ISA standard form.
+  Use direct action: the valve opens when the temperature is too high.
+
+            gain (%/degree)  integral time (s)  derivative time (s)  filter time (s)
+  gentle              0.413               44.1                  4.2            7.125
+  balanced            0.446                 38                  1.4            7.125
+  fast                 0.98               59.5                  4.2            7.125
+
+                          overshoot       settling time  valve travel  valve wear
+  gentle    on the model       0.0%  144 s (72 samples)         12.5%      0.0%/h
+  balanced  on the model       2.0%   94 s (47 samples)         15.8%      0.0%/h
+  fast      on the model       1.9%   46 s (23 samples)         40.5%      9.5%/h
+
+  """
+
+test "a given filter time is tried and shown in full" with scenarios {
+  with_tool(() => {
+    cooler = StepTest { ..heater, gain: -1.6, start: 60.0, moves: [(20, -5.0)] }
+    expect run_on("--noise 0.2 --filter 7.125 --max-wear 20 --margin 0", cooler.record())
+      == CommandResult { exit_code: 0, stdout: fixed_filter_report }
+  })
+}
+
+test "a wear limit below 0 exits with 2" with scenarios {
+  with_tool(() => {
+    result = run_on("--max-wear=-1", plain_nudge.record())
+    expect result.exit_code == 2 and result.stdout == "" and result.stderr.contains("--max-wear")
+  })
+}
+
+test "the least wear that a refusal names is just enough to get settings" with scenarios {
+  with_tool(() => {
+    options = "--noise 0.3 --stiction 0 --filter {each(0, 5)}"
+    recording = StepTest { lag: 4.0 }.record()
+    refused = run_on("{options} --max-wear 0", recording)
+    expect refused.exit_code == 1 and not refused.stdout.contains("gentle")
+
+    least = number(words_at(refused.stderr, "least wear")[12].trim_suffix(","))
+    expect run_on("{options} --max-wear {least}", recording).exit_code == 0
+    expect run_on("{options} --max-wear {least - 0.1}", recording).stderr == refused.stderr
   })
 }

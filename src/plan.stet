@@ -15,6 +15,7 @@ const least_move = 25.0  // in stictions, so that one slip is a small share of t
 // What the user knows or wants, and the recording can't say.
 pub data Conditions {
   overshoot_limit: Percent,
+  wear_limit: F64,
   band: Percent,
   low: Percent,
   high: Percent,
@@ -170,6 +171,7 @@ pub fn grid(fitted: Process, filter: F64? = none) -> List<Setting> {
 // The trial is the one that the user asked for, and runs for as long again after its deadline.
 pub spec fn is_as_asked(trial: Trial, conditions: Conditions) -> Bool {
   identical(trial.overshoot_limit, conditions.overshoot_limit)
+    and identical(trial.wear_limit, conditions.wear_limit)
     and identical(trial.band, conditions.band)
     and identical(trial.valve.low, conditions.low)
     and identical(trial.valve.high, conditions.high)
@@ -184,7 +186,7 @@ pub fn trial(response: Response, conditions: Conditions, processes: [Process]) -
   claim if succeeds { is_as_asked(result, conditions) }
   claim if succeeds { identical(result.valve.start, response.start) }
 
-  Conditions { overshoot_limit, band, low, high, stiction, .. } = conditions
+  Conditions { overshoot_limit, wear_limit, band, low, high, stiction, .. } = conditions
   start = response.start
   if not (low <= start <= high) { fail Conflict.start_outside_limits(start) }
 
@@ -207,6 +209,7 @@ pub fn trial(response: Response, conditions: Conditions, processes: [Process]) -
     band,
     deadline,
     overshoot_limit,
+    wear_limit,
   }
 }
 

@@ -6,6 +6,7 @@ const oven = Process { gain: 2.0, lag: 100.0, delay: 11, interval: 2.0 }
 
 const usual = Conditions {
   overshoot_limit: 10.0,
+  wear_limit: 100.0,
   band: 5.0,
   low: 0.0,
   high: 100.0,

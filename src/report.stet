@@ -11,9 +11,7 @@ pub fn format(processes: [Process], trial: Trial, advice: Advice) -> Text {
   require processes.size > 0
   claim result.starts_with(summary(processes, trial))
   claim result.contains(settings_table(advice.recommendations))
-  claim result.contains(
-    outcomes_table(advice.recommendations, processes[0].interval, trial.overshoot_limit)
-  )
+  claim result.contains(outcomes_table(advice.recommendations, processes[0].interval, trial))
 
   fitted = processes[0]
   sections: List<Text> = [
@@ -21,7 +19,7 @@ pub fn format(processes: [Process], trial: Trial, advice: Advice) -> Text {
     "{advice.passed.with_commas()} of {advice.tried.with_commas()} settings passed. "
       + "These are in the ISA standard form.\n{action(fitted)}\n",
     settings_table(advice.recommendations),
-    outcomes_table(advice.recommendations, fitted.interval, trial.overshoot_limit),
+    outcomes_table(advice.recommendations, fitted.interval, trial),
   ]
 
   notes = repeats(advice.recommendations)
@@ -54,6 +52,7 @@ pub fn summary(processes: [Process], trial: Trial) -> Text {
     Sensor    noise of {tidy(trial.noise_level)} degrees
     Valve     starts at {valve.start}%, limits {valve.low}% to {valve.high}%, stiction {valve.stiction}%
     To pass   overshoot by at most {trial.overshoot_limit}%, and stay within {trial.band}% from sample {trial.deadline}
+    Wear      at most {trial.wear_limit}%/h of valve travel, from sample {trial.deadline}
     {slip_warning(processes, trial)}
     """
 }
@@ -93,7 +92,9 @@ const setting_headings: List<Text> = [
   "filter time (s)",
 ]
 
-const outcome_headings: List<Text> = ["", "", "overshoot", "settling time", "valve travel"]
+const outcome_headings: List<Text> = [
+  "", "", "overshoot", "settling time", "valve travel", "valve wear",
+]
 
 // The settings are printed in full, because they're exactly the ones that were tested.
 fn settings_table(recommendations: [Recommendation]) -> Text {
@@ -131,54 +132,55 @@ spec fn shows_settings(rows: [List<Text>], recommendations: [Recommendation]) ->
     }
 }
 
-fn outcomes_table(recommendations: [Recommendation], interval: F64, limit: F64) -> Text {
+fn outcomes_table(recommendations: [Recommendation], interval: F64, trial: Trial) -> Text {
   claim any unicode.format_table(rows, _) returned table {
     result == table
       and rows
-        == [outcome_headings] + recommendations.flat_map(one => outcome_rows(one, interval, limit))
+        == [outcome_headings] + recommendations.flat_map(one => outcome_rows(one, interval, trial))
   }
 
   var rows: List<List<Text>> = [outcome_headings]
-  rows += recommendations.flat_map(one => outcome_rows(one, interval, limit))
-  unicode.format_table(rows, [:left, :left, :right, :right, :right])
+  rows += recommendations.flat_map(one => outcome_rows(one, interval, trial))
+  unicode.format_table(rows, [:left, :left, :right, :right, :right, :right])
 }
 
 // A row for the fitted process, and one for the worst of them all if it has any variants.
-fn outcome_rows(recommendation: Recommendation, interval: F64, limit: F64) -> List<List<Text>> {
+fn outcome_rows(recommendation: Recommendation, interval: F64, trial: Trial) -> List<List<Text>> {
   spec all = recommendation.outcomes
   claim all.size > 0 and result.size == min(all.size, 2)
-  claim shows_outcome(result[0], all[0], limit)
+  claim shows_outcome(result[0], all[0], trial)
     and result[0][0] == recommendation.style.name
     and result[0][1] == "on the model"
   claim if all.size > 1 {
-    shows_outcome(result[1], worst(all), limit) and result[1][1] == "at worst"
+    shows_outcome(result[1], worst(all), trial) and result[1][1] == "at worst"
   }
 
   outcomes = recommendation.outcomes
   on_model = outcomes.first() else panic("the fitted process is tested")
   var rows = List<List<Text>>()
-  rows.push([recommendation.style.name, "on the model"] + cells(on_model, interval, limit))
+  rows.push([recommendation.style.name, "on the model"] + cells(on_model, interval, trial))
   if outcomes.size > 1 {
-    rows.push(["", "at worst"] + cells(worst(outcomes), interval, limit))
+    rows.push(["", "at worst"] + cells(worst(outcomes), interval, trial))
   }
 
   rows
 }
 
-spec fn shows_outcome(row: [Text], outcome: Outcome, limit: F64) -> Bool {
-  row is [_, _, overshoot, settling, travel]
-    and shows_overshoot(overshoot, outcome.overshoot, limit)
+spec fn shows_outcome(row: [Text], outcome: Outcome, trial: Trial) -> Bool {
+  row is [_, _, overshoot, settling, travel, wear]
+    and shows_limited(overshoot, outcome.overshoot, trial.overshoot_limit, "%")
     and shows_samples(settling, outcome.settling)
     and travel == "{outcome.travel.to_fixed(1)}%"
+    and shows_limited(wear, outcome.wear, trial.wear_limit, "%/h")
 }
 
-// It's rounded to 0.1%, unless that would take it over the limit, which is then shown in its place.
-spec fn shows_overshoot(cell: Str, overshoot: F64, limit: F64) -> Bool {
-  if overshoot <= limit {
-    if overshoot.round_to(1) > limit {
-      cell == "{limit}%"
+// It's rounded to 0.1, unless that would take it over the limit, which is then shown in its place.
+spec fn shows_limited(cell: Str, measure: F64, limit: F64, unit: Str) -> Bool {
+  if measure <= limit {
+    if measure.round_to(1) > limit {
+      cell == "{limit}{unit}"
     } else {
-      cell == "{overshoot.to_fixed(1)}%"
+      cell == "{measure.to_fixed(1)}{unit}"
     }
   }
 }
@@ -189,24 +191,36 @@ spec fn shows_samples(cell: Str, samples: Size) -> Bool {
   )
 }
 
-fn cells(outcome: Outcome, interval: F64, limit: F64) -> List<Text> {
+fn cells(outcome: Outcome, interval: F64, trial: Trial) -> List<Text> {
   [
-    overshoot_cell(outcome.overshoot, limit),
+    limited_cell(outcome.overshoot, trial.overshoot_limit, "%"),
     duration(outcome.settling, interval),
     "{outcome.travel.to_fixed(1)}%",
+    limited_cell(outcome.wear, trial.wear_limit, "%/h"),
   ]
 }
 
-// Rounding mustn't make an overshoot that's within the limit look as if it's over.
-fn overshoot_cell(overshoot: F64, limit: F64) -> Text {
-  claim shows_overshoot(result, overshoot, limit)
+// Rounding mustn't make a measure that's within its limit look as if it's over.
+fn limited_cell(measure: F64, limit: F64, unit: Str) -> Text {
+  claim shows_limited(result, measure, limit, unit)
 
-  if overshoot <= limit < overshoot.round_to(1) { "{limit}%" } else { "{overshoot.to_fixed(1)}%" }
+  if measure <= limit < measure.round_to(1) {
+    "{limit}{unit}"
+  } else {
+    "{measure.to_fixed(1)}{unit}"
+  }
 }
 
-expect overshoot_cell(7.24, 7.26) == "7.2%"
-expect overshoot_cell(7.255, 7.26) == "7.26%"
-expect overshoot_cell(7.28, 7.26) == "7.3%"
+expect limited_cell(7.24, 7.26, "%") == "7.2%"
+expect limited_cell(7.255, 7.26, "%") == "7.26%"
+expect limited_cell(7.28, 7.26, "%") == "7.3%"
+
+// The first tenth that doesn't read back as less. Multiplying by 10 could round down to a whole
+// number, so `ceil` won't do.
+pub fn rounded_up(x: F64) -> Text {
+  nearest = x.round_to(1)
+  (if nearest < x { nearest + 0.1 } else { nearest }).to_fixed(1)
+}
 
 fn repeats(recommendations: [Recommendation]) -> Text {
   var notes = ""

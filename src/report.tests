@@ -1,5 +1,6 @@
 import random
 import ./samples { uniform }
+import ./textbook
 
 fn recommending(setting: Setting, outcomes: [Outcome]) -> Recommendation {
   Recommendation { style: :fast, setting, outcomes }
@@ -17,15 +18,26 @@ test "any setting reads back from the table as just what was tested" (
   expect shown == [a, b, c, d].map(x => if x.is_finite() { some(x) } else { none })
 }
 
-test "an overshoot that's within the limit never reads as over it" (seed: Int) {
+test "a measure that's within its limit never reads as over it" (seed: Int) {
   var rng = random.new(seed)
 
   // Two ways of rounding could only differ next to a tie.
   tie = (F64(rng.below(1000)) + 0.5) / 10.0
   for overshoot in [tie.nextafter(0.0), tie, tie.nextafter(200.0), uniform(edit rng, 0.0, 100.0)] {
     for limit in [overshoot, overshoot + uniform(edit rng, 0.0, 0.1), overshoot.ceil()] {
-      shown = overshoot_cell(overshoot, limit).trim_suffix("%").to_float() else panic("no number")
+      shown = limited_cell(overshoot, limit, "").to_float() else panic("no number")
       expect shown <= limit and shown.is_near(overshoot, 0.050001)
+    }
+  }
+}
+
+test "rounding up gives the first tenth that doesn't read back as less" (seed: Int) {
+  var rng = random.new(seed)
+  for tenths in List.filled_by(40, bits => rng.below(1 << bits)) {
+    (tenth, next) = (F64(tenths) / 10.0, F64(tenths + 1) / 10.0)
+    expect rounded_up(tenth).to_float() == tenth
+    for x in [tenth.nextafter(next), tenth + 0.05, next.nextafter(tenth)] {
+      expect rounded_up(x).to_float() == next
     }
   }
 }
@@ -33,12 +45,14 @@ test "an overshoot that's within the limit never reads as over it" (seed: Int) {
 test "each measure is at its worst on a process of its own, which may be the model" {
   first = each(0..3)
   outcomes = [
-    Outcome { overshoot: 9.0, settling: 10, travel: 1.0, wear: 0.0 },
-    Outcome { overshoot: 1.0, settling: 1234, travel: 2.0, wear: 0.0 },
+    Outcome { overshoot: 9.0, settling: 10, travel: 1.0, wear: 3.0 },
+    Outcome { overshoot: 1.0, settling: 1234, travel: 2.0, wear: 19.96 },
     Outcome { overshoot: 2.0, settling: 20, travel: 30.0, wear: 0.0 },
   ]
 
   setting = Setting { gain: 1.0, integral_time: 1.0, derivative_time: 0.0 }
-  rows = outcome_rows(recommending(setting, outcomes[first..] + outcomes[..first]), 0.1, 10.0)
-  expect rows[1] == ["", "at worst", "9.0%", "123.4 s (1,234 samples)", "30.0%"]
+  var rng = random.new(1)
+  trial = Trial { ..textbook.any_loop(edit rng).1, overshoot_limit: 10.0, wear_limit: 19.98 }
+  rows = outcome_rows(recommending(setting, outcomes[first..] + outcomes[..first]), 0.1, trial)
+  expect rows[1] == ["", "at worst", "9.0%", "123.4 s (1,234 samples)", "30.0%", "19.98%/h"]
 }

@@ -16,6 +16,10 @@ pub spec fn is_good(setting: Setting, process: Process, trial: Trial) -> Bool {
   is_in_scope(run) and run.passes(trial.noise.size)
 }
 
+pub spec fn wear_of(setting: Setting, process: Process, trial: Trial) -> F64 {
+  history.run_of(process, trial, setting).wear()
+}
+
 spec fn is_good_on(setting: Setting, courses: [Course]) -> Bool {
   every course in courses { is_good(setting, course.process, course.trial) }
 }
@@ -24,8 +28,8 @@ spec fn is_among(setting: Setting, contenders: [Contender]) -> Bool {
   any contender in contenders { identical(contender.setting, setting) }
 }
 
-// Returns the settings that the trial accepts on every process, in the order that they were given.
-// Each sweep only runs those that passed the ones before it.
+// Returns the settings that the trial accepts on every process, whatever their wear, in the order
+// that they were given. Each sweep only runs those that passed the ones before it.
 pub fn survivors(processes: [Process], trial: Trial, settings: [Setting]) -> List<Contender> {
   require processes.size > 0
 

@@ -139,6 +139,7 @@ fn oven_trial() -> Trial {
     band: 5.0,
     deadline: 100,
     overshoot_limit: 10.0,
+    wear_limit: 100.0,
   }
 }
 

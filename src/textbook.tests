@@ -69,6 +69,7 @@ pub fn any_loop(edit rng: random.Rng) -> (Process, Trial) {
     band: uniform(edit rng, 2.0, 10.0),
     deadline: 50 + rng.below(100),
     overshoot_limit: uniform(edit rng, 0.0, 30.0),
+    wear_limit: F64.infinity(),
   }
 
   (process, trial)
@@ -116,6 +117,7 @@ pub fn any_shaken_loop(edit rng: random.Rng, lag: F64) -> (Process, Trial) {
     band: uniform(edit rng, 3.0, 10.0),
     deadline,
     overshoot_limit: uniform(edit rng, 3.0, 15.0),
+    wear_limit: F64.infinity(),
   }
 
   (process, trial)
@@ -155,6 +157,7 @@ pub fn any_plant_loop(edit rng: random.Rng, lag: F64, deadlines: Size) -> (Proce
     band: uniform(edit rng, 3.0, 20.0),
     deadline,
     overshoot_limit: uniform(edit rng, 3.0, 25.0),
+    wear_limit: F64.infinity(),
   }
 
   (Process { gain, lag: lag * interval, delay, interval }, trial)

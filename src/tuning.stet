@@ -10,8 +10,11 @@ pub type Style = gentle | balanced | fast
 // `outcomes` has one for each process, in the order that they were given.
 pub data Recommendation { style: Style, setting: Setting, outcomes: List<Outcome> }
 
-// `passed` counts the settings that the trial accepted on every process.
+// `passed` counts the settings that passed on every process.
 pub data Advice { tried: Size, passed: Size, recommendations: List<Recommendation> }
+
+// `least` is the least worst wear, of the settings that passed everything else.
+pub type Refusal = nothing_passed | too_much_wear(least: F64)
 
 // There's one recommendation of each style, each is confirmed, and their worst travel is in order.
 pub spec fn is_sound(advice: Advice, processes: [Process], trial: Trial) -> Bool {
@@ -22,7 +25,7 @@ pub spec fn is_sound(advice: Advice, processes: [Process], trial: Trial) -> Bool
     and travels_no_further(balanced, fast)
 }
 
-// The outcomes are the plain simulation's, and every one is within the limit and the deadline.
+// The outcomes are the plain simulation's, and every one is within the limits and the deadline.
 pub spec fn is_confirmed(
   recommendation: Recommendation,
   processes: [Process],
@@ -32,6 +35,7 @@ pub spec fn is_confirmed(
     identical(outcome, simulate(processes[i], trial, recommendation.setting))
       and outcome.overshoot <= trial.overshoot_limit
       and outcome.settling <= trial.deadline
+      and outcome.wear <= trial.wear_limit
   }
 }
 
@@ -42,19 +46,34 @@ spec fn travels_no_further(gentler: Recommendation, faster: Recommendation) -> B
   }
 }
 
-// Returns none if no setting passes on every process. The first process is the fitted one.
-pub fn advise(processes: [Process], trial: Trial, settings: [Setting]) -> Advice? {
+// Fails if no setting passes on every process. The first process is the fitted one.
+pub fn advise(processes: [Process], trial: Trial, settings: [Setting]) -> Advice {
   require processes.size > 0
-  claim if result is some(advice) { is_sound(advice, processes, trial) }
-  claim (result is none) == survivors(processes, trial, settings).is_empty()
+  claim if succeeds { is_sound(result, processes, trial) }
+  claim (fails Refusal.nothing_passed) == survivors(processes, trial, settings).is_empty()
 
   // Nobody is told that no setting passed, if one does.
   claim every setting in settings {
-    if every process in processes { sweep.is_good(setting, process, trial) } { result is not none }
+    if every process in processes { sweep.is_good(setting, process, trial) } {
+      never fails Refusal.nothing_passed
+    }
   }
 
-  contenders = survivors(processes, trial, settings)
-  quickest = try contenders.map(one => one.worst.settling).min()
+  // Nor that the wear limit is too low, if such a setting is within it.
+  claim every setting in settings {
+    if every process in processes {
+      sweep.is_good(setting, process, trial)
+        and sweep.wear_of(setting, process, trial) <= trial.wear_limit
+    } {
+      succeeds
+    }
+  }
+
+  var contenders = survivors(processes, trial, settings)
+  least_wear = contenders.map(one => one.worst.wear).min() else fail Refusal.nothing_passed
+  contenders.retain(one => trial.allows_wear(one.worst.wear))
+  quickest =
+    contenders.map(one => one.worst.settling).min() else fail Refusal.too_much_wear(least_wear)
   allowed = allowances(quickest, open_loop_settling(processes[0], trial.band))
 
   fast = least_travel(contenders, allowed.fast)
@@ -144,7 +163,8 @@ fn confirm(style: Style, chosen: Contender, processes: [Process], trial: Trial) 
   outcomes = parallel.map(processes, process => simulate(process, trial, chosen.setting))
   Outcome { settling, travel, wear, .. } = worst(outcomes)
   is_as_swept = Score { settling, travel, wear } == chosen.worst
-  if not (is_as_swept and outcomes.all(outcome => trial.accepts(outcome))) {
+  if not (is_as_swept
+      and outcomes.all(outcome => trial.accepts(outcome) and trial.allows_wear(outcome.wear))) {
     panic("the sweep and the plain simulation disagree")
   }
 

@@ -1,13 +1,13 @@
 import random
-import ./block
 import ./plan
 import ./response
 import ./samples { StepTest }
 import ./textbook
 
-// A setting's worst settling time and travel by the textbook, or none if it fails on any process.
-fn textbook_worst(processes: [Process], trial: Trial, setting: Setting) -> (Int, F64)? {
-  var settling = 0, travel = 0.0
+// A setting's worst settling time, travel and wear by the textbook, or none if it overshoots or is
+// late on any process.
+fn textbook_worst(processes: [Process], trial: Trial, setting: Setting) -> (Int, F64, F64)? {
+  var settling = 0, travel = 0.0, wear = 0.0
   for process in processes {
     outcome = textbook.simulate(process, trial, setting)
     if outcome.overshoot > trial.overshoot_limit or outcome.settling > trial.deadline {
@@ -16,19 +16,27 @@ fn textbook_worst(processes: [Process], trial: Trial, setting: Setting) -> (Int,
 
     settling = max(settling, outcome.settling)
     travel = max(travel, outcome.travel)
+    wear = max(wear, outcome.wear)
   }
 
-  (settling, travel)
+  (settling, travel, wear)
 }
 
 test "the advice is what trying every setting by the textbook gives" (seed: Int) {
   var rng = random.new(seed)
-  (fitted, trial) = textbook.any_loop(edit rng)
+  var (fitted, trial) = textbook.any_loop(edit rng)
+  if rng.chance(0.7) { trial.wear_limit = textbook.any_scale(edit rng, 1.0, 3000.0) }
   processes = plan.variants(fitted, 20.0)
   settings = List.filled_by(40, _ => textbook.any_setting(edit rng, fitted, 1.5))
-  passing = settings.filter_map(setting => textbook_worst(processes, trial, setting))
-  advice = advise(processes, trial, settings) else {
+  but_for_wear = settings.filter_map(setting => textbook_worst(processes, trial, setting))
+  passing = but_for_wear.filter(worst => worst.2 <= trial.wear_limit)
+  advice = advise(processes, trial, settings) catch refusal {
     expect passing.is_empty()
+    match but_for_wear.map(worst => worst.2).min() {
+      none => expect refusal == :nothing_passed
+      some(wear) => expect refusal is :too_much_wear(least) and least.is_near(wear, 1e-5)
+    }
+
     return
   }
 
@@ -41,9 +49,9 @@ test "the advice is what trying every setting by the textbook gives" (seed: Int)
   allowances = [slowest, (slowest * 1.1 * quickest).sqrt(), 1.1 * quickest]
   var last_travel = 0.0
   for i, recommendation in advice.recommendations {
-    (settling, travel) = textbook_worst(processes, trial, recommendation.setting)
+    (settling, travel, wear) = textbook_worst(processes, trial, recommendation.setting)
       else panic("a recommended setting fails by the textbook")
-    expect F64(settling) <= allowances[i]
+    expect F64(settling) <= allowances[i] and wear <= trial.wear_limit
     expect passing.all(other => F64(other.0) > allowances[i] or other.1 >= travel - 1e-6)
     expect travel >= last_travel - 1e-6
     last_travel = travel
@@ -59,6 +67,7 @@ fn set_up(step_test: StepTest, stiction: F64, step: F64?) -> (List<Process>, Tri
   processes = plan.variants(found.process, 20.0)
   conditions = plan.Conditions {
     overshoot_limit: 10.0,
+    wear_limit: 100.0,
     band: 5.0,
     low: 0.0,
     high: 100.0,
@@ -89,7 +98,7 @@ test "the full grid gives three different settings, which hold up for longer and
   set_time_limit(120s)
   (lag, delay) = each((1.0, 0.0), (20.0, 5.0), (60.0, 1.0), (3.0, 15.0))
   (processes, trial) = set_up(StepTest { lag, delay, noise: 0.05, size: 300 }, 0.5, 15.0)
-  advice = advise(processes, trial, plan.grid(processes[0])) else panic("nothing passed")
+  advice = advise(processes, trial, plan.grid(processes[0]))
   [gentle, balanced, fast] = advice.recommendations else panic("there are three styles")
   expect gentle.outcomes[0].settling > balanced.outcomes[0].settling > fast.outcomes[0].settling
   expect_safe_for_longer(processes, trial, advice)
@@ -101,7 +110,7 @@ test "the settings for a small nudge stay within the limit when they're left run
   noise = each(0.0, 0.05)
   nudged = StepTest { lag, delay, noise, size: 300, moves: [(20, 3.0)] }
   (processes, trial) = set_up(nudged, 0.5, none)
-  advice = advise(processes, trial, plan.grid(processes[0])) else panic("nothing passed")
+  advice = advise(processes, trial, plan.grid(processes[0]))
 
   var rng = random.new(99)
   later = List.filled_by(62 * trial.deadline, _ => noise * rng.normal() / trial.step)
@@ -116,15 +125,27 @@ test "the settings for a small nudge stay within the limit when they're left run
 test "a setting that only overshoots on a variant isn't recommended" {
   (processes, trial) = set_up(StepTest {}, 0.0, none)
   brisk = Setting { gain: 1.3, integral_time: 20.0, derivative_time: 0.0 }
-  expect advise(processes[..1], trial, [brisk]) is not none
-  expect advise(processes, trial, [brisk]) is none
-  expect advise(processes, trial, []) is none
+  expect advise(processes[..1], trial, [brisk]) succeeds
+  expect advise(processes, trial, [brisk]) fails Refusal.nothing_passed
+  expect advise(processes, trial, []) fails Refusal.nothing_passed
+}
+
+test "the wear limit is exact, and holds on every variant" {
+  (processes, trial) = set_up(StepTest { noise: 0.05 }, 0.0, none)
+  steady = Setting { gain: 0.5, integral_time: 20.0, derivative_time: 0.0 }
+  wear = worst(processes.map(process => simulate(process, trial, steady))).wear
+  expect advise(processes, Trial { ..trial, wear_limit: wear }, [steady]) succeeds
+
+  just_under = Trial { ..trial, wear_limit: wear.nextafter(0.0) }
+  expect advise(processes[..1], just_under, [steady]) succeeds
+  expect advise(processes, just_under, [steady]) fails Refusal.too_much_wear(least)
+    and least == wear
 }
 
 fn scoring(settling: Size, travel: F64) -> Contender {
   Contender {
     setting: Setting { gain: 1.0, integral_time: 1.0, derivative_time: 0.0 },
-    worst: block.Score { settling, travel, wear: 0.0 },
+    worst: Score { settling, travel, wear: 0.0 },
   }
 }
 

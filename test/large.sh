@@ -40,7 +40,7 @@ awk '
   function complain(what) { print style " " what; failed = 1 }
 
   function expect_settling(expected,    shown) {
-    shown = $(NF - 2)
+    shown = $(NF - 3)
     gsub(/[(,]/, "", shown)
     if (shown + 0 != expected) complain("settles in " expected " samples, not " shown)
     rows++

@@ -34,7 +34,7 @@ data Options {
   step: Step?,                // the setpoint change, if not the nudge's or that of 25 stictions
   noise: Noise?,              // the sensor's standard deviation, if not the recording's
   wear: Wear = 100.0,         // the most that the valve may travel in an hour, after the deadline
-  filter: FilterTime?,        // the only filter time to try on the reading, with 0 for no filter
+  filter: FilterTime?,        // the only filter time to try, in place of four, or 0 for no filter
 } where low < high, "--min-output has to be below --max-output"
 
 Options is cli.Cli {

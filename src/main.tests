@@ -280,21 +280,21 @@ const small_nudge_report = """
   To pass   overshoot by at most 10%, and stay within 5% from sample 252
   Wear      at most 100%/h of valve travel, from sample 252
 
-  1,709 of 9,216 settings passed. These are in the ISA standard form.
+  6,199 of 36,864 settings passed. These are in the ISA standard form.
   Use reverse action: the valve opens when the temperature is too low.
 
             gain (%/degree)  integral time (s)  derivative time (s)  filter time (s)
-  gentle              0.257               32.8                  2.1                0
-  balanced            0.565               44.1                  5.6                0
-  fast                 0.98               51.2                  5.6                0
+  gentle              0.353               44.1                  4.2                7
+  balanced            0.522               44.1                  1.4              3.5
+  fast                0.906               51.2                  5.6              1.4
 
                           overshoot       settling time  valve travel  valve wear
-  gentle    on the model       3.1%  194 s (97 samples)         13.4%      0.0%/h
-            at worst           4.5%  194 s (97 samples)         14.4%     10.8%/h
-  balanced  on the model       1.8%  118 s (59 samples)         20.9%     18.5%/h
-            at worst           4.1%  118 s (59 samples)         24.1%     22.3%/h
-  fast      on the model       1.1%   72 s (36 samples)         45.7%     37.6%/h
-            at worst           4.7%   72 s (36 samples)         51.5%     44.3%/h
+  gentle    on the model       0.0%  190 s (95 samples)         12.5%      0.0%/h
+            at worst           4.7%  190 s (95 samples)         13.7%      7.3%/h
+  balanced  on the model       1.5%  110 s (55 samples)         18.4%     11.1%/h
+            at worst           5.0%  116 s (58 samples)         22.2%     14.4%/h
+  fast      on the model       2.0%   74 s (37 samples)         39.1%     22.7%/h
+            at worst           4.9%   74 s (37 samples)         42.7%     29.7%/h
 
   """
 
@@ -351,21 +351,21 @@ const nearly_open_report = """
   Warning   One slip of the valve can move the temperature by 7.5% of the change, which is
             wider than the band. The temperature may leave the band again after the trial.
 
-  1,731 of 9,216 settings passed. These are in the ISA standard form.
+  6,200 of 36,864 settings passed. These are in the ISA standard form.
   Use reverse action: the valve opens when the temperature is too low.
 
             gain (%/degree)  integral time (s)  derivative time (s)  filter time (s)
-  gentle              0.301                 38                  1.4                0
-  balanced            0.483               44.1                    7                0
-  fast                0.837               32.8                  0.7                0
+  gentle              0.238               32.8                    0              1.4
+  balanced            0.446               44.1                  2.1              3.5
+  fast                0.611                 38                  0.7              1.4
 
                           overshoot        settling time  valve travel  valve wear
-  gentle    on the model       4.8%  200 s (100 samples)          8.9%      3.7%/h
-            at worst           4.9%  200 s (100 samples)          9.4%     11.0%/h
-  balanced  on the model       1.7%   138 s (69 samples)         12.5%     15.2%/h
-            at worst           4.4%   138 s (69 samples)         14.0%     22.6%/h
-  fast      on the model       3.4%    88 s (44 samples)         15.8%     15.3%/h
-            at worst           4.1%    92 s (46 samples)         16.0%     19.0%/h
+  gentle    on the model       0.3%  208 s (104 samples)          8.0%      0.0%/h
+            at worst           5.0%  208 s (104 samples)          9.0%     10.8%/h
+  balanced  on the model       0.4%   140 s (70 samples)          8.0%      0.0%/h
+            at worst           4.4%   140 s (70 samples)         12.6%     14.5%/h
+  fast      on the model       3.4%    86 s (43 samples)         15.5%     14.7%/h
+            at worst           4.9%    92 s (46 samples)         15.7%     14.7%/h
 
   """
 
@@ -389,21 +389,21 @@ const plain_report = """
   To pass   overshoot by at most 10%, and stay within 5% from sample 252
   Wear      at most 100%/h of valve travel, from sample 252
 
-  1,743 of 9,216 settings passed. These are in the ISA standard form.
+  6,298 of 36,864 settings passed. These are in the ISA standard form.
   Use reverse action: the valve opens when the temperature is too low.
 
             gain (%/degree)  integral time (s)  derivative time (s)  filter time (s)
   gentle              0.326                 38                  5.6                0
-  balanced            0.565               44.1                    0                0
-  fast                 0.98               51.2                  5.6                0
+  balanced            0.522               44.1                  1.4              3.5
+  fast                0.906               51.2                  5.6              1.4
 
                           overshoot       settling time  valve travel  valve wear
   gentle    on the model       0.1%  180 s (90 samples)         15.0%      0.0%/h
             at worst           4.5%  180 s (90 samples)         16.4%     11.6%/h
-  balanced  on the model       2.2%  120 s (60 samples)         21.8%      7.3%/h
-            at worst           2.3%  120 s (60 samples)         28.1%     18.8%/h
-  fast      on the model       0.5%   72 s (36 samples)         49.6%     26.4%/h
-            at worst           4.6%   72 s (36 samples)         62.0%     35.5%/h
+  balanced  on the model       2.2%  114 s (57 samples)         20.2%     10.8%/h
+            at worst           4.6%  114 s (57 samples)         23.8%     10.9%/h
+  fast      on the model       1.5%   74 s (37 samples)         46.9%     26.1%/h
+            at worst           4.6%   74 s (37 samples)         55.6%     30.2%/h
 
   """
 
@@ -541,5 +541,128 @@ test "the least wear that a refusal names is just enough to get settings" with s
     least = number(words_at(refused.stderr, "least wear")[12].trim_suffix(","))
     expect run_on("{options} --max-wear {least}", recording).exit_code == 0
     expect run_on("{options} --max-wear {least - 0.1}", recording).stderr == refused.stderr
+  })
+}
+
+const filtered_report = """
+  Model     gain 1.6 degrees/%, lag 40 s, delay 12 s (6 samples)
+  Variants  7, up to gain 1.92 degrees/%, lag 48 s, delay 16 s (8 samples)
+  Trial     a setpoint change of 24 degrees, for 504 samples of 2 s
+  Sensor    noise of 0.3 degrees
+  Valve     starts at 40%, limits 0% to 100%, stiction 0.5%
+  To pass   overshoot by at most 10%, and stay within 5% from sample 252
+  Wear      at most 100%/h of valve travel, from sample 252
+
+  4,547 of 36,864 settings passed. These are in the ISA standard form.
+  Use reverse action: the valve opens when the temperature is too low.
+
+            gain (%/degree)  integral time (s)  derivative time (s)  filter time (s)
+  gentle              0.203               32.8                  1.4                7
+  balanced            0.413               44.1                  4.2                7
+  fast                0.611               51.2                  5.6                7
+
+                          overshoot        settling time  valve travel  valve wear
+  gentle    on the model       0.3%  242 s (121 samples)         15.0%      0.0%/h
+            at worst           4.9%  242 s (121 samples)         16.0%      7.3%/h
+  balanced  on the model       0.8%   142 s (71 samples)         17.2%      7.6%/h
+            at worst           4.6%   142 s (71 samples)         19.0%     15.3%/h
+  fast      on the model       1.7%   102 s (51 samples)         31.3%     45.3%/h
+            at worst           4.9%   102 s (51 samples)         34.3%     45.3%/h
+
+  """
+
+test "a noisy sensor gets filtered settings, within the default wear limit" with scenarios {
+  with_tool(() => {
+    expect run_on("--noise 0.3", plain_nudge.record())
+      == CommandResult { exit_code: 0, stdout: filtered_report }
+  })
+}
+
+const still_valve_report = """
+  Model     gain 1.6 degrees/%, lag 40 s, delay 12 s (6 samples)
+  Variants  none
+  Trial     a setpoint change of 24 degrees, for 408 samples of 2 s
+  Sensor    noise of 0.1 degrees
+  Valve     starts at 40%, limits 0% to 100%, stiction 0.5%
+  To pass   overshoot by at most 10%, and stay within 5% from sample 204
+  Wear      at most 0%/h of valve travel, from sample 204
+
+  1,686 of 36,864 settings passed. These are in the ISA standard form.
+  Use reverse action: the valve opens when the temperature is too low.
+
+            gain (%/degree)  integral time (s)  derivative time (s)  filter time (s)
+  gentle              0.381               44.1                    0                7
+  balanced            0.483                 38                  2.8                7
+  fast                 1.06               51.2                    7                7
+
+                          overshoot       settling time  valve travel  valve wear
+  gentle    on the model       0.0%  182 s (91 samples)         15.0%      0.0%/h
+  balanced  on the model       3.1%   88 s (44 samples)         19.2%      0.0%/h
+  fast      on the model       4.4%   42 s (21 samples)         51.2%      0.0%/h
+
+  """
+
+test "a wear limit of 0 leaves the settings that hold the valve still" with scenarios {
+  with_tool(() => {
+    expect run_on("--noise 0.1 --max-wear 0 --margin 0", plain_nudge.record())
+      == CommandResult { exit_code: 0, stdout: still_valve_report }
+  })
+}
+
+const at_the_limit_report = """
+  Model     gain 1.6 degrees/%, lag 40 s, delay 12 s (6 samples)
+  Variants  7, up to gain 1.92 degrees/%, lag 48 s, delay 16 s (8 samples)
+  Trial     a setpoint change of 24 degrees, for 504 samples of 2 s
+  Sensor    noise of 0.1 degrees
+  Valve     starts at 40%, limits 0% to 100%, stiction 0.5%
+  To pass   overshoot by at most 10%, and stay within 5% from sample 252
+  Wear      at most 3.59%/h of valve travel, from sample 252
+
+  6 of 36,864 settings passed. These are in the ISA standard form.
+  Use reverse action: the valve opens when the temperature is too low.
+
+            gain (%/degree)  integral time (s)  derivative time (s)  filter time (s)
+  gentle              0.161                 38                  1.4                7
+  balanced            0.161                 38                  1.4                7
+  fast                0.161                 38                  1.4                7
+
+                          overshoot        settling time  valve travel  valve wear
+  gentle    on the model       0.0%  386 s (193 samples)         15.0%      0.0%/h
+            at worst           3.0%  386 s (193 samples)         15.1%     3.59%/h
+  balanced  on the model       0.0%  386 s (193 samples)         15.0%      0.0%/h
+            at worst           3.0%  386 s (193 samples)         15.1%     3.59%/h
+  fast      on the model       0.0%  386 s (193 samples)         15.0%      0.0%/h
+            at worst           3.0%  386 s (193 samples)         15.1%     3.59%/h
+
+  The gentle and balanced settings are the same: going slower saves no travel.
+  The balanced and fast settings are the same: going slower saves no travel.
+
+  """
+
+test "wear that would round to more than the limit is shown as the limit" with scenarios {
+  with_tool(() => {
+    expect run_on("--noise 0.1 --max-wear 3.59", plain_nudge.record())
+      == CommandResult { exit_code: 0, stdout: at_the_limit_report }
+  })
+}
+
+const worn_summary = """
+  Model     gain 1.6 degrees/%, lag 40 s, delay 12 s (6 samples)
+  Variants  7, up to gain 1.92 degrees/%, lag 48 s, delay 16 s (8 samples)
+  Trial     a setpoint change of 24 degrees, for 504 samples of 2 s
+  Sensor    noise of 0.3 degrees
+  Valve     starts at 40%, limits 0% to 100%, stiction 0%
+  To pass   overshoot by at most 10%, and stay within 5% from sample 252
+  Wear      at most 1%/h of valve travel, from sample 252
+
+  """
+
+const wear_error = "looptune: no setting is within the wear limit. "
+  + "The least wear is 7.0%/h, so a larger --max-wear is needed\n"
+
+test "if only wear stops every setting, the summary and the least wear are shown" with scenarios {
+  with_tool(() => {
+    expect run_on("--noise 0.3 --stiction 0 --max-wear 1", plain_nudge.record())
+      == CommandResult { exit_code: 1, stdout: worn_summary, stderr: wear_error }
   })
 }

@@ -9,6 +9,7 @@ import ./response { Response }
 const gain_count = 48
 const integral_count = 24
 const derivative_shares = [0.0, 0.05, 0.1, 0.15, 0.2, 0.3, 0.4, 0.5]  // of the delay
+const filter_shares = [0.0, 0.1, 0.25, 0.5]                           // of the delay
 const noise_seed = 1
 const least_move = 25.0  // in stictions, so that one slip is a small share of the setpoint change
 
@@ -135,7 +136,8 @@ fn longer_delay(delay: Size, margin: Percent) -> Size {
 }
 
 // Returns the settings to try, already rounded to the digits that the report shows. They reach from
-// far below the usual tuning rules to about where the loop becomes unstable.
+// far below the usual tuning rules to about where the loop becomes unstable. A given filter
+// time is the only one that's tried, and isn't rounded.
 pub fn grid(fitted: Process, filter: F64? = none) -> List<Setting> {
   claim if filter is some(given) {
     every setting in result { identical(setting.filter_time, given) }
@@ -147,20 +149,21 @@ pub fn grid(fitted: Process, filter: F64? = none) -> List<Setting> {
   integral_times = geometric(max(delay / 4.0, lag / 50.0), 2.0 * (lag + delay), integral_count)
     .map(time => significant(time, 3))
   derivative_times = derivative_shares.map(share => significant(share * delay, 3))
+  filter_times: List<F64> = match filter {
+    some(given) => [given]
+    none => filter_shares.map(share => significant(share * delay, 3))
+  }
 
   // Neighbors tend to fail together, which lets a whole block of lanes stop early.
   var settings = List<Setting>()
-  settings.reserve(gain_count * integral_count * derivative_shares.size)
+  settings.reserve(gain_count * integral_count * derivative_times.size * filter_times.size)
   for loop_gain in loop_gains {
     gain = significant(loop_gain / fitted.gain.abs(), 3)
     for integral_time in integral_times {
       for derivative_time in derivative_times {
-        settings.push(Setting {
-          gain,
-          integral_time,
-          derivative_time,
-          filter_time: filter else 0.0,
-        })
+        for filter_time in filter_times {
+          settings.push(Setting { gain, integral_time, derivative_time, filter_time })
+        }
       }
     }
   }

@@ -36,15 +36,33 @@ test "a stronger cooler cools more, and no delay becomes one sample" {
 
 test "the grid has thousands of settings, of three digits, on both sides of the SIMC rule's" {
   settings = grid(oven)
-  expect settings.size == 9216
+  expect settings.size == 36864
   for setting in settings {
-    for number in [setting.gain, setting.integral_time, setting.derivative_time] {
+    for number in [
+      setting.gain,
+      setting.integral_time,
+      setting.derivative_time,
+      setting.filter_time,
+    ] {
       expect "{number}".replace(".", "").trim_chars("0").size <= 3
     }
   }
 
   expect settings.any(setting => setting.gain < 0.3 and setting.integral_time > 200.0)
   expect settings.any(setting => setting.gain > 2.5 and setting.integral_time < 20.0)
+}
+
+test "each setting is tried with four filter times, or just the one that's given" {
+  // The delay and one sample are 25.32 s.
+  process = Process { ..oven, interval: 2.11 }
+  settings = grid(process)
+  for time in [0.0, 2.53, 6.33, 12.7] {
+    expect settings.filter(setting => setting.filter_time == time) == grid(process, time)
+  }
+
+  expect grid(process, 1.23456)
+    == grid(process, 0.0).map(setting => Setting { ..setting, filter_time: 1.23456 })
+  expect grid(process, 0.0).size == 9216
 }
 
 fn trial_under(conditions: Conditions) -> Trial {

@@ -126,7 +126,11 @@ fn settles_within(contender: Contender, allowed: F64) -> Bool {
   F64(contender.worst.settling) <= allowed
 }
 
-// The one with the least travel. Of those that tie, this takes the one that settles first.
+// The least travel comes first, then the earliest to settle, and then the shortest filter.
+fn rank(contender: Contender) -> (F64, Size, F64) {
+  (contender.worst.travel, contender.worst.settling, contender.setting.filter_time)
+}
+
 fn find_leader(contenders: [Contender], allowed: F64) -> Size? {
   claim (result is not none) == any other in contenders { settles_within(other, allowed) }
   claim if result is some(at) { leads(contenders, at, allowed) }
@@ -138,10 +142,7 @@ fn find_leader(contenders: [Contender], allowed: F64) -> Size? {
     invariant if leader is some(at) { leads(contenders[..i], at, allowed) }
 
     if not settles_within(contender, allowed) { continue }
-    (score, best) = (contender.worst, contenders[leader else i].worst)
-    if leader is none or (score.travel, score.settling) < (best.travel, best.settling) {
-      leader = i
-    }
+    if leader is none or rank(contender) < rank(contenders[leader else i]) { leader = i }
   }
 
   leader

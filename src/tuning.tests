@@ -142,9 +142,9 @@ test "the wear limit is exact, and holds on every variant" {
     and least == wear
 }
 
-fn scoring(settling: Size, travel: F64) -> Contender {
+fn scoring(settling: Size, travel: F64, filter_time: F64 = 0.0) -> Contender {
   Contender {
-    setting: Setting { gain: 1.0, integral_time: 1.0, derivative_time: 0.0 },
+    setting: Setting { gain: 1.0, integral_time: 1.0, derivative_time: 0.0, filter_time },
     worst: Score { settling, travel, wear: 0.0 },
   }
 }
@@ -154,4 +154,14 @@ test "a tie in travel goes to the one that settles first, and then to the first 
   expect find_leader(contenders, 51.0) == 0
   expect find_leader(contenders, 50.0) == 2
   expect find_leader(contenders, 39.0) is none
+}
+
+test "a tie in both travel and settling goes to the shorter filter" {
+  contenders = [
+    scoring(40, 2.0, 3.0),
+    scoring(41, 2.0, 0.0),
+    scoring(40, 2.0, 1.0),
+    scoring(40, 2.1, 0.0),
+  ]
+  expect find_leader(contenders, 50.0) == 2
 }

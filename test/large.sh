@@ -16,25 +16,30 @@ cat report
 grep -qF 'Model     gain 1.5 degrees/%, lag 8000 s, delay 1000 s' report
 
 awk '
-  # Sets `overshoot` and `settling`, for a step of 18.8 degrees and the current style.
-  function simulate(gain, lag, delay,    k, y, last, slope, sum, error, wanted, output, position) {
-    overshoot = settling = 0
+  # Sets `overshoot`, `settling` and `wear`, for a step of 18.8 degrees and the current style.
+  function simulate(gain, lag, delay,    k, y, reading, last, slope, sum, error, wanted, output, push, position) {
+    overshoot = settling = wear = 0
     position = 40
     for (k = 0; k < samples; k++) {
       error = 18.8 - y
       if (-error / 0.188 > overshoot) overshoot = -error / 0.188
       if (error > 0.94 || error < -0.94) settling = k + 1
-      slope = (td[style] / 10 * slope + y - last) / (td[style] / 10 + 1)
-      last = y
+      reading += (y - reading) / (tf[style] + 1)
+      error = 18.8 - reading
+      slope = (td[style] / 10 * slope + reading - last) / (td[style] / 10 + 1)
+      last = reading
       wanted = 40 + kc[style] * (error + (sum + error) / ti[style] - td[style] * slope)
       output = wanted < 0 ? 0 : wanted > 100 ? 100 : wanted
       if (output == wanted) sum += error
-      if (output - position > 0.5 || position - output > 0.5) position = output
+      push = output > position ? output - position : position - output
+      if (push > 0.5) position = output
+      if (push > 0.5 && k >= samples / 2) wear += push * 3600 / (samples / 2)
       history[k] = position - 40
       y += (1 - exp(-1 / lag)) * (gain * (k < delay ? 0 : history[k - delay]) - y)
     }
 
     if (overshoot > 10) complain("overshoots by " overshoot)
+    if (wear > 100) complain("wears the valve by " wear)
   }
 
   function complain(what) { print style " " what; failed = 1 }
@@ -46,22 +51,29 @@ awk '
     rows++
   }
 
+  function expect_wear(expected) {
+    if ($NF != sprintf("%.1f%%/h", expected)) complain("wears the valve by " expected ", not " $NF)
+  }
+
   /^Trial/ { samples = $9 }
-  /^(gentle|balanced|fast) +[0-9]/ { kc[$1] = $2; ti[$1] = $3; td[$1] = $4 }
+  /^(gentle|balanced|fast) +[0-9]/ { kc[$1] = $2; ti[$1] = $3; td[$1] = $4; tf[$1] = $5 }
   /^(gentle|balanced|fast) +on the model/ {
     style = $1
     simulate(1.5, 8000, 1000)
     expect_settling(settling)
+    expect_wear(wear)
   }
 
   /at worst/ {
-    longest = 0
+    longest = most = 0
     for (i = 0; i < 8; i++) {
       simulate(i % 2 ? 1.8 : 1.5, i % 4 >= 2 ? 9600 : 8000, i >= 4 ? 1200 : 1000)
       if (settling > longest) longest = settling
+      if (wear > most) most = wear
     }
 
     expect_settling(longest)
+    expect_wear(most)
   }
 
   END { exit failed || rows != 6 }

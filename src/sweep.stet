@@ -16,8 +16,18 @@ pub spec fn is_good(setting: Setting, process: Process, trial: Trial) -> Bool {
   is_in_scope(run) and run.passes(trial.noise.size)
 }
 
-pub spec fn wear_of(setting: Setting, process: Process, trial: Trial) -> F64 {
-  history.run_of(process, trial, setting).wear()
+// It's also within the wear limit.
+pub spec fn is_sparing(setting: Setting, process: Process, trial: Trial) -> Bool {
+  opaque
+
+  is_good(setting, process, trial)
+    and history.run_of(process, trial, setting).wear() <= trial.wear_limit
+}
+
+spec fn is_sparing_on(setting: Setting, courses: [Course], limit: F64) -> Bool {
+  every course in courses {
+    is_sparing(setting, course.process, course.trial) and identical(course.trial.wear_limit, limit)
+  }
 }
 
 spec fn is_good_on(setting: Setting, courses: [Course]) -> Bool {
@@ -26,6 +36,12 @@ spec fn is_good_on(setting: Setting, courses: [Course]) -> Bool {
 
 spec fn is_among(setting: Setting, contenders: [Contender]) -> Bool {
   any contender in contenders { identical(contender.setting, setting) }
+}
+
+spec fn is_among_within(setting: Setting, contenders: [Contender], most_wear: F64) -> Bool {
+  any contender in contenders {
+    identical(contender.setting, setting) and contender.worst.wear <= most_wear
+  }
 }
 
 // Returns the settings that the trial accepts on every process, whatever their wear, in the order
@@ -38,10 +54,23 @@ pub fn survivors(processes: [Process], trial: Trial, settings: [Setting]) -> Lis
     if every process in processes { is_good(setting, process, trial) } { is_among(setting, result) }
   }
 
+  // And none that's within the wear limit is taken to be over it.
+  claim every setting in settings {
+    if every process in processes { is_sparing(setting, process, trial) } {
+      is_among_within(setting, result, trial.wear_limit)
+    }
+  }
+
   courses = hardest_first(processes).map(process => Course(process, trial))
   prove every setting in settings {
     if every process in processes { is_good(setting, process, trial) } {
       is_good_on(setting, courses)
+    }
+  }
+
+  prove every setting in settings {
+    if every process in processes { is_sparing(setting, process, trial) } {
+      is_sparing_on(setting, courses, trial.wear_limit)
     }
   }
 
@@ -77,6 +106,11 @@ fn settings_of(contenders: [Contender]) -> List<Setting> {
 fn passed(settings: [Setting], scores: [Score?]) -> List<Contender> {
   require scores.size == settings.size
   claim every i, score in scores { score is none or is_among(settings[i], result) }
+  claim every most: F64 {
+    every i, found in scores {
+      if found is some(score) and score.wear <= most { is_among_within(settings[i], result, most) }
+    }
+  }
 
   var contenders = List<Contender>()
   for i, score in scores {
@@ -91,6 +125,14 @@ fn record(edit contenders: List<Contender>, scores: [Score?]) {
   require scores.size == contenders.size
   claim every i, score in scores {
     score is none or is_among((old contenders)[i].setting, contenders)
+  }
+
+  claim every most: F64 {
+    every i, found in scores {
+      if found is some(score) and score.wear <= most and (old contenders)[i].worst.wear <= most {
+        is_among_within((old contenders)[i].setting, contenders, most)
+      }
+    }
   }
 
   var kept: Size = 0

@@ -61,12 +61,7 @@ pub fn advise(processes: [Process], trial: Trial, settings: [Setting]) -> Advice
 
   // Nor that the wear limit is too low, if such a setting is within it.
   claim every setting in settings {
-    if every process in processes {
-      sweep.is_good(setting, process, trial)
-        and sweep.wear_of(setting, process, trial) <= trial.wear_limit
-    } {
-      succeeds
-    }
+    if every process in processes { sweep.is_sparing(setting, process, trial) } { succeeds }
   }
 
   var contenders = survivors(processes, trial, settings)

@@ -36,6 +36,39 @@ spec fn reads_in(run: Run, from: Int, to: Int, lowest: F64, highest: F64) -> Boo
   every sample in from..to { lowest <= run.reading(sample) <= highest }
 }
 
+spec fn measures_in(run: Run, from: Int, to: Int, low: F64, high: F64) -> Bool {
+  every sample in from..to { low <= run.measured(sample) <= high }
+}
+
+// The reading stays between where it was and what's been measured since.
+proof fn reading_stays(run: Run, from: Int, sample: Int, low: F64, high: F64) {
+  require 0.0 <= run.terms.uptake <= 1.0, 0 <= from <= sample, -11000.0 <= low, high <= 11000.0
+  require low <= run.at(from).controller.reading <= high,
+    measures_in(run, from, sample + 1, low, high)
+  decreases sample - from
+  claim low - 1e-11 <= run.reading(sample) <= high + 1e-11
+
+  spec was = run.at(sample).controller.reading
+  if sample > from {
+    reading_stays(run, from, sample - 1, low, high)
+    prove identical(was, run.reading(sample - 1))
+  }
+
+  stays_between(was, run.measured(sample), run.terms.uptake, low, high)
+}
+
+proof fn reading_is_moderate(run: Run, sample: Int) {
+  require is_moderate(run), sample >= 0
+  claim -10900.0 <= run.reading(sample) <= 10900.0
+
+  prove every earlier in 0..sample + 1 { -10800.0 <= run.measured(earlier) <= 10800.0 } by {
+    heading_is_in_reach(run, earlier - run.delay)
+    prove run.noise(earlier).abs() <= 100.0
+  }
+
+  reading_stays(run, 0, sample, -10800.0, 10800.0)
+}
+
 proof fn filter_stays(run: Run, from: Int, to: Int, low: F64, high: F64) {
   require 0.0 <= run.terms.smoothing <= 1.0, 0 <= from <= to, -11000.0 <= low, high <= 11000.0
   require low <= run.at(from).controller.filtered <= high, reads_in(run, from, to, low, high)
@@ -56,8 +89,7 @@ proof fn filter_is_moderate(run: Run, sample: Int) {
   claim run.at(sample).controller.filtered.abs() <= 11000.0
 
   prove every earlier in 0..sample { -10900.0 <= run.reading(earlier) <= 10900.0 } by {
-    heading_is_in_reach(run, earlier - run.delay)
-    prove run.noise(earlier).abs() <= 100.0
+    reading_is_moderate(run, earlier)
   }
 
   filter_stays(run, 0, sample, -10900.0, 10900.0)
@@ -267,24 +299,56 @@ proof fn room_is_enough(run: Run, first: Int, samples: Int, lowest: F64, highest
 // The first sample that isn't free would have been reached rightly, and so be within the range.
 proof fn none_is_limited(run: Run, first: Int, low: F64, high: F64, loudest: F64) {
   spec free = free_for(run, first, stretch)
+  spec was = run.at(first).controller.reading
+  spec ends = reading_range(was, low, high, loudest)
 
   require is_fused_error_exact(),
     is_moderate(run),
     first >= 0,
     is_no_louder(run.trial.noise, loudest)
-  require has_room(run, first, low - loudest, high + loudest)
+  require has_room(run, first, ends.0, ends.1)
   require stays_in(run, first, min(free + 1, stretch), low, high)
 
   claim free == stretch
 
   if free < stretch {
-    prove every sample in first..first + free + 1 {
-      low - loudest <= run.reading(sample) <= high + loudest
-    } by {
-      sum_is_within(run.progress(sample), run.noise(sample), low, high, loudest)
-    }
+    readings_are_in_range(run, first, free + 1, low, high, loudest)
+    room_is_enough(run, first, free, ends.0, ends.1)
+  }
+}
 
-    room_is_enough(run, first, free, low - loudest, high + loudest)
+proof fn readings_are_in_range(
+  run: Run,
+  first: Int,
+  samples: Int,
+  low: F64,
+  high: F64,
+  loudest: F64,
+) {
+  spec was = run.at(first).controller.reading
+  spec ends = reading_range(was, low, high, loudest)
+
+  require is_moderate(run), first >= 0, is_no_louder(run.trial.noise, loudest)
+  require ends.0 >= 0.5, ends.1 <= 2.0, stays_in(run, first, samples, low, high)
+
+  claim reads_in(run, first, first + samples, ends.0, ends.1)
+
+  if first > 0 {
+    reading_is_moderate(run, first - 1)
+    prove identical(was, run.reading(first - 1))
+  }
+
+  spec lowest = smaller(was, low - loudest)
+  spec highest = larger(was, high + loudest)
+  prove 0.5 <= lowest <= was <= highest <= 2.0
+  prove lowest <= low - loudest and high + loudest <= highest
+  prove ends.0 <= lowest - 1e-11 and highest + 1e-11 <= ends.1
+  prove every sample in first..first + samples { lowest <= run.measured(sample) <= highest } by {
+    sum_is_within(run.progress(sample), run.noise(sample), low, high, loudest)
+  }
+
+  prove every sample in first..first + samples { ends.0 <= run.reading(sample) <= ends.1 } by {
+    reading_stays(run, first, sample, lowest, highest)
   }
 }
 

@@ -80,6 +80,19 @@ proof fn targets_are_in_order(run: Run, a: F64, b: F64) {
   claim ends.1 - ends.0 <= run.reach.abs() * (b - a) + 2e-11
   claim every position: F64 {
     if a <= position <= b { ends.0 <= target(run, position) <= ends.1 }
+  } by {
+    scaling_keeps_order(run.reach, run.trial.valve.start, a, position)
+    scaling_keeps_order(run.reach, run.trial.valve.start, position, b)
+  }
+}
+
+proof fn scaling_keeps_order(reach: F64, start: F64, a: F64, b: F64) {
+  require reach.abs() <= 100.0, 0.0 <= start <= 100.0
+
+  spec from = reach * (a - start)
+  spec to = reach * (b - start)
+  claim if 0.0 <= a <= b <= 100.0 {
+    if reach >= 0.0 { from <= to } else { to <= from }
   }
 }
 

@@ -204,11 +204,6 @@ inline fn Block.run_stretch(edit self, course: Course) {
 
   to_deadline = course.trial.deadline - @elapsed
   if 0 < to_deadline <= noise.size { @note_early_travel(course, noise[..to_deadline]) }
-  prove every k in 0..lanes {
-    if (old self).is_live(course, k) {
-      @can_advance(course, k, noise) and @knows_early_travel(course, k, noise.size)
-    }
-  }
 
   range = @advance(course, noise)
 

@@ -1,5 +1,12 @@
 # Notes
 
+## Open question
+- Is it all right that `--decimals` can change which settings are recommended? The ticket asks for
+  rounded numbers in the table, but rule 4 forbids showing a rounding of what was tested, and one
+  could break rules 1, 2, 6, 10 and 11. So every setting is rounded before it's tried. Where that
+  changes any, the count, the three settings and their results can differ from those without the
+  option, and it may be that none passes.
+
 ## Rules that must always hold
 1. A recommended setting never overshoots by more than my limit, on the fitted model or on any
    slower or stronger variant that was tested.
@@ -15,6 +22,8 @@
     variant that was tested.
 11. The overshoot, settling time, travel and wear that I'm shown are those of a plain simulation with
     exactly the filter time that I'm shown.
+12. With `--decimals`, my controller takes every number in the table of settings: each has exactly the
+    decimals that I asked for, and no gain or integral time is 0.
 
 ## Other rules
 The recording
@@ -57,6 +66,8 @@ The trial
 - Wear counts a move at the deadline's own sample. It's compared with the limit before it's rounded.
 
 The advice
+- With `--decimals`, what's rounded is each number as it's written without the option, so 1.005 goes
+  up to 1.01. Zeros are added to those same digits, however large the number is.
 - Each style is the setting with the least travel, of those that pass and settle in its time. Both
   are taken at their worst over the variants. Two styles can be the same setting, and the report then
   says so.

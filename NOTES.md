@@ -68,6 +68,7 @@ The trial
 The advice
 - With `--decimals`, what's rounded is each number as it's written without the option, so 1.005 goes
   up to 1.01. Zeros are added to those same digits, however large the number is.
+- Settings that round to the same numbers are tried and counted once.
 - Each style is the setting with the least travel, of those that pass and settle in its time. Both
   are taken at their worst over the variants. Two styles can be the same setting, and the report then
   says so.

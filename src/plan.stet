@@ -1,6 +1,7 @@
 // Decides what to test: which variants of the process, which settings, and for how long.
 import random
 import ./control { Setting, Trial, Valve }
+import ./decimals { Decimals, rounded, rounded_above_zero }
 import ./numbers { geometric, rms, significant }
 import ./process { Process }
 import ./recording { Percent }
@@ -137,28 +138,37 @@ fn longer_delay(delay: Size, margin: Percent) -> Size {
 
 // Returns the settings to try, already rounded to the digits that the report shows. They reach from
 // far below the usual tuning rules to about where the loop becomes unstable. A given filter
-// time is the only one that's tried, and isn't rounded.
-pub fn grid(fitted: Process, filter: F64? = none) -> List<Setting> {
+// time is the only one that's tried, and is only rounded if `decimals` is given.
+pub fn grid(fitted: Process, filter: F64? = none, decimals: Decimals? = none) -> List<Setting> {
   claim if filter is some(given) {
-    every setting in result { identical(setting.filter_time, given) }
+    every setting in result {
+      identical(setting.filter_time, if decimals is some(n) { rounded(given, n) } else { given })
+    }
   }
 
   delay = F64(fitted.delay + 1) * fitted.interval  // Sampling is a delay too.
   lag = fitted.lag
-  loop_gains = geometric(0.1, 0.6 + 1.2 * lag / delay, gain_count)
-  integral_times = geometric(max(delay / 4.0, lag / 50.0), 2.0 * (lag + delay), integral_count)
+  var gains = geometric(0.1, 0.6 + 1.2 * lag / delay, gain_count)
+    .map(loop_gain => significant(loop_gain / fitted.gain.abs(), 3))
+  var integral_times = geometric(max(delay / 4.0, lag / 50.0), 2.0 * (lag + delay), integral_count)
     .map(time => significant(time, 3))
-  derivative_times = derivative_shares.map(share => significant(share * delay, 3))
-  filter_times: List<F64> = match filter {
+  var derivative_times = derivative_shares.map(share => significant(share * delay, 3))
+  var filter_times: List<F64> = match filter {
     some(given) => [given]
     none => filter_shares.map(share => significant(share * delay, 3))
   }
 
+  if decimals is some(n) {
+    gains = distinct(gains.map(gain => rounded_above_zero(gain, n)))
+    integral_times = distinct(integral_times.map(time => rounded_above_zero(time, n)))
+    derivative_times = distinct(derivative_times.map(time => rounded(time, n)))
+    filter_times = distinct(filter_times.map(time => rounded(time, n)))
+  }
+
   // Neighbors tend to fail together, which lets a whole block of lanes stop early.
   var settings = List<Setting>()
-  settings.reserve(gain_count * integral_count * derivative_times.size * filter_times.size)
-  for loop_gain in loop_gains {
-    gain = significant(loop_gain / fitted.gain.abs(), 3)
+  settings.reserve(gains.size * integral_times.size * derivative_times.size * filter_times.size)
+  for gain in gains {
     for integral_time in integral_times {
       for derivative_time in derivative_times {
         for filter_time in filter_times {
@@ -169,6 +179,12 @@ pub fn grid(fitted: Process, filter: F64? = none) -> List<Setting> {
   }
 
   settings
+}
+
+// Rounding can make neighbors the same, and there's no use in trying or counting a setting twice.
+fn distinct(take ascending: List<F64>) -> List<F64> {
+  ascending.dedup()
+  ascending
 }
 
 // The trial is the one that the user asked for, and runs for as long again after its deadline.

@@ -6,6 +6,7 @@ import csv
 import io
 import system
 import ./control
+import ./decimals { Decimals }
 import ./plan
 import ./process { Process }
 import ./recording { Percent, max_degrees }
@@ -35,6 +36,7 @@ data Options {
   noise: Noise?,              // the sensor's standard deviation, if not the recording's
   wear: Wear = 100.0,         // the most that the valve may travel in an hour, after the deadline
   filter: FilterTime?,        // the only filter time to try, in place of four, or 0 for no filter
+  decimals: Decimals?,        // round the settings to N decimals, from 0 to 6, before they're tried
 } where low < high, "--min-output has to be below --max-output"
 
 Options is cli.Cli {
@@ -48,31 +50,32 @@ Options is cli.Cli {
   step as "--step DEGREES",
   noise as "--noise DEGREES",
   wear as "--max-wear PERCENT",
-  filter as "--filter SECONDS"
+  filter as "--filter SECONDS",
+  decimals as "--decimals N"
 }
 
 // Settings are only reported for a clear response. They're sound on that response's model and its
 // variants, in the trial that the command line asked for.
-claim before report.format(processes, trial, advice) {
+claim before report.format(processes, trial, advice, _) {
   tuning.is_sound(advice, processes, trial) and is_as_asked(processes, trial)
 }
 
 // However long a valve has been stuck, it may yet slip. So settings are only reported if that
 // couldn't break the overshoot limit, on the model or any variant.
-claim before report.format(processes, trial, _) {
+claim before report.format(processes, trial, _, _) {
   plan.slips_within(processes, trial, trial.overshoot_limit)
 }
 
 // The whole grid is swept in that trial, so nothing else can be the reason that no setting passed.
 claim before tuning.advise(processes, trial, settings) {
   is_as_asked(processes, trial) and any cli.read<Options>(_, _, _, _, _) returned options {
-    identical(settings, plan.grid(processes[0], options.filter)[..])
+    identical(settings, plan.grid(processes[0], options.filter, options.decimals)[..])
   }
 }
 
 // All that's printed is such a report, or just its summary, or the help.
 claim before io.write_stdout(bytes) {
-  (any report.format(_, _, _) returned text { bytes == text.bytes })
+  (any report.format(_, _, _, _) returned text { bytes == text.bytes })
     or (any report.summary(_, _) returned text { bytes == text.bytes })
 }
 
@@ -126,7 +129,7 @@ fn identify(file: cli.FileOrDash) -> response.Response { response.identify(read_
 
 fn run(options: Options) {
   claim if succeeds {
-    any report.format(_, _, _) returned text { io.printed() == text.bytes }
+    any report.format(_, _, _, _) returned text { io.printed() == text.bytes }
   }
 
   claim if fails tuning.Refusal(refusal) { tuning.advise failed refusal }
@@ -155,12 +158,13 @@ fn run(options: Options) {
     fail SlipsTooFar {}
   }
 
-  advice = tuning.advise(processes, trial, plan.grid(found.process, options.filter)) catch refusal {
+  settings = plan.grid(found.process, options.filter, options.decimals)
+  advice = tuning.advise(processes, trial, settings) catch refusal {
     io.write_stdout(report.summary(processes, trial))
     fail refusal
   }
 
-  io.write_stdout(report.format(processes, trial, advice))
+  io.write_stdout(report.format(processes, trial, advice, options.decimals))
 }
 
 fn report_error(exit_code: u8, message: Str) -> u8 {

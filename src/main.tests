@@ -188,6 +188,10 @@ test "an option that's out of range exits with 2" with scenarios {
       "--filter -1",
       "--filter 1000000.1",
       "--filter nan",
+      "--decimals -1",
+      "--decimals 7",
+      "--decimals 1.5",
+      "--decimals two",
       "--max-output 101",
       "--min-output 100",
     )
@@ -262,9 +266,9 @@ test "a coarse sensor that drops out gets no settings" with scenarios {
   })
 }
 
-// Runs on the recording as a logger with four decimal places would write it.
-fn run_on(options: Str, take recording: Recording) -> CommandResult {
-  for edit degrees in recording.temperature { degrees = degrees.round_to(4) }
+// Runs on the recording as a logger with this many decimal places would write it.
+fn run_on(options: Str, take recording: Recording, places: Int = 4) -> CommandResult {
+  for edit degrees in recording.temperature { degrees = degrees.round_to(places) }
   write_file("test.csv", to_csv(recording))
   run_command("{options} test.csv")
 }
@@ -663,6 +667,168 @@ const wear_error = "looptune: no setting is within the wear limit. "
 test "if only wear stops every setting, the summary and the least wear are shown" with scenarios {
   with_tool(() => {
     expect run_on("--noise 0.3 --stiction 0 --max-wear 1", plain_nudge.record())
+      == CommandResult { exit_code: 1, stdout: worn_summary, stderr: wear_error }
+  })
+}
+
+// The report with another table of settings, and all else the same.
+fn with_settings(report: Str, table: Str) -> Text {
+  report.replace(report.split_text("\n\n").list()[2], table)
+}
+
+const four_decimals = """
+            gain (%/degree)  integral time (s)  derivative time (s)  filter time (s)
+  gentle             0.2030            32.8000               1.4000           7.0000
+  balanced           0.4130            44.1000               4.2000           7.0000
+  fast               0.6110            51.2000               5.6000           7.0000
+  """
+
+test "decimals that are enough for every setting only add zeros" with scenarios {
+  with_tool(() => {
+    expect run_on("--decimals 4 --noise 0.3", plain_nudge.record())
+      == CommandResult { exit_code: 0, stdout: with_settings(filtered_report, four_decimals) }
+  })
+}
+
+const six_decimals_report = """
+  Model     gain 1.6 degrees/%, lag 40 s, delay 12 s (6 samples)
+  Variants  none
+  Trial     a setpoint change of 24 degrees, for 408 samples of 2 s
+  Sensor    noise of 0.2 degrees
+  Valve     starts at 40%, limits 0% to 100%, stiction 0.5%
+  To pass   overshoot by at most 10%, and stay within 5% from sample 204
+  Wear      at most 100%/h of valve travel, from sample 204
+
+  1,871 of 9,216 settings passed. These are in the ISA standard form.
+  Use reverse action: the valve opens when the temperature is too low.
+
+            gain (%/degree)  integral time (s)  derivative time (s)  filter time (s)
+  gentle           0.446000          51.200000             2.100000         7.125000
+  balanced         0.483000          38.000000             5.600000         7.125000
+  fast             0.980000          51.200000             5.600000         7.125000
+
+                          overshoot       settling time  valve travel  valve wear
+  gentle    on the model       0.0%  190 s (95 samples)         15.0%      0.0%/h
+  balanced  on the model       3.4%   90 s (45 samples)         20.2%      9.7%/h
+  fast      on the model       4.5%   44 s (22 samples)         54.3%     43.1%/h
+
+  """
+
+test "a given filter time gets zeros too" with scenarios {
+  with_tool(() => {
+    expect run_on("--decimals 6 --noise 0.2 --filter 7.125 --margin 0", plain_nudge.record())
+      == CommandResult { exit_code: 0, stdout: six_decimals_report }
+  })
+}
+
+const two_decimals_report = """
+  Model     gain -0.08 degrees/%, lag 400 s, delay 120 s (6 samples)
+  Variants  7, up to gain -0.096 degrees/%, lag 480 s, delay 160 s (8 samples)
+  Trial     a setpoint change of -1.2 degrees, for 504 samples of 20 s
+  Sensor    noise of 0.01 degrees
+  Valve     starts at 40%, limits 0% to 100%, stiction 0.5%
+  To pass   overshoot by at most 10%, and stay within 5% from sample 252
+  Wear      at most 100%/h of valve travel, from sample 252
+
+  6,225 of 36,864 settings passed. These are in the ISA standard form.
+  Use direct action: the valve opens when the temperature is too high.
+
+            gain (%/degree)  integral time (s)  derivative time (s)  filter time (s)
+  gentle               6.02             380.00                 7.00            35.00
+  balanced            10.40             441.00                 7.00            35.00
+  fast                18.10             512.00                56.00            14.00
+
+                          overshoot        settling time  valve travel  valve wear
+  gentle    on the model       0.4%  1920 s (96 samples)         15.5%      0.4%/h
+            at worst           3.6%  1920 s (96 samples)         16.9%      1.1%/h
+  balanced  on the model       1.7%  1220 s (61 samples)         22.8%      1.5%/h
+            at worst           4.0%  1220 s (61 samples)         26.2%      1.5%/h
+  fast      on the model       1.2%   760 s (38 samples)        159.8%     48.2%/h
+            at worst           4.7%   760 s (38 samples)        170.3%     48.2%/h
+
+  """
+
+test "a cooler's settings with two decimals" with scenarios {
+  with_tool(() => {
+    recording = StepTest { ..plain_nudge, gain: -0.08, interval: 20.0 }.record()
+    expect run_on("--decimals 2 --noise 0.01", recording, places: 5)
+      == CommandResult { exit_code: 0, stdout: two_decimals_report }
+  })
+}
+
+const one_decimal_report = """
+  Model     gain 0.01 degrees/%, lag 200 s, delay 60 s (6 samples)
+  Variants  7, up to gain 0.012 degrees/%, lag 240 s, delay 80 s (8 samples)
+  Trial     a setpoint change of 0.15 degrees, for 504 samples of 10 s
+  Sensor    noise of 0.001 degrees
+  Valve     starts at 40%, limits 0% to 100%, stiction 0.5%
+  To pass   overshoot by at most 10%, and stay within 5% from sample 252
+  Wear      at most 100%/h of valve travel, from sample 252
+
+  1,550 of 9,216 settings passed. These are in the ISA standard form.
+  Use reverse action: the valve opens when the temperature is too low.
+
+            gain (%/degree)  integral time (s)  derivative time (s)  filter time (s)
+  gentle               48.2              190.0                  0.0              0.0
+  balanced             66.0              190.0                  3.5              0.0
+  fast                145.0              256.0                 10.5              0.0
+
+                          overshoot         settling time  valve travel  valve wear
+  gentle    on the model       1.4%  1010 s (101 samples)         17.3%      2.2%/h
+            at worst           3.2%  1010 s (101 samples)         17.3%      2.3%/h
+  balanced  on the model       1.2%    680 s (68 samples)         20.0%      3.9%/h
+            at worst           4.0%    680 s (68 samples)         21.8%      5.3%/h
+  fast      on the model       0.8%    430 s (43 samples)        152.7%     80.4%/h
+            at worst           8.6%    430 s (43 samples)        162.3%     85.7%/h
+
+  """
+
+test "a derivative time and a filter time may be 0.0" with scenarios {
+  with_tool(() => {
+    recording = StepTest { ..plain_nudge, gain: 0.01, interval: 10.0 }.record()
+    expect run_on("--decimals 1 --noise 0.001 --filter 0", recording, places: 6)
+      == CommandResult { exit_code: 0, stdout: one_decimal_report }
+  })
+}
+
+const no_decimals_report = """
+  Model     gain 0.001 degrees/%, lag 1200 s, delay 360 s (6 samples)
+  Variants  7, up to gain 0.0012 degrees/%, lag 1440 s, delay 480 s (8 samples)
+  Trial     a setpoint change of 0.015 degrees, for 504 samples of 60 s
+  Sensor    noise of 0.0001 degrees
+  Valve     starts at 40%, limits 0% to 100%, stiction 0.5%
+  To pass   overshoot by at most 10%, and stay within 5% from sample 252
+  Wear      at most 100%/h of valve travel, from sample 252
+
+  6,357 of 36,864 settings passed. These are in the ISA standard form.
+  Use reverse action: the valve opens when the temperature is too low.
+
+            gain (%/degree)  integral time (s)  derivative time (s)  filter time (s)
+  gentle                482               1140                    0              105
+  balanced              836               1320                  168              105
+  fast                 1570               1540                  126                0
+
+                          overshoot        settling time  valve travel  valve wear
+  gentle    on the model       2.5%  5760 s (96 samples)         16.4%      0.2%/h
+            at worst           3.4%  5760 s (96 samples)         16.7%      0.4%/h
+  balanced  on the model       0.5%  3300 s (55 samples)         19.4%      0.2%/h
+            at worst           5.0%  3300 s (55 samples)         26.1%      1.0%/h
+  fast      on the model       0.7%  2160 s (36 samples)        284.5%     29.0%/h
+            at worst           7.5%  2160 s (36 samples)        298.5%     30.7%/h
+
+  """
+
+test "with 0 decimals there's no point, and no comma" with scenarios {
+  with_tool(() => {
+    recording = StepTest { ..plain_nudge, gain: 0.001, interval: 60.0 }.record()
+    expect run_on("--decimals 0 --noise 0.0001", recording, places: 7)
+      == CommandResult { exit_code: 0, stdout: no_decimals_report }
+  })
+}
+
+test "the summary and the least wear keep their digits, whatever the decimals" with scenarios {
+  with_tool(() => {
+    expect run_on("--decimals 4 --noise 0.3 --stiction 0 --max-wear 1", plain_nudge.record())
       == CommandResult { exit_code: 1, stdout: worn_summary, stderr: wear_error }
   })
 }

@@ -1,16 +1,17 @@
 // Words the results, with everything that a reader needs to enter a setting in a controller.
 import unicode
 import ./control { Outcome, Setting, Trial, worst }
+import ./decimals { Decimals, padded }
 import ./numbers { significant }
 import ./plan
 import ./process { Process }
 import ./tuning { Advice, Recommendation }
 
 // The first process is the fitted one, and the last is its harshest variant.
-pub fn format(processes: [Process], trial: Trial, advice: Advice) -> Text {
+pub fn format(processes: [Process], trial: Trial, advice: Advice, decimals: Decimals?) -> Text {
   require processes.size > 0
   claim result.starts_with(summary(processes, trial))
-  claim result.contains(settings_table(advice.recommendations))
+  claim result.contains(settings_table(advice.recommendations, decimals))
   claim result.contains(outcomes_table(advice.recommendations, processes[0].interval, trial))
 
   fitted = processes[0]
@@ -18,7 +19,7 @@ pub fn format(processes: [Process], trial: Trial, advice: Advice) -> Text {
     summary(processes, trial),
     "{advice.passed.with_commas()} of {advice.tried.with_commas()} settings passed. "
       + "These are in the ISA standard form.\n{action(fitted)}\n",
-    settings_table(advice.recommendations),
+    settings_table(advice.recommendations, decimals),
     outcomes_table(advice.recommendations, fitted.interval, trial),
   ]
 
@@ -97,38 +98,52 @@ const outcome_headings: List<Text> = [
 ]
 
 // The settings are printed in full, because they're exactly the ones that were tested.
-fn settings_table(recommendations: [Recommendation]) -> Text {
+fn settings_table(recommendations: [Recommendation], decimals: Decimals? = none) -> Text {
   claim any unicode.format_table(rows, _) returned table {
-    result == table and shows_settings(rows, recommendations)
+    result == table and shows_settings(rows, recommendations, decimals)
   }
 
   var rows: List<List<Text>> = [setting_headings]
   for i, recommendation in recommendations {
-    invariant shows_settings(rows, recommendations[..i])
+    invariant shows_settings(rows, recommendations[..i], decimals)
 
     Setting { gain, integral_time, derivative_time, filter_time } = recommendation.setting
     rows.push([
       recommendation.style.name,
-      "{gain}",
-      "{integral_time}",
-      "{derivative_time}",
-      "{filter_time}",
+      setting_cell(gain, decimals),
+      setting_cell(integral_time, decimals),
+      setting_cell(derivative_time, decimals),
+      setting_cell(filter_time, decimals),
     ])
   }
 
   unicode.format_table(rows, [:left, :right, :right, :right, :right])
 }
 
-spec fn shows_settings(rows: [List<Text>], recommendations: [Recommendation]) -> Bool {
+fn setting_cell(x: F64, decimals: Decimals?) -> Text {
+  claim shows_number(result, x, decimals)
+
+  if decimals is some(n) { padded(x, n) } else { "{x}" }
+}
+
+spec fn shows_number(cell: Str, x: F64, decimals: Decimals?) -> Bool {
+  if decimals is some(n) { cell == padded(x, n) } else { cell == "{x}" }
+}
+
+spec fn shows_settings(
+  rows: [List<Text>],
+  recommendations: [Recommendation],
+  decimals: Decimals?,
+) -> Bool {
   rows.size == 1 + recommendations.size
     and rows[0] == setting_headings
     and every i, one in recommendations {
       rows[1 + i] is [style, gain, integral_time, derivative_time, filter_time]
         and style == one.style.name
-        and gain == "{one.setting.gain}"
-        and integral_time == "{one.setting.integral_time}"
-        and derivative_time == "{one.setting.derivative_time}"
-        and filter_time == "{one.setting.filter_time}"
+        and shows_number(gain, one.setting.gain, decimals)
+        and shows_number(integral_time, one.setting.integral_time, decimals)
+        and shows_number(derivative_time, one.setting.derivative_time, decimals)
+        and shows_number(filter_time, one.setting.filter_time, decimals)
     }
 }
 

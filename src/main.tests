@@ -832,3 +832,46 @@ test "the summary and the least wear keep their digits, whatever the decimals" w
       == CommandResult { exit_code: 1, stdout: worn_summary, stderr: wear_error }
   })
 }
+
+// Rounding a gain of about 0.4 to 1, or an integral time of 2.3 s to 2, makes quite another loop.
+test "the results are those of the rounded settings that are shown, and within the limits"
+    with scenarios {
+  set_time_limit(120s)
+  with_tool(() => {
+    (decimals, filter) = (each(0, 1, 2), each("", "--filter 0.145"))
+    recording = StepTest { lag: 8.0, delay: 1.0, interval: 0.25 }.record()
+    options = "--noise 0 --margin 50 --overshoot 8 --max-wear 1000"
+    result = run_on("--decimals {decimals} {filter} {options}", recording)
+    expect result.exit_code == 0
+
+    trial = Trial {
+      valve: Valve { start: 40.0, low: 0.0, high: 100.0, stiction: 0.5 },
+      step: 18.8,
+      noise: List.filled(216, 0.0),
+      noise_level: 0.0,
+      band: 5.0,
+      deadline: 108,
+      overshoot_limit: 8.0,
+      wear_limit: 1000.0,
+    }
+
+    expect_report_holds(result.stdout, eight_variants([1.5, 2.25], [2.0, 3.0], [1, 2], 0.25), trial)
+    for row in 1..=3 {
+      cells = words_at(result.stdout, "integral time", row)[1..]
+      expect cells.all(cell => cell == number(cell).to_fixed(decimals))
+      expect number(cells[0]) > 0.0 and number(cells[1]) > 0.0
+      if filter != "" { expect cells[3] == ["0", "0.1", "0.15"][decimals] }
+    }
+  })
+}
+
+test "if the smallest gain that the controller takes is too much, no setting passes"
+    with scenarios {
+  with_tool(() => {
+    strong = StepTest { gain: 30.0, lag: 4.0 }.record()
+    refused = run_on("--decimals 1 --margin 0", strong)
+    expect refused.exit_code == 1 and refused.stderr.starts_with("looptune: no setting passed")
+    expect refused.stdout.starts_with("Model") and not refused.stdout.contains("gentle")
+    expect run_on("--decimals 2 --margin 0", strong).exit_code == 0
+  })
+}

@@ -28,13 +28,26 @@ pub fn rounded_above_zero(x: F64, decimals: Decimals) -> F64 {
   if nearest > 0.0 { nearest } else { F64.from_decimal(1, -decimals) }
 }
 
+// It's all digits, but for a point before the last `decimals` of them, if there are any.
+pub spec fn has_decimals(text: [u8], decimals: Int) -> Bool {
+  whole = if decimals == 0 { text.size } else { text.size - decimals - 1 }
+  whole >= 1 and every i, c in text {
+    if i == whole { c == '.' } else { c is '0'..='9' }
+  }
+}
+
 // Writes a number that's already rounded, by adding zeros. It never rounds, since what's shown has
 // to be what was tested.
 pub fn padded(x: F64, decimals: Decimals) -> Text {
+  claim has_decimals(result, decimals)
+  claim result.to_float() == x
+
   (digits, exponent) = x.decimal_digits() else panic("a setting is finite")
   if digits < 0 or exponent < -decimals { panic("a setting is rounded before it's tried") }
 
   all = ("{digits}" + "0".repeat(exponent + decimals)).pad_start(decimals + 1, '0')
   point = all.size - decimals
-  if decimals == 0 { all } else { "{all[..point]}.{all[point..]}" }
+  text = if decimals == 0 { all } else { "{all[..point]}.{all[point..]}" }
+  if text.to_float() != x { panic("a setting reads back as what was tested") }
+  text
 }

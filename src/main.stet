@@ -66,6 +66,16 @@ claim before report.format(processes, trial, _, _) {
   plan.slips_within(processes, trial, trial.overshoot_limit)
 }
 
+// They're written with the decimals that were asked for, and then none turns the controller off.
+claim before report.format(_, _, advice, decimals) {
+  (any cli.read<Options>(_, _, _, _, _) returned options { decimals == options.decimals })
+    and if decimals is not none {
+      every one in advice.recommendations {
+        one.setting.gain > 0.0 and one.setting.integral_time > 0.0
+      }
+    }
+}
+
 // The whole grid is swept in that trial, so nothing else can be the reason that no setting passed.
 claim before tuning.advise(processes, trial, settings) {
   is_as_asked(processes, trial) and any cli.read<Options>(_, _, _, _, _) returned options {

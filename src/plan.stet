@@ -146,6 +146,10 @@ pub fn grid(fitted: Process, filter: F64? = none, decimals: Decimals? = none) ->
     }
   }
 
+  claim if decimals is not none {
+    every setting in result { setting.gain > 0.0 and setting.integral_time > 0.0 }
+  }
+
   delay = F64(fitted.delay + 1) * fitted.interval  // Sampling is a delay too.
   lag = fitted.lag
   var gains = geometric(0.1, 0.6 + 1.2 * lag / delay, gain_count)
@@ -165,7 +169,22 @@ pub fn grid(fitted: Process, filter: F64? = none, decimals: Decimals? = none) ->
     filter_times = distinct(filter_times.map(time => rounded(time, n)))
   }
 
-  // Neighbors tend to fail together, which lets a whole block of lanes stop early.
+  every_mix(gains, integral_times, derivative_times, filter_times)
+}
+
+// Neighbors tend to fail together, which lets a whole block of lanes stop early.
+fn every_mix(
+  gains: [F64],
+  integral_times: [F64],
+  derivative_times: [F64],
+  filter_times: [F64],
+) -> List<Setting> {
+  claim every setting in result {
+    is_in(setting.gain, gains)
+      and is_in(setting.integral_time, integral_times)
+      and is_in(setting.filter_time, filter_times)
+  }
+
   var settings = List<Setting>()
   settings.reserve(gains.size * integral_times.size * derivative_times.size * filter_times.size)
   for gain in gains {
@@ -181,8 +200,14 @@ pub fn grid(fitted: Process, filter: F64? = none, decimals: Decimals? = none) ->
   settings
 }
 
+spec fn is_in(x: F64, xs: [F64]) -> Bool {
+  any other in xs { identical(other, x) }
+}
+
 // Rounding can make neighbors the same, and there's no use in trying or counting a setting twice.
 fn distinct(take ascending: List<F64>) -> List<F64> {
+  claim every x in result { is_in(x, old ascending) }
+
   ascending.dedup()
   ascending
 }

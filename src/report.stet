@@ -1,7 +1,7 @@
 // Words the results, with everything that a reader needs to enter a setting in a controller.
 import unicode
 import ./control { Outcome, Setting, Trial, worst }
-import ./decimals { Decimals, padded }
+import ./decimals { Decimals, has_decimals, padded }
 import ./numbers { significant }
 import ./plan
 import ./process { Process }
@@ -127,7 +127,7 @@ fn setting_cell(x: F64, decimals: Decimals?) -> Text {
 }
 
 spec fn shows_number(cell: Str, x: F64, decimals: Decimals?) -> Bool {
-  if decimals is some(n) { cell == padded(x, n) } else { cell == "{x}" }
+  if decimals is some(n) { has_decimals(cell, n) and cell.to_float() == x } else { cell == "{x}" }
 }
 
 spec fn shows_settings(

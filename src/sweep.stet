@@ -34,6 +34,10 @@ spec fn is_good_on(setting: Setting, courses: [Course]) -> Bool {
   every course in courses { is_good(setting, course.process, course.trial) }
 }
 
+pub spec fn is_one_of(setting: Setting, settings: [Setting]) -> Bool {
+  any given in settings { identical(given, setting) }
+}
+
 spec fn is_among(setting: Setting, contenders: [Contender]) -> Bool {
   any contender in contenders { identical(contender.setting, setting) }
 }
@@ -48,6 +52,8 @@ spec fn is_among_within(setting: Setting, contenders: [Contender], most_wear: F6
 // that they were given. Each sweep only runs those that passed the ones before it.
 pub fn survivors(processes: [Process], trial: Trial, settings: [Setting]) -> List<Contender> {
   require processes.size > 0
+
+  claim every contender in result { is_one_of(contender.setting, settings) }
 
   // No good setting is lost.
   claim every setting in settings {
@@ -105,6 +111,7 @@ fn settings_of(contenders: [Contender]) -> List<Setting> {
 
 fn passed(settings: [Setting], scores: [Score?]) -> List<Contender> {
   require scores.size == settings.size
+  claim every contender in result { is_one_of(contender.setting, settings) }
   claim every i, score in scores { score is none or is_among(settings[i], result) }
   claim every most: F64 {
     every i, found in scores {
@@ -123,6 +130,7 @@ fn passed(settings: [Setting], scores: [Score?]) -> List<Contender> {
 // Adds another process's scores, and drops the contenders that have none.
 fn record(edit contenders: List<Contender>, scores: [Score?]) {
   require scores.size == contenders.size
+  claim every contender in contenders { is_among(contender.setting, old contenders) }
   claim every i, score in scores {
     score is none or is_among((old contenders)[i].setting, contenders)
   }

@@ -50,6 +50,10 @@ spec fn travels_no_further(gentler: Recommendation, faster: Recommendation) -> B
 pub fn advise(processes: [Process], trial: Trial, settings: [Setting]) -> Advice {
   require processes.size > 0
   claim if succeeds { is_sound(result, processes, trial) }
+  claim if succeeds {
+    every one in result.recommendations { sweep.is_one_of(one.setting, settings) }
+  }
+
   claim (fails Refusal.nothing_passed) == survivors(processes, trial, settings).is_empty()
 
   // Nobody is told that no setting passed, if one does.
@@ -153,6 +157,7 @@ spec fn leads(contenders: [Contender], at: Size, allowed: F64) -> Bool {
 // has to be just what the setting was chosen for.
 fn confirm(style: Style, chosen: Contender, processes: [Process], trial: Trial) -> Recommendation {
   claim result.style == style and is_confirmed(result, processes, trial)
+  claim identical(result.setting, chosen.setting)
   claim every outcome in result.outcomes { outcome.travel <= chosen.worst.travel }
   claim any outcome in result.outcomes { outcome.travel == chosen.worst.travel }
 

@@ -91,3 +91,85 @@ README.md names the first four as gaps. Each could hurt a user.
   that noise.
 - **A short delay makes a long recording slow.** A million samples with a lag of 150,000 took 110 s
   with a delay of 20, and 47 s with one of 20,000, where README.md says about 35 s.
+
+## 2027-01-07, at 26019eb
+Three more bugs. The code is the same as in the review above, so its four are still open.
+
+**Tried:** what that review doesn't list.
+- 3,000 recordings with other valve moves: square waves, doublets, stairs, random pulses, slow ramps
+  and noisy position readings. No accepted fit was worse than the true process's, but for rounding.
+- 10,700 runs with extreme options together, and gains from 0.00001 to 3,000. No panic, and the least
+  wear that a refusal named always got settings.
+- 3,543 recommendations, rerun in a separately written simulation for longer and at another setpoint.
+  With the default options, none was unstable on its model.
+- Nudges to an output limit, processes with two lags, ramps, tests stopped early, coarse sensors,
+  rounded times, quotes and line ends, a link, a pipe, a full disk, and a delay of 30,000 samples.
+
+The inputs use `rec` from above. What a setting does outside its trial is from that other simulation.
+
+### Bugs
+**1. A temperature that's still climbing steadily gets settings, with no long quiet stretch.**
+
+```sh
+rec -50 600 't < 0 ? 40 : 50' 't < 20 ? 0 : 40 - 10 * exp((20 - t) / 60) - 30 * exp((20 - t) / 1000)' | ./looptune -
+rec -50 600 't < 0 ? 40 : 50' 't < 20 ? 0 : 10 - 10 * exp((20 - t) / 60) + (t - 20) / 40' | ./looptune -
+```
+
+- Input: in the first, an oven's air warms with a lag of 60 s and its walls with one of 1000 s, after
+  a delay of 20 s. The recording stops with 58% of the rise done, still climbing a degree a minute.
+  The second climbs 1.5 degrees a minute for ever.
+- Right: exit 1, "hadn't leveled off" (SPEC.md, rule 3, and 85% in NOTES.md). README.md only warns of
+  this with a long quiet stretch, as in bug 1 above. These have just 50 quiet samples of 650.
+- Got: exit 0 with no warning. The first has a gain of 2.344 in place of 4, and a delay of 3 s in place
+  of 20. Fast shows an overshoot of 4.6% and a wear of 53.4%/h at worst. On the real process it
+  overshoots by 56% and never settles: it swings over 29 degrees, with a wear of 8,600%/h.
+
+**2. After a nudge to an output limit, a small `--margin` gets settings that are unstable on the
+fitted model.**
+
+```sh
+rec -50 300 't < 0 ? 20 : 0' 't < 60 ? 0 : 20 * exp((60 - t) / 30) - 20' | ./looptune --margin 5 -
+./looptune --margin 0 --max-output 45 examples/oven.csv
+```
+
+- Input: in the first, the nudge shuts the valve. In the second, it opens it as far as is allowed. So
+  the default setpoint is just what the valve gives at its limit.
+- Right: settings that can hold a temperature on the model, or else a refusal or a warning. No rule in
+  NOTES.md is broken, as each is about the trial. But in this trial the valve goes to its limit and
+  stays there, so it says nothing about the loop, and no owner would want an unstable one recommended.
+- Got: exit 0 with no warning, and every setting shows 0.0% overshoot on the model and 0.0%/h of wear.
+  In the first, with half that setpoint change on the same model, gentle overshoots by 48%. Fast
+  overshoots by 85%, and then swings over 17 degrees for ever. The oven's fast setting swings for ever
+  too, 9 degrees above or below its start. I didn't see this with a margin of 10 or 20.
+
+**3. Four samples a second, timed in tenths, are refused at one length in four.**
+
+```sh
+rec -50 552 't < 0 ? 40 : 50' 't < 10 ? 0 : 15 - 15 * exp((10 - t) / 80)' |
+  awk -F, -v OFS=, 'NR > 1 { $1 = sprintf("%.1f", (NR - 2) / 4) } 1' | ./looptune -
+```
+
+- Input: the times are 0.0, 0.2, 0.5, 0.8, 1.0 and so on, and no sample is missing.
+- Right: settings, as with 551, 553 or 554 in place of 552. NOTES.md allows a gap within half of the
+  median gap. The median is 0.2, and every gap is 0.2 or 0.3.
+- Got: exit 2, "line 516: the samples aren't evenly spaced in time". That line's gap, from 128.2 to
+  128.5, is the same as some 250 before it that were accepted.
+
+### For the owner to decide
+README.md says that a real loop may not fit the model, and runs for longer. These show what that costs.
+- **A slow second lag hides the delay,** even in a full recording. With half of the rise at a lag of
+  60 s, half at 600 s and a plain delay of 20 s, the report says "delay 0 s". The variants then add
+  just one sample. Fast shows 2.7% at worst, and overshoots the real process by 27%. Should a fit that
+  misses the start of the response get a warning?
+- **The overshoot can rest on the valve reaching its limit,** with the default options. After a nudge
+  from 80% to 95% (gain 0.5, lag 400 s), fast shows 7.5% at worst. On the same model, it overshoots a
+  change of 3 degrees up by 32%, and down by 53%. Of the 3,543, 40 broke the limit for a move of 5% in
+  mid-range. Should a small change be tried too, or the report say that the valve reached a limit?
+- **A short trial misses wear.** Run 50 times as long in fresh noise, 57 of the 3,543 broke the wear
+  limit of 100%/h on the model, at up to 200%/h. The worst were quick processes at ten samples a
+  second, where wear is measured over some 10 s, and one slip is already 180%/h.
+- **A sensor's steps are tried as Gaussian noise.** With steps of 0.5 degrees (gain 1.5, lag 300 s,
+  delay 5 s), fast shows a wear of 70.5%/h at worst, and has 580%/h with that sensor on the real process.
+- **A slow nudge can't tell the lag from the delay.** With the valve ramped over some 200 samples and
+  noise of 8% of the response, a lag of 1.5 and a delay of 14 were fitted as 22.75 and 0, and accepted.
+  Others, with less noise, were refused as "jumps in one sample", which they didn't.

@@ -1,12 +1,5 @@
 # Notes
 
-## Open question
-- Is it all right that `--decimals` can change which settings are recommended? The ticket asks for
-  rounded numbers in the table, but rule 4 forbids showing a rounding of what was tested, and one
-  could break rules 1, 2, 6, 10 and 11. So every setting is rounded before it's tried. Where that
-  changes any, the count, the three settings and their results can differ from those without the
-  option, and it may be that none passes.
-
 ## Rules that must always hold
 1. A recommended setting never overshoots by more than my limit, on the fitted model or on any
    slower or stronger variant that was tested.

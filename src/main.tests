@@ -3,7 +3,7 @@ import server/scenarios { CommandResult, run_command, write_file }
 import ./control { Outcome, Setting, Trial, Valve }
 import ./process { Process }
 import ./recording { Recording }
-import ./samples { StepTest, to_csv }
+import ./samples { StepTest, logged, one_lag, to_csv, two_lags }
 import ./textbook
 
 fn with_tool(scene: fn()) { scenarios.run(main, autostart: false, scene) }
@@ -873,5 +873,59 @@ test "if the smallest gain that the controller takes is too much, no setting pas
     expect refused.exit_code == 1 and refused.stderr.starts_with("looptune: no setting passed")
     expect refused.stdout.starts_with("Model") and not refused.stdout.contains("gentle")
     expect run_on("--decimals 2 --margin 0", strong).exit_code == 0
+  })
+}
+
+const not_level =
+  "no clear response: the temperature hadn't leveled off, so hold the valve and record for longer"
+
+test "an oven whose walls are still warming gets no settings" with scenarios {
+  with_tool(() => {
+    oven = logged(-50, 600, t => 10.0 * one_lag(t - 20.0, 60.0) + 30.0 * one_lag(t - 20.0, 1000.0))
+    expect run_on("", oven) == refusal(1, not_level)
+  })
+}
+
+test "nor does a quick rise that's followed by an endless climb" with scenarios {
+  with_tool(() => {
+    lag = each(5.0, 60.0)
+    endless = logged(-50, 600, t => 10.0 * one_lag(t - 20.0, lag) + max(t - 20.0, 0.0) / 40.0)
+    expect run_on("", endless) == refusal(1, not_level)
+  })
+}
+
+const two_lags_report = """
+  Model     gain 1.515 degrees/%, lag 119.6 s, delay 37 s (37 samples)
+  Variants  7, up to gain 1.818 degrees/%, lag 143.52 s, delay 45 s (45 samples)
+  Trial     a setpoint change of 18.9 degrees, for 2828 samples of 1 s
+  Sensor    noise of 0.051 degrees
+  Valve     starts at 40%, limits 0% to 100%, stiction 0.5%
+  To pass   overshoot by at most 10%, and stay within 5% from sample 1414
+  Wear      at most 100%/h of valve travel, from sample 1414
+
+  5,481 of 36,864 settings passed. These are in the ISA standard form.
+  Use reverse action: the valve opens when the temperature is too low.
+
+            gain (%/degree)  integral time (s)  derivative time (s)  filter time (s)
+  gentle              0.357                126                    0               19
+  balanced            0.534                126                  7.6              9.5
+  fast                  1.1                171                   19              9.5
+
+                          overshoot        settling time  valve travel  valve wear
+  gentle    on the model       0.0%  574 s (574 samples)         12.5%      0.0%/h
+            at worst           4.3%  574 s (574 samples)         12.5%      2.6%/h
+  balanced  on the model       2.4%  328 s (328 samples)         16.9%      3.9%/h
+            at worst           4.9%  328 s (328 samples)         18.5%      5.2%/h
+  fast      on the model       1.0%  202 s (202 samples)         45.4%     10.5%/h
+            at worst           6.4%  202 s (202 samples)         52.0%     10.5%/h
+
+  """
+
+test "two lags in series that were recorded until level get settings, after an hour at rest"
+    with scenarios {
+  set_time_limit(120s)
+  with_tool(() => {
+    expect run_on("", logged(-3600, 700, t => 15.0 * two_lags(t - 10.0, 100.0, 40.0)))
+      == CommandResult { exit_code: 0, stdout: two_lags_report }
   })
 }

@@ -32,6 +32,25 @@ pub fn StepTest.record(self) -> Recording {
   Recording { interval: @interval, valve, temperature }
 }
 
+// The share of its rise that one lag has made, this long after it began.
+pub fn one_lag(time: F64, lag: F64) -> F64 { 1.0 - (-max(time, 0.0) / lag).exp() }
+
+// The same for two different lags in series.
+pub fn two_lags(time: F64, first: F64, second: F64) -> F64 {
+  (first * one_lag(time, first) - second * one_lag(time, second)) / (first - second)
+}
+
+// A response of any shape, as a logger with a little noise and two decimals writes it once a
+// second. The valve goes from 40% to 50% at a time of 0.
+pub fn logged(from: Int, to: Int, rise: fn(F64) -> F64) -> Recording {
+  times = List.filled_by(to - from, k => F64(from + k))
+  Recording {
+    interval: 1.0,
+    valve: times.map(time => Percent(if time < 0.0 { 40.0 } else { 50.0 })),
+    temperature: times.map(time => (80.0 + rise(time) + 0.07 * (time * time).sin()).round_to(2)),
+  }
+}
+
 pub fn to_csv(recording: Recording) -> Text {
   var text = "time,valve,temperature\n"
   for k, degrees in recording.temperature {

@@ -1,6 +1,6 @@
 import random
 import ./recording { Percent }
-import ./samples { StepTest, uniform }
+import ./samples { StepTest, logged, one_lag, two_lags, uniform }
 import ./textbook { any_scale, any_sign }
 
 // A usual step of the valve, with any temperature at all.
@@ -310,4 +310,61 @@ test "so is a recording with fewer than five" {
   size = each(2..5)
   expect identify(StepTest { size, moves: [(1, 10.0)] }.record()) fails :no_baseline
   expect identify(StepTest { size, moves: [] }.record()) fails :valve_still
+}
+
+// From just enough samples before the nudge to well over an hour of them.
+fn any_rest(edit rng: random.Rng) -> Size { whole(any_scale(edit rng, 5.0, 5000.0)) }
+
+test "a quick rise with a slow one behind it hasn't leveled off, whatever the valve does last" (
+  seed: Int,
+  is_endless: Bool,
+  is_shut: Bool,
+) {
+  var rng = random.new(seed)
+  hold = any_scale(edit rng, 200.0, 2000.0)
+  (lag, delay) = (hold * any_scale(edit rng, 0.01, 0.1), hold * uniform(edit rng, 0.0, 0.1))
+  quick = any_sign(edit rng) * uniform(edit rng, 10.0, 30.0)
+  slow = quick * uniform(edit rng, 0.3, 2.0)  // as far as it gets in the recording
+  slow_lag = hold * uniform(edit rng, 1.5, 5.0)
+  var recording = logged(-any_rest(edit rng), whole(delay + hold), time => {
+    t = max(time - delay, 0.0)
+    share = if is_endless { t / hold } else { one_lag(t, slow_lag) / one_lag(hold, slow_lag) }
+    quick * one_lag(t, lag) + slow * share
+  })
+
+  // The recording ends before this reaches the temperature.
+  if is_shut {
+    recording.valve[recording.valve.size - 1 - whole(delay / 2.0)..].fill(0.0)
+  }
+
+  expect identify(recording) fails :not_level
+}
+
+test "one lag that's 85% complete is level enough, with any rest before it" (seed: Int) {
+  var rng = random.new(seed)
+  (lag, delay) = (any_scale(edit rng, 20.0, 500.0), F64(rng.below(50)))
+  rise = any_sign(edit rng) * uniform(edit rng, 10.0, 30.0)
+  end = whole(delay + lag * any_scale(edit rng, 2.0, 20.0)) + 2
+  expect identify(logged(-any_rest(edit rng), end, t => rise * one_lag(t - delay, lag))) succeeds
+}
+
+test "so are two lags in series that leveled off, however often the valve goes back" (seed: Int) {
+  var rng = random.new(seed)
+  lag = any_scale(edit rng, 10.0, 100.0)
+  (second, delay) = (lag * uniform(edit rng, 0.05, 0.99), lag * uniform(edit rng, 0.0, 1.0))
+  hold = whole(delay + (lag + second) * any_scale(edit rng, 3.0, 12.0))
+  (rest, moves) = (any_rest(edit rng), 1 + rng.below(4))
+  back = rng.choice([40.0, 30.0]) else panic("it isn't empty")
+  positions = List.filled_by(moves, i => if i % 2 == 0 { 50.0 } else { back })
+  var recording = logged(-rest, moves * hold, t => {
+    List
+      .filled_by(moves, i => {
+        change = positions[i] - (positions.get(i - 1) else 40.0)
+        1.5 * change * two_lags(t - F64(i * hold) - delay, lag, second)
+      })
+      .sum()
+  })
+
+  for i, position in positions { recording.valve[rest + i * hold..].fill(position) }
+  expect identify(recording) succeeds
 }

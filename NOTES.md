@@ -30,6 +30,9 @@ The recording
   It has to be over 5 times the fit's RMS error, at least 5 of the sensor's steps, at least 20 times
   the drift that the fit leaves, and at least 85% complete. For that last, a move beyond the nudge
   only counts as far as the nudge.
+- The readings are tested for a climb over the valve's longest stay within half a nudge of the nudge's
+  position, or the first of those that tie. A move away for up to a tenth of the lag doesn't end a
+  stay. A temperature that both climbs and wanders is said not to have leveled off.
 - The samples before the nudge and after the delay are counted from the first reading that's at
   least half as far from the start as the nudge, either way.
 - It's refused if the temperature was already moving when the valve did: clearly more than the noise,

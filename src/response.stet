@@ -33,6 +33,7 @@ pub data Evidence {
   resolution: F64,  // the smallest change between two readings
   wander: F64,      // the RMS error that's left after averaging out the noise
   completion: F64,  // how far the response got, as a share of where the nudge was taking it
+  climb: F64,       // how far the readings were still pulling ahead of the fit, late in the nudge
   head_start: F64,  // where the trend from before the valve moved leads, in a lag or 10 samples
   is_stuck: Bool,   // whether a noisy sensor went quiet for much of the response
   lag: F64,         // the fitted lag, in samples
@@ -76,6 +77,7 @@ pub fn identify(recording: Recording) -> Response {
   sensor_step = resolution(recording.temperature)
   settled = errors[(onset + errors.size) / 2..]  // The model's own error is mostly over by then.
   horizon = max(found.process.lag_in_samples(), F64(samples_after))
+  held = longest_stay(errors, found.process, recording.valve, start, nudge)
   evidence = Evidence {
     size,
     samples: errors.size - onset,
@@ -83,6 +85,7 @@ pub fn identify(recording: Recording) -> Response {
     resolution: sensor_step,
     wander: wander(errors),
     completion,
+    climb: last_climb(held, (found.process.gain * nudge).sign(), sensor_step),
     head_start: horizon * last_trend(errors[..moved_at], settled, sensor_step),
     is_stuck: is_noisy(recording.temperature[..moved_at], sensor_step)
       and is_held(recording.temperature[onset..]),
@@ -121,9 +124,43 @@ fn measure_completion(process: Process, valve: [F64], start: F64, nudge: F64) ->
   largest_size(process.respond(capped, start)) / (process.gain * nudge).abs()
 }
 
+fn is_at_nudge(position: F64, start: F64, nudge: F64) -> Bool {
+  (position - start - nudge).abs() < nudge.abs() / 2.0
+}
+
+// The errors that answer the valve's longest stay at the nudge. A move away for up to a tenth of
+// the lag is too brief to end a stay.
+fn longest_stay(errors: [F64], process: Process, valve: [F64], start: F64, nudge: F64) -> [F64] {
+  answers = errors[process.delay + 1..]
+  brief = process.lag_in_samples() / 10.0
+  var from = 0, to = 0, longest = (0, 0)
+  for k in 0..answers.size {
+    if not is_at_nudge(valve[k], start, nudge) { continue }
+    if to == 0 or F64(k - to) > brief { from = k }
+    to = k + 1
+    if to - from > longest.1 - longest.0 { longest = (from, to) }
+  }
+
+  answers[longest.0..longest.1]
+}
+
+// How much further the errors are in this direction in their last quarter than in their third, or 0
+// if the sensor's noise or one of its steps could do that. A curve that's fitted to a quick rise
+// and a slow one levels off while the readings go on.
+fn last_climb(errors: [F64], direction: F64, resolution: F64) -> F64 {
+  quarter = errors.size / 4
+  if quarter == 0 { return 0.0 }
+
+  late = errors.last_items(2 * quarter)
+  [change] = differences(block_means(late, quarter)) else panic("there are two quarters")
+  doubt = max(2.0 * rms(differences(block_means(late, max(quarter / 8, 1)))), resolution)
+  if direction * change <= doubt { 0.0 } else { direction * change }
+}
+
 pub spec fn is_clear(evidence: Evidence) -> Bool {
   evidence.size > 5.0 * evidence.scatter
     and evidence.size >= 5.0 * evidence.resolution
+    and evidence.size >= 50.0 * evidence.climb
     and evidence.size >= 20.0 * evidence.wander
     and evidence.samples >= 10
     and evidence.completion >= 0.85
@@ -138,6 +175,7 @@ fn objection(evidence: Evidence) -> Unclear? {
 
   if not (evidence.size > 5.0 * evidence.scatter) { return :lost_in_noise }
   if not (evidence.size >= 5.0 * evidence.resolution) { return :too_coarse }
+  if not (evidence.size >= 50.0 * evidence.climb) { return :not_level }
   if not (evidence.size >= 20.0 * evidence.wander) { return :wanders }
   if evidence.samples < samples_after { return :ends_too_soon }
   if not (evidence.completion >= 0.85) { return :not_level }  // about two lags

@@ -368,3 +368,20 @@ test "so are two lags in series that leveled off, however often the valve goes b
   for i, position in positions { recording.valve[rest + i * hold..].fill(position) }
   expect identify(recording) succeeds
 }
+
+test "no brief move hides a temperature that's still climbing" {
+  var oven =
+    logged(-50, 600, t => 10.0 * one_lag(t - 20.0, 60.0) + 30.0 * one_lag(t - 20.0, 1000.0))
+  oven.valve[each(50, 200, 350, 500, 647)..][..3].fill(each(40.0, 70.0))
+  expect identify(oven) fails :not_level
+}
+
+test "the recovery from a longer move isn't taken for a climb" {
+  var recording = logged(-50, 200, t => {
+    rise = [(0.0, 15.0), (100.0, -75.0), (116.0, 75.0)]
+    rise.sum(((at, change)) => change * two_lags(t - at - 4.0, 13.0, 8.0))
+  })
+
+  recording.valve[150..166].fill(0.0)
+  expect identify(recording) succeeds
+}

@@ -929,3 +929,55 @@ test "two lags in series that were recorded until level get settings, after an h
       == CommandResult { exit_code: 0, stdout: two_lags_report }
   })
 }
+
+const shutting = StepTest { ..heater, delay: 30.0, size: 200, start: 22.0, moves: [(20, -22.0)] }
+
+// As it's logged, from 90 degrees.
+fn shut_valve() -> Recording {
+  var recording = shutting.record()
+  for edit degrees in recording.temperature { degrees += 30.0 }
+  recording
+}
+
+const shut_valve_report = """
+  Model     gain 1.6 degrees/%, lag 40 s, delay 60 s (30 samples)
+  Variants  none
+  Trial     a setpoint change of -31.6 degrees, for 984 samples of 2 s
+  Sensor    noise of 0.02 degrees
+  Valve     starts at 22%, limits 0% to 100%, stiction 0.5%
+  To pass   overshoot by at most 10%, and stay within 5% from sample 492
+  Wear      at most 100%/h of valve travel, from sample 492
+
+  19,894 of 36,864 settings passed. These are in the ISA standard form.
+  Use reverse action: the valve opens when the temperature is too low.
+
+            gain (%/degree)  integral time (s)  derivative time (s)  filter time (s)
+  gentle              0.282               74.4                  3.1               31
+  balanced            0.315               66.5                 18.6             15.5
+  fast                 0.44               59.5                 18.6             15.5
+
+                          overshoot        settling time  valve travel  valve wear
+  gentle    on the model       0.0%  230 s (115 samples)         19.7%      0.0%/h
+  balanced  on the model       0.0%  206 s (103 samples)         19.7%      0.0%/h
+  fast      on the model       0.6%   148 s (74 samples)         23.9%      0.0%/h
+
+  """
+
+test "after a nudge that shuts the valve, the change is cut to nine tenths of its room"
+    with scenarios {
+  with_tool(() => {
+    expect run_on("--noise 0.02 --margin 0", shut_valve())
+      == CommandResult { exit_code: 0, stdout: shut_valve_report }
+  })
+}
+
+test "a --step may need exactly nine tenths of the valve's room, and no more" with scenarios {
+  with_tool(() => {
+    expect run_on("--noise 0.02 --margin 0 --step=-31.7", shut_valve()) == refusal(
+      2,
+      "--step needs over nine tenths of the valve's room. The largest change allowed is -31.68 degrees",
+    )
+    expect run_on("--noise 0.02 --margin 0 --step=-31.68", shut_valve()).stdout
+      .contains("a setpoint change of -31.68 degrees")
+  })
+}

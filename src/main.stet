@@ -66,6 +66,12 @@ claim before report.format(processes, trial, _, _) {
   plan.slips_within(processes, trial, trial.overshoot_limit)
 }
 
+// A valve that rests at a limit holds the temperature whatever the controller does. So settings are
+// only reported for a setpoint that leaves it room.
+claim before report.format(_, trial, _, _) {
+  any response.identify(_) returned found { plan.leaves_room(trial, found) }
+}
+
 // They're written with the decimals that were asked for, and then none turns the controller off.
 claim before report.format(_, _, advice, decimals) {
   (any cli.read<Options>(_, _, _, _, _) returned options { decimals == options.decimals })

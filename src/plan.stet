@@ -225,10 +225,19 @@ pub spec fn is_as_asked(trial: Trial, conditions: Conditions) -> Bool {
     and trial.noise.size == 2 * trial.deadline
 }
 
+// On the fitted model, the setpoint needs at most nine tenths of the valve's room on its side, give
+// or take a billionth of a percent for the floats' rounding.
+pub spec fn leaves_room(trial: Trial, response: Response) -> Bool {
+  below = trial.valve.low - response.start
+  above = trial.valve.high - response.start
+  0.9 * below - 1e-9 <= trial.step / response.process.gain <= 0.9 * above + 1e-9
+}
+
 // Every setting and variant meets the same noise, so that they're compared fairly.
 pub fn trial(response: Response, conditions: Conditions, processes: [Process]) -> Trial {
   claim if succeeds { is_as_asked(result, conditions) }
   claim if succeeds { identical(result.valve.start, response.start) }
+  claim if succeeds { leaves_room(result, response) }
 
   Conditions { overshoot_limit, wear_limit, band, low, high, stiction, .. } = conditions
   start = response.start

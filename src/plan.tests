@@ -187,3 +187,36 @@ test "the step is the first that's in reach, of the larger move's and the nudge'
 
   expect trial(found, conditions, [found.process]) fails Conflict.out_of_reach(_)
 }
+
+// The rule is worked out in whole units of 0.00001 degrees, where nine tenths is exact.
+test "a change may need nine tenths of the valve's room, and is cut or refused beyond that" (
+  seed: Int,
+) {
+  var rng = random.new(seed)
+  (thousandths, start) = (1 + rng.below(9999), 1 + rng.below(999))  // The valve is in tenths.
+  (low, high) = (rng.below(start), start + 1 + rng.below(1000 - start))
+  limit = if rng.chance(0.5) { low } else { high }
+  gain = any_sign(edit rng) * F64(thousandths) / 1000.0
+  found = Response {
+    ..any_response(edit rng),
+    process: Process { ..oven, gain },
+    start: F64(start) / 10.0,
+    nudge: F64(limit - start) / 10.0 * uniform(edit rng, 0.91, 1.0),
+  }
+
+  limits = Conditions { ..usual, low: F64(low) / 10.0, high: F64(high) / 10.0, stiction: 0.0 }
+  way = (gain * found.nudge).sign()
+  most = 9 * thousandths * (limit - start).abs()
+  (largest, too_large) = (way * F64(most) / 1e5, way * F64(most + 1) / 1e5)
+  expect trial(found, Conditions { ..limits, step: largest }, [found.process]).step == largest
+
+  var message = ""
+  _ = trial(found, Conditions { ..limits, step: too_large }, [found.process]) catch conflict {
+    message = conflict.message()
+  }
+
+  expect message.starts_with("--step") and message.ends_with(" {largest} degrees")
+
+  last_digit = Int(10).pow(max("{most}".size - 3, 0))
+  expect trial(found, limits, [found.process]).step == way * F64(most - most % last_digit) / 1e5
+}

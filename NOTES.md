@@ -17,6 +17,8 @@
     exactly the filter time that I'm shown.
 12. With `--decimals`, my controller takes every number in the table of settings: each has exactly the
     decimals that I asked for, and no gain or integral time is 0.
+13. I never get settings for a setpoint that needs more than nine tenths of the valve's room, on the
+    fitted model.
 
 ## Other rules
 The recording
@@ -51,7 +53,9 @@ The trial
   tenth of the derivative time. Its integral holds still while the output is limited.
 - The valve sticks until the output is more than the stiction away, and then jumps to the output.
 - The default setpoint change goes the nudge's way, and is rounded to three digits. A setpoint whose
-  band the valve can't reach within its limits is refused.
+  band the valve can't reach within its limits is refused, before any cut.
+- The valve's room is compared to a billionth of a percent, so that exactly nine tenths is allowed.
+  The largest `--step` that an error names has up to 12 digits. One slip is judged after any cut.
 - One slip is the stiction times the strongest variant's gain, as a share of the setpoint change.
   It's compared with the band and the limit before it's rounded for the report.
 - Every setting and variant meets the same Gaussian noise, so the same input gets the same advice.

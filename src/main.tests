@@ -981,3 +981,11 @@ test "a --step may need exactly nine tenths of the valve's room, and no more" wi
       .contains("a setpoint change of -31.68 degrees")
   })
 }
+
+test "a move of 25 stictions that only reaches the band is cut too, so that settings can pass"
+    with scenarios {
+  with_tool(() => {
+    result = run_on("--stiction 0.8", StepTest { ..heater, gain: 2.0, start: 81.0 }.record())
+    expect result.exit_code == 0 and result.stdout.contains("a setpoint change of 34.2 degrees")
+  })
+}

@@ -2,7 +2,7 @@
 import random
 import ./control { Setting, Trial, Valve }
 import ./decimals { Decimals, rounded, rounded_above_zero }
-import ./numbers { geometric, rms, significant }
+import ./numbers { geometric, rms, significant, truncated }
 import ./process { Process }
 import ./recording { Percent }
 import ./response { Response }
@@ -13,6 +13,7 @@ const derivative_shares = [0.0, 0.05, 0.1, 0.15, 0.2, 0.3, 0.4, 0.5]  // of the 
 const filter_shares = [0.0, 0.1, 0.25, 0.5]                           // of the delay
 const noise_seed = 1
 const least_move = 25.0  // in stictions, so that one slip is a small share of the setpoint change
+const usable_room = 0.9  // A valve that rests at a limit would hide an unstable setting.
 
 // What the user knows or wants, and the recording can't say.
 pub data Conditions {
@@ -26,13 +27,18 @@ pub data Conditions {
   noise: F64?,  // By default, the recording's.
 }
 
-pub type Conflict = start_outside_limits(F64) | out_of_reach(needed: F64)
+pub type Conflict =
+  | start_outside_limits(F64)
+  | out_of_reach(needed: F64)
+  | step_too_large(largest: F64)
 
 pub fn Conflict.message(self) -> Text {
   match self {
     :start_outside_limits(start) => "the valve starts at {start}%, outside the output limits"
     :out_of_reach(needed) =>
       "the setpoint needs the valve at {needed.to_fixed(1)}%, outside the output limits"
+    :step_too_large(largest) => "--step needs over nine tenths of the valve's room. "
+      + "The largest change allowed is {largest} degrees"
   }
 }
 
@@ -243,9 +249,14 @@ pub fn trial(response: Response, conditions: Conditions, processes: [Process]) -
   start = response.start
   if not (low <= start <= high) { fail Conflict.start_outside_limits(start) }
 
-  step = conditions.step else default_step(response, conditions)
-  if not is_in_reach(step, response, conditions) {
-    fail Conflict.out_of_reach(start + step / response.process.gain)
+  wanted = conditions.step else default_step(response, conditions)
+  step = conditions.step else cut_to_room(wanted, response, conditions)
+  if not is_in_reach(wanted, response, conditions) or step == 0.0 {
+    fail Conflict.out_of_reach(start + wanted / response.process.gain)
+  }
+
+  if not has_room(step, response, conditions) {
+    fail Conflict.step_too_large(largest_step(step, response, conditions))
   }
 
   deadline = processes.map(settling_deadline).max() else panic("the fitted process is tested")
@@ -274,10 +285,29 @@ fn default_step(response: Response, conditions: Conditions) -> F64 {
   if is_in_reach(step, response, conditions) { step } else { significant(gain * nudge, 3) }
 }
 
-// A setpoint at a limit is fine, as long as the temperature can get into the band around it.
+// Whether the temperature can get into the band around the setpoint, with the valve at a limit.
 fn is_in_reach(step: F64, response: Response, conditions: Conditions) -> Bool {
   move = step / response.process.gain
   conditions.low <= response.start + move * (1.0 - conditions.band / 100.0) <= conditions.high
+}
+
+// As floats, exactly nine tenths may come to a little more.
+fn has_room(step: F64, response: Response, conditions: Conditions) -> Bool {
+  move = step / response.process.gain
+  move >= usable_room * (conditions.low - response.start) - 1e-9
+    and move <= usable_room * (conditions.high - response.start) + 1e-9
+}
+
+// The largest change that has room, the same way as `step`, and without the floats' stray digits.
+fn largest_step(step: F64, response: Response, conditions: Conditions) -> F64 {
+  gain = response.process.gain
+  limit = if step / gain > 0.0 { conditions.high } else { conditions.low }
+  significant(usable_room * (limit - response.start).round_to(12) * gain, 12)
+}
+
+fn cut_to_room(step: F64, response: Response, conditions: Conditions) -> F64 {
+  if has_room(step, response, conditions) { return step }
+  truncated(largest_step(step, response, conditions), 3)
 }
 
 // On every process, one slip of the valve moves the temperature by at most this percent of the

@@ -166,7 +166,9 @@ test "however small the nudge, a valve with room is tried where a slip stays in 
   expect processes.all(process => process.gain.abs() * stiction < 0.05 * planned.step.abs())
 }
 
-test "the step is the first that's in reach, of the larger move's and the nudge's" (seed: Int) {
+test "the step is the first that's in reach, of the larger move's and the nudge's, cut to fit" (
+  seed: Int,
+) {
   var rng = random.new(seed)
   found = any_response(edit rng)
   conditions = Conditions {
@@ -180,7 +182,11 @@ test "the step is the first that's in reach, of the larger move's and the nudge'
   sticky = found.nudge.sign() * 25.0 * conditions.stiction
   for move in [if sticky.abs() > found.nudge.abs() { sticky } else { found.nudge }, found.nudge] {
     step = significant(found.process.gain * move, 3)
-    given = trial(found, Conditions { ..conditions, step }, [found.process]) catch _ { continue }
+    given = trial(found, Conditions { ..conditions, step }, [found.process]) catch conflict {
+      :step_too_large(largest) = conflict else continue
+      trial(found, Conditions { ..conditions, step: truncated(largest, 3) }, [found.process])
+    }
+
     expect trial(found, conditions, [found.process]) == given
     return
   }
@@ -219,4 +225,16 @@ test "a change may need nine tenths of the valve's room, and is cut or refused b
 
   last_digit = Int(10).pow(max("{most}".size - 3, 0))
   expect trial(found, limits, [found.process]).step == way * F64(most - most % last_digit) / 1e5
+}
+
+test "a change that's out of reach is refused as that, and isn't cut" {
+  expect trial_under(Conditions { ..usual, high: 49.5 }).step == 12.8
+  expect trial_under(Conditions { ..usual, high: 49.4 }) fails Conflict.out_of_reach(_)
+  expect trial_under(Conditions { ..usual, step: 94.0 }) fails Conflict.step_too_large(_)
+  expect trial_under(Conditions { ..usual, step: 95.0 }) fails Conflict.out_of_reach(_)
+}
+
+test "with no room at all, there's no change to cut to, however wide the band" {
+  band = each(5.0, 99.99999999999999)
+  expect trial_under(Conditions { ..usual, high: 40.0, band }) fails Conflict.out_of_reach(_)
 }

@@ -989,3 +989,26 @@ test "a move of 25 stictions that only reaches the band is cut too, so that sett
     expect result.exit_code == 0 and result.stdout.contains("a setpoint change of 34.2 degrees")
   })
 }
+
+const wanders = "no clear response: the temperature wanders in a way that the valve doesn't explain"
+
+test "an hour at rest doesn't hide a temperature that's still climbing, or falling back"
+    with scenarios {
+  with_tool(() => {
+    climbing = logged(-3600, 300, t => 10.0 * one_lag(t, 5.0) + max(t, 0.0) / 60.0)
+    expect run_on("", climbing) == refusal(1, not_level)
+    falling_back = logged(-3600, 300, t => 10.0 * (max(t, 0.0) / 120.0).sin())
+    expect run_on("", falling_back) == refusal(1, wanders)
+  })
+}
+
+test "time at rest afterward doesn't hide a swing far past the final value" with scenarios {
+  with_tool(() => {
+    swinging = logged(-100, 1900, time => {
+      t = max(time - 10.0, 0.0)
+      15.0 - 15.0 * (-t / 100.0).exp() * (t / 25.0).cos()
+    })
+
+    expect run_on("", swinging) == refusal(1, wanders)
+  })
+}

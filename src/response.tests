@@ -1,3 +1,4 @@
+import math { pi }
 import random
 import ./recording { Percent }
 import ./samples { StepTest, logged, one_lag, two_lags, uniform }
@@ -383,5 +384,52 @@ test "the recovery from a longer move isn't taken for a climb" {
   })
 
   recording.valve[150..166].fill(0.0)
+  expect identify(recording) succeeds
+}
+
+type Misfit = overshoots | falls_back | swings | shakes | disturbed
+
+// A response of about 1 that the valve doesn't explain, and that's at rest by 10 lags.
+fn Misfit.at(self, lags: F64, strength: F64) -> F64 {
+  rise = one_lag(lags, 1.0)
+  match self {
+    :overshoots => 1.0 - (-lags / (1.0 + strength)).exp() * (2.0 * lags).cos()
+    :falls_back =>
+      1.5 * one_lag(lags, 0.5) - (0.5 + 0.3 * strength) * two_lags(lags - 2.0, 1.0, 0.9)
+    :swings => rise + if lags < 8.0 { (0.2 + strength) * (lags * pi / 2.0).sin() } else { 0.0 }
+    :shakes => rise + if lags < 8.0 { (0.7 + strength) * (lags * pi * 8.0).sin() } else { 0.0 }
+    :disturbed => rise - if 4.0 < lags < 6.0 { 0.3 + 0.4 * strength } else { 0.0 }
+  }
+}
+
+test "what's refused with little time at rest is refused with any more, before or after" (
+  seed: Int,
+  misfit: Misfit,
+) {
+  var rng = random.new(seed)
+  (lag, delay) = (any_scale(edit rng, 15.0, 80.0), F64(rng.below(100)))
+  (rise, strength) = (any_sign(edit rng) * uniform(edit rng, 10.0, 30.0), rng.float())
+  end = whole(delay + 10.0 * lag)
+  for (before, after) in [(5, 0), (any_rest(edit rng), any_rest(edit rng)), (5000, 0), (5, 5000)] {
+    recording = logged(-before, end + after, time => {
+      rise * misfit.at(max(time - delay, 0.0) / lag, strength)
+    })
+
+    expect identify(recording) fails Unclear
+  }
+}
+
+test "a clear response stays clear with any time at rest, even from a poor sensor" (seed: Int) {
+  var rng = random.new(seed)
+  (lag, delay) = (any_scale(edit rng, 3.0, 80.0), uniform(edit rng, 0.0, 30.0))
+  second = lag * uniform(edit rng, 0.05, 0.99)
+  (noise, resolution) = (any_scale(edit rng, 0.01, 1.0), any_scale(edit rng, 0.01, 1.5))
+  end = whole(delay + 10.0 * lag) + 100 + any_rest(edit rng)
+  var recording =
+    logged(-30 - any_rest(edit rng), end, t => 15.0 * two_lags(t - delay, lag, second))
+  for edit degrees in recording.temperature {
+    degrees = ((degrees + noise * rng.normal()) / resolution).round() * resolution
+  }
+
   expect identify(recording) succeeds
 }

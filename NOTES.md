@@ -4,7 +4,8 @@
 1. A recommended setting never overshoots by more than my limit, on the fitted model or on any
    slower or stronger variant that was tested.
 2. The settling time that I'm shown is the one that a plain simulation gives, to the sample.
-3. If my recording has no clear response, I'm told so, and get no settings.
+3. If my recording has no clear response, I'm told so, and get no settings, however long the logger
+   ran at rest.
 4. The settings that I'm shown are exactly the ones that were tested, and not roundings of them.
 5. The simulated valve never goes past my output limits.
 6. At its worst, gentle never works the valve harder than balanced does, nor balanced than fast.
@@ -35,6 +36,8 @@ The recording
 - The readings are tested for a climb over the valve's longest stay within half a nudge of the nudge's
   position, or the first of those that tie. A move away for up to a tenth of the lag doesn't end a
   stay. A temperature that both climbs and wanders is said not to have leveled off.
+- The worst stretch has at least 20 samples, if that many were recorded after the delay. What's allowed
+  for noise there is twice the sensor's, going by how the errors change from one sample to the next.
 - The samples before the nudge and after the delay are counted from the first reading that's at
   least half as far from the start as the nudge, either way.
 - It's refused if the temperature was already moving when the valve did: clearly more than the noise,
@@ -42,7 +45,8 @@ The recording
 - It's refused if a noisy sensor gives one reading for a tenth of the response, and 10 samples or
   more. Noisy means that before the nudge it often went up and down by 3 of its steps.
 - The temperature jumps if the fitted lag is under half of the time between samples. Any other
-  reason to refuse the recording is given first. The output limits are only checked after that.
+  reason to refuse the recording is given first, but for its worst stretch, which is measured in lags.
+  The output limits are only checked after that.
 - The delay is fitted in whole samples. A variant's longer delay is rounded up, by at least a sample.
 
 The trial

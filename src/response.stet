@@ -11,6 +11,7 @@ const samples_before = 5        // before the valve moves
 const samples_after = 10        // after the temperature starts to respond
 const finest_resolution = 1e-6  // degrees
 const wander_blocks = 20
+const lags_in_stretch = 7.0
 
 pub table Unclear | message: Str {
   valve_still     | "the valve never moves"
@@ -32,6 +33,8 @@ pub data Evidence {
   scatter: F64,     // the RMS error before the response or during it, whichever is larger
   resolution: F64,  // the smallest change between two readings
   wander: F64,      // the RMS error that's left after averaging out the noise
+  burst: F64,       // the RMS error in the worst stretch, beyond the sensor's noise
+  swing: F64,       // the same, after averaging out the noise
   completion: F64,  // how far the response got, as a share of where the nudge was taking it
   climb: F64,       // how far the readings were still pulling ahead of the fit, late in the nudge
   head_start: F64,  // where the trend from before the valve moved leads, in a lag or 10 samples
@@ -77,13 +80,19 @@ pub fn identify(recording: Recording) -> Response {
   sensor_step = resolution(recording.temperature)
   settled = errors[(onset + errors.size) / 2..]  // The model's own error is mostly over by then.
   horizon = max(found.process.lag_in_samples(), F64(samples_after))
+  stretch = stretch_size(found.process, errors.size - onset)
   held = longest_stay(errors, found.process, recording.valve, start, nudge)
+
+  // Differences leave out the slow part of the error, which is the model's and not the sensor's.
+  noise = rms(differences(errors)) / F64(2).sqrt()
   evidence = Evidence {
     size,
     samples: errors.size - onset,
     scatter: max(rms(errors[..onset]), rms(errors[onset..])),
     resolution: sensor_step,
     wander: wander(errors),
+    burst: worst_stretch(errors, stretch, 1, noise),
+    swing: worst_stretch(errors, stretch, max(stretch / wander_blocks, 1), noise),
     completion,
     climb: last_climb(held, (found.process.gain * nudge).sign(), sensor_step),
     head_start: horizon * last_trend(errors[..moved_at], settled, sensor_step),
@@ -93,10 +102,7 @@ pub fn identify(recording: Recording) -> Response {
   }
 
   if objection(evidence) is some(reason) { fail reason }
-
-  // Differences leave out the slow part of the error, which is the model's and not the sensor's.
-  noise = significant(rms(differences(errors)) / F64(2).sqrt(), 2)
-  Response { process: found.process, start, nudge, noise, evidence }
+  Response { process: found.process, start, nudge, noise: significant(noise, 2), evidence }
 }
 
 // Returns the move to the position with the largest distance from the start times the samples spent
@@ -167,6 +173,8 @@ pub spec fn is_clear(evidence: Evidence) -> Bool {
     and evidence.size >= 5.0 * evidence.head_start
     and not evidence.is_stuck
     and evidence.lag >= 0.5
+    and evidence.size > 5.0 * evidence.burst
+    and evidence.size >= 20.0 * evidence.swing
 }
 
 // Each test is written so that a NaN fails it.
@@ -182,6 +190,10 @@ fn objection(evidence: Evidence) -> Unclear? {
   if not (evidence.size >= 5.0 * evidence.head_start) { return :already_moving }
   if evidence.is_stuck { return :sensor_stuck }
   if not (evidence.lag >= 0.5) { return :jumps }
+
+  // A stretch is measured in lags, so these mean nothing for a jump.
+  if not (evidence.size > 5.0 * evidence.burst) { return :wanders }
+  if not (evidence.size >= 20.0 * evidence.swing) { return :wanders }
   none
 }
 
@@ -203,6 +215,31 @@ fn wander(errors: [F64]) -> F64 {
     block = errors[errors.size * i / blocks..errors.size * (i + 1) / blocks]
     block.sum() / F64(block.size)
   }))
+}
+
+// How many samples the response takes, of those that were recorded after the delay. A gradual start
+// is fitted as a delay, so up to one lag of that counts too.
+fn stretch_size(process: Process, samples: Size) -> Size {
+  lag = process.lag_in_samples()
+  size = (lags_in_stretch * (lag + min(F64(process.delay), lag))).to_int(0, 1 << 48)
+    else panic("a fitted lag is at most ten recordings long")
+  min(max(size, wander_blocks), samples)
+}
+
+// The RMS of the errors' means over blocks of `width`, in the stretch of samples where it's
+// largest. Unlike an average over the whole recording, no time at rest can thin that out. Noise has
+// a worst stretch too, at up to about twice its usual level, so that much is taken out.
+fn worst_stretch(errors: [F64], stretch: Size, width: Size, noise: F64) -> F64 {
+  means = block_means(errors[errors.size % width..], width)
+  blocks = stretch / width
+  var squares = 0.0, most = 0.0
+  for i, mean in means {
+    squares += mean * mean
+    if i >= blocks { squares -= means[i - blocks] * means[i - blocks] }
+    most = max(most, squares)
+  }
+
+  max(most / F64(blocks) - (2.0 * noise).powi(2) / F64(width), 0.0).sqrt()
 }
 
 // How fast the errors were surely moving at the end of `before`, in degrees a sample.

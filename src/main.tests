@@ -1012,3 +1012,15 @@ test "time at rest afterward doesn't hide a swing far past the final value" with
     expect run_on("", swinging) == refusal(1, wanders)
   })
 }
+
+test "after a tiny trim, a test that has barely begun gets no settings" with scenarios {
+  with_tool(() => {
+    var recording =
+      logged(-3600, 30, t => 0.15 * one_lag(t + 3500.0, 340.0) + 14.85 * two_lags(t, 300.0, 40.0))
+    recording.valve[100..3600].fill(40.1)
+    expect run_on("", recording) == refusal(
+      1,
+      "no clear response: the temperature doesn't follow the valve by enough to stand out from the noise",
+    )
+  })
+}

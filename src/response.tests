@@ -433,3 +433,59 @@ test "a clear response stays clear with any time at rest, even from a poor senso
 
   expect identify(recording) succeeds
 }
+
+type Flaw = noisy | coarse | drifting | unfinished
+
+test "a larger move afterward never makes up for a nudge that isn't clear" (seed: Int, flaw: Flaw) {
+  var rng = random.new(seed)
+  (lag, trim) =
+    (any_scale(edit rng, 20.0, 60.0), any_sign(edit rng) * any_scale(edit rng, 0.1, 1.0))
+  hold = whole(lag * if flaw is :unfinished { uniform(edit rng, 1.5, 1.8) } else { 40.0 })
+  times = if flaw is :unfinished {
+    uniform(edit rng, 2.0, 3.0)
+  } else {
+    uniform(edit rng, 10.0, 30.0)
+  }
+
+  brief = whole(0.9 * F64(hold) / times)  // Any longer, and this move would be the nudge.
+  var recording = StepTest {
+    lag,
+    delay: 0.0,
+    noise: trim.abs() * if flaw is :noisy { uniform(edit rng, 0.4, 1.0) } else { 0.001 },
+    size: 100 + hold + brief,
+    moves: [(100, trim), (100 + hold, (times - 1.0) * trim)],
+    seed,
+  }.record()
+
+  (own, period) = (1.5 * trim.abs(), lag * uniform(edit rng, 5.0, 10.0))
+  for k, edit degrees in recording.temperature {
+    if flaw is :coarse { degrees = (degrees / (own / 3.0)).round() * (own / 3.0) }
+    if flaw is :drifting { degrees += 0.15 * own * (2.0 * pi * F64(k) / period).sin() }
+  }
+
+  alone = Recording {
+    ..recording,
+    valve: recording.valve[..100 + hold],
+    temperature: recording.temperature[..100 + hold],
+  }
+
+  expect identify(alone) fails Unclear
+  expect identify(recording) fails Unclear
+}
+
+test "nor does a larger move that comes first" {
+  moves: List<(Int, F64)> = [(100, 10.0), (125, -9.9)]
+  expect identify(StepTest { noise: 0.05, size: 3600, moves }.record()) fails :lost_in_noise
+  expect identify(StepTest { noise: 0.005, size: 3600, moves }.record()) succeeds
+}
+
+test "a small nudge that's clear stays so, whatever the fit misses of a larger move" (seed: Int) {
+  var rng = random.new(seed)
+  (trim, lag) = (uniform(edit rng, 1.0, 2.0), any_scale(edit rng, 20.0, 60.0))
+  var recording = logged(-3600, 1 + rng.below(300), t => {
+    1.5 * (trim * two_lags(t + 3500.0, lag, 10.0) + (10.0 - trim) * two_lags(t, lag, 10.0))
+  })
+
+  recording.valve[100..3600].fill(40.0 + trim)
+  expect identify(recording).nudge.is_near(trim, 1e-9)
+}

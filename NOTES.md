@@ -30,9 +30,12 @@ The recording
 - The valve's start is the median of its first five readings, and the process is at rest there. The
   fit takes a flicker as a move. One of half the nudge or more is refused, as too early a move.
 - A clear response needs a nudge of at least 0.01%, with 5 samples before it and 10 after the delay.
-  It has to be over 5 times the fit's RMS error, at least 5 of the sensor's steps, at least 20 times
-  the drift that the fit leaves, and at least 85% complete. For that last, a move beyond the nudge
-  only counts as far as the nudge.
+  The nudge's own response has to be over 5 times the fit's RMS error, at least 5 of the sensor's
+  steps, at least 20 times the drift that the fit leaves, and at least 85% complete.
+- The nudge's own response is the fitted one, up to where the valve is last within half a nudge of the
+  nudge's position. A move beyond the nudge before that only counts as far as the nudge.
+- After a move of 1.5 nudges or more, the fit's errors are judged against the largest fitted response
+  and not the nudge's own, for the delay and one stretch (see "Time at rest" in README.md).
 - The readings are tested for a climb over the valve's longest stay within half a nudge of the nudge's
   position, or the first of those that tie. A move away for up to a tenth of the lag doesn't end a
   stay. A temperature that both climbs and wanders is said not to have leveled off.

@@ -28,7 +28,7 @@ pub table Unclear | message: Str {
 
 // What the recording says for and against its fit. Temperatures are in degrees.
 pub data Evidence {
-  size: F64,        // the fitted response at its largest
+  size: F64,        // the nudge's own fitted response, at its largest
   samples: Size,    // how many were recorded after the delay
   scatter: F64,     // the RMS error before the response or during it, whichever is larger
   resolution: F64,  // the smallest change between two readings
@@ -71,20 +71,29 @@ pub fn identify(recording: Recording) -> Response {
 
   // Every delay is tried, so that one that's too long is refused, and not fitted as a shorter one.
   found = fit.fit(recording, samples_left - 1)
-  completion = measure_completion(found.process, recording.valve, start, nudge)
+  size = own_size(found.process, recording.valve, start, nudge)
   changes = found.process.respond(recording.valve, start)
-  size = largest_size(changes)
+  share = size / max(size, largest_size(changes))
   var errors = take changes
   for k, edit error in errors { error = recording.temperature[k] - found.baseline - error }
   onset = moved_at + found.process.delay + 1
   sensor_step = resolution(recording.temperature)
   settled = errors[(onset + errors.size) / 2..]  // The model's own error is mostly over by then.
   horizon = max(found.process.lag_in_samples(), F64(samples_after))
-  stretch = stretch_size(found.process, errors.size - onset)
-  held = longest_stay(errors, found.process, recording.valve, start, nudge)
+  head_start = horizon * last_trend(errors[..moved_at], settled, sensor_step)
 
   // Differences leave out the slow part of the error, which is the model's and not the sensor's.
   noise = rms(differences(errors)) / F64(2).sqrt()
+  stretch = stretch_size(found.process, errors.size - onset)
+  scale_larger_moves(
+    edit errors,
+    recording.valve,
+    start,
+    nudge,
+    found.process.delay + stretch,
+    share,
+  )
+  held = longest_stay(errors, found.process, recording.valve, start, nudge)
   evidence = Evidence {
     size,
     samples: errors.size - onset,
@@ -93,9 +102,9 @@ pub fn identify(recording: Recording) -> Response {
     wander: wander(errors),
     burst: worst_stretch(errors, stretch, 1, noise),
     swing: worst_stretch(errors, stretch, max(stretch / wander_blocks, 1), noise),
-    completion,
+    completion: size / (found.process.gain * nudge).abs(),
     climb: last_climb(held, (found.process.gain * nudge).sign(), sensor_step),
-    head_start: horizon * last_trend(errors[..moved_at], settled, sensor_step),
+    head_start,
     is_stuck: is_noisy(recording.temperature[..moved_at], sensor_step)
       and is_held(recording.temperature[onset..]),
     lag: found.process.lag_in_samples(),
@@ -124,10 +133,31 @@ fn billionths(percent: F64) -> Int {
   (percent * 1e9).round().to_int() else panic("the valve is from 0% to 100%")
 }
 
-// A larger move only counts as far as the nudge, or its heat could pass for the nudge leveling off.
-fn measure_completion(process: Process, valve: [F64], start: F64, nudge: F64) -> F64 {
-  capped = valve.map(position => position.clamp(start - nudge.abs(), start + nudge.abs()))
-  largest_size(process.respond(capped, start)) / (process.gain * nudge).abs()
+// The fitted response at its largest, up to where the valve last leaves the nudge. A larger move
+// before that only counts as far as the nudge, or its heat could pass for the nudge's.
+fn own_size(process: Process, valve: [F64], start: F64, nudge: F64) -> F64 {
+  last = valve.find_last_where(position => is_at_nudge(position, start, nudge))
+    else panic("the nudge's position is one of them")
+  answered = valve.first_items(last + process.delay + 2)
+  capped = answered.map(position => position.clamp(start - nudge.abs(), start + nudge.abs()))
+  largest_size(process.respond(capped, start))
+}
+
+// The fit misses more of a larger move, which says nothing against the nudge. So for `duration`
+// samples after one, the errors only count by `share`, the nudge's share of the largest response.
+fn scale_larger_moves(
+  edit errors: [F64],
+  valve: [F64],
+  start: F64,
+  nudge: F64,
+  duration: Size,
+  share: F64,
+) {
+  var until = 0
+  for k, edit error in errors {
+    if k < until { error *= share }
+    if (valve[k] - start).abs() >= 1.5 * nudge.abs() { until = k + 1 + duration }
+  }
 }
 
 fn is_at_nudge(position: F64, start: F64, nudge: F64) -> Bool {

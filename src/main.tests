@@ -1024,3 +1024,53 @@ test "after a tiny trim, a test that has barely begun gets no settings" with sce
     )
   })
 }
+
+const barely_level_report = """
+  Model     gain 1.499 degrees/%, lag 99.65 s, delay 10 s (10 samples)
+  Variants  7, up to gain 1.7988 degrees/%, lag 119.58 s, delay 12 s (12 samples)
+  Trial     a setpoint change of 18.7 degrees, for 1748 samples of 1 s
+  Sensor    noise of 0.052 degrees
+  Valve     starts at 40%, limits 0% to 100%, stiction 0.5%
+  To pass   overshoot by at most 10%, and stay within 5% from sample 874
+  Wear      at most 100%/h of valve travel, from sample 874
+
+  4,855 of 36,864 settings passed. These are in the ISA standard form.
+  Use reverse action: the valve opens when the temperature is too low.
+
+            gain (%/degree)  integral time (s)  derivative time (s)  filter time (s)
+  gentle              0.335               85.3                  1.1             2.75
+  balanced            0.831               85.3                 0.55              1.1
+  fast                 2.52                125                    0              1.1
+
+                          overshoot        settling time  valve travel  valve wear
+  gentle    on the model       0.5%  446 s (446 samples)         12.5%      0.0%/h
+            at worst           3.2%  446 s (446 samples)         12.6%      4.2%/h
+  balanced  on the model       1.0%  167 s (167 samples)         25.3%      8.7%/h
+            at worst           4.5%  167 s (167 samples)         28.3%     10.6%/h
+  fast      on the model       0.7%    51 s (51 samples)         99.3%      4.3%/h
+            at worst           9.4%    64 s (64 samples)        110.1%     31.3%/h
+
+  """
+
+test "a unit beside each value gets the usual report, for one lag that's 89% complete"
+    with scenarios {
+  set_time_limit(120s)
+  with_tool(() => {
+    recording = logged(-50, 230, t => 15.0 * one_lag(t - 10.0, 100.0))
+    var input = "time,valve,unit,temperature,unit\n"
+    for k, degrees in recording.temperature {
+      input.add("{k},{recording.valve[k]},%,{degrees},C\n")
+    }
+
+    expect run_command("-", input: input)
+      == CommandResult { exit_code: 0, stdout: barely_level_report }
+  })
+}
+
+test "ignored columns may have Latin-1 names that only differ in an accent" with scenarios {
+  with_tool(() => {
+    names = concat(["time,valve,temperature,cot", [u8(0xe9)], ",cot", [u8(0xe8)]])
+    write_file("in", concat([names, "\n0,40,20,,\n1,40,20,,\n"]))
+    expect run_command("in") == refusal(1, "no clear response: the valve never moves")
+  })
+}

@@ -1,3 +1,5 @@
+import random
+
 const header = "time,valve,temperature\n"
 
 fn at_times(times: [F64]) -> Text { header + times.map(time => "{time},40,20\n").join("") }
@@ -49,4 +51,33 @@ test "skipping the median never hides an uneven gap" {
   }
 
   expect uneven_line(stamps) == first_far_from_median(stamps)
+}
+
+test "ignored columns change nothing, whatever their names and places" (seed: Int) {
+  var rng = random.new(seed)
+  var rows: List<List<Text>> = [
+    ["time", "valve", "temperature"],
+    ["0", "40", "20"],
+    ["1", "50", "21"],
+  ]
+  plain = parse(rows.map(row => row.join(",")).join("\n"))
+  for _ in 0..rng.below(8) {
+    name = rng.choice(["unit", "Unit", "", " ", "\u{fffd}", "\"a,b\""]) else panic("it isn't empty")
+    at = rng.below(rows[0].size + 1)
+    for i, edit row in rows {
+      row.insert(at, if i == 0 { name } else { "7" })
+    }
+  }
+
+  expect parse(rows.map(row => row.join(",")).join("\n")) == plain
+}
+
+test "a column that's used may not come twice, even if it's spelled the same" {
+  name = each(Column.all).name
+  expect parse("time,valve,temperature,{name}\n") fails FormatError.repeated_column(_)
+}
+
+test "a row needs a cell for each name" {
+  row = each("1,40", "1,40,20,", "1,40,20,5")
+  expect parse("{header}0,40,20\n{row}\n") fails csv.ParseError { line: 3, kind: :wrong_cell_count }
 }

@@ -23,7 +23,8 @@
 
 ## Other rules
 The recording
-- Column names may be in any order and case, and other columns are ignored.
+- Column names may be in any order and case, and other columns are ignored, whatever their names. Two
+  columns named time, valve or temperature are refused.
 - Samples are 0.000001 to 1000000 seconds apart. Each gap has to be within half of the median gap,
   and each time within half an interval of its place, so a missing sample is refused. Temperatures
   are within a million degrees of zero.

@@ -50,10 +50,12 @@ pub fn FormatError.message(self) -> Text {
 type Stamp { seconds: F64, line: Int }
 
 pub fn parse(text: Str) -> Recording {
-  var reader = csv.named_reader(text, ',')
-  time_at = find_column(reader.names, :time)
-  valve_at = find_column(reader.names, :valve)
-  temperature_at = find_column(reader.names, :temperature)
+  // `csv.named_reader` would refuse two ignored columns with one name.
+  var reader = csv.reader(text, ',')
+  names = if reader.next() { copy reader.row } else { List<Text>() }
+  time_at = find_column(names, :time)
+  valve_at = find_column(names, :valve)
+  temperature_at = find_column(names, :temperature)
 
   var stamps = List<Stamp>(), valve = List<Percent>(), temperature = List<F64>()
 
@@ -64,6 +66,7 @@ pub fn parse(text: Str) -> Recording {
   temperature.reserve(rows)
   while reader.next() {
     line = reader.line
+    if reader.row.size != names.size { fail csv.ParseError { line, kind: :wrong_cell_count } }
     seconds = number_in(reader.row[time_at], F64.min_value(), F64.max_value())
       else fail FormatError.bad_cell(line, :time)
     position =

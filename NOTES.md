@@ -39,7 +39,8 @@ The recording
   and not the nudge's own, for the delay and one stretch (see "Time at rest" in README.md).
 - The readings are tested for a climb over the valve's longest stay within half a nudge of the nudge's
   position, or the first of those that tie. A move away for up to a tenth of the lag doesn't end a
-  stay. A temperature that both climbs and wanders is said not to have leveled off.
+  stay. A climb is given before any other reason to refuse the fit, if the readings' standard
+  deviation before the nudge is within a twentieth of the response.
 - The worst stretch has at least 20 samples, if that many were recorded after the delay. What's allowed
   for noise there is twice the sensor's, going by how the errors change from one sample to the next.
 - The samples before the nudge and after the delay are counted from the first reading that's at

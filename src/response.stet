@@ -37,6 +37,7 @@ pub data Evidence {
   swing: F64,       // the same, after averaging out the noise
   completion: F64,  // how far the response got, as a share of where the nudge was taking it
   climb: F64,       // how far the readings were still pulling ahead of the fit, late in the nudge
+  unrest: F64,      // the readings' standard deviation before the valve moved
   head_start: F64,  // where the trend from before the valve moved leads, in a lag or 10 samples
   is_stuck: Bool,   // whether a noisy sensor went quiet for much of the response
   lag: F64,         // the fitted lag, in samples
@@ -104,6 +105,7 @@ pub fn identify(recording: Recording) -> Response {
     swing: worst_stretch(errors, stretch, max(stretch / wander_blocks, 1), noise),
     completion: size / (found.process.gain * nudge).abs(),
     climb: last_climb(held, (found.process.gain * nudge).sign(), sensor_step),
+    unrest: deviation(recording.temperature[..moved_at]),
     head_start,
     is_stuck: is_noisy(recording.temperature[..moved_at], sensor_step)
       and is_held(recording.temperature[onset..]),
@@ -211,13 +213,17 @@ pub spec fn is_clear(evidence: Evidence) -> Bool {
 fn objection(evidence: Evidence) -> Unclear? {
   claim (result is none) == is_clear(evidence)
 
+  is_level = evidence.size >= 50.0 * evidence.climb
+
+  // A climb spoils the whole fit, so it's named first if the temperature was steady to begin with.
+  if not is_level and evidence.size >= 20.0 * evidence.unrest { return :not_level }
   if not (evidence.size > 5.0 * evidence.scatter) { return :lost_in_noise }
   if not (evidence.size >= 5.0 * evidence.resolution) { return :too_coarse }
-  if not (evidence.size >= 50.0 * evidence.climb) { return :not_level }
   if not (evidence.size >= 20.0 * evidence.wander) { return :wanders }
   if evidence.samples < samples_after { return :ends_too_soon }
   if not (evidence.completion >= 0.85) { return :not_level }  // about two lags
   if not (evidence.size >= 5.0 * evidence.head_start) { return :already_moving }
+  if not is_level { return :not_level }
   if evidence.is_stuck { return :sensor_stuck }
   if not (evidence.lag >= 0.5) { return :jumps }
 
@@ -228,6 +234,11 @@ fn objection(evidence: Evidence) -> Unclear? {
 }
 
 fn differences(xs: [F64]) -> List<F64> { List.filled_by(xs.size - 1, k => xs[k + 1] - xs[k]) }
+
+fn deviation(xs: [F64]) -> F64 {
+  mean = xs.sum() / F64(xs.size)
+  (xs.sum(x => (x - mean) * (x - mean)) / F64(xs.size)).sqrt()
+}
 
 fn resolution(readings: [F64]) -> F64 {
   var smallest: F64? = none

@@ -489,3 +489,13 @@ test "a small nudge that's clear stays so, whatever the fit misses of a larger m
   recording.valve[100..3600].fill(40.0 + trim)
   expect identify(recording).nudge.is_near(trim, 1e-9)
 }
+
+test "a climb isn't blamed on noise, when the fit misses the few samples before the nudge" {
+  expect identify(
+    logged(-5, 600, t => 10.0 * one_lag(t, 6.0) + max(t, 0.0) / 60.0)
+  ) fails :not_level
+}
+
+test "nor is noise taken for a climb" {
+  expect identify(StepTest { gain: 0.0, noise: 0.3, seed: 983190 }.record()) fails :lost_in_noise
+}

@@ -300,7 +300,13 @@ test "a flicker in any two of the first five readings moves neither the start no
 
   found = identify(recording)
   expect found.start == drawn.start and found.nudge == steady.nudge
-  expect (found.process.gain / steady.process.gain).is_near(1.0, 0.005)
+  if found.process.delay == steady.process.delay {
+    expect (found.process.gain / steady.process.gain).is_near(1.0, 0.005)
+  } else {
+    // A delay that's midway between two samples may be fitted as either, each with its own gain.
+    expect [found, steady].all(one => (F64(one.process.delay) - drawn.delay).abs() < 0.7)
+    expect (found.process.gain / drawn.gain).is_near(1.0, 0.01)
+  }
 }
 
 test "a move among the first five samples is refused, whichever side the median takes" {

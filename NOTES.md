@@ -1,25 +1,21 @@
 # Notes
 
 ## Rules that must always hold
-1. A recommended setting never overshoots by more than my limit, on the fitted model or on any
-   slower or stronger variant that was tested.
-2. The settling time that I'm shown is the one that a plain simulation gives, to the sample.
-3. If my recording has no clear response, I'm told so, and get no settings, however long the logger
-   ran at rest.
-4. The settings that I'm shown are exactly the ones that were tested, and not roundings of them.
+1. A recommended setting never overshoots or wears the valve by more than my limits, on the fitted
+   model or on any slower or stronger variant that was tested.
+2. The overshoot, settling time, travel and wear that I'm shown are those of a plain simulation with
+   exactly the filter time that I'm shown. The settling time is right to the sample.
+3. If my recording has no clear response, or the fitted temperature jumps in one sample, I'm told so,
+   and get no settings, however long the logger ran at rest.
+4. The settings and the setpoint change that I'm shown are exactly the ones that were tried, and not
+   roundings of them.
 5. The simulated valve never goes past my output limits.
 6. At its worst, gentle never works the valve harder than balanced does, nor balanced than fast.
-7. If the fitted temperature jumps in one sample, I'm told so, and get no settings.
-8. I never get a setting for a trial in which one slip of the valve could break my overshoot limit.
-9. The report shows the setpoint change that was really tried.
-10. A recommended setting never wears the valve by more than my limit, on the fitted model or on any
-    variant that was tested.
-11. The overshoot, settling time, travel and wear that I'm shown are those of a plain simulation with
-    exactly the filter time that I'm shown.
-12. With `--decimals`, my controller takes every number in the table of settings: each has exactly the
-    decimals that I asked for, and no gain or integral time is 0.
-13. I never get settings for a setpoint that needs more than nine tenths of the valve's room, on the
-    fitted model.
+7. I never get a setting for a trial in which one slip of the valve could break my overshoot limit.
+8. I never get settings for a setpoint that needs more than nine tenths of the valve's room, on the
+   fitted model.
+9. With `--decimals`, my controller takes every number in the table of settings: each has exactly the
+   decimals that I asked for, and no gain or integral time is 0.
 
 ## Other rules
 The recording
@@ -82,7 +78,6 @@ The advice
   are taken at their worst over the variants. Two styles can be the same setting, and the report then
   says so.
 - A tie in travel goes to the setting that settles first, and then to the shorter filter.
-- Travel before the deadline has no limit.
 - Fast has 1.1 times as long as the quickest setting that passed. Gentle has 2.5 times as long, or
   1.5 times what the model takes with no controller if that's more. Balanced has their geometric mean.
 - Overshoot and wear are shown to the nearest 0.1, or as the limit itself if rounding would take them

@@ -971,14 +971,38 @@ test "after a nudge that shuts the valve, the change is cut to nine tenths of it
   })
 }
 
+const full_room_report = """
+  Model     gain 1.6 degrees/%, lag 40 s, delay 60 s (30 samples)
+  Variants  none
+  Trial     a setpoint change of -31.68 degrees, for 984 samples of 2 s
+  Sensor    noise of 0.02 degrees
+  Valve     starts at 22%, limits 0% to 100%, stiction 0.5%
+  To pass   overshoot by at most 10%, and stay within 5% from sample 492
+  Wear      at most 100%/h of valve travel, from sample 492
+
+  20,460 of 36,864 settings passed. These are in the ISA standard form.
+  Use reverse action: the valve opens when the temperature is too low.
+
+            gain (%/degree)  integral time (s)  derivative time (s)  filter time (s)
+  gentle              0.282               74.4                  3.1               31
+  balanced            0.298               66.5                 12.4             15.5
+  fast                0.465               53.2                 18.6             15.5
+
+                          overshoot        settling time  valve travel  valve wear
+  gentle    on the model       0.0%  230 s (115 samples)         19.7%      0.0%/h
+  balanced  on the model       0.0%  214 s (107 samples)         19.8%      0.0%/h
+  fast      on the model       2.3%   148 s (74 samples)         24.1%      0.0%/h
+
+  """
+
 test "a --step may need exactly nine tenths of the valve's room, and no more" with scenarios {
   with_tool(() => {
     expect run_on("--noise 0.02 --margin 0 --step=-31.7", shut_valve()) == refusal(
       2,
       "--step needs over nine tenths of the valve's room. The largest change allowed is -31.68 degrees",
     )
-    expect run_on("--noise 0.02 --margin 0 --step=-31.68", shut_valve()).stdout
-      .contains("a setpoint change of -31.68 degrees")
+    expect run_on("--noise 0.02 --margin 0 --step=-31.68", shut_valve())
+      == CommandResult { exit_code: 0, stdout: full_room_report }
   })
 }
 
@@ -1072,5 +1096,144 @@ test "ignored columns may have Latin-1 names that only differ in an accent" with
     names = concat(["time,valve,temperature,cot", [u8(0xe9)], ",cot", [u8(0xe8)]])
     write_file("in", concat([names, "\n0,40,20,,\n1,40,20,,\n"]))
     expect run_command("in") == refusal(1, "no clear response: the valve never moves")
+  })
+}
+
+test "only the nudge has to level off, and not a larger move after it" with scenarios {
+  with_tool(() => {
+    unfinished = StepTest { ..heater, size: 240, moves: [(20, 2.0), (220, 8.0)] }
+    expect run_on("--noise 0.02", unfinished.record())
+      == CommandResult { exit_code: 0, stdout: small_nudge_report }
+  })
+}
+
+const cut_move_report = """
+  Model     gain 2 degrees/%, lag 40 s, delay 12 s (6 samples)
+  Variants  none
+  Trial     a setpoint change of 34.2 degrees, for 408 samples of 2 s
+  Sensor    noise of 0.02 degrees
+  Valve     starts at 81%, limits 0% to 100%, stiction 0.8%
+  To pass   overshoot by at most 10%, and stay within 5% from sample 204
+  Wear      at most 100%/h of valve travel, from sample 204
+
+  20,606 of 36,864 settings passed. These are in the ISA standard form.
+  Use reverse action: the valve opens when the temperature is too low.
+
+            gain (%/degree)  integral time (s)  derivative time (s)  filter time (s)
+  gentle              0.282               44.1                  0.7                7
+  balanced             0.33                 38                  0.7                0
+  fast                0.452                 38                    7                7
+
+                          overshoot       settling time  valve travel  valve wear
+  gentle    on the model       0.0%  192 s (96 samples)         17.0%      0.0%/h
+  balanced  on the model       0.0%  142 s (71 samples)         17.1%      0.0%/h
+  fast      on the model       3.1%   94 s (47 samples)         20.3%      0.0%/h
+
+  """
+
+test "a move of 25 stictions that would pass the valve's limit is cut to fit" with scenarios {
+  with_tool(() => {
+    nearly_open = StepTest { ..heater, gain: 2.0, start: 81.0, moves: [(20, 11.0)] }
+    expect run_on("--noise 0.02 --stiction 0.8 --margin 0", nearly_open.record())
+      == CommandResult { exit_code: 0, stdout: cut_move_report }
+  })
+}
+
+test "a valve that starts at its limit is refused, however wide the band" with scenarios {
+  with_tool(() => {
+    expect run_on("--max-output 40 --band 99.99999999999999", plain_nudge.record())
+      == refusal(2, "the setpoint needs the valve at 55.0%, outside the output limits")
+  })
+}
+
+const deafening_summary = """
+  Model     gain 1.6 degrees/%, lag 40 s, delay 12 s (6 samples)
+  Variants  7, up to gain 1.92 degrees/%, lag 48 s, delay 16 s (8 samples)
+  Trial     a setpoint change of 24 degrees, for 504 samples of 2 s
+  Sensor    noise of 1000 degrees
+  Valve     starts at 40%, limits 0% to 100%, stiction 0.5%
+  To pass   overshoot by at most 10%, and stay within 5% from sample 252
+  Wear      at most 100%/h of valve travel, from sample 252
+
+  """
+
+const nothing_passed_error =
+  "looptune: no setting passed. A larger --step, --band or --overshoot may let some through\n"
+
+test "noise that drowns every setting gets just the summary" with scenarios {
+  with_tool(() => {
+    expect run_on("--noise 1000", plain_nudge.record())
+      == CommandResult { exit_code: 1, stdout: deafening_summary, stderr: nothing_passed_error }
+  })
+}
+
+const merged_grid_report = """
+  Model     gain 1.6 degrees/%, lag 40 s, delay 12 s (6 samples)
+  Variants  7, up to gain 1.92 degrees/%, lag 48 s, delay 16 s (8 samples)
+  Trial     a setpoint change of 24 degrees, for 504 samples of 2 s
+  Sensor    noise of 0.1 degrees
+  Valve     starts at 40%, limits 0% to 100%, stiction 0.5%
+  To pass   overshoot by at most 10%, and stay within 5% from sample 252
+  Wear      at most 100%/h of valve travel, from sample 252
+
+  1,590 of 16,128 settings passed. These are in the ISA standard form.
+  Use reverse action: the valve opens when the temperature is too low.
+
+            gain (%/degree)  integral time (s)  derivative time (s)  filter time (s)
+  gentle                0.3               38.0                  7.0              3.5
+  balanced              0.5               44.1                  7.0              3.5
+  fast                  0.9               51.2                  4.2              1.4
+
+                          overshoot       settling time  valve travel  valve wear
+  gentle    on the model       0.0%  184 s (92 samples)         15.0%      0.0%/h
+            at worst           5.0%  184 s (92 samples)         16.5%     15.3%/h
+  balanced  on the model       1.9%  118 s (59 samples)         20.7%     23.0%/h
+            at worst           4.7%  118 s (59 samples)         24.0%     23.0%/h
+  fast      on the model       1.2%   74 s (37 samples)         50.4%     24.6%/h
+            at worst           7.5%   80 s (40 samples)         62.3%     89.1%/h
+
+  """
+
+test "settings that round to the same are counted once, with the columns in any order and case"
+    with scenarios {
+  with_tool(() => {
+    recording = plain_nudge.record()
+    var input = "Temperature,VALVE,Time\n"
+    for k, degrees in recording.temperature {
+      input.add("{degrees.to_fixed(4)},{recording.valve[k]},{2 * k}\n")
+    }
+
+    expect run_command("--decimals 1 --noise 0.1 -", input: input)
+      == CommandResult { exit_code: 0, stdout: merged_grid_report }
+  })
+}
+
+test "a temperature that rises before the valve moves gets no settings" with scenarios {
+  with_tool(() => {
+    early = StepTest { ..heater, delay: -4.0, size: 200, moves: [(60, 15.0)] }
+    expect run_on("", early.record()) == refusal(
+      1,
+      "no clear response: the temperature was already moving, so let it settle before moving the valve",
+    )
+  })
+}
+
+const before_sticking = """
+  60.04 60.25 60.11 60.11 60.06 60.04 60.07 60.00 59.93 59.91 59.89 60.03 60.07 60.18 60.06 60.04
+  60.08 60.01 59.82 60.12 59.96 60.03 59.98 60.31 60.13 60.05 59.89 61.27 62.20 63.47 64.21 65.31
+  66.33 67.01 67.94 68.73 69.55 70.11 70.91 71.70 71.94 72.59 73.28 73.69 74.11 74.88 75.28 75.73
+  76.14 76.49 76.70 76.89 77.52 77.68 78.10 78.42 78.53 78.88 79.35 79.48 79.46 79.82 80.05 80.30
+  80.50 80.59 80.74 81.01 80.93 81.34 81.39 81.43 81.55 81.75 81.68 81.70 82.08 82.29 82.21 82.32
+  82.40 82.37 82.59 82.71 82.69 82.85 82.71 82.90 82.85 82.93 83.06 83.09 83.21 83.23 83.08 83.38
+  83.12 83.31 83.38 83.37 83.46 83.44 83.36 83.57 83.51 83.44 83.57 83.58 83.64 83.56
+  """
+
+test "a noisy sensor that sticks gets no settings" with scenarios {
+  with_tool(() => {
+    temperature = before_sticking.words().map(number) + List.filled(50, 83.56)
+    expect run_on("", Recording { ..plain_nudge.record(), temperature }) == refusal(
+      1,
+      "no clear response: the readings stop changing, so the sensor may be stuck or out of its range",
+    )
   })
 }

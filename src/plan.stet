@@ -234,19 +234,19 @@ pub spec fn is_as_asked(trial: Trial, conditions: Conditions) -> Bool {
 // On the fitted model, the setpoint needs at most nine tenths of the valve's room on its side, give
 // or take a billionth of a percent for the floats' rounding.
 pub spec fn leaves_room(trial: Trial, response: Response) -> Bool {
-  below = trial.valve.low - response.start
-  above = trial.valve.high - response.start
+  below = trial.valve.low - response.nudge.start
+  above = trial.valve.high - response.nudge.start
   0.9 * below - 1e-9 <= trial.step / response.process.gain <= 0.9 * above + 1e-9
 }
 
 // Every setting and variant meets the same noise, so that they're compared fairly.
 pub fn trial(response: Response, conditions: Conditions, processes: [Process]) -> Trial {
   claim if succeeds { is_as_asked(result, conditions) }
-  claim if succeeds { identical(result.valve.start, response.start) }
+  claim if succeeds { identical(result.valve.start, response.nudge.start) }
   claim if succeeds { leaves_room(result, response) }
 
   Conditions { overshoot_limit, wear_limit, band, low, high, stiction, .. } = conditions
-  start = response.start
+  start = response.nudge.start
   if not (low <= start <= high) { fail Conflict.start_outside_limits(start) }
 
   wanted = conditions.step else default_step(response, conditions)
@@ -279,7 +279,7 @@ pub fn trial(response: Response, conditions: Conditions, processes: [Process]) -
 
 // What the nudge gives, or what the least move gives if that's larger and in reach.
 fn default_step(response: Response, conditions: Conditions) -> F64 {
-  (gain, nudge) = (response.process.gain, response.nudge)
+  (gain, nudge) = (response.process.gain, response.nudge.move)
   move = max(nudge.abs(), least_move * conditions.stiction).copysign(nudge)
   step = significant(gain * move, 3)
   if is_in_reach(step, response, conditions) { step } else { significant(gain * nudge, 3) }
@@ -288,21 +288,21 @@ fn default_step(response: Response, conditions: Conditions) -> F64 {
 // Whether the temperature can get into the band around the setpoint, with the valve at a limit.
 fn is_in_reach(step: F64, response: Response, conditions: Conditions) -> Bool {
   move = step / response.process.gain
-  conditions.low <= response.start + move * (1.0 - conditions.band / 100.0) <= conditions.high
+  conditions.low <= response.nudge.start + move * (1.0 - conditions.band / 100.0) <= conditions.high
 }
 
 // As floats, exactly nine tenths may come to a little more.
 fn has_room(step: F64, response: Response, conditions: Conditions) -> Bool {
   move = step / response.process.gain
-  move >= usable_room * (conditions.low - response.start) - 1e-9
-    and move <= usable_room * (conditions.high - response.start) + 1e-9
+  move >= usable_room * (conditions.low - response.nudge.start) - 1e-9
+    and move <= usable_room * (conditions.high - response.nudge.start) + 1e-9
 }
 
 // The largest change that has room, the same way as `step`, and without the floats' stray digits.
 fn largest_step(step: F64, response: Response, conditions: Conditions) -> F64 {
   gain = response.process.gain
   limit = if step / gain > 0.0 { conditions.high } else { conditions.low }
-  significant(usable_room * (limit - response.start).round_to(12) * gain, 12)
+  significant(usable_room * (limit - response.nudge.start).round_to(12) * gain, 12)
 }
 
 fn cut_to_room(step: F64, response: Response, conditions: Conditions) -> F64 {

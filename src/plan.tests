@@ -1,4 +1,5 @@
 import random
+import ./nudge { Nudge }
 import ./samples { StepTest, uniform }
 import ./textbook { any_scale, any_sign }
 
@@ -150,8 +151,11 @@ fn any_response(edit rng: random.Rng) -> Response {
   Response {
     ..response.identify(StepTest { lag: 2.0, size: 50 }.record()),
     process: Process { ..oven, gain: any_sign(edit rng) * any_scale(edit rng, 0.01, 100.0) },
-    start: uniform(edit rng, 30.0, 70.0),
-    nudge: any_sign(edit rng) * any_scale(edit rng, 0.01, 25.0),
+    nudge: Nudge {
+      start: uniform(edit rng, 30.0, 70.0),
+      move: any_sign(edit rng) * any_scale(edit rng, 0.01, 25.0),
+      moved_at: 20,
+    },
   }
 }
 
@@ -175,12 +179,15 @@ test "the step is the first that's in reach, of the larger move's and the nudge'
     ..usual,
     stiction: any_scale(edit rng, 0.01, 3.0),
     band: uniform(edit rng, 1.0, 30.0),
-    low: found.start - uniform(edit rng, 0.0, 30.0),
-    high: found.start + uniform(edit rng, 0.0, 30.0),
+    low: found.nudge.start - uniform(edit rng, 0.0, 30.0),
+    high: found.nudge.start + uniform(edit rng, 0.0, 30.0),
   }
 
-  sticky = found.nudge.sign() * 25.0 * conditions.stiction
-  for move in [if sticky.abs() > found.nudge.abs() { sticky } else { found.nudge }, found.nudge] {
+  sticky = found.nudge.move.sign() * 25.0 * conditions.stiction
+  for move in [
+    if sticky.abs() > found.nudge.move.abs() { sticky } else { found.nudge.move },
+    found.nudge.move,
+  ] {
     step = significant(found.process.gain * move, 3)
     given = trial(found, Conditions { ..conditions, step }, [found.process]) catch conflict {
       :step_too_large(largest) = conflict else continue
@@ -206,12 +213,15 @@ test "a change may need nine tenths of the valve's room, and is cut or refused b
   found = Response {
     ..any_response(edit rng),
     process: Process { ..oven, gain },
-    start: F64(start) / 10.0,
-    nudge: F64(limit - start) / 10.0 * uniform(edit rng, 0.91, 1.0),
+    nudge: Nudge {
+      start: F64(start) / 10.0,
+      move: F64(limit - start) / 10.0 * uniform(edit rng, 0.91, 1.0),
+      moved_at: 20,
+    },
   }
 
   limits = Conditions { ..usual, low: F64(low) / 10.0, high: F64(high) / 10.0, stiction: 0.0 }
-  way = (gain * found.nudge).sign()
+  way = (gain * found.nudge.move).sign()
   most = 9 * thousandths * (limit - start).abs()
   (largest, too_large) = (way * F64(most) / 1e5, way * F64(most + 1) / 1e5)
   expect trial(found, Conditions { ..limits, step: largest }, [found.process]).step == largest

@@ -1,6 +1,7 @@
 // Decides whether a recording shows a clear response. A fit always returns something, even for
 // noise.
 import ./fit
+import ./nudge { Nudge, find_nudge }
 import ./numbers { rms, significant }
 import ./process { Process }
 import ./recording { Recording }
@@ -45,8 +46,7 @@ pub data Evidence {
 
 pub data Response {
   process: Process,
-  start: F64,  // where the valve began
-  nudge: F64,  // its main move from there
+  nudge: Nudge,
   noise: F64,  // the standard deviation of the sensor's noise
   evidence: Evidence,
 }
@@ -57,23 +57,19 @@ pub fn identify(recording: Recording) -> Response {
   // A temperature that jumps in one sample is never taken for a process.
   claim if succeeds { result.process.lag / result.process.interval >= 0.5 }
 
-  start = recording.start()
-  nudge = find_nudge(recording.valve, start)
+  nudge = find_nudge(recording)
 
   // As floats, 40.01 less 40 is under 0.01.
-  if nudge.abs().round_to(9) < least_nudge { fail Unclear.valve_still }
-
-  // Half of the nudge, so that a flickering position reading doesn't count as the move.
-  moved_at = recording.valve.find_where(position => (position - start).abs() >= nudge.abs() / 2.0)
-    else panic("the nudge's position is one of them")
+  if nudge.move.abs().round_to(9) < least_nudge { fail Unclear.valve_still }
+  moved_at = nudge.moved_at
   if moved_at < samples_before { fail Unclear.no_baseline }
   samples_left = recording.valve.size - 1 - moved_at
   if samples_left < samples_after { fail Unclear.ends_too_soon }
 
   // Every delay is tried, so that one that's too long is refused, and not fitted as a shorter one.
   found = fit.fit(recording, samples_left - 1)
-  size = own_size(found.process, recording.valve, start, nudge)
-  changes = found.process.respond(recording.valve, start)
+  size = own_size(found.process, recording.valve, nudge)
+  changes = found.process.respond(recording.valve, nudge.start)
   share = size / max(size, largest_size(changes))
   var errors = take changes
   for k, edit error in errors { error = recording.temperature[k] - found.baseline - error }
@@ -86,15 +82,8 @@ pub fn identify(recording: Recording) -> Response {
   // Differences leave out the slow part of the error, which is the model's and not the sensor's.
   noise = rms(differences(errors)) / F64(2).sqrt()
   stretch = stretch_size(found.process, errors.size - onset)
-  scale_larger_moves(
-    edit errors,
-    recording.valve,
-    start,
-    nudge,
-    found.process.delay + stretch,
-    share,
-  )
-  held = longest_stay(errors, found.process, recording.valve, start, nudge)
+  scale_larger_moves(edit errors, recording.valve, nudge, found.process.delay + stretch, share)
+  held = longest_stay(errors, found.process, recording.valve, nudge)
   evidence = Evidence {
     size,
     samples: errors.size - onset,
@@ -103,8 +92,8 @@ pub fn identify(recording: Recording) -> Response {
     wander: wander(errors),
     burst: worst_stretch(errors, stretch, 1, noise),
     swing: worst_stretch(errors, stretch, max(stretch / wander_blocks, 1), noise),
-    completion: size / (found.process.gain * nudge).abs(),
-    climb: last_climb(held, (found.process.gain * nudge).sign(), sensor_step),
+    completion: size / (found.process.gain * nudge.move).abs(),
+    climb: last_climb(held, (found.process.gain * nudge.move).sign(), sensor_step),
     unrest: deviation(recording.temperature[..moved_at]),
     head_start,
     is_stuck: is_noisy(recording.temperature[..moved_at], sensor_step)
@@ -113,67 +102,37 @@ pub fn identify(recording: Recording) -> Response {
   }
 
   if objection(evidence) is some(reason) { fail reason }
-  Response { process: found.process, start, nudge, noise: significant(noise, 2), evidence }
-}
-
-// Returns the move to the position with the largest distance from the start times the samples spent
-// at it, or to the first of those that tie.
-fn find_nudge(valve: [F64], start: F64) -> F64 {
-  var samples_at = Map<Int, Int>()
-  for position in valve { samples_at.increment(billionths(position - start)) }
-
-  held = valve.max_by(position => {
-    move = billionths(position - start)
-    i128(move.abs()) * (samples_at.get(move) else panic("each was counted"))
-  })
-
-  (held else panic("a recording has samples")) - start
-}
-
-// As floats, two moves that tie on paper may not.
-fn billionths(percent: F64) -> Int {
-  (percent * 1e9).round().to_int() else panic("the valve is from 0% to 100%")
+  Response { process: found.process, nudge, noise: significant(noise, 2), evidence }
 }
 
 // The fitted response at its largest, up to where the valve last leaves the nudge. A larger move
 // before that only counts as far as the nudge, or its heat could pass for the nudge's.
-fn own_size(process: Process, valve: [F64], start: F64, nudge: F64) -> F64 {
-  last = valve.find_last_where(position => is_at_nudge(position, start, nudge))
+fn own_size(process: Process, valve: [F64], nudge: Nudge) -> F64 {
+  last = valve.find_last_where(position => nudge.is_held_at(position))
     else panic("the nudge's position is one of them")
   answered = valve.first_items(last + process.delay + 2)
-  capped = answered.map(position => position.clamp(start - nudge.abs(), start + nudge.abs()))
-  largest_size(process.respond(capped, start))
+  capped = answered.map(position => nudge.cap(position))
+  largest_size(process.respond(capped, nudge.start))
 }
 
 // The fit misses more of a larger move, which says nothing against the nudge. So for `duration`
 // samples after one, the errors only count by `share`, the nudge's share of the largest response.
-fn scale_larger_moves(
-  edit errors: [F64],
-  valve: [F64],
-  start: F64,
-  nudge: F64,
-  duration: Size,
-  share: F64,
-) {
+fn scale_larger_moves(edit errors: [F64], valve: [F64], nudge: Nudge, duration: Size, share: F64) {
   var until = 0
   for k, edit error in errors {
     if k < until { error *= share }
-    if (valve[k] - start).abs() >= 1.5 * nudge.abs() { until = k + 1 + duration }
+    if nudge.is_exceeded_at(valve[k]) { until = k + 1 + duration }
   }
-}
-
-fn is_at_nudge(position: F64, start: F64, nudge: F64) -> Bool {
-  (position - start - nudge).abs() < nudge.abs() / 2.0
 }
 
 // The errors that answer the valve's longest stay at the nudge. A move away for up to a tenth of
 // the lag is too brief to end a stay.
-fn longest_stay(errors: [F64], process: Process, valve: [F64], start: F64, nudge: F64) -> [F64] {
+fn longest_stay(errors: [F64], process: Process, valve: [F64], nudge: Nudge) -> [F64] {
   answers = errors[process.delay + 1..]
   brief = process.lag_in_samples() / 10.0
   var from = 0, to = 0, longest = (0, 0)
   for k in 0..answers.size {
-    if not is_at_nudge(valve[k], start, nudge) { continue }
+    if not nudge.is_held_at(valve[k]) { continue }
     if to == 0 or F64(k - to) > brief { from = k }
     to = k + 1
     if to - from > longest.1 - longest.0 { longest = (from, to) }

@@ -12,7 +12,7 @@ fn with_temperature(size: Size, degrees: fn(Int) -> F64) -> Recording {
 test "a clear response is accepted, and its noise is measured" (seed: Int, cools: Bool) {
   gain = if cools { -1.5 } else { 1.5 }
   found = identify(StepTest { gain, noise: 0.3, size: 300, seed }.record())
-  expect found.start == 40.0 and found.nudge == 10.0
+  expect found.nudge.start == 40.0 and found.nudge.move == 10.0
   expect found.process.gain.is_near(gain, 0.06)
   expect found.noise.is_near(0.3, 0.1)
 }
@@ -253,7 +253,7 @@ test "a brief move, however large, changes neither the nudge nor the model" (see
   }
 
   found = identify(with_brief_move(edit rng, plain).record())
-  expect found.nudge == 10.0 and found.process == identify(plain.record()).process
+  expect found.nudge.move == 10.0 and found.process == identify(plain.record()).process
 }
 
 test "a move at the very end doesn't pass for the nudge leveling off" {
@@ -284,7 +284,7 @@ test "the nudge is the first position with the most distance times samples" (see
   changes = Process { gain: 1.5, lag: 2.0, delay: 1, interval: 1.0 }.respond(valve, valve[0])
   temperature = changes.map(change => change + 0.001 * rng.normal())
   found = identify(Recording { interval: 1.0, valve, temperature })
-  expect found.nudge == valve[first] - valve[0]
+  expect found.nudge.move == valve[first] - valve[0]
 }
 
 test "a flicker in any two of the first five readings moves neither the start nor the gain" (
@@ -299,7 +299,7 @@ test "a flicker in any two of the first five readings moves neither the start no
   }
 
   found = identify(recording)
-  expect found.start == drawn.start and found.nudge == steady.nudge
+  expect found.nudge.start == drawn.start and found.nudge.move == steady.nudge.move
   if found.process.delay == steady.process.delay {
     expect (found.process.gain / steady.process.gain).is_near(1.0, 0.005)
   } else {
@@ -493,7 +493,7 @@ test "a small nudge that's clear stays so, whatever the fit misses of a larger m
   })
 
   recording.valve[100..3600].fill(40.0 + trim)
-  expect identify(recording).nudge.is_near(trim, 1e-9)
+  expect identify(recording).nudge.move.is_near(trim, 1e-9)
 }
 
 test "a climb isn't blamed on noise, when the fit misses the few samples before the nudge" {

@@ -11,6 +11,17 @@ const least_nudge = 0.01  // percent
 const samples_before = 5  // before the valve moves
 const samples_after = 10  // after the temperature starts to respond
 
+const least_completion = 0.85  // about two lags
+const shortest_lag = 0.5       // samples
+
+// The response has to be this many times as large as each of these.
+const times_error = 5.0
+const times_drift = 20.0
+const times_resolution = 5.0
+const times_head_start = 5.0
+const times_climb = 50.0
+const times_unrest = 20.0  // for the start to count as steady
+
 pub table Unclear | message: Str {
   valve_still     | "the valve never moves"
   no_baseline     | "record at least 5 samples before moving the valve"
@@ -52,6 +63,7 @@ pub fn identify(recording: Recording) -> Response {
   Response { process: found.process, nudge, noise: significant(evidence.noise, 2), evidence }
 }
 
+// This repeats the limits as plain numbers, so that a slip in one of the constants fails the proof.
 pub spec fn is_clear(evidence: Evidence) -> Bool {
   evidence.size > 5.0 * evidence.overall.rms
     and evidence.size >= 5.0 * evidence.resolution
@@ -66,26 +78,47 @@ pub spec fn is_clear(evidence: Evidence) -> Bool {
     and evidence.size >= 20.0 * evidence.worst_stretch.drift
 }
 
-// Each test is written so that a NaN fails it.
+// What a fit has to pass, in order. The first check that it fails gives the reason to refuse it.
+table Check       | reason: Unclear {
+  // A climb spoils the whole fit, so it comes first if the temperature was steady to begin with.
+  climb_if_steady | :not_level
+  overall_error   | :lost_in_noise
+  resolution      | :too_coarse
+  overall_drift   | :wanders
+  samples         | :ends_too_soon
+  completion      | :not_level
+  head_start      | :already_moving
+  climb           | :not_level
+  sensor          | :sensor_stuck
+  lag             | :jumps
+  // A stretch is measured in lags, so this means nothing for a jump.
+  worst_stretch   | :wanders
+}
+
 fn objection(evidence: Evidence) -> Unclear? {
   claim (result is none) == is_clear(evidence)
 
-  is_level = evidence.size >= 50.0 * evidence.climb
+  failed = try Check.all.first_where(check => not passes(evidence, check))
+  failed.reason
+}
 
-  // A climb spoils the whole fit, so it's named first if the temperature was steady to begin with.
-  if not is_level and evidence.size >= 20.0 * evidence.unrest { return :not_level }
-  if not (evidence.size > 5.0 * evidence.overall.rms) { return :lost_in_noise }
-  if not (evidence.size >= 5.0 * evidence.resolution) { return :too_coarse }
-  if not (evidence.size >= 20.0 * evidence.overall.drift) { return :wanders }
-  if evidence.samples < samples_after { return :ends_too_soon }
-  if not (evidence.completion >= 0.85) { return :not_level }  // about two lags
-  if not (evidence.size >= 5.0 * evidence.head_start) { return :already_moving }
-  if not is_level { return :not_level }
-  if evidence.is_stuck { return :sensor_stuck }
-  if not (evidence.lag >= 0.5) { return :jumps }
-
-  // A stretch is measured in lags, so these mean nothing for a jump.
-  if not (evidence.size > 5.0 * evidence.worst_stretch.rms) { return :wanders }
-  if not (evidence.size >= 20.0 * evidence.worst_stretch.drift) { return :wanders }
-  none
+// Each comparison is written so that a NaN fails it.
+fn passes(evidence: Evidence, check: Check) -> Bool {
+  Evidence { size, overall, worst_stretch, .. } = evidence
+  is_level = size >= times_climb * evidence.climb
+  is_steady = size >= times_unrest * evidence.unrest
+  match check {
+    :climb_if_steady => is_level or not is_steady
+    :overall_error => size > times_error * overall.rms
+    :resolution => size >= times_resolution * evidence.resolution
+    :overall_drift => size >= times_drift * overall.drift
+    :samples => evidence.samples >= samples_after
+    :completion => evidence.completion >= least_completion
+    :head_start => size >= times_head_start * evidence.head_start
+    :climb => is_level
+    :sensor => not evidence.is_stuck
+    :lag => evidence.lag >= shortest_lag
+    :worst_stretch =>
+      size > times_error * worst_stretch.rms and size >= times_drift * worst_stretch.drift
+  }
 }

@@ -7,12 +7,14 @@ import io
 import system
 import ./control
 import ./decimals { Decimals }
+import ./grid
 import ./plan
 import ./process { Process }
 import ./recording { Percent, max_degrees }
 import ./report
 import ./response
 import ./tuning
+import ./variants
 
 type Band = F64 where 0.0 < it < 100.0, "has to be between 0 and 100"
 type Noise = F64 where 0.0 <= it <= max_degrees, "has to be from 0 to 1000000"
@@ -85,7 +87,7 @@ claim before report.format(_, _, advice, decimals) {
 // The whole grid is swept in that trial, so nothing else can be the reason that no setting passed.
 claim before tuning.advise(processes, trial, settings) {
   is_as_asked(processes, trial) and any cli.read<Options>(_, _, _, _, _) returned options {
-    identical(settings, plan.grid(processes[0], options.filter, options.decimals)[..])
+    identical(settings, grid.settings_for(processes[0], options.filter, options.decimals)[..])
   }
 }
 
@@ -102,7 +104,7 @@ spec fn is_as_asked(processes: [Process], trial: control.Trial) -> Bool {
   any cli.read<Options>(_, _, _, _, _) returned options {
     follows_options(trial, options) and any response.identify(_) returned found {
       response.is_clear(found.evidence)
-        and plan.covers_margin(processes, found.process, options.margin)
+        and variants.covers_margin(processes, found.process, options.margin)
     }
   }
 }
@@ -167,14 +169,14 @@ fn run(options: Options) {
     noise: options.noise,
   }
 
-  processes = plan.variants(found.process, options.margin)
+  processes = variants.of(found.process, options.margin)
   trial = plan.trial(found, conditions, processes)
   if not (plan.largest_slip(processes, trial) <= trial.overshoot_limit) {
     io.write_stdout(report.summary(processes, trial))
     fail SlipsTooFar {}
   }
 
-  settings = plan.grid(found.process, options.filter, options.decimals)
+  settings = grid.settings_for(found.process, options.filter, options.decimals)
   advice = tuning.advise(processes, trial, settings) catch refusal {
     io.write_stdout(report.summary(processes, trial))
     fail refusal

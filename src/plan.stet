@@ -1,16 +1,11 @@
-// Decides what to test: which variants of the process, which settings, and for how long.
+// Plans the trial that every setting is put through.
 import random
-import ./control { Setting, Trial, Valve }
-import ./decimals { Decimals, rounded, rounded_above_zero }
-import ./numbers { geometric, rms, significant, truncated }
+import ./control { Trial, Valve }
+import ./numbers { rms, significant, truncated }
 import ./process { Process }
 import ./recording { Percent }
 import ./response { Response }
 
-const gain_count = 48
-const integral_count = 24
-const derivative_shares = [0.0, 0.05, 0.1, 0.15, 0.2, 0.3, 0.4, 0.5]  // of the delay
-const filter_shares = [0.0, 0.1, 0.25, 0.5]                           // of the delay
 const noise_seed = 1
 const least_move = 25.0  // in stictions, so that one slip is a small share of the setpoint change
 const usable_room = 0.9  // A valve that rests at a limit would hide an unstable setting.
@@ -40,182 +35,6 @@ pub fn Conflict.message(self) -> Text {
     :step_too_large(largest) => "--step needs over nine tenths of the valve's room. "
       + "The largest change allowed is {largest} degrees"
   }
-}
-
-// The fitted process comes first, and every mix of a larger gain, lag and delay is there. The last
-// has all three.
-pub spec fn covers_margin(processes: [Process], fitted: Process, margin: F64) -> Bool {
-  processes.size > 0
-    and identical(processes[0], fitted)
-    and is_variant(processes[processes.size - 1], fitted, margin, harshest)
-    and every mix: Mix { has_variant(processes, fitted, margin, mix) }
-}
-
-data Mix { is_stronger: Bool, is_slower: Bool, is_later: Bool }
-
-const harshest = Mix { is_stronger: true, is_slower: true, is_later: true }
-
-spec fn has_variant(processes: [Process], fitted: Process, margin: F64, mix: Mix) -> Bool {
-  any process in processes { is_variant(process, fitted, margin, mix) }
-}
-
-spec fn is_variant(process: Process, fitted: Process, margin: F64, mix: Mix) -> Bool {
-  factor = 1.0 + margin / 100.0
-  is_same(process.gain, if mix.is_stronger { fitted.gain * factor } else { fitted.gain })
-    and is_same(process.lag, if mix.is_slower { fitted.lag * factor } else { fitted.lag })
-    and is_same(process.interval, fitted.interval)
-    and if mix.is_later {
-      is_later_by(process.delay, fitted.delay, margin)
-    } else {
-      process.delay == fitted.delay
-    }
-}
-
-// This holds for two NaNs too, so the claims need no exception for them.
-spec fn is_same(a: F64, b: F64) -> Bool { a == b or identical(a, b) }
-
-// It's longer by at least the margin, and any margin at all adds a sample.
-spec fn is_later_by(longer: Size, delay: Size, margin: F64) -> Bool {
-  F64(longer - delay) >= F64(delay) * margin / 100.0 and (longer > delay) == (margin > 0.0)
-}
-
-// Returns the fitted process, and then every combination of a larger gain, lag and delay.
-pub fn variants(fitted: Process, margin: Percent) -> List<Process> {
-  claim covers_margin(result, fitted, margin)
-
-  // None of them is an easier test than the model: not weaker, quicker or sooner.
-  claim every process in result {
-    not (process.gain.abs() < fitted.gain.abs() or process.lag.abs() < fitted.lag.abs())
-      and process.delay >= fitted.delay
-  }
-
-  factor = 1.0 + margin / 100.0
-  (gain, lag) = (fitted.gain * factor, fitted.lag * factor)
-  delay = longer_delay(fitted.delay, margin)
-  proof never_shrinks(fitted.gain, factor)
-  proof never_shrinks(fitted.lag, factor)
-
-  var processes: List<Process> = [fitted]
-  if delay != fitted.delay {
-    processes += processes.map(process => Process { ..process, delay })
-  }
-
-  prove every mix: Mix {
-    mix.is_stronger or mix.is_slower or has_variant(processes, fitted, margin, mix)
-  }
-
-  spec quick = processes
-  if lag != fitted.lag {
-    processes += processes.map(process => Process { ..process, lag })
-  }
-
-  prove every mix: Mix {
-    mix.is_stronger or has_variant(processes, fitted, margin, mix)
-  } by {
-    prove has_variant(quick, fitted, margin, Mix { ..mix, is_stronger: false, is_slower: false })
-  }
-
-  spec weak = processes
-  if gain != fitted.gain {
-    processes += processes.map(process => Process { ..process, gain })
-  }
-
-  prove every mix: Mix { has_variant(processes, fitted, margin, mix) } by {
-    prove has_variant(weak, fitted, margin, Mix { ..mix, is_stronger: false })
-  }
-
-  processes
-}
-
-proof fn never_shrinks(x: F64, factor: F64) {
-  require 1.0 <= factor <= 2.0
-  claim not ((x * factor).abs() < x.abs())
-}
-
-fn longer_delay(delay: Size, margin: Percent) -> Size {
-  claim result >= delay and is_later_by(result, delay, margin)
-
-  extra =
-    (F64(delay) * margin / 100.0).ceil().to_int(0, delay) else panic("the margin is at most 100%")
-
-  // A delay that was fitted as 0 may really be up to half a sample.
-  delay + if margin > 0.0 { max(extra, 1) } else { 0 }
-}
-
-// Returns the settings to try, already rounded to the digits that the report shows. They reach from
-// far below the usual tuning rules to about where the loop becomes unstable. A given filter
-// time is the only one that's tried, and is only rounded if `decimals` is given.
-pub fn grid(fitted: Process, filter: F64? = none, decimals: Decimals? = none) -> List<Setting> {
-  claim if filter is some(given) {
-    every setting in result {
-      identical(setting.filter_time, if decimals is some(n) { rounded(given, n) } else { given })
-    }
-  }
-
-  claim if decimals is not none {
-    every setting in result { setting.gain > 0.0 and setting.integral_time > 0.0 }
-  }
-
-  delay = F64(fitted.delay + 1) * fitted.interval  // Sampling is a delay too.
-  lag = fitted.lag
-  var gains = geometric(0.1, 0.6 + 1.2 * lag / delay, gain_count)
-    .map(loop_gain => significant(loop_gain / fitted.gain.abs(), 3))
-  var integral_times = geometric(max(delay / 4.0, lag / 50.0), 2.0 * (lag + delay), integral_count)
-    .map(time => significant(time, 3))
-  var derivative_times = derivative_shares.map(share => significant(share * delay, 3))
-  var filter_times: List<F64> = match filter {
-    some(given) => [given]
-    none => filter_shares.map(share => significant(share * delay, 3))
-  }
-
-  if decimals is some(n) {
-    gains = distinct(gains.map(gain => rounded_above_zero(gain, n)))
-    integral_times = distinct(integral_times.map(time => rounded_above_zero(time, n)))
-    derivative_times = distinct(derivative_times.map(time => rounded(time, n)))
-    filter_times = distinct(filter_times.map(time => rounded(time, n)))
-  }
-
-  every_mix(gains, integral_times, derivative_times, filter_times)
-}
-
-// Neighbors tend to fail together, which lets a whole block of lanes stop early.
-fn every_mix(
-  gains: [F64],
-  integral_times: [F64],
-  derivative_times: [F64],
-  filter_times: [F64],
-) -> List<Setting> {
-  claim every setting in result {
-    is_in(setting.gain, gains)
-      and is_in(setting.integral_time, integral_times)
-      and is_in(setting.filter_time, filter_times)
-  }
-
-  var settings = List<Setting>()
-  settings.reserve(gains.size * integral_times.size * derivative_times.size * filter_times.size)
-  for gain in gains {
-    for integral_time in integral_times {
-      for derivative_time in derivative_times {
-        for filter_time in filter_times {
-          settings.push(Setting { gain, integral_time, derivative_time, filter_time })
-        }
-      }
-    }
-  }
-
-  settings
-}
-
-spec fn is_in(x: F64, xs: [F64]) -> Bool {
-  any other in xs { identical(other, x) }
-}
-
-// Rounding can make neighbors the same, and there's no use in trying or counting a setting twice.
-fn distinct(take ascending: List<F64>) -> List<F64> {
-  claim every x in result { is_in(x, old ascending) }
-
-  ascending.dedup()
-  ascending
 }
 
 // The trial is the one that the user asked for, and runs for as long again after its deadline.

@@ -1,9 +1,8 @@
 import random
 import ./nudge { Nudge }
-import ./samples { StepTest, uniform }
+import ./samples { StepTest, oven, uniform }
 import ./textbook { any_scale, any_sign }
-
-const oven = Process { gain: 2.0, lag: 100.0, delay: 11, interval: 2.0 }
+import ./variants
 
 const usual = Conditions {
   overshoot_limit: 10.0,
@@ -16,103 +15,9 @@ const usual = Conditions {
   noise: none,
 }
 
-test "the variants are every mix of stronger, slower and later, after the fitted model" {
-  expect variants(oven, 20.0).map(process => (process.gain, process.lag, process.delay)) == [
-    (2.0, 100.0, 11),
-    (2.0, 100.0, 14),
-    (2.0, 120.0, 11),
-    (2.0, 120.0, 14),
-    (2.4, 100.0, 11),
-    (2.4, 100.0, 14),
-    (2.4, 120.0, 11),
-    (2.4, 120.0, 14),
-  ]
-  expect variants(oven, 0.0) == [oven]
-}
-
-test "a stronger cooler cools more, and no delay becomes one sample" {
-  expect variants(Process { ..oven, gain: -2.0, delay: 0 }, 50.0).last()
-    == Process { gain: -3.0, lag: 150.0, delay: 1, interval: 2.0 }
-}
-
-test "the grid has thousands of settings, of three digits, on both sides of the SIMC rule's" {
-  settings = grid(oven)
-  expect settings.size == 36864
-  for setting in settings {
-    for number in [
-      setting.gain,
-      setting.integral_time,
-      setting.derivative_time,
-      setting.filter_time,
-    ] {
-      expect "{number}".replace(".", "").trim_chars("0").size <= 3
-    }
-  }
-
-  expect settings.any(setting => setting.gain < 0.3 and setting.integral_time > 200.0)
-  expect settings.any(setting => setting.gain > 2.5 and setting.integral_time < 20.0)
-}
-
-test "each setting is tried with four filter times, or just the one that's given" {
-  // The delay and one sample are 25.32 s.
-  process = Process { ..oven, interval: 2.11 }
-  settings = grid(process)
-  for time in [0.0, 2.53, 6.33, 12.7] {
-    expect settings.filter(setting => setting.filter_time == time) == grid(process, time)
-  }
-
-  expect grid(process, 1.23456)
-    == grid(process, 0.0).map(setting => Setting { ..setting, filter_time: 1.23456 })
-  expect grid(process, 0.0).size == 9216
-}
-
-test "with decimals, the grid is the usual one rounded, with no setting twice" (
-  seed: Int,
-  decimals: Decimals,
-) {
-  var rng = random.new(seed)
-  interval = any_scale(edit rng, 1e-6, 1e6)
-  process = Process {
-    gain: any_sign(edit rng) * any_scale(edit rng, 1e-6, 1e8),
-    lag: interval * any_scale(edit rng, 0.5, 1e5),
-    delay: rng.below(100),
-    interval,
-  }
-
-  (plain, settings) = (grid(process), grid(process, decimals: decimals))
-  gains = values(plain, one => one.gain).map(x => rounded_above_zero(x, decimals))
-  integral_times = values(plain, one => one.integral_time).map(x => rounded_above_zero(x, decimals))
-  derivative_times = values(plain, one => one.derivative_time).map(x => rounded(x, decimals))
-  filter_times = values(plain, one => one.filter_time).map(x => rounded(x, decimals))
-  expected = [gains, integral_times, derivative_times, filter_times].map(xs => values(xs, x => x))
-  expect values(settings, one => one.gain) == expected[0]
-  expect values(settings, one => one.integral_time) == expected[1]
-  expect values(settings, one => one.derivative_time) == expected[2]
-  expect values(settings, one => one.filter_time) == expected[3]
-  expect settings.size == expected[0].size * expected[1].size * expected[2].size * expected[3].size
-}
-
-// Each value once, in the order that they first come.
-fn values<T>(items: [T], value: fn(T) -> F64) -> List<F64> {
-  var found = List<F64>()
-  for item in items { _ = found.push_unique(value(item)) }
-  found
-}
-
-test "with 0 decimals, a strong and quick process has one setting left" {
-  quick = Process { gain: 100.0, lag: 0.1, delay: 1, interval: 0.01 }
-  expect grid(quick, decimals: 0)
-    == [Setting { gain: 1.0, integral_time: 1.0, derivative_time: 0.0, filter_time: 0.0 }]
-}
-
-test "a given filter time is rounded to the decimals too" {
-  expect values(grid(oven, 7.125, 2), one => one.filter_time) == [7.13]
-  expect values(grid(oven, 0.4, 0), one => one.filter_time) == [0.0]
-}
-
 fn trial_under(conditions: Conditions) -> Trial {
   found = response.identify(StepTest { noise: 0.05 }.record())
-  trial(found, conditions, variants(found.process, 20.0))
+  trial(found, conditions, variants.of(found.process, 20.0))
 }
 
 // In degrees.
@@ -164,7 +69,7 @@ test "however small the nudge, a valve with room is tried where a slip stays in 
 ) {
   var rng = random.new(seed)
   found = any_response(edit rng)
-  processes = variants(found.process, 20.0)
+  processes = variants.of(found.process, 20.0)
   stiction = uniform(edit rng, 0.0, 1.0)
   planned = trial(found, Conditions { ..usual, stiction }, processes)
   expect processes.all(process => process.gain.abs() * stiction < 0.05 * planned.step.abs())

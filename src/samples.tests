@@ -1,6 +1,10 @@
 // Made-up step tests, worked out from the textbook's formula and not by the program's own model.
 import random
+import ./process { Process }
 import ./recording { Percent, Recording }
+
+// A model to plan for, where no recording is needed.
+pub const oven = Process { gain: 2.0, lag: 100.0, delay: 11, interval: 2.0 }
 
 // Times are in samples. Each move is a sample and the valve's change there.
 pub data StepTest {

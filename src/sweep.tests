@@ -1,7 +1,7 @@
 import random
-import ./plan
 import ./samples { uniform }
 import ./textbook
+import ./variants
 
 // Runs every setting to the end on every process, one at a time.
 fn plain_survivors(processes: [Process], trial: Trial, settings: [Setting]) -> List<Contender> {
@@ -186,7 +186,7 @@ test "wear is counted from the deadline, wherever that is in a stretch" {
 test "only the settings that pass on every variant are left, however many there are" (seed: Int) {
   var rng = random.new(seed)
   (process, trial) = textbook.any_loop(edit rng)
-  processes = plan.variants(process, 20.0)
+  processes = variants.of(process, 20.0)
   settings = any_settings(edit rng, process)
   expect_plain(processes[..1 + rng.below(8)], trial, settings)
 }
@@ -195,7 +195,7 @@ test "a slow loop whose noise shakes the valve matches the plain simulation" (se
   var rng = random.new(seed)
   (process, trial) = textbook.any_shaken_loop(edit rng, 1000.0)
   settings = List.filled_by(6, _ => textbook.any_shaken_setting(edit rng, process))
-  expect_plain(plan.variants(process, 20.0)[6..], trial, settings)
+  expect_plain(variants.of(process, 20.0)[6..], trial, settings)
 }
 
 test "so does one with a long delay and narrow limits" (seed: Int) {
@@ -203,5 +203,5 @@ test "so does one with a long delay and narrow limits" (seed: Int) {
   var rng = random.new(seed)
   (process, trial) = textbook.any_plant_loop(edit rng, 1000.0, 8)
   settings = List.filled_by(6, _ => textbook.any_plant_setting(edit rng, process))
-  expect_plain(plan.variants(process, 20.0)[6..], trial, settings)
+  expect_plain(variants.of(process, 20.0)[6..], trial, settings)
 }

@@ -1,8 +1,10 @@
 import random
+import ./grid
 import ./plan
 import ./response
 import ./samples { StepTest }
 import ./textbook
+import ./variants
 
 // A setting's worst settling time, travel and wear by the textbook, or none if it overshoots or is
 // late on any process.
@@ -26,7 +28,7 @@ test "the advice is what trying every setting by the textbook gives" (seed: Int)
   var rng = random.new(seed)
   var (fitted, trial) = textbook.any_loop(edit rng)
   if rng.chance(0.7) { trial.wear_limit = textbook.any_scale(edit rng, 1.0, 3000.0) }
-  processes = plan.variants(fitted, 20.0)
+  processes = variants.of(fitted, 20.0)
   settings = List.filled_by(40, _ => textbook.any_setting(edit rng, fitted, 1.5))
   but_for_wear = settings.filter_map(setting => textbook_worst(processes, trial, setting))
   passing = but_for_wear.filter(worst => worst.2 <= trial.wear_limit)
@@ -64,7 +66,7 @@ test "the advice is what trying every setting by the textbook gives" (seed: Int)
 
 fn set_up(step_test: StepTest, stiction: F64, step: F64?) -> (List<Process>, Trial) {
   found = response.identify(step_test.record())
-  processes = plan.variants(found.process, 20.0)
+  processes = variants.of(found.process, 20.0)
   conditions = plan.Conditions {
     overshoot_limit: 10.0,
     wear_limit: 100.0,
@@ -98,7 +100,7 @@ test "the full grid gives three different settings, which hold up for longer and
   set_time_limit(120s)
   (lag, delay) = each((1.0, 0.0), (20.0, 5.0), (60.0, 1.0), (3.0, 15.0))
   (processes, trial) = set_up(StepTest { lag, delay, noise: 0.05, size: 300 }, 0.5, 15.0)
-  advice = advise(processes, trial, plan.grid(processes[0]))
+  advice = advise(processes, trial, grid.settings_for(processes[0]))
   [gentle, balanced, fast] = advice.recommendations else panic("there are three styles")
   expect gentle.outcomes[0].settling > balanced.outcomes[0].settling > fast.outcomes[0].settling
   expect_safe_for_longer(processes, trial, advice)
@@ -110,7 +112,7 @@ test "the settings for a small nudge stay within the limit when they're left run
   noise = each(0.0, 0.05)
   nudged = StepTest { lag, delay, noise, size: 300, moves: [(20, 3.0)] }
   (processes, trial) = set_up(nudged, 0.5, none)
-  advice = advise(processes, trial, plan.grid(processes[0]))
+  advice = advise(processes, trial, grid.settings_for(processes[0]))
 
   var rng = random.new(99)
   later = List.filled_by(62 * trial.deadline, _ => noise * rng.normal() / trial.step)

@@ -13,6 +13,7 @@ import ./process { Process }
 import ./recording { Percent, max_degrees }
 import ./report
 import ./response
+import ./setpoint
 import ./tuning
 import ./variants
 
@@ -196,7 +197,7 @@ fn main() -> u8 {
       io.Error(error) => report_error(bad_input, "{error}")
       csv.ParseError(error) => report_error(bad_input, "{error}")
       recording.FormatError(error) => report_error(bad_input, error.message())
-      plan.Conflict(conflict) => report_error(bad_input, conflict.message())
+      setpoint.Conflict(conflict) => report_error(bad_input, conflict.message())
       SlipsTooFar(_) => report_error(no_answer, slips_too_far)
       tuning.Refusal(refusal) => report_error(no_answer, explain(refusal))
       response.Unclear(reason) => report_error(no_answer, "no clear response: {reason.message}")

@@ -1,5 +1,6 @@
 import random
 import ./nudge { Nudge }
+import ./numbers { significant, truncated }
 import ./samples { StepTest, oven, uniform }
 import ./textbook { any_scale, any_sign }
 import ./variants

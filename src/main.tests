@@ -1,5 +1,6 @@
 // These tests run the real main on a simulated machine.
 import server/scenarios { CommandResult, run_command, write_file }
+import ./command/expected { Report, Summary }
 import ./control { Outcome, Setting, Trial, Valve }
 import ./process { Process }
 import ./recording { Recording }
@@ -10,6 +11,15 @@ fn with_tool(scene: fn()) { scenarios.run(main, autostart: false, scene) }
 
 fn refusal(exit_code: u8, message: Str) -> CommandResult {
   CommandResult { exit_code, stderr: "looptune: {message}\n" }
+}
+
+fn success(report: Report) -> CommandResult {
+  CommandResult { exit_code: 0, stdout: report.text() }
+}
+
+// The recording was fitted, but gets no settings.
+fn refusal_after(summary: Summary, stderr: Str) -> CommandResult {
+  CommandResult { exit_code: 1, stdout: summary.text(), stderr }
 }
 
 // Returns the words of the first line that has `label` in it, or of a line further down.
@@ -275,64 +285,18 @@ fn run_on(options: Str, take recording: Recording, places: Int = 4) -> CommandRe
 
 const small_nudge = StepTest { ..heater, moves: [(20, 3.0)] }
 
-const small_nudge_report = """
-  Model     gain 1.6 degrees/%, lag 40 s, delay 12 s (6 samples)
-  Variants  7, up to gain 1.92 degrees/%, lag 48 s, delay 16 s (8 samples)
-  Trial     a setpoint change of 20 degrees, for 504 samples of 2 s
-  Sensor    noise of 0.02 degrees
-  Valve     starts at 40%, limits 0% to 100%, stiction 0.5%
-  To pass   overshoot by at most 10%, and stay within 5% from sample 252
-  Wear      at most 100%/h of valve travel, from sample 252
-
-  6,199 of 36,864 settings passed. These are in the ISA standard form.
-  Use reverse action: the valve opens when the temperature is too low.
-
-            gain (%/degree)  integral time (s)  derivative time (s)  filter time (s)
-  gentle              0.353               44.1                  4.2                7
-  balanced            0.522               44.1                  1.4              3.5
-  fast                0.906               51.2                  5.6              1.4
-
-                          overshoot       settling time  valve travel  valve wear
-  gentle    on the model       0.0%  190 s (95 samples)         12.5%      0.0%/h
-            at worst           4.7%  190 s (95 samples)         13.7%      7.3%/h
-  balanced  on the model       1.5%  110 s (55 samples)         18.4%     11.1%/h
-            at worst           5.0%  116 s (58 samples)         22.2%     14.4%/h
-  fast      on the model       2.0%   74 s (37 samples)         39.1%     22.7%/h
-            at worst           4.9%   74 s (37 samples)         42.7%     29.7%/h
-
-  """
-
 test "a small nudge is tried as a move of 25 stictions" with scenarios {
   with_tool(() => {
-    expect run_on("--noise 0.02", small_nudge.record())
-      == CommandResult { exit_code: 0, stdout: small_nudge_report }
+    expect run_on("--noise 0.02", small_nudge.record()) == success(expected.small_nudge_report)
   })
 }
 
 test "so is a small nudge that closes a cooler's valve" with scenarios {
   with_tool(() => {
     cooler = StepTest { ..heater, gain: -1.6, start: 60.0, moves: [(20, -5.0)] }
-    stdout = small_nudge_report
-      .replace("gain 1.", "gain -1.")
-      .replace("starts at 40%", "starts at 60%")
-      .replace("reverse action", "direct action")
-      .replace("too low", "too high")
-    expect run_on("--noise 0.02", cooler.record()) == CommandResult { exit_code: 0, stdout }
+    expect run_on("--noise 0.02", cooler.record()) == success(expected.small_cooler_report)
   })
 }
-
-const small_step_summary = """
-  Model     gain 1.6 degrees/%, lag 40 s, delay 12 s (6 samples)
-  Variants  7, up to gain 1.92 degrees/%, lag 48 s, delay 16 s (8 samples)
-  Trial     a setpoint change of 4.8 degrees, for 504 samples of 2 s
-  Sensor    noise of 0 degrees
-  Valve     starts at 40%, limits 0% to 100%, stiction 0.5%
-  To pass   overshoot by at most 10%, and stay within 5% from sample 252
-  Wear      at most 100%/h of valve travel, from sample 252
-  Warning   One slip of the valve can move the temperature by 20.0% of the change, which is
-            wider than the band. The temperature may leave the band again after the trial.
-
-  """
 
 const slip_error = "looptune: one slip of the valve could break the overshoot limit. "
   + "A larger --step or --overshoot, or a smaller --stiction, is needed\n"
@@ -340,83 +304,26 @@ const slip_error = "looptune: one slip of the valve could break the overshoot li
 test "nothing is recommended if one slip could break the limit" with scenarios {
   with_tool(() => {
     expect run_on("--noise 0 --step 4.8", small_nudge.record())
-      == CommandResult { exit_code: 1, stdout: small_step_summary, stderr: slip_error }
+      == refusal_after(expected.small_step_summary, slip_error)
   })
 }
-
-const nearly_open_report = """
-  Model     gain 1.6 degrees/%, lag 40 s, delay 12 s (6 samples)
-  Variants  7, up to gain 1.92 degrees/%, lag 48 s, delay 16 s (8 samples)
-  Trial     a setpoint change of 12.8 degrees, for 504 samples of 2 s
-  Sensor    noise of 0.02 degrees
-  Valve     starts at 90%, limits 0% to 100%, stiction 0.5%
-  To pass   overshoot by at most 10%, and stay within 5% from sample 252
-  Wear      at most 100%/h of valve travel, from sample 252
-  Warning   One slip of the valve can move the temperature by 7.5% of the change, which is
-            wider than the band. The temperature may leave the band again after the trial.
-
-  6,200 of 36,864 settings passed. These are in the ISA standard form.
-  Use reverse action: the valve opens when the temperature is too low.
-
-            gain (%/degree)  integral time (s)  derivative time (s)  filter time (s)
-  gentle              0.238               32.8                    0              1.4
-  balanced            0.446               44.1                  2.1              3.5
-  fast                0.611                 38                  0.7              1.4
-
-                          overshoot        settling time  valve travel  valve wear
-  gentle    on the model       0.3%  208 s (104 samples)          8.0%      0.0%/h
-            at worst           5.0%  208 s (104 samples)          9.0%     10.8%/h
-  balanced  on the model       0.4%   140 s (70 samples)          8.0%      0.0%/h
-            at worst           4.4%   140 s (70 samples)         12.6%     14.5%/h
-  fast      on the model       3.4%    86 s (43 samples)         15.5%     14.7%/h
-            at worst           4.9%    92 s (46 samples)         15.7%     14.7%/h
-
-  """
 
 test "with no room for the larger move, the nudge's own is tried, and a wide slip gets a warning"
     with scenarios {
   with_tool(() => {
     nearly_open = StepTest { ..heater, start: 90.0, moves: [(20, 8.0)] }
-    expect run_on("--noise 0.02", nearly_open.record())
-      == CommandResult { exit_code: 0, stdout: nearly_open_report }
+    expect run_on("--noise 0.02", nearly_open.record()) == success(expected.nearly_open_report)
   })
 }
 
 const plain_nudge = StepTest { ..heater, moves: [(20, 15.0)] }
-
-const plain_report = """
-  Model     gain 1.6 degrees/%, lag 40 s, delay 12 s (6 samples)
-  Variants  7, up to gain 1.92 degrees/%, lag 48 s, delay 16 s (8 samples)
-  Trial     a setpoint change of 24 degrees, for 504 samples of 2 s
-  Sensor    noise of 0.02 degrees
-  Valve     starts at 40%, limits 0% to 100%, stiction 0.5%
-  To pass   overshoot by at most 10%, and stay within 5% from sample 252
-  Wear      at most 100%/h of valve travel, from sample 252
-
-  6,298 of 36,864 settings passed. These are in the ISA standard form.
-  Use reverse action: the valve opens when the temperature is too low.
-
-            gain (%/degree)  integral time (s)  derivative time (s)  filter time (s)
-  gentle              0.326                 38                  5.6                0
-  balanced            0.522               44.1                  1.4              3.5
-  fast                0.906               51.2                  5.6              1.4
-
-                          overshoot       settling time  valve travel  valve wear
-  gentle    on the model       0.1%  180 s (90 samples)         15.0%      0.0%/h
-            at worst           4.5%  180 s (90 samples)         16.4%     11.6%/h
-  balanced  on the model       2.2%  114 s (57 samples)         20.2%     10.8%/h
-            at worst           4.6%  114 s (57 samples)         23.8%     10.9%/h
-  fast      on the model       1.5%   74 s (37 samples)         46.9%     26.1%/h
-            at worst           4.6%   74 s (37 samples)         55.6%     30.2%/h
-
-  """
 
 test "a brief larger move gives the report of a plain nudge" with scenarios {
   with_tool(() => {
     mistyped = StepTest { ..heater, moves: [(20, 30.0), (23, -15.0)] }
     shut = StepTest { ..heater, moves: [(20, 15.0), (157, -55.0)] }
     expect run_on("--noise 0.02", each(plain_nudge, mistyped, shut).record())
-      == CommandResult { exit_code: 0, stdout: plain_report }
+      == success(expected.plain_report)
   })
 }
 
@@ -424,107 +331,29 @@ test "a flicker in the first valve readings gives the report of a plain nudge" w
   with_tool(() => {
     var recording = plain_nudge.record()
     (recording.valve[0], recording.valve[1]) = (39.5, 40.5)
-    expect run_on("--noise 0.02", recording) == CommandResult { exit_code: 0, stdout: plain_report }
+    expect run_on("--noise 0.02", recording) == success(expected.plain_report)
   })
 }
-
-const unfiltered_report = """
-  Model     gain 1.6 degrees/%, lag 40 s, delay 12 s (6 samples)
-  Variants  7, up to gain 1.92 degrees/%, lag 48 s, delay 16 s (8 samples)
-  Trial     a setpoint change of 24 degrees, for 504 samples of 2 s
-  Sensor    noise of 0.3 degrees
-  Valve     starts at 40%, limits 0% to 100%, stiction 0.5%
-  To pass   overshoot by at most 10%, and stay within 5% from sample 252
-  Wear      at most 100%/h of valve travel, from sample 252
-
-  738 of 9,216 settings passed. These are in the ISA standard form.
-  Use reverse action: the valve opens when the temperature is too low.
-
-            gain (%/degree)  integral time (s)  derivative time (s)  filter time (s)
-  gentle              0.188               32.8                  0.7                0
-  balanced            0.257               32.8                    0                0
-  fast                0.446                 38                    0                0
-
-                          overshoot        settling time  valve travel  valve wear
-  gentle    on the model       2.4%  288 s (144 samples)         15.9%      7.4%/h
-            at worst           2.7%  288 s (144 samples)         16.0%     15.2%/h
-  balanced  on the model       2.4%   192 s (96 samples)         17.0%     11.3%/h
-            at worst           3.5%   192 s (96 samples)         18.1%     16.7%/h
-  fast      on the model       1.9%   120 s (60 samples)         23.8%     55.7%/h
-            at worst           4.1%   120 s (60 samples)         29.8%     55.7%/h
-
-  """
 
 test "with no filter, the wear limit leaves slower settings" with scenarios {
   with_tool(() => {
     expect run_on("--noise 0.3 --filter 0", plain_nudge.record())
-      == CommandResult { exit_code: 0, stdout: unfiltered_report }
+      == success(expected.unfiltered_report)
   })
 }
-
-const unlimited_report = """
-  Model     gain 1.6 degrees/%, lag 40 s, delay 12 s (6 samples)
-  Variants  7, up to gain 1.92 degrees/%, lag 48 s, delay 16 s (8 samples)
-  Trial     a setpoint change of 24 degrees, for 504 samples of 2 s
-  Sensor    noise of 0.3 degrees
-  Valve     starts at 40%, limits 0% to 100%, stiction 0.5%
-  To pass   overshoot by at most 10%, and stay within 5% from sample 252
-  Wear      at most 1000000%/h of valve travel, from sample 252
-
-  1,792 of 9,216 settings passed. These are in the ISA standard form.
-  Use reverse action: the valve opens when the temperature is too low.
-
-            gain (%/degree)  integral time (s)  derivative time (s)  filter time (s)
-  gentle              0.257               32.8                    0                0
-  balanced            0.611               44.1                    0                0
-  fast                 1.06               51.2                  5.6                0
-
-                          overshoot       settling time  valve travel  valve wear
-  gentle    on the model       2.4%  192 s (96 samples)         17.0%     11.3%/h
-            at worst           3.5%  192 s (96 samples)         18.1%     16.7%/h
-  balanced  on the model       1.2%  106 s (53 samples)         48.2%    102.6%/h
-            at worst           3.7%  106 s (53 samples)         54.0%    123.0%/h
-  fast      on the model       1.7%   64 s (32 samples)        740.7%   2531.3%/h
-            at worst           8.4%   66 s (33 samples)        767.4%   2655.4%/h
-
-  """
 
 test "with no filter and a limit that nothing reaches, fast shakes the valve" with scenarios {
   with_tool(() => {
     expect run_on("--noise 0.3 --filter 0 --max-wear 1000000", plain_nudge.record())
-      == CommandResult { exit_code: 0, stdout: unlimited_report }
+      == success(expected.unlimited_report)
   })
 }
-
-const fixed_filter_report = """
-  Model     gain -1.6 degrees/%, lag 40 s, delay 12 s (6 samples)
-  Variants  none
-  Trial     a setpoint change of 20 degrees, for 408 samples of 2 s
-  Sensor    noise of 0.2 degrees
-  Valve     starts at 60%, limits 0% to 100%, stiction 0.5%
-  To pass   overshoot by at most 10%, and stay within 5% from sample 204
-  Wear      at most 20%/h of valve travel, from sample 204
-
-  1,628 of 9,216 settings passed. These are in the ISA standard form.
-  Use direct action: the valve opens when the temperature is too high.
-
-            gain (%/degree)  integral time (s)  derivative time (s)  filter time (s)
-  gentle              0.413               44.1                  4.2            7.125
-  balanced            0.446                 38                  1.4            7.125
-  fast                 0.98               59.5                  4.2            7.125
-
-                          overshoot       settling time  valve travel  valve wear
-  gentle    on the model       0.0%  144 s (72 samples)         12.5%      0.0%/h
-  balanced  on the model       2.0%   94 s (47 samples)         15.8%      0.0%/h
-  fast      on the model       1.9%   46 s (23 samples)         40.5%      9.5%/h
-
-  """
 
 test "a given filter time is tried and shown in full" with scenarios {
   with_tool(() => {
     cooler = StepTest { ..heater, gain: -1.6, start: 60.0, moves: [(20, -5.0)] }
     expect run_on("--noise 0.2 --filter 7.125 --max-wear 20 --margin 0", cooler.record())
-      == CommandResult { exit_code: 0, stdout: fixed_filter_report }
+      == success(expected.fixed_filter_report)
   })
 }
 
@@ -548,118 +377,25 @@ test "the least wear that a refusal names is just enough to get settings" with s
   })
 }
 
-const filtered_report = """
-  Model     gain 1.6 degrees/%, lag 40 s, delay 12 s (6 samples)
-  Variants  7, up to gain 1.92 degrees/%, lag 48 s, delay 16 s (8 samples)
-  Trial     a setpoint change of 24 degrees, for 504 samples of 2 s
-  Sensor    noise of 0.3 degrees
-  Valve     starts at 40%, limits 0% to 100%, stiction 0.5%
-  To pass   overshoot by at most 10%, and stay within 5% from sample 252
-  Wear      at most 100%/h of valve travel, from sample 252
-
-  4,547 of 36,864 settings passed. These are in the ISA standard form.
-  Use reverse action: the valve opens when the temperature is too low.
-
-            gain (%/degree)  integral time (s)  derivative time (s)  filter time (s)
-  gentle              0.203               32.8                  1.4                7
-  balanced            0.413               44.1                  4.2                7
-  fast                0.611               51.2                  5.6                7
-
-                          overshoot        settling time  valve travel  valve wear
-  gentle    on the model       0.3%  242 s (121 samples)         15.0%      0.0%/h
-            at worst           4.9%  242 s (121 samples)         16.0%      7.3%/h
-  balanced  on the model       0.8%   142 s (71 samples)         17.2%      7.6%/h
-            at worst           4.6%   142 s (71 samples)         19.0%     15.3%/h
-  fast      on the model       1.7%   102 s (51 samples)         31.3%     45.3%/h
-            at worst           4.9%   102 s (51 samples)         34.3%     45.3%/h
-
-  """
-
 test "a noisy sensor gets filtered settings, within the default wear limit" with scenarios {
   with_tool(() => {
-    expect run_on("--noise 0.3", plain_nudge.record())
-      == CommandResult { exit_code: 0, stdout: filtered_report }
+    expect run_on("--noise 0.3", plain_nudge.record()) == success(expected.filtered_report)
   })
 }
-
-const still_valve_report = """
-  Model     gain 1.6 degrees/%, lag 40 s, delay 12 s (6 samples)
-  Variants  none
-  Trial     a setpoint change of 24 degrees, for 408 samples of 2 s
-  Sensor    noise of 0.1 degrees
-  Valve     starts at 40%, limits 0% to 100%, stiction 0.5%
-  To pass   overshoot by at most 10%, and stay within 5% from sample 204
-  Wear      at most 0%/h of valve travel, from sample 204
-
-  1,686 of 36,864 settings passed. These are in the ISA standard form.
-  Use reverse action: the valve opens when the temperature is too low.
-
-            gain (%/degree)  integral time (s)  derivative time (s)  filter time (s)
-  gentle              0.381               44.1                    0                7
-  balanced            0.483                 38                  2.8                7
-  fast                 1.06               51.2                    7                7
-
-                          overshoot       settling time  valve travel  valve wear
-  gentle    on the model       0.0%  182 s (91 samples)         15.0%      0.0%/h
-  balanced  on the model       3.1%   88 s (44 samples)         19.2%      0.0%/h
-  fast      on the model       4.4%   42 s (21 samples)         51.2%      0.0%/h
-
-  """
 
 test "a wear limit of 0 leaves the settings that hold the valve still" with scenarios {
   with_tool(() => {
     expect run_on("--noise 0.1 --max-wear 0 --margin 0", plain_nudge.record())
-      == CommandResult { exit_code: 0, stdout: still_valve_report }
+      == success(expected.still_valve_report)
   })
 }
-
-const at_the_limit_report = """
-  Model     gain 1.6 degrees/%, lag 40 s, delay 12 s (6 samples)
-  Variants  7, up to gain 1.92 degrees/%, lag 48 s, delay 16 s (8 samples)
-  Trial     a setpoint change of 24 degrees, for 504 samples of 2 s
-  Sensor    noise of 0.1 degrees
-  Valve     starts at 40%, limits 0% to 100%, stiction 0.5%
-  To pass   overshoot by at most 10%, and stay within 5% from sample 252
-  Wear      at most 3.59%/h of valve travel, from sample 252
-
-  6 of 36,864 settings passed. These are in the ISA standard form.
-  Use reverse action: the valve opens when the temperature is too low.
-
-            gain (%/degree)  integral time (s)  derivative time (s)  filter time (s)
-  gentle              0.161                 38                  1.4                7
-  balanced            0.161                 38                  1.4                7
-  fast                0.161                 38                  1.4                7
-
-                          overshoot        settling time  valve travel  valve wear
-  gentle    on the model       0.0%  386 s (193 samples)         15.0%      0.0%/h
-            at worst           3.0%  386 s (193 samples)         15.1%     3.59%/h
-  balanced  on the model       0.0%  386 s (193 samples)         15.0%      0.0%/h
-            at worst           3.0%  386 s (193 samples)         15.1%     3.59%/h
-  fast      on the model       0.0%  386 s (193 samples)         15.0%      0.0%/h
-            at worst           3.0%  386 s (193 samples)         15.1%     3.59%/h
-
-  The gentle and balanced settings are the same: going slower saves no travel.
-  The balanced and fast settings are the same: going slower saves no travel.
-
-  """
 
 test "wear that would round to more than the limit is shown as the limit" with scenarios {
   with_tool(() => {
     expect run_on("--noise 0.1 --max-wear 3.59", plain_nudge.record())
-      == CommandResult { exit_code: 0, stdout: at_the_limit_report }
+      == success(expected.at_the_limit_report)
   })
 }
-
-const worn_summary = """
-  Model     gain 1.6 degrees/%, lag 40 s, delay 12 s (6 samples)
-  Variants  7, up to gain 1.92 degrees/%, lag 48 s, delay 16 s (8 samples)
-  Trial     a setpoint change of 24 degrees, for 504 samples of 2 s
-  Sensor    noise of 0.3 degrees
-  Valve     starts at 40%, limits 0% to 100%, stiction 0%
-  To pass   overshoot by at most 10%, and stay within 5% from sample 252
-  Wear      at most 1%/h of valve travel, from sample 252
-
-  """
 
 const wear_error = "looptune: no setting is within the wear limit. "
   + "The least wear is 7.0%/h, so a larger --max-wear is needed\n"
@@ -667,169 +403,52 @@ const wear_error = "looptune: no setting is within the wear limit. "
 test "if only wear stops every setting, the summary and the least wear are shown" with scenarios {
   with_tool(() => {
     expect run_on("--noise 0.3 --stiction 0 --max-wear 1", plain_nudge.record())
-      == CommandResult { exit_code: 1, stdout: worn_summary, stderr: wear_error }
+      == refusal_after(expected.worn_summary, wear_error)
   })
 }
-
-// The report with another table of settings, and all else the same.
-fn with_settings(report: Str, table: Str) -> Text {
-  report.replace(report.split_text("\n\n").list()[2], table)
-}
-
-const four_decimals = """
-            gain (%/degree)  integral time (s)  derivative time (s)  filter time (s)
-  gentle             0.2030            32.8000               1.4000           7.0000
-  balanced           0.4130            44.1000               4.2000           7.0000
-  fast               0.6110            51.2000               5.6000           7.0000
-  """
 
 test "decimals that are enough for every setting only add zeros" with scenarios {
   with_tool(() => {
     expect run_on("--decimals 4 --noise 0.3", plain_nudge.record())
-      == CommandResult { exit_code: 0, stdout: with_settings(filtered_report, four_decimals) }
+      == success(expected.four_decimals_report)
   })
 }
-
-const six_decimals_report = """
-  Model     gain 1.6 degrees/%, lag 40 s, delay 12 s (6 samples)
-  Variants  none
-  Trial     a setpoint change of 24 degrees, for 408 samples of 2 s
-  Sensor    noise of 0.2 degrees
-  Valve     starts at 40%, limits 0% to 100%, stiction 0.5%
-  To pass   overshoot by at most 10%, and stay within 5% from sample 204
-  Wear      at most 100%/h of valve travel, from sample 204
-
-  1,871 of 9,216 settings passed. These are in the ISA standard form.
-  Use reverse action: the valve opens when the temperature is too low.
-
-            gain (%/degree)  integral time (s)  derivative time (s)  filter time (s)
-  gentle           0.446000          51.200000             2.100000         7.125000
-  balanced         0.483000          38.000000             5.600000         7.125000
-  fast             0.980000          51.200000             5.600000         7.125000
-
-                          overshoot       settling time  valve travel  valve wear
-  gentle    on the model       0.0%  190 s (95 samples)         15.0%      0.0%/h
-  balanced  on the model       3.4%   90 s (45 samples)         20.2%      9.7%/h
-  fast      on the model       4.5%   44 s (22 samples)         54.3%     43.1%/h
-
-  """
 
 test "a given filter time gets zeros too" with scenarios {
   with_tool(() => {
     expect run_on("--decimals 6 --noise 0.2 --filter 7.125 --margin 0", plain_nudge.record())
-      == CommandResult { exit_code: 0, stdout: six_decimals_report }
+      == success(expected.six_decimals_report)
   })
 }
-
-const two_decimals_report = """
-  Model     gain -0.08 degrees/%, lag 400 s, delay 120 s (6 samples)
-  Variants  7, up to gain -0.096 degrees/%, lag 480 s, delay 160 s (8 samples)
-  Trial     a setpoint change of -1.2 degrees, for 504 samples of 20 s
-  Sensor    noise of 0.01 degrees
-  Valve     starts at 40%, limits 0% to 100%, stiction 0.5%
-  To pass   overshoot by at most 10%, and stay within 5% from sample 252
-  Wear      at most 100%/h of valve travel, from sample 252
-
-  6,225 of 36,864 settings passed. These are in the ISA standard form.
-  Use direct action: the valve opens when the temperature is too high.
-
-            gain (%/degree)  integral time (s)  derivative time (s)  filter time (s)
-  gentle               6.02             380.00                 7.00            35.00
-  balanced            10.40             441.00                 7.00            35.00
-  fast                18.10             512.00                56.00            14.00
-
-                          overshoot        settling time  valve travel  valve wear
-  gentle    on the model       0.4%  1920 s (96 samples)         15.5%      0.4%/h
-            at worst           3.6%  1920 s (96 samples)         16.9%      1.1%/h
-  balanced  on the model       1.7%  1220 s (61 samples)         22.8%      1.5%/h
-            at worst           4.0%  1220 s (61 samples)         26.2%      1.5%/h
-  fast      on the model       1.2%   760 s (38 samples)        159.8%     48.2%/h
-            at worst           4.7%   760 s (38 samples)        170.3%     48.2%/h
-
-  """
 
 test "a cooler's settings with two decimals" with scenarios {
   with_tool(() => {
     recording = StepTest { ..plain_nudge, gain: -0.08, interval: 20.0 }.record()
     expect run_on("--decimals 2 --noise 0.01", recording, places: 5)
-      == CommandResult { exit_code: 0, stdout: two_decimals_report }
+      == success(expected.two_decimals_report)
   })
 }
-
-const one_decimal_report = """
-  Model     gain 0.01 degrees/%, lag 200 s, delay 60 s (6 samples)
-  Variants  7, up to gain 0.012 degrees/%, lag 240 s, delay 80 s (8 samples)
-  Trial     a setpoint change of 0.15 degrees, for 504 samples of 10 s
-  Sensor    noise of 0.001 degrees
-  Valve     starts at 40%, limits 0% to 100%, stiction 0.5%
-  To pass   overshoot by at most 10%, and stay within 5% from sample 252
-  Wear      at most 100%/h of valve travel, from sample 252
-
-  1,550 of 9,216 settings passed. These are in the ISA standard form.
-  Use reverse action: the valve opens when the temperature is too low.
-
-            gain (%/degree)  integral time (s)  derivative time (s)  filter time (s)
-  gentle               48.2              190.0                  0.0              0.0
-  balanced             66.0              190.0                  3.5              0.0
-  fast                145.0              256.0                 10.5              0.0
-
-                          overshoot         settling time  valve travel  valve wear
-  gentle    on the model       1.4%  1010 s (101 samples)         17.3%      2.2%/h
-            at worst           3.2%  1010 s (101 samples)         17.3%      2.3%/h
-  balanced  on the model       1.2%    680 s (68 samples)         20.0%      3.9%/h
-            at worst           4.0%    680 s (68 samples)         21.8%      5.3%/h
-  fast      on the model       0.8%    430 s (43 samples)        152.7%     80.4%/h
-            at worst           8.6%    430 s (43 samples)        162.3%     85.7%/h
-
-  """
 
 test "a derivative time and a filter time may be 0.0" with scenarios {
   with_tool(() => {
     recording = StepTest { ..plain_nudge, gain: 0.01, interval: 10.0 }.record()
     expect run_on("--decimals 1 --noise 0.001 --filter 0", recording, places: 6)
-      == CommandResult { exit_code: 0, stdout: one_decimal_report }
+      == success(expected.one_decimal_report)
   })
 }
-
-const no_decimals_report = """
-  Model     gain 0.001 degrees/%, lag 1200 s, delay 360 s (6 samples)
-  Variants  7, up to gain 0.0012 degrees/%, lag 1440 s, delay 480 s (8 samples)
-  Trial     a setpoint change of 0.015 degrees, for 504 samples of 60 s
-  Sensor    noise of 0.0001 degrees
-  Valve     starts at 40%, limits 0% to 100%, stiction 0.5%
-  To pass   overshoot by at most 10%, and stay within 5% from sample 252
-  Wear      at most 100%/h of valve travel, from sample 252
-
-  6,357 of 36,864 settings passed. These are in the ISA standard form.
-  Use reverse action: the valve opens when the temperature is too low.
-
-            gain (%/degree)  integral time (s)  derivative time (s)  filter time (s)
-  gentle                482               1140                    0              105
-  balanced              836               1320                  168              105
-  fast                 1570               1540                  126                0
-
-                          overshoot        settling time  valve travel  valve wear
-  gentle    on the model       2.5%  5760 s (96 samples)         16.4%      0.2%/h
-            at worst           3.4%  5760 s (96 samples)         16.7%      0.4%/h
-  balanced  on the model       0.5%  3300 s (55 samples)         19.4%      0.2%/h
-            at worst           5.0%  3300 s (55 samples)         26.1%      1.0%/h
-  fast      on the model       0.7%  2160 s (36 samples)        284.5%     29.0%/h
-            at worst           7.5%  2160 s (36 samples)        298.5%     30.7%/h
-
-  """
 
 test "with 0 decimals there's no point, and no comma" with scenarios {
   with_tool(() => {
     recording = StepTest { ..plain_nudge, gain: 0.001, interval: 60.0 }.record()
     expect run_on("--decimals 0 --noise 0.0001", recording, places: 7)
-      == CommandResult { exit_code: 0, stdout: no_decimals_report }
+      == success(expected.no_decimals_report)
   })
 }
 
 test "the summary and the least wear keep their digits, whatever the decimals" with scenarios {
   with_tool(() => {
     expect run_on("--decimals 4 --noise 0.3 --stiction 0 --max-wear 1", plain_nudge.record())
-      == CommandResult { exit_code: 1, stdout: worn_summary, stderr: wear_error }
+      == refusal_after(expected.worn_summary, wear_error)
   })
 }
 
@@ -894,39 +513,12 @@ test "nor does a quick rise that's followed by an endless climb" with scenarios 
   })
 }
 
-const two_lags_report = """
-  Model     gain 1.515 degrees/%, lag 119.6 s, delay 37 s (37 samples)
-  Variants  7, up to gain 1.818 degrees/%, lag 143.52 s, delay 45 s (45 samples)
-  Trial     a setpoint change of 18.9 degrees, for 2828 samples of 1 s
-  Sensor    noise of 0.051 degrees
-  Valve     starts at 40%, limits 0% to 100%, stiction 0.5%
-  To pass   overshoot by at most 10%, and stay within 5% from sample 1414
-  Wear      at most 100%/h of valve travel, from sample 1414
-
-  5,481 of 36,864 settings passed. These are in the ISA standard form.
-  Use reverse action: the valve opens when the temperature is too low.
-
-            gain (%/degree)  integral time (s)  derivative time (s)  filter time (s)
-  gentle              0.357                126                    0               19
-  balanced            0.534                126                  7.6              9.5
-  fast                  1.1                171                   19              9.5
-
-                          overshoot        settling time  valve travel  valve wear
-  gentle    on the model       0.0%  574 s (574 samples)         12.5%      0.0%/h
-            at worst           4.3%  574 s (574 samples)         12.5%      2.6%/h
-  balanced  on the model       2.4%  328 s (328 samples)         16.9%      3.9%/h
-            at worst           4.9%  328 s (328 samples)         18.5%      5.2%/h
-  fast      on the model       1.0%  202 s (202 samples)         45.4%     10.5%/h
-            at worst           6.4%  202 s (202 samples)         52.0%     10.5%/h
-
-  """
-
 test "two lags in series that were recorded until level get settings, after an hour at rest"
     with scenarios {
   set_time_limit(120s)
   with_tool(() => {
     expect run_on("", logged(-3600, 700, t => 15.0 * two_lags(t - 10.0, 100.0, 40.0)))
-      == CommandResult { exit_code: 0, stdout: two_lags_report }
+      == success(expected.two_lags_report)
   })
 }
 
@@ -939,61 +531,12 @@ fn shut_valve() -> Recording {
   recording
 }
 
-const shut_valve_report = """
-  Model     gain 1.6 degrees/%, lag 40 s, delay 60 s (30 samples)
-  Variants  none
-  Trial     a setpoint change of -31.6 degrees, for 984 samples of 2 s
-  Sensor    noise of 0.02 degrees
-  Valve     starts at 22%, limits 0% to 100%, stiction 0.5%
-  To pass   overshoot by at most 10%, and stay within 5% from sample 492
-  Wear      at most 100%/h of valve travel, from sample 492
-
-  19,894 of 36,864 settings passed. These are in the ISA standard form.
-  Use reverse action: the valve opens when the temperature is too low.
-
-            gain (%/degree)  integral time (s)  derivative time (s)  filter time (s)
-  gentle              0.282               74.4                  3.1               31
-  balanced            0.315               66.5                 18.6             15.5
-  fast                 0.44               59.5                 18.6             15.5
-
-                          overshoot        settling time  valve travel  valve wear
-  gentle    on the model       0.0%  230 s (115 samples)         19.7%      0.0%/h
-  balanced  on the model       0.0%  206 s (103 samples)         19.7%      0.0%/h
-  fast      on the model       0.6%   148 s (74 samples)         23.9%      0.0%/h
-
-  """
-
 test "after a nudge that shuts the valve, the change is cut to nine tenths of its room"
     with scenarios {
   with_tool(() => {
-    expect run_on("--noise 0.02 --margin 0", shut_valve())
-      == CommandResult { exit_code: 0, stdout: shut_valve_report }
+    expect run_on("--noise 0.02 --margin 0", shut_valve()) == success(expected.shut_valve_report)
   })
 }
-
-const full_room_report = """
-  Model     gain 1.6 degrees/%, lag 40 s, delay 60 s (30 samples)
-  Variants  none
-  Trial     a setpoint change of -31.68 degrees, for 984 samples of 2 s
-  Sensor    noise of 0.02 degrees
-  Valve     starts at 22%, limits 0% to 100%, stiction 0.5%
-  To pass   overshoot by at most 10%, and stay within 5% from sample 492
-  Wear      at most 100%/h of valve travel, from sample 492
-
-  20,460 of 36,864 settings passed. These are in the ISA standard form.
-  Use reverse action: the valve opens when the temperature is too low.
-
-            gain (%/degree)  integral time (s)  derivative time (s)  filter time (s)
-  gentle              0.282               74.4                  3.1               31
-  balanced            0.298               66.5                 12.4             15.5
-  fast                0.465               53.2                 18.6             15.5
-
-                          overshoot        settling time  valve travel  valve wear
-  gentle    on the model       0.0%  230 s (115 samples)         19.7%      0.0%/h
-  balanced  on the model       0.0%  214 s (107 samples)         19.8%      0.0%/h
-  fast      on the model       2.3%   148 s (74 samples)         24.1%      0.0%/h
-
-  """
 
 test "a --step may need exactly nine tenths of the valve's room, and no more" with scenarios {
   with_tool(() => {
@@ -1002,7 +545,7 @@ test "a --step may need exactly nine tenths of the valve's room, and no more" wi
       "--step needs over nine tenths of the valve's room. The largest change allowed is -31.68 degrees",
     )
     expect run_on("--noise 0.02 --margin 0 --step=-31.68", shut_valve())
-      == CommandResult { exit_code: 0, stdout: full_room_report }
+      == success(expected.full_room_report)
   })
 }
 
@@ -1049,33 +592,6 @@ test "after a tiny trim, a test that has barely begun gets no settings" with sce
   })
 }
 
-const barely_level_report = """
-  Model     gain 1.499 degrees/%, lag 99.65 s, delay 10 s (10 samples)
-  Variants  7, up to gain 1.7988 degrees/%, lag 119.58 s, delay 12 s (12 samples)
-  Trial     a setpoint change of 18.7 degrees, for 1748 samples of 1 s
-  Sensor    noise of 0.052 degrees
-  Valve     starts at 40%, limits 0% to 100%, stiction 0.5%
-  To pass   overshoot by at most 10%, and stay within 5% from sample 874
-  Wear      at most 100%/h of valve travel, from sample 874
-
-  4,855 of 36,864 settings passed. These are in the ISA standard form.
-  Use reverse action: the valve opens when the temperature is too low.
-
-            gain (%/degree)  integral time (s)  derivative time (s)  filter time (s)
-  gentle              0.335               85.3                  1.1             2.75
-  balanced            0.831               85.3                 0.55              1.1
-  fast                 2.52                125                    0              1.1
-
-                          overshoot        settling time  valve travel  valve wear
-  gentle    on the model       0.5%  446 s (446 samples)         12.5%      0.0%/h
-            at worst           3.2%  446 s (446 samples)         12.6%      4.2%/h
-  balanced  on the model       1.0%  167 s (167 samples)         25.3%      8.7%/h
-            at worst           4.5%  167 s (167 samples)         28.3%     10.6%/h
-  fast      on the model       0.7%    51 s (51 samples)         99.3%      4.3%/h
-            at worst           9.4%    64 s (64 samples)        110.1%     31.3%/h
-
-  """
-
 test "a unit beside each value gets the usual report, for one lag that's 89% complete"
     with scenarios {
   set_time_limit(120s)
@@ -1086,8 +602,7 @@ test "a unit beside each value gets the usual report, for one lag that's 89% com
       input.add("{k},{recording.valve[k]},%,{degrees},C\n")
     }
 
-    expect run_command("-", input: input)
-      == CommandResult { exit_code: 0, stdout: barely_level_report }
+    expect run_command("-", input: input) == success(expected.barely_level_report)
   })
 }
 
@@ -1102,40 +617,15 @@ test "ignored columns may have Latin-1 names that only differ in an accent" with
 test "only the nudge has to level off, and not a larger move after it" with scenarios {
   with_tool(() => {
     unfinished = StepTest { ..heater, size: 240, moves: [(20, 2.0), (220, 8.0)] }
-    expect run_on("--noise 0.02", unfinished.record())
-      == CommandResult { exit_code: 0, stdout: small_nudge_report }
+    expect run_on("--noise 0.02", unfinished.record()) == success(expected.small_nudge_report)
   })
 }
-
-const cut_move_report = """
-  Model     gain 2 degrees/%, lag 40 s, delay 12 s (6 samples)
-  Variants  none
-  Trial     a setpoint change of 34.2 degrees, for 408 samples of 2 s
-  Sensor    noise of 0.02 degrees
-  Valve     starts at 81%, limits 0% to 100%, stiction 0.8%
-  To pass   overshoot by at most 10%, and stay within 5% from sample 204
-  Wear      at most 100%/h of valve travel, from sample 204
-
-  20,606 of 36,864 settings passed. These are in the ISA standard form.
-  Use reverse action: the valve opens when the temperature is too low.
-
-            gain (%/degree)  integral time (s)  derivative time (s)  filter time (s)
-  gentle              0.282               44.1                  0.7                7
-  balanced             0.33                 38                  0.7                0
-  fast                0.452                 38                    7                7
-
-                          overshoot       settling time  valve travel  valve wear
-  gentle    on the model       0.0%  192 s (96 samples)         17.0%      0.0%/h
-  balanced  on the model       0.0%  142 s (71 samples)         17.1%      0.0%/h
-  fast      on the model       3.1%   94 s (47 samples)         20.3%      0.0%/h
-
-  """
 
 test "a move of 25 stictions that would pass the valve's limit is cut to fit" with scenarios {
   with_tool(() => {
     nearly_open = StepTest { ..heater, gain: 2.0, start: 81.0, moves: [(20, 11.0)] }
     expect run_on("--noise 0.02 --stiction 0.8 --margin 0", nearly_open.record())
-      == CommandResult { exit_code: 0, stdout: cut_move_report }
+      == success(expected.cut_move_report)
   })
 }
 
@@ -1146,53 +636,15 @@ test "a valve that starts at its limit is refused, however wide the band" with s
   })
 }
 
-const deafening_summary = """
-  Model     gain 1.6 degrees/%, lag 40 s, delay 12 s (6 samples)
-  Variants  7, up to gain 1.92 degrees/%, lag 48 s, delay 16 s (8 samples)
-  Trial     a setpoint change of 24 degrees, for 504 samples of 2 s
-  Sensor    noise of 1000 degrees
-  Valve     starts at 40%, limits 0% to 100%, stiction 0.5%
-  To pass   overshoot by at most 10%, and stay within 5% from sample 252
-  Wear      at most 100%/h of valve travel, from sample 252
-
-  """
-
 const nothing_passed_error =
   "looptune: no setting passed. A larger --step, --band or --overshoot may let some through\n"
 
 test "noise that drowns every setting gets just the summary" with scenarios {
   with_tool(() => {
     expect run_on("--noise 1000", plain_nudge.record())
-      == CommandResult { exit_code: 1, stdout: deafening_summary, stderr: nothing_passed_error }
+      == refusal_after(expected.drowned_summary, nothing_passed_error)
   })
 }
-
-const merged_grid_report = """
-  Model     gain 1.6 degrees/%, lag 40 s, delay 12 s (6 samples)
-  Variants  7, up to gain 1.92 degrees/%, lag 48 s, delay 16 s (8 samples)
-  Trial     a setpoint change of 24 degrees, for 504 samples of 2 s
-  Sensor    noise of 0.1 degrees
-  Valve     starts at 40%, limits 0% to 100%, stiction 0.5%
-  To pass   overshoot by at most 10%, and stay within 5% from sample 252
-  Wear      at most 100%/h of valve travel, from sample 252
-
-  1,590 of 16,128 settings passed. These are in the ISA standard form.
-  Use reverse action: the valve opens when the temperature is too low.
-
-            gain (%/degree)  integral time (s)  derivative time (s)  filter time (s)
-  gentle                0.3               38.0                  7.0              3.5
-  balanced              0.5               44.1                  7.0              3.5
-  fast                  0.9               51.2                  4.2              1.4
-
-                          overshoot       settling time  valve travel  valve wear
-  gentle    on the model       0.0%  184 s (92 samples)         15.0%      0.0%/h
-            at worst           5.0%  184 s (92 samples)         16.5%     15.3%/h
-  balanced  on the model       1.9%  118 s (59 samples)         20.7%     23.0%/h
-            at worst           4.7%  118 s (59 samples)         24.0%     23.0%/h
-  fast      on the model       1.2%   74 s (37 samples)         50.4%     24.6%/h
-            at worst           7.5%   80 s (40 samples)         62.3%     89.1%/h
-
-  """
 
 test "settings that round to the same are counted once, with the columns in any order and case"
     with scenarios {
@@ -1204,7 +656,7 @@ test "settings that round to the same are counted once, with the columns in any 
     }
 
     expect run_command("--decimals 1 --noise 0.1 -", input: input)
-      == CommandResult { exit_code: 0, stdout: merged_grid_report }
+      == success(expected.merged_grid_report)
   })
 }
 

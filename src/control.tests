@@ -1,4 +1,5 @@
 import random
+import ./draws { any_loop, any_setting }
 import ./textbook
 
 // The temperature follows the valve within one sample.
@@ -82,8 +83,8 @@ test "with a filter time of 0, the reading is the sensor's to the bit" (was: F64
 
 test "a run matches the textbook's" (seed: Int) {
   var rng = random.new(seed)
-  (process, trial) = textbook.any_loop(edit rng)
-  setting = textbook.any_setting(edit rng, process, 2.0)
+  (process, trial) = any_loop(edit rng)
+  setting = any_setting(edit rng, process, 2.0)
   outcome = simulate(process, trial, setting)
   expected = textbook.simulate(process, trial, setting)
   expect outcome.settling == expected.settling

@@ -1,5 +1,6 @@
 import random
-import ./samples { StepTest, uniform }
+import ./draws { uniform }
+import ./samples { StepTest }
 
 test "a clean recording gives back its process" (seed: Int) {
   var rng = random.new(seed)

@@ -1,6 +1,6 @@
 import random
+import ./draws { any_scale, any_sign }
 import ./samples { oven }
-import ./textbook { any_scale, any_sign }
 
 // Each value once, in the order that they first come.
 fn values<T>(items: [T], value: fn(T) -> F64) -> List<F64> {

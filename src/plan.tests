@@ -1,8 +1,8 @@
 import random
+import ./draws { any_scale, any_sign, uniform }
 import ./nudge { Nudge }
 import ./numbers { significant, truncated }
-import ./samples { StepTest, oven, uniform }
-import ./textbook { any_scale, any_sign }
+import ./samples { StepTest, oven }
 import ./variants
 
 const usual = Conditions {

@@ -1,6 +1,5 @@
 import random
-import ./samples { uniform }
-import ./textbook
+import ./draws { any_loop, uniform }
 
 fn recommending(setting: Setting, outcomes: [Outcome]) -> Recommendation {
   Recommendation { style: :fast, setting, outcomes }
@@ -52,7 +51,7 @@ test "each measure is at its worst on a process of its own, which may be the mod
 
   setting = Setting { gain: 1.0, integral_time: 1.0, derivative_time: 0.0 }
   var rng = random.new(1)
-  trial = Trial { ..textbook.any_loop(edit rng).1, overshoot_limit: 10.0, wear_limit: 19.98 }
+  trial = Trial { ..any_loop(edit rng).1, overshoot_limit: 10.0, wear_limit: 19.98 }
   rows = outcome_rows(recommending(setting, outcomes[first..] + outcomes[..first]), 0.1, trial)
   expect rows[1] == ["", "at worst", "9.0%", "123.4 s (1,234 samples)", "30.0%", "19.98%/h"]
 }

@@ -1,8 +1,8 @@
 import math { pi }
 import random
+import ./draws { any_scale, any_sign, any_step_test, uniform, whole }
 import ./recording { Percent }
-import ./samples { StepTest, logged, one_lag, two_lags, uniform }
-import ./textbook { any_scale, any_sign }
+import ./samples { StepTest, logged, one_lag, two_lags }
 
 // A usual step of the valve, with any temperature at all.
 fn with_temperature(size: Size, degrees: fn(Int) -> F64) -> Recording {
@@ -95,22 +95,6 @@ test "an oven that's still warming up or cooling down isn't answering the valve"
   temperature =
     List.filled_by(3000, k => dead.temperature[k] + change * (1.0 - (-F64(k) / 500.0).exp()))
   expect identify(Recording { ..dead, temperature }) fails Unclear
-}
-
-fn whole(x: F64) -> Size { x.to_int(0, 1 << 20) else panic("it's a count of samples") }
-
-// One nudge, with at least 30 samples before it, and five lags after the delay.
-fn any_step_test(edit rng: random.Rng) -> StepTest {
-  (lag, moved_at) = (any_scale(edit rng, 10.0, 150.0), 30 + rng.below(200))
-  delay = uniform(edit rng, 0.0, lag)
-  StepTest {
-    gain: any_sign(edit rng) * uniform(edit rng, 1.0, 3.0),
-    lag,
-    delay,
-    size: moved_at + whole(delay + lag * uniform(edit rng, 5.0, 8.0)),
-    moves: [(moved_at, 10.0)],
-    seed: rng.below(1000),
-  }
 }
 
 test "whatever sets the temperature moving before the valve does, it's refused" (seed: Int) {

@@ -63,7 +63,3 @@ pub fn to_csv(recording: Recording) -> Text {
 
   text
 }
-
-pub fn uniform(edit rng: random.Rng, low: F64, high: F64) -> F64 {
-  low + (high - low) * rng.float()
-}

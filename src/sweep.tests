@@ -1,6 +1,5 @@
 import random
-import ./samples { uniform }
-import ./textbook
+import ./draws { any_loop, any_scale, any_setting, uniform }
 import ./variants
 
 // Runs every setting to the end on every process, one at a time.
@@ -26,9 +25,9 @@ fn expect_plain(processes: [Process], trial: Trial, settings: [Setting]) {
 // Bold settings are unstable, so whole blocks of them stop early.
 test "every lane matches the plain simulation to the bit" (seed: Int, is_bold: Bool) {
   var rng = random.new(seed)
-  (process, trial) = textbook.any_loop(edit rng)
+  (process, trial) = any_loop(edit rng)
   settings = List.filled_by(rng.below(3 * lanes), _ => {
-    textbook.any_setting(edit rng, process, if is_bold { 30.0 } else { 2.0 })
+    any_setting(edit rng, process, if is_bold { 30.0 } else { 2.0 })
   })
 
   expect_plain([process], trial, settings)
@@ -36,7 +35,7 @@ test "every lane matches the plain simulation to the bit" (seed: Int, is_bold: B
 
 // A slower loop, whose run has many stretches and laps of the ring.
 fn any_long_loop(edit rng: random.Rng) -> (Process, Trial) {
-  (short, trial) = textbook.any_loop(edit rng)
+  (short, trial) = any_loop(edit rng)
   delay = rng.choice([0, 1, 3, 4, 30, 126, 127, 128, 260]) else panic("it isn't empty")
   lag = uniform(edit rng, 2.0, 150.0)
   deadline = 6 * (lag.to_int() else panic("it's small")) + 8 * delay + 100
@@ -46,7 +45,7 @@ fn any_long_loop(edit rng: random.Rng) -> (Process, Trial) {
 }
 
 fn any_settings(edit rng: random.Rng, process: Process) -> List<Setting> {
-  List.filled_by(1 + rng.below(lanes + 4), _ => textbook.any_setting(edit rng, process, 1.2))
+  List.filled_by(1 + rng.below(lanes + 4), _ => any_setting(edit rng, process, 1.2))
 }
 
 test "long runs match the plain simulation to the bit" (seed: Int) {
@@ -80,8 +79,8 @@ test "so do runs with a very long filter" (seed: Int) {
   var (process, trial) = any_long_loop(edit rng)
   (trial.band, trial.overshoot_limit) = (95.0, 1000.0)
   setting = Setting {
-    ..textbook.any_setting(edit rng, process, 0.5),
-    filter_time: process.lag * textbook.any_scale(edit rng, 0.3, 100.0),
+    ..any_setting(edit rng, process, 0.5),
+    filter_time: process.lag * any_scale(edit rng, 0.3, 100.0),
   }
 
   expect_plain([process], trial, [setting])
@@ -91,7 +90,7 @@ test "so do runs with a very long filter" (seed: Int) {
 test "so do runs in which the valve barely has to move" (seed: Int) {
   var rng = random.new(seed)
   var (process, trial) = any_long_loop(edit rng)
-  scale = textbook.any_scale(edit rng, 1e-15, 1e-3)
+  scale = any_scale(edit rng, 1e-15, 1e-3)
   trial.step *= scale
   trial.valve.stiction *= scale
   expect_plain([process], trial, any_settings(edit rng, process))
@@ -100,7 +99,7 @@ test "so do runs in which the valve barely has to move" (seed: Int) {
 test "and runs in which the noise dwarfs the setpoint change" (seed: Int) {
   var rng = random.new(seed)
   var (process, trial) = any_long_loop(edit rng)
-  loudness = textbook.any_scale(edit rng, 100.0, 1e13)
+  loudness = any_scale(edit rng, 100.0, 1e13)
   from = rng.below(trial.noise.size)
   to = min(from + (1 << rng.below(10)), trial.noise.size)
   for edit error in trial.noise[from..to] { error = loudness * rng.normal() }
@@ -112,7 +111,7 @@ test "and runs in which the noise dwarfs the setpoint change" (seed: Int) {
 test "a single sample over the limit or outside the band is noticed" (seed: Int) {
   var rng = random.new(seed)
   (process, loose) = any_long_loop(edit rng)
-  setting = textbook.any_setting(edit rng, process, 1.5)
+  setting = any_setting(edit rng, process, 1.5)
   overshoot = control.simulate(process, loose, setting).overshoot
   for edge in [overshoot, overshoot * (1.0 - 1e-9)] {
     for trial in [Trial { ..loose, overshoot_limit: edge }, Trial { ..loose, band: edge }] {
@@ -185,7 +184,7 @@ test "wear is counted from the deadline, wherever that is in a stretch" {
 
 test "only the settings that pass on every variant are left, however many there are" (seed: Int) {
   var rng = random.new(seed)
-  (process, trial) = textbook.any_loop(edit rng)
+  (process, trial) = any_loop(edit rng)
   processes = variants.of(process, 20.0)
   settings = any_settings(edit rng, process)
   expect_plain(processes[..1 + rng.below(8)], trial, settings)
@@ -193,15 +192,15 @@ test "only the settings that pass on every variant are left, however many there 
 
 test "a slow loop whose noise shakes the valve matches the plain simulation" (seed: Int) {
   var rng = random.new(seed)
-  (process, trial) = textbook.any_shaken_loop(edit rng, 1000.0)
-  settings = List.filled_by(6, _ => textbook.any_shaken_setting(edit rng, process))
+  (process, trial) = draws.any_shaken_loop(edit rng, 1000.0)
+  settings = List.filled_by(6, _ => draws.any_shaken_setting(edit rng, process))
   expect_plain(variants.of(process, 20.0)[6..], trial, settings)
 }
 
 test "so does one with a long delay and narrow limits" (seed: Int) {
   set_time_limit(120s)
   var rng = random.new(seed)
-  (process, trial) = textbook.any_plant_loop(edit rng, 1000.0, 8)
-  settings = List.filled_by(6, _ => textbook.any_plant_setting(edit rng, process))
+  (process, trial) = draws.any_plant_loop(edit rng, 1000.0, 8)
+  settings = List.filled_by(6, _ => draws.any_plant_setting(edit rng, process))
   expect_plain(variants.of(process, 20.0)[6..], trial, settings)
 }

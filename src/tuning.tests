@@ -1,4 +1,5 @@
 import random
+import ./draws { any_loop, any_scale, any_setting }
 import ./grid
 import ./plan
 import ./response
@@ -26,10 +27,10 @@ fn textbook_worst(processes: [Process], trial: Trial, setting: Setting) -> (Int,
 
 test "the advice is what trying every setting by the textbook gives" (seed: Int) {
   var rng = random.new(seed)
-  var (fitted, trial) = textbook.any_loop(edit rng)
-  if rng.chance(0.7) { trial.wear_limit = textbook.any_scale(edit rng, 1.0, 3000.0) }
+  var (fitted, trial) = any_loop(edit rng)
+  if rng.chance(0.7) { trial.wear_limit = any_scale(edit rng, 1.0, 3000.0) }
   processes = variants.of(fitted, 20.0)
-  settings = List.filled_by(40, _ => textbook.any_setting(edit rng, fitted, 1.5))
+  settings = List.filled_by(40, _ => any_setting(edit rng, fitted, 1.5))
   but_for_wear = settings.filter_map(setting => textbook_worst(processes, trial, setting))
   passing = but_for_wear.filter(worst => worst.2 <= trial.wear_limit)
   advice = advise(processes, trial, settings) catch refusal {

@@ -2,7 +2,7 @@
 import server/scenarios { CommandResult, run_command, write_file }
 import ./command/expected { Report, Summary }
 import ./recording { Recording }
-import ./samples { StepTest, to_csv }
+import ./samples { StepTest, to_csv, to_places }
 
 // A nudge at 40 s, on a process with a gain of 1.6 degrees/%, a lag of 40 s and a delay of 12 s.
 pub const heater = StepTest { gain: 1.6, lag: 20.0, delay: 6.0, size: 160, interval: 2.0 }
@@ -12,9 +12,8 @@ pub const plain_nudge = StepTest { ..heater, moves: [(20, 15.0)] }
 pub fn with_tool(scene: fn()) { scenarios.run(main, autostart: false, scene) }
 
 // Runs on the recording as a logger with this many decimal places would write it.
-pub fn run_on(options: Str, take recording: Recording, places: Int = 4) -> CommandResult {
-  for edit degrees in recording.temperature { degrees = degrees.round_to(places) }
-  write_file("test.csv", to_csv(recording))
+pub fn run_on(options: Str, recording: Recording, places: Int = 4) -> CommandResult {
+  write_file("test.csv", to_csv(to_places(recording, places)))
   run_command("{options} test.csv")
 }
 

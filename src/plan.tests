@@ -2,19 +2,8 @@ import random
 import ./draws { any_scale, any_sign, uniform }
 import ./nudge { Nudge }
 import ./numbers { significant, truncated }
-import ./samples { StepTest, oven }
+import ./samples { StepTest, oven, usual }
 import ./variants
-
-const usual = Conditions {
-  overshoot_limit: 10.0,
-  wear_limit: 100.0,
-  band: 5.0,
-  low: 0.0,
-  high: 100.0,
-  stiction: 0.5,
-  step: none,
-  noise: none,
-}
 
 fn trial_under(conditions: Conditions) -> Trial {
   found = response.identify(StepTest { noise: 0.05 }.record())

@@ -2,7 +2,7 @@ import math { pi }
 import random
 import ./draws { any_scale, any_sign, any_step_test, uniform, whole }
 import ./recording { Percent }
-import ./samples { StepTest, logged, one_lag, two_lags }
+import ./samples { StepTest, logged, one_lag, to_places, to_steps, two_lags }
 
 // A usual step of the valve, with any temperature at all.
 fn with_temperature(size: Size, degrees: fn(Int) -> F64) -> Recording {
@@ -118,10 +118,10 @@ test "a clear response is accepted from an imperfect sensor" (seed: Int) {
   temperature = clean.temperature.map(degrees => {
     sensed += follows * (degrees - sensed)
     error = memory * error + noise * (1.0 - memory * memory).sqrt() * rng.normal()
-    ((sensed + error) / resolution).round() * resolution
+    sensed + error
   })
 
-  found = identify(Recording { ..clean, temperature })
+  found = identify(to_steps(Recording { ..clean, temperature }, resolution))
   expect (found.process.gain / drawn.gain).is_near(1.0, 0.1)
 }
 
@@ -143,9 +143,7 @@ test "a noisy sensor that stops changing is refused, however it fails" (
 ) {
   var rng = random.new(seed)
   drawn = StepTest { ..any_step_test(edit rng), noise: uniform(edit rng, 0.05, 0.2) }
-  var recording = drawn.record()
-  for edit degrees in recording.temperature { degrees = degrees.round_to(2) }
-
+  var recording = to_places(drawn.record(), 2)
   moved_at = drawn.moves[0].0
   fails_at = moved_at + whole(drawn.delay + drawn.lag * uniform(edit rng, 0.2, 2.0))
   (last, wild) = (recording.temperature[fails_at], uniform(edit rng, -1000.0, 2000.0))
@@ -163,10 +161,7 @@ test "a noisy sensor that stops changing is refused, however it fails" (
 test "a sensor that drops out is refused, however quiet or coarse it was" (seed: Int) {
   var rng = random.new(seed)
   drawn = StepTest { ..any_step_test(edit rng), noise: any_scale(edit rng, 1e-4, 0.1) }
-  var recording = drawn.record()
-  places = rng.below(4)
-  for edit degrees in recording.temperature { degrees = degrees.round_to(places) }
-
+  var recording = to_places(drawn.record(), rng.below(4))
   wild = any_sign(edit rng) * any_scale(edit rng, 200.0, 1e5)
   recording.temperature[rng.below(drawn.size)..].fill(wild)
   expect identify(recording) fails Unclear
@@ -417,11 +412,9 @@ test "a clear response stays clear with any time at rest, even from a poor senso
   end = whole(delay + 10.0 * lag) + 100 + any_rest(edit rng)
   var recording =
     logged(-30 - any_rest(edit rng), end, t => 15.0 * two_lags(t - delay, lag, second))
-  for edit degrees in recording.temperature {
-    degrees = ((degrees + noise * rng.normal()) / resolution).round() * resolution
-  }
+  for edit degrees in recording.temperature { degrees += noise * rng.normal() }
 
-  expect identify(recording) succeeds
+  expect identify(to_steps(recording, resolution)) succeeds
 }
 
 type Flaw = noisy | coarse | drifting | unfinished
@@ -448,8 +441,8 @@ test "a larger move afterward never makes up for a nudge that isn't clear" (seed
   }.record()
 
   (own, period) = (1.5 * trim.abs(), lag * uniform(edit rng, 5.0, 10.0))
+  if flaw is :coarse { recording = to_steps(recording, own / 3.0) }
   for k, edit degrees in recording.temperature {
-    if flaw is :coarse { degrees = (degrees / (own / 3.0)).round() * (own / 3.0) }
     if flaw is :drifting { degrees += 0.15 * own * (2.0 * pi * F64(k) / period).sin() }
   }
 

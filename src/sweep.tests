@@ -1,5 +1,6 @@
 import random
 import ./draws { any_loop, any_scale, any_setting, uniform }
+import ./samples { quiet_trial, usual_valve }
 import ./variants
 
 // Runs every setting to the end on every process, one at a time.
@@ -129,17 +130,7 @@ fn score_of(outcome: control.Outcome) -> Score {
 }
 
 fn oven_trial() -> Trial {
-  valve = control.Valve { start: 40.0, low: 0.0, high: 100.0, stiction: 0.1 }
-  Trial {
-    valve,
-    step: 20.0,
-    noise: List.filled(200, 0.0),
-    noise_level: 0.0,
-    band: 5.0,
-    deadline: 100,
-    overshoot_limit: 10.0,
-    wear_limit: 100.0,
-  }
+  quiet_trial(step: 20.0, deadline: 100, valve: control.Valve { ..usual_valve, stiction: 0.1 })
 }
 
 test "one good setting among unstable ones runs to the end, in any lane" {

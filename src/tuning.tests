@@ -3,7 +3,7 @@ import ./draws { any_loop, any_scale, any_setting }
 import ./grid
 import ./plan
 import ./response
-import ./samples { StepTest }
+import ./samples { StepTest, usual }
 import ./textbook
 import ./variants
 
@@ -68,28 +68,19 @@ test "the advice is what trying every setting by the textbook gives" (seed: Int)
 fn set_up(step_test: StepTest, stiction: F64, step: F64?) -> (List<Process>, Trial) {
   found = response.identify(step_test.record())
   processes = variants.of(found.process, 20.0)
-  conditions = plan.Conditions {
-    overshoot_limit: 10.0,
-    wear_limit: 100.0,
-    band: 5.0,
-    low: 0.0,
-    high: 100.0,
-    stiction,
-    step,
-    noise: none,
-  }
-
+  conditions = plan.Conditions { ..usual, stiction, step }
   (processes, plan.trial(found, conditions, processes))
 }
 
-// The harm would be a setting that only passed by luck, or because the run ended.
-fn expect_safe_for_longer(processes: [Process], trial: Trial, advice: Advice) {
+// Noise of this level in degrees that isn't the trial's, for this many times its deadline.
+fn other_noise(trial: Trial, level: F64, deadlines: Size) -> List<F64> {
   var rng = random.new(99)
-  longer = Trial {
-    ..trial,
-    noise: List.filled_by(40 * trial.deadline, _ => 0.05 * rng.normal() / trial.step),
-  }
+  List.filled_by(deadlines * trial.deadline, _ => level * rng.normal() / trial.step)
+}
 
+// The harm would be a setting that only passed by luck, or because the run ended.
+fn expect_safe_for_longer(processes: [Process], trial: Trial, advice: Advice, noise: [F64]) {
+  longer = Trial { ..trial, noise }
   for recommendation in advice.recommendations {
     for process in processes {
       expect textbook.simulate(process, longer, recommendation.setting).overshoot <= 10.0
@@ -104,7 +95,7 @@ test "the full grid gives three different settings, which hold up for longer and
   advice = advise(processes, trial, grid.settings_for(processes[0]))
   [gentle, balanced, fast] = advice.recommendations else panic("there are three styles")
   expect gentle.outcomes[0].settling > balanced.outcomes[0].settling > fast.outcomes[0].settling
-  expect_safe_for_longer(processes, trial, advice)
+  expect_safe_for_longer(processes, trial, advice, other_noise(trial, 0.05, 40))
 }
 
 test "the settings for a small nudge stay within the limit when they're left running" {
@@ -114,15 +105,7 @@ test "the settings for a small nudge stay within the limit when they're left run
   nudged = StepTest { lag, delay, noise, size: 300, moves: [(20, 3.0)] }
   (processes, trial) = set_up(nudged, 0.5, none)
   advice = advise(processes, trial, grid.settings_for(processes[0]))
-
-  var rng = random.new(99)
-  later = List.filled_by(62 * trial.deadline, _ => noise * rng.normal() / trial.step)
-  longer = Trial { ..trial, noise: trial.noise + later }
-  for recommendation in advice.recommendations {
-    for process in processes {
-      expect textbook.simulate(process, longer, recommendation.setting).overshoot <= 10.0
-    }
-  }
+  expect_safe_for_longer(processes, trial, advice, trial.noise + other_noise(trial, noise, 62))
 }
 
 test "a setting that only overshoots on a variant isn't recommended" {

@@ -3,7 +3,7 @@ import server/scenarios { run_command }
 import ../control { Outcome, Setting, Trial, Valve }
 import ../main { number, plain_nudge, refusal_after, run_on, with_tool, words_at }
 import ../process { Process }
-import ../samples { StepTest, to_csv }
+import ../samples { StepTest, quiet_trial, to_csv }
 import ../textbook
 import ./expected
 
@@ -60,17 +60,7 @@ test "the report's numbers are those of the textbook's simulation" with scenario
       """)
     expect result.stdout.contains("Use reverse action")
 
-    trial = Trial {
-      valve: Valve { start: 40.0, low: 0.0, high: 100.0, stiction: 0.5 },
-      step: 18.8,
-      noise: List.filled(456, 0.0),
-      noise_level: 0.0,
-      band: 5.0,
-      deadline: 228,
-      overshoot_limit: 10.0,
-      wear_limit: 100.0,
-    }
-
+    trial = quiet_trial(step: 18.8, deadline: 228)
     expect_report_holds(result.stdout, eight_variants([1.5, 1.8], [40.0, 48.0], [5, 6], 2.0), trial)
   })
 }
@@ -86,12 +76,9 @@ test "every option reaches the simulation" with scenarios {
     expect result.stdout.count(" 0.87654\n") == 3
 
     trial = Trial {
+      ..quiet_trial(step: -9.0, deadline: 120),
       valve: Valve { start: 40.0, low: 32.0, high: 70.0, stiction: 0.1 },
-      step: -9.0,
-      noise: List.filled(240, 0.0),
-      noise_level: 0.0,
       band: 2.0,
-      deadline: 120,
       overshoot_limit: 3.0,
       wear_limit: 30.0,
     }
@@ -112,12 +99,7 @@ test "the results are those of the rounded settings that are shown, and within t
     expect result.exit_code == 0
 
     trial = Trial {
-      valve: Valve { start: 40.0, low: 0.0, high: 100.0, stiction: 0.5 },
-      step: 18.8,
-      noise: List.filled(216, 0.0),
-      noise_level: 0.0,
-      band: 5.0,
-      deadline: 108,
+      ..quiet_trial(step: 18.8, deadline: 108),
       overshoot_limit: 8.0,
       wear_limit: 1000.0,
     }

@@ -33,6 +33,12 @@ pub fn any_step_test(edit rng: random.Rng) -> StepTest {
   }
 }
 
+// The valve goes anywhere for up to three samples, whether before the nudge or after it.
+pub fn with_brief_move(edit rng: random.Rng, plain: StepTest) -> StepTest {
+  (at, change) = (5 + rng.below(plain.size - 5), uniform(edit rng, -40.0, 50.0).round())
+  StepTest { ..plain, moves: plain.moves + [(at, change), (at + 1 + rng.below(3), -change)] }
+}
+
 // Many have no filter, and some have a longer one than any in the grid.
 fn any_filter_time(edit rng: random.Rng, process: Process) -> F64 {
   delay = F64(process.delay + 1) * process.interval

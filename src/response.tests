@@ -1,13 +1,17 @@
 import math { pi }
 import random
-import ./draws { any_scale, any_sign, any_step_test, uniform, whole }
-import ./recording { Percent }
+import ./draws { any_scale, any_sign, any_step_test, uniform, whole, with_brief_move }
 import ./samples { StepTest, logged, one_lag, to_places, to_steps, two_lags }
 
 // A usual step of the valve, with any temperature at all.
 fn with_temperature(size: Size, degrees: fn(Int) -> F64) -> Recording {
   Recording { ..StepTest { size }.record(), temperature: List.filled_by(size, degrees) }
 }
+
+// From just enough samples before the nudge to well over an hour of them.
+fn any_rest(edit rng: random.Rng) -> Size { whole(any_scale(edit rng, 5.0, 5000.0)) }
+
+// Clear responses.
 
 test "a clear response is accepted, and its noise is measured" (seed: Int, cools: Bool) {
   gain = if cools { -1.5 } else { 1.5 }
@@ -24,84 +28,6 @@ test "two lags in series are close enough to one" {
   }))
 
   expect found.process.gain.is_near(1.0, 0.03)
-}
-
-test "the valve has to move, with samples on both sides" {
-  expect identify(StepTest { moves: [] }.record()) fails :valve_still
-  expect identify(StepTest { moves: [(4, 10.0)] }.record()) fails :no_baseline
-  expect identify(StepTest { moves: [(5, 10.0)] }.record()) succeeds
-  expect identify(StepTest { lag: 2.0, delay: 0.0, size: 30 }.record()) fails :ends_too_soon
-  expect identify(StepTest { lag: 2.0, delay: 0.0, size: 31 }.record()) succeeds
-}
-
-test "noise alone is refused" (seed: Int) {
-  expect identify(StepTest { gain: 0.0, noise: 0.3, seed }.record()) fails :lost_in_noise
-}
-
-test "a flat line is refused" {
-  level = each(0.0, 20.1, -1e6, 1e-300)
-  expect identify(with_temperature(100, _ => level)) fails Unclear
-}
-
-test "a glitch is refused, wherever it falls" {
-  at = each(0, 21, 1500, 2995, 2999)
-  expect identify(with_temperature(3000, k => if k == at { 900.0 } else { 20.0 })) fails Unclear
-}
-
-test "a sensor that ticks over by one step is refused" {
-  expect identify(with_temperature(100, k => if k < 50 { 20.0 } else { 20.1 })) fails :too_coarse
-}
-
-test "a response too small for any sensor is refused" {
-  tiny = StepTest {}.record().temperature.map(degrees => degrees * 1e-100)
-  expect identify(with_temperature(150, k => tiny[k])) fails :too_coarse
-}
-
-test "a steady drift, or a recording that was stopped early, is refused" {
-  expect identify(with_temperature(150, k => 20.0 + 0.1 * F64(k))) fails :not_level
-  expect identify(StepTest { lag: 100.0 }.record()) fails :not_level
-}
-
-test "a response under a slow swing is refused" {
-  clean = StepTest {}.record().temperature
-  expect identify(with_temperature(150, k => clean[k] + 2.0 * (F64(k) / 7.0).sin())) fails :wanders
-}
-
-test "a temperature that moves before the valve does is refused" {
-  early = StepTest { moves: [(0, 10.0)], delay: 0.0, lag: 8.0 }.record().temperature
-  expect identify(with_temperature(150, k => early[k])) fails Unclear
-}
-
-// A random walk now and then draws a true step response, which no test could tell from one.
-test "of 100 random walks, at most two pass" {
-  var passed = 0
-  for seed in 0..100 {
-    var rng = random.new(seed), degrees = 20.0
-    walk = with_temperature(150, _ => {
-      degrees += rng.normal()
-      degrees
-    })
-
-    _ = identify(walk) catch _ { continue }
-    passed += 1
-  }
-
-  expect passed <= 2
-}
-
-test "an oven that's still warming up or cooling down isn't answering the valve" {
-  (change, moved_at) = (each(30.0, -30.0), each(50, 200))
-  dead = StepTest { gain: 0.0, noise: 0.05, size: 3000, moves: [(moved_at, 10.0)] }.record()
-  temperature =
-    List.filled_by(3000, k => dead.temperature[k] + change * (1.0 - (-F64(k) / 500.0).exp()))
-  expect identify(Recording { ..dead, temperature }) fails Unclear
-}
-
-test "whatever sets the temperature moving before the valve does, it's refused" (seed: Int) {
-  var rng = random.new(seed)
-  drawn = StepTest { ..any_step_test(edit rng), noise: uniform(edit rng, 0.0, 0.01) }
-  lead = max(uniform(edit rng, 0.1, 1.0) * drawn.lag, 4.0)
-  expect identify(StepTest { ..drawn, delay: -lead }.record()) fails Unclear
 }
 
 // The other side of every refusal: real sensors are filtered and round, and real processes have a
@@ -125,68 +51,14 @@ test "a clear response is accepted from an imperfect sensor" (seed: Int) {
   expect (found.process.gain / drawn.gain).is_near(1.0, 0.1)
 }
 
-test "a sensor that fails isn't answering the valve" {
-  var broken = StepTest { noise: 0.05 }.record()
-  broken.temperature[120..].fill(-200.0)
-  expect identify(broken) fails Unclear
+// Enough samples, before the nudge and after the delay.
 
-  var stuck = StepTest { noise: 0.05 }.record()
-  stuck.temperature[40..].fill(stuck.temperature[39])
-  expect identify(stuck) fails Unclear
-}
-
-type Failure = sticks | drops_out | tops_out
-
-test "a noisy sensor that stops changing is refused, however it fails" (
-  seed: Int,
-  failure: Failure,
-) {
-  var rng = random.new(seed)
-  drawn = StepTest { ..any_step_test(edit rng), noise: uniform(edit rng, 0.05, 0.2) }
-  var recording = to_places(drawn.record(), 2)
-  moved_at = drawn.moves[0].0
-  fails_at = moved_at + whole(drawn.delay + drawn.lag * uniform(edit rng, 0.2, 2.0))
-  (last, wild) = (recording.temperature[fails_at], uniform(edit rng, -1000.0, 2000.0))
-  for edit degrees in recording.temperature[fails_at..] {
-    degrees = match failure {
-      :sticks => last
-      :drops_out => wild
-      :tops_out => if drawn.gain > 0.0 { min(degrees, last) } else { max(degrees, last) }
-    }
-  }
-
-  expect identify(recording) fails Unclear
-}
-
-test "a sensor that drops out is refused, however quiet or coarse it was" (seed: Int) {
-  var rng = random.new(seed)
-  drawn = StepTest { ..any_step_test(edit rng), noise: any_scale(edit rng, 1e-4, 0.1) }
-  var recording = to_places(drawn.record(), rng.below(4))
-  wild = any_sign(edit rng) * any_scale(edit rng, 200.0, 1e5)
-  recording.temperature[rng.below(drawn.size)..].fill(wild)
-  expect identify(recording) fails Unclear
-}
-
-test "a lag is too short just when it's under half of the time between samples" (seed: Int) {
-  var rng = random.new(seed)
-
-  // With no noise at all, a jump would be one step of the sensor, and refused for that.
-  drawn = StepTest { interval: significant(any_scale(edit rng, 0.01, 100.0), 2), noise: 1e-5 }
-  for lag in [uniform(edit rng, 0.01, 0.499), 0.499] {
-    expect identify(StepTest { ..drawn, lag }.record()) fails :jumps
-  }
-
-  for lag in [0.5, uniform(edit rng, 0.5, 2.0)] {
-    expect identify(StepTest { ..drawn, lag }.record()) succeeds
-  }
-}
-
-test "any other reason to refuse comes before a jump" {
-  var broken = StepTest { noise: 0.05 }.record()
-  broken.temperature[120..].fill(-200.0)
-  expect identify(broken) fails :sensor_stuck
-  expect identify(StepTest { lag: 0.01 }.record()) fails :too_coarse
-  expect identify(StepTest { lag: 0.1, delay: 120.0 }.record()) fails :ends_too_soon
+test "the valve has to move, with samples on both sides" {
+  expect identify(StepTest { moves: [] }.record()) fails :valve_still
+  expect identify(StepTest { moves: [(4, 10.0)] }.record()) fails :no_baseline
+  expect identify(StepTest { moves: [(5, 10.0)] }.record()) succeeds
+  expect identify(StepTest { lag: 2.0, delay: 0.0, size: 30 }.record()) fails :ends_too_soon
+  expect identify(StepTest { lag: 2.0, delay: 0.0, size: 31 }.record()) succeeds
 }
 
 test "a response that only begins in the last 10 samples is refused" {
@@ -205,101 +77,76 @@ test "wherever a clean recording is cut off, it's refused or gives the true proc
   }
 }
 
-test "the least nudge is enough, wherever the valve starts" {
-  start = each(0..100)
-  written = "time,valve,temperature\n"
-    + List
-      .filled_by(40, k => "{k},{start}.0{Int(k >= 10)},{20.0 - F64(0.5).powi(max(k - 10, 0))}\n")
-      .join("")
-  expect identify(recording.parse(written)) succeeds
-  expect identify(recording.parse(written.replace(".01,", ".00999,"))) fails :valve_still
+// Standing out from the noise and the sensor's steps.
+
+test "noise alone is refused" (seed: Int) {
+  expect identify(StepTest { gain: 0.0, noise: 0.3, seed }.record()) fails :lost_in_noise
 }
 
-// The valve goes anywhere for up to three samples, whether before the nudge or after it.
-fn with_brief_move(edit rng: random.Rng, plain: StepTest) -> StepTest {
-  (at, change) = (5 + rng.below(plain.size - 5), uniform(edit rng, -40.0, 50.0).round())
-  StepTest { ..plain, moves: plain.moves + [(at, change), (at + 1 + rng.below(3), -change)] }
+test "a flat line is refused" {
+  level = each(0.0, 20.1, -1e6, 1e-300)
+  expect identify(with_temperature(100, _ => level)) fails Unclear
 }
 
-test "a brief move, however large, changes neither the nudge nor the model" (seed: Int) {
-  var rng = random.new(seed)
-  drawn = any_step_test(edit rng)
-  plain = StepTest {
-    ..drawn,
-    gain: drawn.gain.round_to(2),
-    lag: drawn.lag.round(),
-    delay: drawn.delay.round(),
+test "a glitch is refused, wherever it falls" {
+  at = each(0, 21, 1500, 2995, 2999)
+  expect identify(with_temperature(3000, k => if k == at { 900.0 } else { 20.0 })) fails Unclear
+}
+
+// A random walk now and then draws a true step response, which no test could tell from one.
+test "of 100 random walks, at most two pass" {
+  var passed = 0
+  for seed in 0..100 {
+    var rng = random.new(seed), degrees = 20.0
+    walk = with_temperature(150, _ => {
+      degrees += rng.normal()
+      degrees
+    })
+
+    _ = identify(walk) catch _ { continue }
+    passed += 1
   }
 
-  found = identify(with_brief_move(edit rng, plain).record())
-  expect found.nudge.move == 10.0 and found.process == identify(plain.record()).process
+  expect passed <= 2
 }
 
-test "a move at the very end doesn't pass for the nudge leveling off" {
-  kicked = StepTest { lag: 40.0, delay: 0.0, size: 60, moves: [(20, 10.0), (56, 50.0)] }
-  expect identify(kicked.record()) fails :not_level
+test "a sensor that ticks over by one step is refused" {
+  expect identify(with_temperature(100, k => if k < 50 { 20.0 } else { 20.1 })) fails :too_coarse
 }
 
-test "no brief move makes up for a recording that was stopped early" (seed: Int) {
+test "a response too small for any sensor is refused" {
+  tiny = StepTest {}.record().temperature.map(degrees => degrees * 1e-100)
+  expect identify(with_temperature(150, k => tiny[k])) fails :too_coarse
+}
+
+// A temperature that was already moving.
+
+test "a temperature that moves before the valve does is refused" {
+  early = StepTest { moves: [(0, 10.0)], delay: 0.0, lag: 8.0 }.record().temperature
+  expect identify(with_temperature(150, k => early[k])) fails Unclear
+}
+
+test "an oven that's still warming up or cooling down isn't answering the valve" {
+  (change, moved_at) = (each(30.0, -30.0), each(50, 200))
+  dead = StepTest { gain: 0.0, noise: 0.05, size: 3000, moves: [(moved_at, 10.0)] }.record()
+  temperature =
+    List.filled_by(3000, k => dead.temperature[k] + change * (1.0 - (-F64(k) / 500.0).exp()))
+  expect identify(Recording { ..dead, temperature }) fails Unclear
+}
+
+test "whatever sets the temperature moving before the valve does, it's refused" (seed: Int) {
   var rng = random.new(seed)
-  early = StepTest { lag: uniform(edit rng, 30.0, 100.0), delay: 0.0, size: 60 }
-  expect identify(with_brief_move(edit rng, early).record()) fails Unclear
+  drawn = StepTest { ..any_step_test(edit rng), noise: uniform(edit rng, 0.0, 0.01) }
+  lead = max(uniform(edit rng, 0.1, 1.0) * drawn.lag, 4.0)
+  expect identify(StepTest { ..drawn, delay: -lead }.record()) fails Unclear
 }
 
-// The rule is worked out in whole tenths of a percent, where ties are exact and common.
-test "the nudge is the first position with the most distance times samples" (seed: Int) {
-  var rng = random.new(seed)
-  start = 100 + rng.below(800)
-  var tenths = List.filled(10, start)
-  for _ in 0..1 + rng.below(6) {
-    offset = rng.choice([-62, -31, 31, 62, 93]) else panic("it isn't empty")
-    tenths.grow_by(20 * (1 + rng.below(3)), start + offset)
-  }
+// Leveling off.
 
-  weights =
-    tenths.map(position => (position - start).abs() * tenths.count(other => other == position))
-  first = weights.find_where(weight => weight == weights.max()) else panic("one is the most")
-  valve = tenths.map(position => Percent(F64(position) / 10.0))
-  changes = Process { gain: 1.5, lag: 2.0, delay: 1, interval: 1.0 }.respond(valve, valve[0])
-  temperature = changes.map(change => change + 0.001 * rng.normal())
-  found = identify(Recording { interval: 1.0, valve, temperature })
-  expect found.nudge.move == valve[first] - valve[0]
+test "a steady drift, or a recording that was stopped early, is refused" {
+  expect identify(with_temperature(150, k => 20.0 + 0.1 * F64(k))) fails :not_level
+  expect identify(StepTest { lag: 100.0 }.record()) fails :not_level
 }
-
-test "a flicker in any two of the first five readings moves neither the start nor the gain" (
-  seed: Int,
-) {
-  var rng = random.new(seed)
-  drawn = StepTest { ..any_step_test(edit rng), start: uniform(edit rng, 1.0, 89.0) }
-  var recording = drawn.record()
-  steady = identify(recording)
-  for _ in 0..2 {
-    recording.valve[rng.below(5)] = drawn.start + uniform(edit rng, -1.0, 1.0)
-  }
-
-  found = identify(recording)
-  expect found.nudge.start == drawn.start and found.nudge.move == steady.nudge.move
-  if found.process.delay == steady.process.delay {
-    expect (found.process.gain / steady.process.gain).is_near(1.0, 0.005)
-  } else {
-    // A delay that's midway between two samples may be fitted as either, each with its own gain.
-    expect [found, steady].all(one => (F64(one.process.delay) - drawn.delay).abs() < 0.7)
-    expect (found.process.gain / drawn.gain).is_near(1.0, 0.01)
-  }
-}
-
-test "a move among the first five samples is refused, whichever side the median takes" {
-  expect identify(StepTest { moves: [(each(1..5), each(10.0, -10.0))] }.record()) fails :no_baseline
-}
-
-test "so is a recording with fewer than five" {
-  size = each(2..5)
-  expect identify(StepTest { size, moves: [(1, 10.0)] }.record()) fails :no_baseline
-  expect identify(StepTest { size, moves: [] }.record()) fails :valve_still
-}
-
-// From just enough samples before the nudge to well over an hour of them.
-fn any_rest(edit rng: random.Rng) -> Size { whole(any_scale(edit rng, 5.0, 5000.0)) }
 
 test "a quick rise with a slow one behind it hasn't leveled off, whatever the valve does last" (
   seed: Int,
@@ -355,6 +202,27 @@ test "so are two lags in series that leveled off, however often the valve goes b
   expect identify(recording) succeeds
 }
 
+test "a climb isn't blamed on noise, when the fit misses the few samples before the nudge" {
+  expect identify(
+    logged(-5, 600, t => 10.0 * one_lag(t, 6.0) + max(t, 0.0) / 60.0)
+  ) fails :not_level
+}
+
+test "nor is noise taken for a climb" {
+  expect identify(StepTest { gain: 0.0, noise: 0.3, seed: 983190 }.record()) fails :lost_in_noise
+}
+
+test "a move at the very end doesn't pass for the nudge leveling off" {
+  kicked = StepTest { lag: 40.0, delay: 0.0, size: 60, moves: [(20, 10.0), (56, 50.0)] }
+  expect identify(kicked.record()) fails :not_level
+}
+
+test "no brief move makes up for a recording that was stopped early" (seed: Int) {
+  var rng = random.new(seed)
+  early = StepTest { lag: uniform(edit rng, 30.0, 100.0), delay: 0.0, size: 60 }
+  expect identify(with_brief_move(edit rng, early).record()) fails Unclear
+}
+
 test "no brief move hides a temperature that's still climbing" {
   var oven =
     logged(-50, 600, t => 10.0 * one_lag(t - 20.0, 60.0) + 30.0 * one_lag(t - 20.0, 1000.0))
@@ -372,6 +240,8 @@ test "the recovery from a longer move isn't taken for a climb" {
   expect identify(recording) succeeds
 }
 
+// Wandering, with any time at rest.
+
 type Misfit = overshoots | falls_back | swings | shakes | disturbed
 
 // A response of about 1 that the valve doesn't explain, and that's at rest by 10 lags.
@@ -385,6 +255,11 @@ fn Misfit.at(self, lags: F64, strength: F64) -> F64 {
     :shakes => rise + if lags < 8.0 { (0.7 + strength) * (lags * pi * 8.0).sin() } else { 0.0 }
     :disturbed => rise - if 4.0 < lags < 6.0 { 0.3 + 0.4 * strength } else { 0.0 }
   }
+}
+
+test "a response under a slow swing is refused" {
+  clean = StepTest {}.record().temperature
+  expect identify(with_temperature(150, k => clean[k] + 2.0 * (F64(k) / 7.0).sin())) fails :wanders
 }
 
 test "what's refused with little time at rest is refused with any more, before or after" (
@@ -416,6 +291,8 @@ test "a clear response stays clear with any time at rest, even from a poor senso
 
   expect identify(to_steps(recording, resolution)) succeeds
 }
+
+// A larger move beside the nudge.
 
 type Flaw = noisy | coarse | drifting | unfinished
 
@@ -473,12 +350,68 @@ test "a small nudge that's clear stays so, whatever the fit misses of a larger m
   expect identify(recording).nudge.move.is_near(trim, 1e-9)
 }
 
-test "a climb isn't blamed on noise, when the fit misses the few samples before the nudge" {
-  expect identify(
-    logged(-5, 600, t => 10.0 * one_lag(t, 6.0) + max(t, 0.0) / 60.0)
-  ) fails :not_level
+// A sensor that fails, and a temperature that jumps.
+
+type Failure = sticks | drops_out | tops_out
+
+test "a sensor that fails isn't answering the valve" {
+  var broken = StepTest { noise: 0.05 }.record()
+  broken.temperature[120..].fill(-200.0)
+  expect identify(broken) fails Unclear
+
+  var stuck = StepTest { noise: 0.05 }.record()
+  stuck.temperature[40..].fill(stuck.temperature[39])
+  expect identify(stuck) fails Unclear
 }
 
-test "nor is noise taken for a climb" {
-  expect identify(StepTest { gain: 0.0, noise: 0.3, seed: 983190 }.record()) fails :lost_in_noise
+test "a noisy sensor that stops changing is refused, however it fails" (
+  seed: Int,
+  failure: Failure,
+) {
+  var rng = random.new(seed)
+  drawn = StepTest { ..any_step_test(edit rng), noise: uniform(edit rng, 0.05, 0.2) }
+  var recording = to_places(drawn.record(), 2)
+  moved_at = drawn.moves[0].0
+  fails_at = moved_at + whole(drawn.delay + drawn.lag * uniform(edit rng, 0.2, 2.0))
+  (last, wild) = (recording.temperature[fails_at], uniform(edit rng, -1000.0, 2000.0))
+  for edit degrees in recording.temperature[fails_at..] {
+    degrees = match failure {
+      :sticks => last
+      :drops_out => wild
+      :tops_out => if drawn.gain > 0.0 { min(degrees, last) } else { max(degrees, last) }
+    }
+  }
+
+  expect identify(recording) fails Unclear
+}
+
+test "a sensor that drops out is refused, however quiet or coarse it was" (seed: Int) {
+  var rng = random.new(seed)
+  drawn = StepTest { ..any_step_test(edit rng), noise: any_scale(edit rng, 1e-4, 0.1) }
+  var recording = to_places(drawn.record(), rng.below(4))
+  wild = any_sign(edit rng) * any_scale(edit rng, 200.0, 1e5)
+  recording.temperature[rng.below(drawn.size)..].fill(wild)
+  expect identify(recording) fails Unclear
+}
+
+test "a lag is too short just when it's under half of the time between samples" (seed: Int) {
+  var rng = random.new(seed)
+
+  // With no noise at all, a jump would be one step of the sensor, and refused for that.
+  drawn = StepTest { interval: significant(any_scale(edit rng, 0.01, 100.0), 2), noise: 1e-5 }
+  for lag in [uniform(edit rng, 0.01, 0.499), 0.499] {
+    expect identify(StepTest { ..drawn, lag }.record()) fails :jumps
+  }
+
+  for lag in [0.5, uniform(edit rng, 0.5, 2.0)] {
+    expect identify(StepTest { ..drawn, lag }.record()) succeeds
+  }
+}
+
+test "any other reason to refuse comes before a jump" {
+  var broken = StepTest { noise: 0.05 }.record()
+  broken.temperature[120..].fill(-200.0)
+  expect identify(broken) fails :sensor_stuck
+  expect identify(StepTest { lag: 0.01 }.record()) fails :too_coarse
+  expect identify(StepTest { lag: 0.1, delay: 120.0 }.record()) fails :ends_too_soon
 }

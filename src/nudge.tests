@@ -8,7 +8,7 @@ import ./samples { StepTest }
 
 // The valve's start.
 
-test "a flicker in any two of the first five readings moves neither the start nor the gain" (
+test "a flicker in two of the first five readings keeps the start, and barely bends the fit" (
   seed: Int,
 ) {
   var rng = random.new(seed)
@@ -34,7 +34,7 @@ test "a move among the first five samples is refused, whichever side the median 
   expect identify(StepTest { moves: [(each(1..5), each(10.0, -10.0))] }.record()) fails :no_baseline
 }
 
-test "so is a recording with fewer than five" {
+test "a recording of fewer than five samples is refused" {
   size = each(2..5)
   expect identify(StepTest { size, moves: [(1, 10.0)] }.record()) fails :no_baseline
   expect identify(StepTest { size, moves: [] }.record()) fails :valve_still

@@ -181,7 +181,9 @@ test "one lag that's 85% complete is level enough, with any rest before it" (see
   expect identify(logged(-any_rest(edit rng), end, t => rise * one_lag(t - delay, lag))) succeeds
 }
 
-test "so are two lags in series that leveled off, however often the valve goes back" (seed: Int) {
+test "two lags in series that leveled off are accepted, however often the valve goes back" (
+  seed: Int,
+) {
   var rng = random.new(seed)
   lag = any_scale(edit rng, 10.0, 100.0)
   (second, delay) = (lag * uniform(edit rng, 0.05, 0.99), lag * uniform(edit rng, 0.0, 1.0))
@@ -208,7 +210,7 @@ test "a climb isn't blamed on noise, when the fit misses the few samples before 
   ) fails :not_level
 }
 
-test "nor is noise taken for a climb" {
+test "noise isn't taken for a climb" {
   expect identify(StepTest { gain: 0.0, noise: 0.3, seed: 983190 }.record()) fails :lost_in_noise
 }
 
@@ -333,7 +335,7 @@ test "a larger move afterward never makes up for a nudge that isn't clear" (seed
   expect identify(recording) fails Unclear
 }
 
-test "nor does a larger move that comes first" {
+test "a larger move that comes first doesn't make up for a nudge that isn't clear" {
   moves: List<(Int, F64)> = [(100, 10.0), (125, -9.9)]
   expect identify(StepTest { noise: 0.05, size: 3600, moves }.record()) fails :lost_in_noise
   expect identify(StepTest { noise: 0.005, size: 3600, moves }.record()) succeeds

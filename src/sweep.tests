@@ -56,7 +56,7 @@ test "long runs match the plain simulation to the bit" (seed: Int) {
   expect_plain([process], trial, settings)
 }
 
-test "so do runs that only reach a limit after they've settled" (seed: Int) {
+test "runs that only reach a limit after they've settled match the plain simulation" (seed: Int) {
   var rng = random.new(seed)
   var (process, trial) = any_long_loop(edit rng)
   settled = trial.valve.start + trial.step / process.gain
@@ -75,7 +75,7 @@ test "so do runs that only reach a limit after they've settled" (seed: Int) {
 }
 
 // Its reading is still far behind when the temperature looks clear of the limits.
-test "so do runs with a very long filter" (seed: Int) {
+test "runs with a very long filter match the plain simulation" (seed: Int) {
   var rng = random.new(seed)
   var (process, trial) = any_long_loop(edit rng)
   (trial.band, trial.overshoot_limit) = (95.0, 1000.0)
@@ -88,7 +88,7 @@ test "so do runs with a very long filter" (seed: Int) {
 }
 
 // These two are outside the conditions of the lanes' proofs.
-test "so do runs in which the valve barely has to move" (seed: Int) {
+test "runs in which the valve barely has to move match the plain simulation" (seed: Int) {
   var rng = random.new(seed)
   var (process, trial) = any_long_loop(edit rng)
   scale = any_scale(edit rng, 1e-15, 1e-3)
@@ -97,7 +97,7 @@ test "so do runs in which the valve barely has to move" (seed: Int) {
   expect_plain([process], trial, any_settings(edit rng, process))
 }
 
-test "and runs in which the noise dwarfs the setpoint change" (seed: Int) {
+test "runs in which the noise dwarfs the setpoint change match the plain simulation" (seed: Int) {
   var rng = random.new(seed)
   var (process, trial) = any_long_loop(edit rng)
   loudness = any_scale(edit rng, 100.0, 1e13)
@@ -188,7 +188,7 @@ test "a slow loop whose noise shakes the valve matches the plain simulation" (se
   expect_plain(variants.of(process, 20.0)[6..], trial, settings)
 }
 
-test "so does one with a long delay and narrow limits" (seed: Int) {
+test "a slow loop with a long delay and narrow limits matches the plain simulation" (seed: Int) {
   set_time_limit(120s)
   var rng = random.new(seed)
   (process, trial) = draws.any_plant_loop(edit rng, 1000.0, 8)

@@ -135,7 +135,7 @@ fn scoring(settling: Size, travel: F64, filter_time: F64 = 0.0) -> Contender {
   }
 }
 
-test "a tie in travel goes to the one that settles first, and then to the first in the grid" {
+test "with equal filters, a tie in travel goes to the first to settle, then the first in the grid" {
   contenders = [scoring(51, 1.0), scoring(50, 2.0), scoring(40, 2.0), scoring(40, 2.0)]
   expect find_leader(contenders, 51.0) == 0
   expect find_leader(contenders, 50.0) == 2

@@ -1,7 +1,7 @@
 #!/bin/sh
-# Runs the built program, $PROGRAM, on noisy trials of slow processes. The expected tables came from
-# an earlier version, given the same setpoint change. It had no filter and no wear limit, and didn't
-# show the wear.
+# Runs the built program, $PROGRAM, on long and noisy trials of two slow processes, and checks each
+# whole report. There's no filter and no wear limit within reach, so the fast settings shake the
+# valve all through the trial, and a small slip in the arithmetic would change their figures.
 set -eu
 
 awk 'BEGIN {

@@ -83,7 +83,7 @@ test "an oven whose walls are still warming gets no settings" with scenarios {
   })
 }
 
-test "nor does a quick rise that's followed by an endless climb" with scenarios {
+test "a quick rise that's followed by an endless climb gets no settings" with scenarios {
   with_tool(() => {
     lag = each(5.0, 60.0)
     endless = logged(-50, 600, t => 10.0 * one_lag(t - 20.0, lag) + max(t - 20.0, 0.0) / 40.0)

@@ -27,7 +27,8 @@ test "a small nudge is tried as a move of 25 stictions" with scenarios {
   })
 }
 
-test "so is a small nudge that closes a cooler's valve" with scenarios {
+test "a small nudge that closes a cooler's valve is tried as a move of 25 stictions"
+    with scenarios {
   with_tool(() => {
     cooler = StepTest { ..heater, gain: -1.6, start: 60.0, moves: [(20, -5.0)] }
     expect run_on("--noise 0.02", cooler.record()) == success(expected.small_cooler_report)

@@ -60,7 +60,7 @@ Options is cli.Cli {
 // Settings are only reported for a clear response. They're sound on that response's model and its
 // variants, in the trial that the command line asked for.
 claim before report.format(processes, trial, advice, _) {
-  tuning.is_sound(advice, processes, trial) and is_as_asked(processes, trial)
+  tuning.is_sound(advice, processes, trial) and follows_command_line(processes, trial)
 }
 
 // However long a valve has been stuck, it may yet slip. So settings are only reported if that
@@ -87,7 +87,7 @@ claim before report.format(_, _, advice, decimals) {
 
 // The whole grid is swept in that trial, so nothing else can be the reason that no setting passed.
 claim before tuning.advise(processes, trial, settings) {
-  is_as_asked(processes, trial) and any cli.read<Options>(_, _, _, _, _) returned options {
+  follows_command_line(processes, trial) and any cli.read<Options>(_, _, _, _, _) returned options {
     identical(settings, grid.settings_for(processes[0], options.filter, options.decimals)[..])
   }
 }
@@ -101,7 +101,7 @@ claim before io.write_stdout(bytes) {
 claim before io.write_stdout(_) { response.identify returned _ }
 claim never uses Stdout except [io.write_stdout, cli.read, cli.report]
 
-spec fn is_as_asked(processes: [Process], trial: control.Trial) -> Bool {
+spec fn follows_command_line(processes: [Process], trial: control.Trial) -> Bool {
   any cli.read<Options>(_, _, _, _, _) returned options {
     follows_options(trial, options) and any response.identify(_) returned found {
       response.is_clear(found.evidence)
@@ -123,20 +123,6 @@ spec fn follows_options(trial: control.Trial, options: Options) -> Bool {
 const no_answer: u8 = 1
 const bad_input: u8 = 2
 
-type SlipsTooFar {}
-
-const slips_too_far = "one slip of the valve could break the overshoot limit. "
-  + "A larger --step or --overshoot, or a smaller --stiction, is needed"
-
-fn explain(refusal: tuning.Refusal) -> Text {
-  match refusal {
-    :nothing_passed =>
-      "no setting passed. A larger --step, --band or --overshoot may let some through"
-    :too_much_wear(least) => "no setting is within the wear limit. "
-      + "The least wear is {report.rounded_up(least)}%/h, so a larger --max-wear is needed"
-  }
-}
-
 fn read_recording(file: cli.FileOrDash) -> recording.Recording {
   bytes = io.reader_or_stdin(file.path()).read_all()
   if bytes.utf8() is some(text) { return recording.parse(text) }
@@ -144,7 +130,9 @@ fn read_recording(file: cli.FileOrDash) -> recording.Recording {
 }
 
 // The file and its samples are gone once this returns, which leaves their memory to the trial.
-fn identify(file: cli.FileOrDash) -> response.Response { response.identify(read_recording(file)) }
+fn read_response(file: cli.FileOrDash) -> response.Response {
+  response.identify(read_recording(file))
+}
 
 fn run(options: Options) {
   claim if succeeds {
@@ -152,13 +140,13 @@ fn run(options: Options) {
   }
 
   claim if fails tuning.Refusal(refusal) { tuning.advise failed refusal }
-  claim if fails SlipsTooFar(_) {
+  claim if fails plan.SlipsTooFar(_) {
     any plan.trial(_, _, processes) returned trial {
       not plan.slips_within(processes, trial, trial.overshoot_limit)
     }
   }
 
-  found = identify(options.file)
+  found = read_response(options.file)
   conditions = plan.Conditions {
     overshoot_limit: options.overshoot,
     wear_limit: options.wear,
@@ -172,13 +160,11 @@ fn run(options: Options) {
 
   processes = variants.of(found.process, options.margin)
   trial = plan.trial(found, conditions, processes)
-  if not (plan.largest_slip(processes, trial) <= trial.overshoot_limit) {
-    io.write_stdout(report.summary(processes, trial))
-    fail SlipsTooFar {}
-  }
-
-  settings = grid.settings_for(found.process, options.filter, options.decimals)
-  advice = tuning.advise(processes, trial, settings) catch refusal {
+  advice = {
+    plan.check_slip(processes, trial)
+    settings = grid.settings_for(found.process, options.filter, options.decimals)
+    tuning.advise(processes, trial, settings)
+  } catch refusal {
     io.write_stdout(report.summary(processes, trial))
     fail refusal
   }
@@ -198,8 +184,8 @@ fn main() -> u8 {
       csv.ParseError(error) => report_error(bad_input, "{error}")
       recording.FormatError(error) => report_error(bad_input, error.message())
       setpoint.Conflict(conflict) => report_error(bad_input, conflict.message())
-      SlipsTooFar(_) => report_error(no_answer, slips_too_far)
-      tuning.Refusal(refusal) => report_error(no_answer, explain(refusal))
+      plan.SlipsTooFar(slip) => report_error(no_answer, slip.message())
+      tuning.Refusal(refusal) => report_error(no_answer, refusal.message())
       response.Unclear(reason) => report_error(no_answer, "no clear response: {reason.message}")
     }
   }

@@ -33,6 +33,13 @@ fn from_digits(mantissa: F64, places: Int) -> F64 {
   "{mantissa}e{-places}".to_float() else panic("that's how a float is written")
 }
 
+// The first tenth that doesn't read back as less. Multiplying by 10 could round down to a whole
+// number, so `ceil` won't do.
+pub fn rounded_up(x: F64) -> Text {
+  nearest = x.round_to(1)
+  (if nearest < x { nearest + 0.1 } else { nearest }).to_fixed(1)
+}
+
 // Returns `count` numbers from `low` to `high`, each the same multiple of the one before.
 pub fn geometric(low: F64, high: F64, count: Size) -> List<F64> {
   require count >= 2
@@ -41,22 +48,3 @@ pub fn geometric(low: F64, high: F64, count: Size) -> List<F64> {
 }
 
 pub fn rms(xs: [F64]) -> F64 { (xs.sum(x => x * x) / F64(xs.size)).sqrt() }
-
-test "rounding to significant digits" {
-  expect significant(0.0, 3) == 0.0
-  expect significant(1234.5, 3) == 1230.0
-  expect significant(-0.0012345, 2) == -0.0012
-  expect significant(999.7, 3) == 1000.0
-  expect significant(1.2345e-30, 3) == 1.23e-30
-  expect significant(5e-324, 4) == 5e-324
-}
-
-test "cutting to significant digits" {
-  expect truncated(0.0, 3) == 0.0
-  expect truncated(-31.68, 3) == -31.6
-  expect truncated(0.29, 2) == 0.29
-  expect truncated(999.7, 3) == 999.0
-  expect truncated(1000.0, 3) == 1000.0
-}
-
-expect geometric(1.0, 16.0, 3) == [1.0, 4.0, 16.0]

@@ -93,3 +93,16 @@ pub fn largest_slip(processes: [Process], trial: Trial) -> F64 {
   processes.map(process => 100.0 * (process.gain * trial.valve.stiction / trial.step).abs()).max()
     else panic("the fitted process is tested")
 }
+
+pub type SlipsTooFar {}
+
+pub fn SlipsTooFar.message(self) -> Text {
+  "one slip of the valve could break the overshoot limit. "
+    + "A larger --step or --overshoot, or a smaller --stiction, is needed"
+}
+
+pub fn check_slip(processes: [Process], trial: Trial) {
+  claim succeeds == slips_within(processes, trial, trial.overshoot_limit)
+
+  if not (largest_slip(processes, trial) <= trial.overshoot_limit) { fail SlipsTooFar {} }
+}

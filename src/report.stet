@@ -230,13 +230,6 @@ expect limited_cell(7.24, 7.26, "%") == "7.2%"
 expect limited_cell(7.255, 7.26, "%") == "7.26%"
 expect limited_cell(7.28, 7.26, "%") == "7.3%"
 
-// The first tenth that doesn't read back as less. Multiplying by 10 could round down to a whole
-// number, so `ceil` won't do.
-pub fn rounded_up(x: F64) -> Text {
-  nearest = x.round_to(1)
-  (if nearest < x { nearest + 0.1 } else { nearest }).to_fixed(1)
-}
-
 fn repeats(recommendations: [Recommendation]) -> Text {
   var notes = ""
   for i in 1..recommendations.size {

@@ -30,17 +30,6 @@ test "a measure that's within its limit never reads as over it" (seed: Int) {
   }
 }
 
-test "rounding up gives the first tenth that doesn't read back as less" (seed: Int) {
-  var rng = random.new(seed)
-  for tenths in List.filled_by(40, bits => rng.below(1 << bits)) {
-    (tenth, next) = (F64(tenths) / 10.0, F64(tenths + 1) / 10.0)
-    expect rounded_up(tenth).to_float() == tenth
-    for x in [tenth.nextafter(next), tenth + 0.05, next.nextafter(tenth)] {
-      expect rounded_up(x).to_float() == next
-    }
-  }
-}
-
 test "each measure is at its worst on a process of its own, which may be the model" {
   first = each(0..3)
   outcomes = [

@@ -2,6 +2,7 @@
 import parallel
 import ./block { Score }
 import ./control { Outcome, Setting, Trial, simulate, worst }
+import ./numbers { rounded_up }
 import ./process { Process }
 import ./sweep { Contender, survivors }
 
@@ -15,6 +16,15 @@ pub data Advice { tried: Size, passed: Size, recommendations: List<Recommendatio
 
 // `least` is the least worst wear, of the settings that passed everything else.
 pub type Refusal = nothing_passed | too_much_wear(least: F64)
+
+pub fn Refusal.message(self) -> Text {
+  match self {
+    :nothing_passed =>
+      "no setting passed. A larger --step, --band or --overshoot may let some through"
+    :too_much_wear(least) => "no setting is within the wear limit. "
+      + "The least wear is {rounded_up(least)}%/h, so a larger --max-wear is needed"
+  }
+}
 
 // There's one recommendation of each style, each is confirmed, and their worst travel is in order.
 pub spec fn is_sound(advice: Advice, processes: [Process], trial: Trial) -> Bool {

@@ -84,8 +84,16 @@ pub proof fn true_score_is_plain(course: Course, setting: Setting, found: Score?
 }
 
 // The delay comes after the lag here, and before it in the plain simulation, which makes no
-// difference. So `heading` is the progress that will be seen once the delay is over.
-type State { reading: Row, filtered: Row, integral: Row, position: Row, travel: Row, heading: Row }
+// difference. So `heading` is the progress that will be seen once the delay is over. The other
+// rows are those of a `Controller`.
+type State {
+  reading: Row,
+  derivative_base: Row,
+  integral: Row,
+  position: Row,
+  travel: Row,
+  heading: Row,
+}
 
 type Span { low: Row, high: Row }
 
@@ -140,7 +148,7 @@ pub fn Block.new(course: Course, settings: [Setting]) -> Block {
     gains: Gains.of(settings.map(setting => course.terms(setting))),
     state: State {
       reading: zeros,
-      filtered: zeros,
+      derivative_base: zeros,
       integral: start,
       position: start,
       travel: zeros,
@@ -450,7 +458,8 @@ inline fn Block.is_clear_of_limits(self, course: Course, before: State, range: S
     (lowest, highest) =
       reading_range(before.reading[k], range.low[k], range.high[k], course.loudest)
     error = larger((1.0 - lowest).abs(), (1.0 - highest).abs())
-    rise = larger(highest, before.filtered[k]) - smaller(lowest, before.filtered[k]) + 1e-9
+    rise =
+      larger(highest, before.derivative_base[k]) - smaller(lowest, before.derivative_base[k]) + 1e-9
     gain = F64(stretch) * @gains.integral[k].abs() + @gains.proportional[k].abs()
     swing = gain * error + @gains.derivative[k].abs() * rise + 1e-6
     is_error_exact = (lowest >= 0.5) & (highest <= 2.0)

@@ -85,8 +85,8 @@ pub data Terms {
   proportional: F64,
   integral: F64,
   derivative: F64,
-  smoothing: F64,  // the share of its gap that the derivative's filter covers
-  uptake: F64,     // the same for the filter on the reading
+  derivative_uptake: F64,  // the share of its gap that the derivative's filter covers
+  reading_uptake: F64,     // the same for the filter on the reading
 }
 
 pub fn Setting.terms(self, process: Process, step: F64) -> Terms {
@@ -96,8 +96,8 @@ pub fn Setting.terms(self, process: Process, step: F64) -> Terms {
     proportional,
     integral: proportional * process.interval / @integral_time,
     derivative: proportional * @derivative_time / derivative_lag,
-    smoothing: process.interval / derivative_lag,
-    uptake: process.interval / (@filter_time + process.interval),
+    derivative_uptake: process.interval / derivative_lag,
+    reading_uptake: process.interval / (@filter_time + process.interval),
   }
 }
 
@@ -121,19 +121,26 @@ pub inline fn Valve.follow(self, output: F64, position: F64, travel: F64) -> (F6
 
 // The reading a sample later. With no filter it's just what was measured, which the sum could miss
 // by a rounding.
-pub inline fn filter(reading: F64, measured: F64, uptake: F64) -> F64 {
-  moved = reading + uptake * (measured - reading)
-  if uptake == 1.0 { measured } else { moved }
+pub inline fn filter(reading: F64, measured: F64, reading_uptake: F64) -> F64 {
+  moved = reading + reading_uptake * (measured - reading)
+  if reading_uptake == 1.0 { measured } else { moved }
 }
 
 // The controller and its valve, between two samples. `reading` has been through the setting's
-// filter, and `filtered` through the derivative's as well.
-pub data Controller { reading: F64, filtered: F64, integral: F64, position: F64, travel: F64 }
+// filter. `derivative_base` trails it through the derivative's own filter, and the derivative acts
+// on the gap between the two.
+pub data Controller {
+  reading: F64,
+  derivative_base: F64,
+  integral: F64,
+  position: F64,
+  travel: F64,
+}
 
 pub fn Controller.at_rest(valve: Valve) -> Controller {
   Controller {
     reading: 0.0,
-    filtered: 0.0,
+    derivative_base: 0.0,
     integral: valve.start,
     position: valve.start,
     travel: 0.0,
@@ -147,20 +154,20 @@ pub inline fn Controller.integrated(self, terms: Terms, reading: F64) -> F64 {
 // The derivative acts on the reading and not the error, so a new setpoint doesn't kick it.
 pub inline fn Controller.wanted(self, terms: Terms, reading: F64) -> F64 {
   @integrated(terms, reading)
-    + (terms.proportional * (1.0 - reading) - terms.derivative * (reading - @filtered))
+    + (terms.proportional * (1.0 - reading) - terms.derivative * (reading - @derivative_base))
 }
 
 // Answers what the sensor measured at one sample.
 pub inline fn Controller.after(self, terms: Terms, valve: Valve, measured: F64) -> Controller {
   claim if valve.low <= @position <= valve.high { valve.low <= result.position <= valve.high }
 
-  reading = filter(@reading, measured, terms.uptake)
+  reading = filter(@reading, measured, terms.reading_uptake)
   wanted = @wanted(terms, reading)
   output = valve.limit(wanted)
   (position, travel) = valve.follow(output, @position, @travel)
   Controller {
     reading,
-    filtered: @filtered + terms.smoothing * (reading - @filtered),
+    derivative_base: @derivative_base + terms.derivative_uptake * (reading - @derivative_base),
     // The integral doesn't wind up at a limit.
     integral: if output == wanted { @integrated(terms, reading) } else { @integral },
     position,

@@ -68,7 +68,7 @@ test "the controller sees the filtered reading, but the overshoot is the tempera
 }
 
 test "with a filter time of 0, the reading is the sensor's to the bit" (was: F64, measured: F64) {
-  expect filter(was, measured, halving.terms(instant, 8.0).uptake).bits() == measured.bits()
+  expect filter(was, measured, halving.terms(instant, 8.0).reading_uptake).bits() == measured.bits()
 }
 
 test "a run matches the textbook's" (seed: Int) {

@@ -44,7 +44,7 @@ pub spec fn Run.progress(self, sample: Int) -> F64 { @at(sample - @delay).headin
 pub spec fn Run.measured(self, sample: Int) -> F64 { @progress(sample) + @noise(sample) }
 
 pub spec fn Run.reading(self, sample: Int) -> F64 {
-  filter(@at(sample).controller.reading, @measured(sample), @terms.uptake)
+  filter(@at(sample).controller.reading, @measured(sample), @terms.reading_uptake)
 }
 
 pub spec fn Run.output(self, sample: Int) -> F64 {

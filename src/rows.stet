@@ -7,15 +7,21 @@ pub const lanes = 16
 pub type Row = [F64; lanes]
 
 // Each lane's `Terms`.
-pub data Gains { proportional: Row, integral: Row, derivative: Row, smoothing: Row, uptake: Row }
+pub data Gains {
+  proportional: Row,
+  integral: Row,
+  derivative: Row,
+  derivative_uptake: Row,
+  reading_uptake: Row,
+}
 
 pub spec fn Gains.lane(self, k: Lane16) -> Terms {
   Terms {
     proportional: @proportional[k],
     integral: @integral[k],
     derivative: @derivative[k],
-    smoothing: @smoothing[k],
-    uptake: @uptake[k],
+    derivative_uptake: @derivative_uptake[k],
+    reading_uptake: @reading_uptake[k],
   }
 }
 
@@ -29,16 +35,16 @@ pub fn Gains.of(terms: [Terms]) -> Gains {
     proportional: zeros,
     integral: zeros,
     derivative: zeros,
-    smoothing: zeros,
-    uptake: zeros,
+    derivative_uptake: zeros,
+    reading_uptake: zeros,
   }
 
   for k, lane in terms {
     gains.proportional[k] = lane.proportional
     gains.integral[k] = lane.integral
     gains.derivative[k] = lane.derivative
-    gains.smoothing[k] = lane.smoothing
-    gains.uptake[k] = lane.uptake
+    gains.derivative_uptake[k] = lane.derivative_uptake
+    gains.reading_uptake[k] = lane.reading_uptake
   }
 
   gains

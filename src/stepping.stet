@@ -12,7 +12,7 @@ simd fn Block.step_within_limits(edit self, course: Course, noise: [F64]) {
   }
 
   var reading = copy @state.reading
-  var filtered = copy @state.filtered
+  var derivative_base = copy @state.derivative_base
   var integral = copy @state.integral
   var position = copy @state.position, travel = copy @state.travel, heading = copy @state.heading
   now = @slot
@@ -22,7 +22,7 @@ simd fn Block.step_within_limits(edit self, course: Course, noise: [F64]) {
     invariant every k in 0..lanes {
       pass = (old self).pass(course, k, stretch)
       if (old self).is_ready(course, k, noise) {
-        pass.has_sensed(i, reading, filtered, integral)
+        pass.has_sensed(i, reading, derivative_base, integral)
           and pass.has_moved(i, position)
           and pass.has_traveled(i, travel)
           and pass.has_responded(i, heading, ring, later)
@@ -41,14 +41,14 @@ simd fn Block.step_within_limits(edit self, course: Course, noise: [F64]) {
       ring[now + i],
       error,
       edit reading,
-      edit filtered,
+      edit derivative_base,
       edit integral,
     )
     course.move_valve(output, edit position, edit travel)
     course.respond(position, edit heading, edit ring, edit later)
   }
 
-  @state = State { reading, filtered, integral, position, travel, heading }
+  @state = State { reading, derivative_base, integral, position, travel, heading }
 }
 
 // This is only right in the lanes that turn out to be clear of the limits.
@@ -62,7 +62,7 @@ simd fn Block.step_freely(edit self, course: Course, noise: [F64]) {
   }
 
   var reading = copy @state.reading
-  var filtered = copy @state.filtered
+  var derivative_base = copy @state.derivative_base
   var integral = copy @state.integral
   var position = copy @state.position, travel = copy @state.travel, heading = copy @state.heading
   now = @slot
@@ -71,7 +71,7 @@ simd fn Block.step_freely(edit self, course: Course, noise: [F64]) {
   prove every k in 0..lanes {
     pass = (old self).free_pass(course, k)
     if (old self).is_ready(course, k, noise) {
-      pass.has_sensed(0, reading, filtered, integral)
+      pass.has_sensed(0, reading, derivative_base, integral)
         and pass.has_moved(0, position)
         and pass.has_traveled(0, travel)
         and pass.has_responded(0, heading, ring, later)
@@ -80,14 +80,16 @@ simd fn Block.step_freely(edit self, course: Course, noise: [F64]) {
     }
   }
 
-  var output = free_output(@gains, ring[now], noise[0], edit reading, edit filtered, edit integral)
+  var output =
+    free_output(@gains, ring[now], noise[0], edit reading, edit derivative_base, edit integral)
   course.move_valve(output, edit position, edit travel)
-  output = free_output(@gains, ring[now + 1], noise[1], edit reading, edit filtered, edit integral)
+  output =
+    free_output(@gains, ring[now + 1], noise[1], edit reading, edit derivative_base, edit integral)
   for i in 2..stretch {
     invariant every k in 0..lanes {
       pass = (old self).free_pass(course, k)
       if (old self).is_ready(course, k, noise) {
-        pass.has_sensed(i, reading, filtered, integral)
+        pass.has_sensed(i, reading, derivative_base, integral)
           and pass.has_output(i, output)
           and pass.has_moved(i - 1, position)
           and pass.has_traveled(i - 1, travel)
@@ -102,8 +104,14 @@ simd fn Block.step_freely(edit self, course: Course, noise: [F64]) {
       if (old self).is_ready(course, k, noise) { pass.has_read(i + 1, ring[now + i], noise[i]) }
     }
 
-    output =
-      free_output(@gains, ring[now + i], noise[i], edit reading, edit filtered, edit integral)
+    output = free_output(
+      @gains,
+      ring[now + i],
+      noise[i],
+      edit reading,
+      edit derivative_base,
+      edit integral,
+    )
   }
 
   course.respond(position, edit heading, edit ring, edit later)
@@ -118,7 +126,7 @@ simd fn Block.step_freely(edit self, course: Course, noise: [F64]) {
     }
   }
 
-  @state = State { reading, filtered, integral, position, travel, heading }
+  @state = State { reading, derivative_base, integral, position, travel, heading }
 }
 
 inline fn limited_output(
@@ -127,16 +135,17 @@ inline fn limited_output(
   progress: Row,
   noise: F64,
   edit reading: Row,
-  edit filtered: Row,
+  edit derivative_base: Row,
   edit integral: Row,
 ) -> Row {
   claim every pass: Pass {
     every i in 0..stretch {
       if pass.is_on(course)
           and identical(pass.run.terms, gains.lane(pass.k))
-          and pass.has_sensed(i, old reading, old filtered, old integral)
+          and pass.has_sensed(i, old reading, old derivative_base, old integral)
           and pass.has_read(i + 1, progress, noise) {
-        pass.has_sensed(i + 1, reading, filtered, integral) and pass.has_output(i + 1, result)
+        pass.has_sensed(i + 1, reading, derivative_base, integral)
+          and pass.has_output(i + 1, result)
       }
     }
   }
@@ -144,10 +153,10 @@ inline fn limited_output(
   Valve { low, high, .. } = course.trial.valve
   var output = [0.0; lanes]
   for k in 0..lanes {
-    reading[k] = filter(reading[k], progress[k] + noise, gains.uptake[k])
+    reading[k] = filter(reading[k], progress[k] + noise, gains.reading_uptake[k])
     error = 1.0 - reading[k]
-    rise = reading[k] - filtered[k]
-    filtered[k] += gains.smoothing[k] * rise
+    rise = reading[k] - derivative_base[k]
+    derivative_base[k] += gains.derivative_uptake[k] * rise
     integrated = integral[k] + gains.integral[k] * error
     wanted = integrated + (gains.proportional[k] * error - gains.derivative[k] * rise)
     output[k] = smaller(larger(wanted, low), high)
@@ -158,7 +167,7 @@ inline fn limited_output(
     terms = gains.lane(k)
     before = Controller {
       reading: (old reading)[k],
-      filtered: (old filtered)[k],
+      derivative_base: (old derivative_base)[k],
       integral: (old integral)[k],
       position: 0.0,
       travel: 0.0,
@@ -166,8 +175,8 @@ inline fn limited_output(
 
     after = before.after(terms, course.trial.valve, progress[k] + noise)
     identical(
-      (reading[k], filtered[k], integral[k]),
-      (after.reading, after.filtered, after.integral),
+      (reading[k], derivative_base[k], integral[k]),
+      (after.reading, after.derivative_base, after.integral),
     ) and identical(output[k], course.trial.valve.limit(before.wanted(terms, reading[k])))
   }
 
@@ -179,34 +188,35 @@ inline fn free_output(
   progress: Row,
   noise: F64,
   edit reading: Row,
-  edit filtered: Row,
+  edit derivative_base: Row,
   edit integral: Row,
 ) -> Row {
   claim every pass: Pass {
     every i in 0..stretch {
       if pass.is_all_free()
           and identical(pass.run.terms, gains.lane(pass.k))
-          and pass.has_sensed(i, old reading, old filtered, old integral)
+          and pass.has_sensed(i, old reading, old derivative_base, old integral)
           and pass.has_read(i + 1, progress, noise) {
-        pass.has_sensed(i + 1, reading, filtered, integral) and pass.has_output(i + 1, result)
+        pass.has_sensed(i + 1, reading, derivative_base, integral)
+          and pass.has_output(i + 1, result)
       }
     }
   }
 
   var output = [0.0; lanes]
   for k in 0..lanes {
-    reading[k] = filter(reading[k], progress[k] + noise, gains.uptake[k])
-    rise = reading[k] - filtered[k]
-    filtered[k] += gains.smoothing[k] * rise
+    reading[k] = filter(reading[k], progress[k] + noise, gains.reading_uptake[k])
+    rise = reading[k] - derivative_base[k]
+    derivative_base[k] += gains.derivative_uptake[k] * rise
     integral[k] += times_error(gains.integral[k], reading[k])
     output[k] =
       integral[k] + (times_error(gains.proportional[k], reading[k]) - gains.derivative[k] * rise)
   }
 
   prove every k in 0..lanes {
-    was = (old filtered)[k]
-    identical(reading[k], filter((old reading)[k], progress[k] + noise, gains.uptake[k]))
-      and identical(filtered[k], was + gains.smoothing[k] * (reading[k] - was))
+    was = (old derivative_base)[k]
+    identical(reading[k], filter((old reading)[k], progress[k] + noise, gains.reading_uptake[k]))
+      and identical(derivative_base[k], was + gains.derivative_uptake[k] * (reading[k] - was))
       and identical(
         (integral[k], output[k]),
         free_step(gains.lane(k), was, (old integral)[k], reading[k]),

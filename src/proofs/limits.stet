@@ -19,7 +19,7 @@ pub spec fn is_fused_error_exact() -> Bool {
 spec fn has_room(run: Run, first: Int, lowest: F64, highest: F64) -> Bool {
   (before, terms, valve) = (run.at(first).controller, run.terms, run.trial.valve)
   error = larger((1.0 - lowest).abs(), (1.0 - highest).abs())
-  rise = larger(highest, before.filtered) - smaller(lowest, before.filtered) + 1e-9
+  rise = larger(highest, before.derivative_base) - smaller(lowest, before.derivative_base) + 1e-9
   swing = swing_of(terms, error, rise)
   lowest >= 0.5
     and highest <= 2.0
@@ -42,7 +42,10 @@ spec fn measures_in(run: Run, from: Int, to: Int, low: F64, high: F64) -> Bool {
 
 // The reading stays between where it was and what's been measured since.
 proof fn reading_stays(run: Run, from: Int, sample: Int, low: F64, high: F64) {
-  require 0.0 <= run.terms.uptake <= 1.0, 0 <= from <= sample, -11000.0 <= low, high <= 11000.0
+  require 0.0 <= run.terms.reading_uptake <= 1.0,
+    0 <= from <= sample,
+    -11000.0 <= low,
+    high <= 11000.0
   require low <= run.at(from).controller.reading <= high,
     measures_in(run, from, sample + 1, low, high)
   decreases sample - from
@@ -54,7 +57,7 @@ proof fn reading_stays(run: Run, from: Int, sample: Int, low: F64, high: F64) {
     prove identical(was, run.reading(sample - 1))
   }
 
-  stays_between(was, run.measured(sample), run.terms.uptake, low, high)
+  stays_between(was, run.measured(sample), run.terms.reading_uptake, low, high)
 }
 
 proof fn reading_is_moderate(run: Run, sample: Int) {
@@ -69,30 +72,36 @@ proof fn reading_is_moderate(run: Run, sample: Int) {
   reading_stays(run, 0, sample, -10800.0, 10800.0)
 }
 
-proof fn filter_stays(run: Run, from: Int, to: Int, low: F64, high: F64) {
-  require 0.0 <= run.terms.smoothing <= 1.0, 0 <= from <= to, -11000.0 <= low, high <= 11000.0
-  require low <= run.at(from).controller.filtered <= high, reads_in(run, from, to, low, high)
+proof fn derivative_base_stays(run: Run, from: Int, to: Int, low: F64, high: F64) {
+  require 0.0 <= run.terms.derivative_uptake <= 1.0,
+    0 <= from <= to,
+    -11000.0 <= low,
+    high <= 11000.0
+  require low <= run.at(from).controller.derivative_base <= high, reads_in(run, from, to, low, high)
   decreases to - from
-  claim low - 1e-11 <= run.at(to).controller.filtered <= high + 1e-11
+  claim low - 1e-11 <= run.at(to).controller.derivative_base <= high + 1e-11
 
   if to > from {
-    spec was = run.at(to - 1).controller.filtered
+    spec was = run.at(to - 1).controller.derivative_base
     spec reading = run.reading(to - 1)
-    filter_stays(run, from, to - 1, low, high)
-    prove identical(run.at(to).controller.filtered, was + run.terms.smoothing * (reading - was))
-    stays_between(was, reading, run.terms.smoothing, low, high)
+    derivative_base_stays(run, from, to - 1, low, high)
+    prove identical(
+      run.at(to).controller.derivative_base,
+      was + run.terms.derivative_uptake * (reading - was),
+    )
+    stays_between(was, reading, run.terms.derivative_uptake, low, high)
   }
 }
 
-proof fn filter_is_moderate(run: Run, sample: Int) {
+proof fn derivative_base_is_moderate(run: Run, sample: Int) {
   require is_moderate(run), sample >= 0
-  claim run.at(sample).controller.filtered.abs() <= 11000.0
+  claim run.at(sample).controller.derivative_base.abs() <= 11000.0
 
   prove every earlier in 0..sample { -10900.0 <= run.reading(earlier) <= 10900.0 } by {
     reading_is_moderate(run, earlier)
   }
 
-  filter_stays(run, 0, sample, -10900.0, 10900.0)
+  derivative_base_stays(run, 0, sample, -10900.0, 10900.0)
 }
 
 proof fn product_is_within(gain: F64, x: F64, most: F64) {
@@ -206,7 +215,7 @@ proof fn inside_is_free(run: Run, sample: Int) {
 
   claim is_free(run, sample)
 
-  spec free = free_step(run.terms, before.filtered, before.integral, reading)
+  spec free = free_step(run.terms, before.derivative_base, before.integral, reading)
   sums_are_same(
     before.integral,
     times_error(run.terms.integral, reading),
@@ -217,7 +226,7 @@ proof fn inside_is_free(run: Run, sample: Int) {
     free.0,
     times_error(run.terms.proportional, reading),
     run.terms.proportional * (1.0 - reading),
-    run.terms.derivative * (reading - before.filtered),
+    run.terms.derivative * (reading - before.derivative_base),
   )
 }
 
@@ -232,15 +241,21 @@ proof fn rise_is_within(run: Run, first: Int, sample: Int, lowest: F64, highest:
   require is_moderate(run), 0 <= first <= sample, lowest >= 0.5, highest <= 2.0
   require reads_in(run, first, sample + 1, lowest, highest)
 
-  spec filtered = run.at(first).controller.filtered
-  spec rise = larger(highest, filtered) - smaller(lowest, filtered) + 1e-9
-  claim (run.reading(sample) - run.at(sample).controller.filtered).abs() <= rise <= 1e5
+  spec derivative_base = run.at(first).controller.derivative_base
+  spec rise = larger(highest, derivative_base) - smaller(lowest, derivative_base) + 1e-9
+  claim (run.reading(sample) - run.at(sample).controller.derivative_base).abs() <= rise <= 1e5
 
-  filter_is_moderate(run, first)
-  filter_stays(run, first, sample, smaller(lowest, filtered), larger(highest, filtered))
-  spec low = smaller(lowest, filtered)
-  spec high = larger(highest, filtered)
-  gap_is_within(run.reading(sample), run.at(sample).controller.filtered, low, high)
+  derivative_base_is_moderate(run, first)
+  derivative_base_stays(
+    run,
+    first,
+    sample,
+    smaller(lowest, derivative_base),
+    larger(highest, derivative_base),
+  )
+  spec low = smaller(lowest, derivative_base)
+  spec high = larger(highest, derivative_base)
+  gap_is_within(run.reading(sample), run.at(sample).controller.derivative_base, low, high)
 }
 
 proof fn gap_is_within(a: F64, b: F64, low: F64, high: F64) {
@@ -260,7 +275,8 @@ proof fn room_is_enough(run: Run, first: Int, samples: Int, lowest: F64, highest
   spec now = run.at(first + samples).controller
   spec reading = run.reading(first + samples)
   spec error = larger((1.0 - lowest).abs(), (1.0 - highest).abs())
-  spec rise = larger(highest, before.filtered) - smaller(lowest, before.filtered) + 1e-9
+  spec rise =
+    larger(highest, before.derivative_base) - smaller(lowest, before.derivative_base) + 1e-9
   spec step = terms.integral.abs() * error + 1e-10
   spec swing = swing_of(terms, error, rise)
   error_is_within(reading, lowest, highest)
@@ -277,7 +293,7 @@ proof fn room_is_enough(run: Run, first: Int, samples: Int, lowest: F64, highest
   }
 
   product_is_within(terms.proportional, 1.0 - reading, error)
-  product_is_within(terms.derivative, reading - now.filtered, rise)
+  product_is_within(terms.derivative, reading - now.derivative_base, rise)
   prove 0.0 <= step <= 1.0
   integral_creeps(run, first, samples, step)
   creeps_once(before.integral, now.integral, terms.integral * (1.0 - reading), samples, step)
@@ -290,7 +306,7 @@ proof fn room_is_enough(run: Run, first: Int, samples: Int, lowest: F64, highest
     step,
     terms.proportional * (1.0 - reading),
     terms.proportional.abs() * error + 1e-10,
-    terms.derivative * (reading - now.filtered),
+    terms.derivative * (reading - now.derivative_base),
     terms.derivative.abs() * rise + 1e-10,
   )
   inside_is_free(run, first + samples)

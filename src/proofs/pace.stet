@@ -4,14 +4,14 @@ part of block
 
 // The sizes for which rounding is shown to be within the small terms that the bounds allow.
 spec fn is_moderate(run: Run) -> Bool {
-  Terms { proportional, integral, derivative, smoothing, uptake } = run.terms
+  Terms { proportional, integral, derivative, derivative_uptake, reading_uptake } = run.terms
   0.0 <= run.trial.valve.low
     and run.trial.valve.high <= 100.0
     and run.trial.overshoot_limit >= 0.0
     and 0.0 <= run.rate <= 1.0
     and run.reach.abs() <= 100.0
-    and 0.0 <= smoothing <= 1.0
-    and 0.0 <= uptake <= 1.0
+    and 0.0 <= derivative_uptake <= 1.0
+    and 0.0 <= reading_uptake <= 1.0
     and proportional.abs() <= 1e30
     and integral.abs() <= 1e30
     and derivative.abs() <= 1e30

@@ -16,7 +16,7 @@ spec fn State.lane(self, k: Lane16) -> Point {
   Point {
     controller: Controller {
       reading: @reading[k],
-      filtered: @filtered[k],
+      derivative_base: @derivative_base[k],
       integral: @integral[k],
       position: @position[k],
       travel: @travel[k],
@@ -69,12 +69,12 @@ spec fn is_free(run: Run, sample: Int) -> Bool {
 
   (before, reading) = (run.at(sample).controller, run.reading(sample))
   plain = (run.at(sample + 1).controller.integral, run.output(sample))
-  identical(free_step(run.terms, before.filtered, before.integral, reading), plain)
+  identical(free_step(run.terms, before.derivative_base, before.integral, reading), plain)
 }
 
-spec fn free_step(terms: Terms, filtered: F64, integral: F64, reading: F64) -> (F64, F64) {
+spec fn free_step(terms: Terms, derivative_base: F64, integral: F64, reading: F64) -> (F64, F64) {
   integrated = integral + times_error(terms.integral, reading)
-  kick = times_error(terms.proportional, reading) - terms.derivative * (reading - filtered)
+  kick = times_error(terms.proportional, reading) - terms.derivative * (reading - derivative_base)
   (integrated, integrated + kick)
 }
 
@@ -116,14 +116,20 @@ spec fn Pass.has_read(self, samples: Int, progress: Row, noise: F64) -> Bool {
   samples > @sure or identical(progress[@k] + noise, @run.measured(@first + samples - 1))
 }
 
-spec fn Pass.has_sensed(self, samples: Int, reading: Row, filtered: Row, integral: Row) -> Bool {
+spec fn Pass.has_sensed(
+  self,
+  samples: Int,
+  reading: Row,
+  derivative_base: Row,
+  integral: Row,
+) -> Bool {
   opaque
 
   plain = @run.at(@first + samples).controller
   samples > @sure
     or identical(
-      (reading[@k], filtered[@k], integral[@k]),
-      (plain.reading, plain.filtered, plain.integral),
+      (reading[@k], derivative_base[@k], integral[@k]),
+      (plain.reading, plain.derivative_base, plain.integral),
     )
 }
 

@@ -12,10 +12,10 @@ const seconds_in_hour = 3600.0
 
 // A PID controller in the ISA standard form.
 pub data Setting {
-  gain: F64,               // percent for each degree, and always positive
-  integral_time: F64,      // seconds
-  derivative_time: F64,    // seconds
-  filter_time: F64 = 0.0,  // seconds, of the filter on the reading
+  gain: F64,             // percent for each degree, and always positive
+  integral_time: F64,    // seconds
+  derivative_time: F64,  // seconds
+  filter_time: F64,      // seconds, of the filter on the reading
 }
 
 // The valve. All are in percent.

@@ -8,7 +8,12 @@ const instant = Process { gain: 1.0, lag: 0.001, delay: 0, interval: 1.0 }
 const free_valve = Valve { start: 50.0, low: 0.0, high: 100.0, stiction: 0.0 }
 
 // On `instant`, each sample makes up half of the error.
-const halving = Setting { gain: 0.5e-9, integral_time: 1e-9, derivative_time: 0.0 }
+const halving = Setting {
+  gain: 0.5e-9,
+  integral_time: 1e-9,
+  derivative_time: 0.0,
+  filter_time: 0.0,
+}
 
 fn short_trial(valve: Valve) -> Trial { quiet_trial(step: 8.0, deadline: 20, valve: valve) }
 

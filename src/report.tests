@@ -38,7 +38,7 @@ test "each measure is at its worst on a process of its own, which may be the mod
     Outcome { overshoot: 2.0, settling: 20, travel: 30.0, wear: 0.0 },
   ]
 
-  setting = Setting { gain: 1.0, integral_time: 1.0, derivative_time: 0.0 }
+  setting = Setting { gain: 1.0, integral_time: 1.0, derivative_time: 0.0, filter_time: 0.0 }
   var rng = random.new(1)
   trial = Trial { ..any_loop(edit rng).1, overshoot_limit: 10.0, wear_limit: 19.98 }
   rows = outcome_rows(recommending(setting, outcomes[first..] + outcomes[..first]), 0.1, trial)

@@ -122,7 +122,7 @@ test "a single sample over the limit or outside the band is noticed" (seed: Int)
 }
 
 const oven = Process { gain: 2.0, lag: 10.0, delay: 2, interval: 1.0 }
-const steady = Setting { gain: 0.5, integral_time: 10.0, derivative_time: 0.5 }
+const steady = Setting { gain: 0.5, integral_time: 10.0, derivative_time: 0.5, filter_time: 0.0 }
 const unstable = Setting { ..steady, gain: 50.0 }
 
 fn score_of(outcome: control.Outcome) -> Score {

@@ -110,7 +110,7 @@ test "the settings for a small nudge stay within the limit when they're left run
 
 test "a setting that only overshoots on a variant isn't recommended" {
   (processes, trial) = set_up(StepTest {}, 0.0, none)
-  brisk = Setting { gain: 1.3, integral_time: 20.0, derivative_time: 0.0 }
+  brisk = Setting { gain: 1.3, integral_time: 20.0, derivative_time: 0.0, filter_time: 0.0 }
   expect advise(processes[..1], trial, [brisk]) succeeds
   expect advise(processes, trial, [brisk]) fails Refusal.nothing_passed
   expect advise(processes, trial, []) fails Refusal.nothing_passed
@@ -118,7 +118,7 @@ test "a setting that only overshoots on a variant isn't recommended" {
 
 test "the wear limit is exact, and holds on every variant" {
   (processes, trial) = set_up(StepTest { noise: 0.05 }, 0.0, none)
-  steady = Setting { gain: 0.5, integral_time: 20.0, derivative_time: 0.0 }
+  steady = Setting { gain: 0.5, integral_time: 20.0, derivative_time: 0.0, filter_time: 0.0 }
   wear = worst(processes.map(process => simulate(process, trial, steady))).wear
   expect advise(processes, Trial { ..trial, wear_limit: wear }, [steady]) succeeds
 
